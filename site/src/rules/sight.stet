@@ -1,0 +1,98 @@
+// Who can see what. Places are whole numbers, so every answer is exact.
+
+pub type Coordinate = Int where 0 <= it < 2048
+
+pub data Point { x: Coordinate, y: Coordinate }
+
+// A round clump of foliage that's too dense to see through.
+pub data Thicket { center: Point, radius: Coordinate }
+
+pub fn is_within(a: Point, b: Point, reach: Coordinate) -> Bool {
+  (a.x - b.x) * (a.x - b.x) + (a.y - b.y) * (a.y - b.y) <= reach * reach
+}
+
+// Whether the straight line from the eye to the light touches this thicket.
+pub fn Thicket.blocks(self, eye: Point, light: Point) -> Bool {
+  if is_within(eye, @center, @radius) or is_within(light, @center, @radius) { return true }
+
+  (line_x, line_y) = (light.x - eye.x, light.y - eye.y)
+  (center_x, center_y) = (@center.x - eye.x, @center.y - eye.y)
+  length_squared = line_x * line_x + line_y * line_y
+
+  // These say how far the center is along the line and to one side of it, times the line's length.
+  along = center_x * line_x + center_y * line_y
+  aside = center_x * line_y - center_y * line_x
+  0 < along < length_squared and aside * aside <= @radius * @radius * length_squared
+}
+
+pub fn can_see(eye: Point, light: Point, reach: Coordinate, foliage: [Thicket]) -> Bool {
+  is_within(eye, light, reach) and not foliage.any(thicket => thicket.blocks(eye, light))
+}
+
+// Whether the spot that's `part / whole` of the way from the eye to the light is in the thicket.
+spec fn covers(thicket: Thicket, eye: Point, light: Point, part: Int, whole: Int) -> Bool {
+  x = (light.x - eye.x) * part - (thicket.center.x - eye.x) * whole
+  y = (light.y - eye.y) * part - (thicket.center.y - eye.y) * whole
+  x * x + y * y <= thicket.radius * thicket.radius * whole * whole
+}
+
+// If a light is seen, then no spot on the way to it is in any thicket.
+pub proof fn nothing_is_seen_through_foliage(
+  eye: Point,
+  light: Point,
+  reach: Coordinate,
+  foliage: [Thicket],
+  thicket: Thicket,
+  part: Int,
+  whole: Int,
+) {
+  require foliage.has(thicket) and 0 <= part <= whole and whole > 0
+  claim if can_see(eye, light, reach, foliage) { not covers(thicket, eye, light, part, whole) }
+
+  if thicket.blocks(eye, light) { return }
+  (line_x, line_y) = (light.x - eye.x, light.y - eye.y)
+  (center_x, center_y) = (thicket.center.x - eye.x, thicket.center.y - eye.y)
+  line_stays_clear(line_x, line_y, center_x, center_y, thicket.radius * thicket.radius, part, whole)
+}
+
+// The line runs from the origin to (x, y), past a center at (u, v).
+proof fn line_stays_clear(x: Int, y: Int, u: Int, v: Int, limit: Int, part: Int, whole: Int) {
+  spec length = x * x + y * y
+  spec along = u * x + v * y
+  spec aside = u * y - v * x
+  spec gap_x = x * part - u * whole
+  spec gap_y = y * part - v * whole
+
+  require 0 <= part <= whole and whole > 0
+  require u * u + v * v > limit and (x - u) * (x - u) + (y - v) * (y - v) > limit
+  require if 0 < along < length { aside * aside > limit * length }
+
+  claim gap_x * gap_x + gap_y * gap_y > limit * whole * whole
+
+  prove aside * aside == length * (u * u + v * v) - along * along
+  parabola_stays_positive(length, along, u * u + v * v - limit, part, whole)
+}
+
+// Between 0 and 1, a t² - 2 b t + c is lowest at one end or where it turns. t is `part / whole`.
+proof fn parabola_stays_positive(a: Int, b: Int, c: Int, part: Int, whole: Int) {
+  spec height = a * part * part - 2 * b * part * whole + c * whole * whole
+
+  require a >= 0 and 0 <= part <= whole and whole > 0
+  require c > 0 and a - 2 * b + c > 0
+  require if 0 < b < a { a * c > b * b }
+
+  claim height > 0
+
+  if b <= 0 {
+    prove b * part * whole <= 0 and c * whole * whole > 0 and a * part * part >= 0
+  } else if b >= a {
+    rest = whole - part
+    prove (a - 2 * b + c) * whole * whole > 0
+    prove (b - a) * rest * whole >= 0
+    prove a * rest * rest >= 0
+  } else {
+    prove (a * part - b * whole) * (a * part - b * whole) >= 0
+    prove (a * c - b * b) * whole * whole > 0
+    prove a * height > 0
+  }
+}
