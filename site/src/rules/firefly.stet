@@ -1,5 +1,4 @@
-// One firefly. Other modules can't write its fields, so these methods are all that can happen to
-// it.
+// One firefly. Other modules can't write its fields, so only these methods can change it.
 import ./clock { Clock, Percent, Tempo, ticks_per_second }
 import ./flash { Flash, Source, Spell }
 import ./sight { Point, Thicket }
@@ -31,12 +30,10 @@ pub fn Firefly.move_to(edit self, at: Point) {
   @at = at
 }
 
-// Fills it up, and returns how much it ate.
-pub fn Firefly.feed(edit self) -> Energy {
+pub fn Firefly.feed(edit self) {
   claim identical(self, Firefly { ..old self, energy: full_energy })
-  claim result == @energy - old @energy
 
-  full_energy - replace(edit @energy, full_energy)
+  @energy = full_energy
 }
 
 // Lets one tick pass, and returns true if it flashes. An empty firefly's clock runs on in the dark.

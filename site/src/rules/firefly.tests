@@ -21,7 +21,8 @@ test "at sixty beats a minute it flashes each second, until it's empty, and agai
   var fly = firefly(0, energy: 5)
   expect flashes_in(edit fly, 3) == 3
   expect flashes_in(edit fly, 60) == 2
-  expect fly.feed() == 240
+  fly.feed()
+  expect fly.energy == 240
   expect flashes_in(edit fly, 3) == 3
 }
 

@@ -1,0 +1,96 @@
+// All of the fireflies together. The claims here are the rules of the world.
+import ./clock
+import ./firefly { Firefly }
+import ./flash { Flash }
+import ./grid { Grid }
+import ./sight { Point, Thicket }
+
+pub type Swarm { pub readonly flies: List<Firefly>, pub readonly foliage: List<Thicket> }
+
+pub fn Swarm.new(take flies: List<Firefly>, take foliage: List<Thicket>) -> Swarm {
+  Swarm { flies, foliage }
+}
+
+pub fn total_energy(flies: [Firefly]) -> Int { flies.sum(fly => fly.energy) }
+
+// Lets one tick pass, and returns the fireflies that flash.
+pub fn Swarm.tick(edit self) -> List<Size> {
+  claim @flies.size == old @flies.size
+  claim total_energy(@flies) == total_energy(old @flies) - result.size
+  claim every id in result { id < @flies.size }
+  claim every id, before in old @flies { has_ticked(before, @flies[id], result.has(id)) }
+
+  spec start = @flies
+  var flashed = List<Size>()
+  for id in 0..@flies.size {
+    invariant total_energy(@flies) == total_energy(start) - flashed.size
+    invariant every done in flashed { done < id }
+    invariant every done in 0..id { has_ticked(start[done], @flies[done], flashed.has(done)) }
+    invariant every later in id..@flies.size { identical(@flies[later], start[later]) }
+
+    if @flies[id].tick() { flashed.push(id) }
+  }
+
+  flashed
+}
+
+// A firefly flashes on its beat unless it's empty. That costs one unit and begins its rest. Its
+// clock just runs on at its own tempo.
+spec fn has_ticked(before: Firefly, after: Firefly, has_flashed: Bool) -> Bool {
+  moved = before.clock.hand + before.clock.tempo
+  has_flashed == (moved >= clock.dial and before.energy > 0)
+    and after.energy == before.energy - (if has_flashed { 1 } else { 0 })
+    and after.rest == (if has_flashed { firefly.rest_ticks } else { max(before.rest - 1, 0) })
+    and after.clock.hand == moved % clock.dial
+    and after.clock.tempo == before.clock.tempo
+}
+
+// Shows these flashes to the fireflies. Those that are resting or see none of them don't change.
+pub fn Swarm.show(edit self, lights: [Flash]) {
+  claim @flies.size == old @flies.size and identical(@foliage, old @foliage)
+  claim every id, before in old @flies { has_watched(before, @flies[id], lights, @foliage) }
+
+  spec start = @flies
+  squares = Grid(@flies)
+  for light in lights {
+    invariant every k, before in start { has_watched(before, @flies[k], lights, @foliage) }
+
+    for id in squares.near(light.at, light.source.reach) {
+      invariant every k, before in start { has_watched(before, @flies[k], lights, @foliage) }
+
+      @flies[id].notice(light, @foliage)
+    }
+  }
+}
+
+spec fn has_watched(before: Firefly, after: Firefly, lights: [Flash], foliage: [Thicket]) -> Bool {
+  sees_one = any light in lights { light.is_seen_from(before.at, foliage) }
+  if before.rest == 0 and sees_one {
+    (after.at, after.energy, after.rest) == (before.at, before.energy, before.rest)
+  } else {
+    identical(after, before)
+  }
+}
+
+pub fn Swarm.move(edit self, id: Size, to: Point) {
+  claim @flies.size == old @flies.size
+  claim every k, before in old @flies {
+    keeps_time(before, @flies[k]) and @flies[k].energy == before.energy
+  }
+
+  @flies[id].move_to(to)
+}
+
+pub fn Swarm.feed(edit self, id: Size) {
+  claim @flies.size == old @flies.size
+  claim every k, before in old @flies {
+    keeps_time(before, @flies[k])
+      and @flies[k].energy == (if k == id { firefly.full_energy } else { before.energy })
+  }
+
+  @flies[id].feed()
+}
+
+spec fn keeps_time(before: Firefly, after: Firefly) -> Bool {
+  after.clock == before.clock and after.rest == before.rest
+}
