@@ -1,0 +1,21 @@
+// The colors of rhythm, from violet for the slowest to rose for the fastest.
+import shading { Rgb, floor, rgb }
+import ../rules/clock { Tempo }
+
+// These are six beats a minute apart, starting at 42.
+const spectrum = [
+  rgb(0.3, 0.14, 1),
+  rgb(0.03, 0.5, 1),
+  rgb(0.03, 0.9, 0.42),
+  rgb(0.5, 0.9, 0.04),
+  rgb(1, 0.62, 0.03),
+  rgb(1, 0.33, 0.03),
+  rgb(1, 0.14, 0.1),
+  rgb(1, 0.1, 0.32),
+  rgb(1, 0.16, 0.7),
+]
+
+pub fn color_of(tempo: Tempo) -> Rgb {
+  along = (tempo - 420).clamp(0, (spectrum.size - 1) * 60 - 1)
+  spectrum[along / 60].mix(spectrum[along / 60 + 1], F32(along % 60) / 60)
+}
