@@ -31,3 +31,14 @@ test "a firefly lights up on its perch, and goes dark again" {
 
   expect greens.any(green => green > 230) and greens[9] < 150
 }
+
+test "the moon is in a dark sky, and the river mirrors the afterglow" {
+  set_time_limit(120s)
+  tab = open_river()
+  wait(200ms)
+  expect color_at(tab, 992, 116).0 > 200 and color_at(tab, 500, 40).0 < 60
+
+  (red, _, blue) = color_at(tab, 800, 335)
+  expect red > 120 and red > blue
+  expect color_at(tab, 920, 470).0 > color_at(tab, 560, 880).0 + 15
+}

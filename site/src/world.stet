@@ -2,6 +2,7 @@
 import random
 import ./river/banks
 import ./river/dusk
+import ./rules/clock { ticks_per_second }
 import ./rules/firefly { Firefly }
 import ./rules/swarm { Swarm }
 
@@ -29,3 +30,5 @@ pub fn World.step(edit self) {
   lights = flashed.map(id => @swarm.flies[id].own_flash())
   @swarm.show(lights)
 }
+
+pub fn World.seconds(self) -> F32 { F32(@now) / ticks_per_second }
