@@ -2,7 +2,7 @@
 import browser
 import gpu
 import graphics
-import ./paint/picture
+import ./paint/picture { Painter }
 import ./rules/clock
 import ./world { World }
 
@@ -28,6 +28,7 @@ task play {
   run while @has_gpu == true and @screen is some(canvas)
 
   var world = World(1)
+  painter = Painter()
   var last_frame = await Window.next_frame(), unspent = tick_ms / 4.0
   loop {
     now = await Window.next_frame()
@@ -41,7 +42,7 @@ task play {
     }
 
     graphics.resize_to_display(canvas)
-    picture.draw(canvas, world)
+    painter.draw(canvas, world)
   }
 }
 

@@ -1,44 +1,73 @@
 import test_tabs { BrowserTab, css, open_blank_tab, wait }
+import ./river/banks
 
 with test_tabs
 
-// The window is half the size of the map, since a small one draws faster.
+data Color { red: Int, green: Int, blue: Int }
+
+// The window is half the size of the map. Drawing is slow, so it's off until a test calls `draw`.
 fn open_river() -> BrowserTab {
   tab = open_blank_tab()
   tab.add_gpu()
   tab.resize(800, 450)
   tab.set_frame_rate(10)
   tab.visit("/")
+  tab.set_gpu_drawing(false)
+  wait(300ms)
   tab
 }
 
-// The red, green and blue at a place on the map.
-fn color_at(tab: BrowserTab, x: Int, y: Int) -> (Int, Int, Int) {
-  color = tab.color_at(css("canvas"), F64(x) / 2.0, F64(y) / 2.0)
-  (color.r, color.g, color.b)
+fn draw(tab: BrowserTab) {
+  tab.set_gpu_drawing(true)
+  wait(100ms)
+  tab.set_gpu_drawing(false)
 }
 
-test "a firefly lights up on its perch, and goes dark again" {
+// The color at a place on the map.
+fn color_at(tab: BrowserTab, x: Int, y: Int) -> Color {
+  color = tab.color_at(css("canvas"), F64(x) / 2.0, F64(y) / 2.0)
+  Color { red: color.r, green: color.g, blue: color.b }
+}
+
+// The colors at the perches of a few of the island's fireflies, whose first beat comes at this
+// tick.
+fn colors_of_those_due(tab: BrowserTab, tick: Int) -> List<Color> {
+  World(1).swarm.flies
+    .filter(
+      fly => fly.clock.tempo is 472..=488
+        and (clock.dial - fly.clock.hand) / fly.clock.tempo == tick
+    )
+    .map(fly => color_at(tab, fly.at.x, fly.at.y))
+}
+
+test "fireflies light up on their perches when their beat comes" {
   set_time_limit(120s)
   tab = open_river()
-  perch = World(1).swarm.flies[100].at
-
-  // A flash peaks for a single frame, so this looks at them all.
-  greens = List.filled_by(10, _ => {
-    wait(100ms)
-    color_at(tab, perch.x, perch.y).1
-  })
-
-  expect greens.any(green => green > 230) and greens[9] < 150
+  draw(tab)
+  expect colors_of_those_due(tab, 14).any(color => color.blue > 230)
+  waiting = colors_of_those_due(tab, 50)
+  expect not waiting.is_empty() and waiting.all(color => color.blue < 150)
 }
 
 test "the moon is in a dark sky, and the river mirrors the afterglow" {
   set_time_limit(120s)
   tab = open_river()
-  wait(200ms)
-  expect color_at(tab, 992, 116).0 > 200 and color_at(tab, 500, 40).0 < 60
+  draw(tab)
+  expect color_at(tab, 992, 116).red > 200 and color_at(tab, 500, 40).red < 60
 
-  (red, _, blue) = color_at(tab, 800, 335)
-  expect red > 120 and red > blue
-  expect color_at(tab, 920, 470).0 > color_at(tab, 560, 880).0 + 15
+  afterglow = color_at(tab, 800, 335)
+  expect afterglow.red > 120 and afterglow.red > afterglow.blue
+  expect color_at(tab, 800, 420).red > color_at(tab, 560, 880).red + 50
+}
+
+test "trees and palms stand dark against the dusk, and are mirrored in the water" {
+  set_time_limit(120s)
+  tab = open_river()
+  draw(tab)
+  (trunk, reflection, open_water) =
+    (color_at(tab, 785, 630), color_at(tab, 740, 810), color_at(tab, 740, 730))
+  expect trunk.red < 20 and open_water.red > 40 and reflection.red < open_water.red - 15
+  for palm in banks.palms {
+    expect color_at(tab, palm.center.x, palm.center.y + 25).red < 20
+  }
 }

@@ -1,33 +1,109 @@
-// Draws one frame.
+// Draws one frame, as a few passes that build on each other.
 import browser
 import gpu
-import graphics { Frame }
-import shading { Rgb, Vec2, black, exp, smoothstep, transparent }
+import graphics { Frame, RenderPass, Texture }
+import shading { Camera2d, Rgb, Vec2, black, exp, smoothstep, transparent, vec2 }
 import ../world { World }
-import ./camera
+import ./camera { uv_of }
+import ./plants
+import ./quads
 import ./sky
-import ./sparks
+import ./sparks { Spark }
+import ./strokes { Stroke }
 import ./water
 
-pub fn draw(canvas: HTMLCanvasElement, world: World) {
-  var frame = Frame.new(canvas)
-  view = camera.framing(F32(frame.width) / F32(frame.height))
-  time = world.seconds()
-  lights = gpu.Buffer.of(sparks.alight(world))
-  scene = frame.render_to_texture(frame.width, frame.height, transparent, (edit pass) => {
-    pass.camera = view
-    pass.fill(pixel => backdrop(pixel.position_2d(), time))
-    pass.draw_quads(lights, :add, spark => spark.quad(), (pixel, spark) => spark.color_at(pixel.uv))
-  })
+// What lasts from one frame to the next.
+pub type Painter { plants: gpu.Buffer<Stroke> }
 
-  frame.render_to_screen(black, (edit pass) => {
-    pass.fill(pixel => develop(pixel.sample(scene, pixel.uv).rgb(), pixel.uv))
+// What the passes of one frame share.
+data Shot { view: Camera2d, time: F32, sparks: gpu.Buffer<Spark> }
+
+pub fn Painter.new() -> Painter { Painter { plants: gpu.Buffer.of(plants.grow()) } }
+
+pub fn Painter.draw(self, canvas: HTMLCanvasElement, world: World) {
+  var frame = Frame.new(canvas)
+  shot = Shot {
+    view: camera.framing(F32(frame.width) / F32(frame.height)),
+    time: world.seconds(),
+    sparks: gpu.Buffer.of(sparks.alight(world)),
+  }
+
+  light = layer(edit frame, shot, 6, (edit pass) => draw_light(edit pass, shot))
+  mirror = layer(edit frame, shot, 2, (edit pass) => @draw_mirror(edit pass, shot, light))
+  scene = layer(edit frame, shot, 1, (edit pass) => @draw_scene(edit pass, shot, light, mirror))
+  frame.render_to_screen(black, (edit pass) => pass.fill(pixel => {
+    haze = light.sample(pixel.uv).rgb() * 0.035
+    develop(scene.sample(pixel.uv).rgb() + haze, pixel.uv)
+  }))
+}
+
+// A picture of the shot's view, whose pixels are `coarseness` times as wide as the screen's.
+fn layer(edit frame: Frame, shot: Shot, coarseness: Int, draw: fn(edit RenderPass)) -> Texture {
+  (width, height) = (frame.width.ceil_div(coarseness), frame.height.ceil_div(coarseness))
+  frame.render_to_texture(width, height, transparent, (edit pass) => {
+    pass.camera = shot.view
+    draw(edit pass)
   })
 }
 
-fn backdrop(at: Vec2, time: F32) -> Rgb {
+// The light that falls on the leaves.
+fn draw_light(edit pass: RenderPass, shot: Shot) {
+  quads.draw(
+    edit pass,
+    shot.sparks,
+    :add,
+    spark => spark.pool(),
+    (spot, spark) => spark.pool_color_at(spot.uv),
+  )
+}
+
+// Everything that stands in the river, upside down.
+fn Painter.draw_mirror(self, edit pass: RenderPass, shot: Shot, light: Texture) {
+  (view, time) = (shot.view, shot.time)
+  quads.draw(
+    edit pass,
+    @plants,
+    :alpha,
+    stroke => water.mirror(stroke.quad(time), stroke.waterline),
+    (spot, stroke) => stroke.color_at(spot.uv, light.sample(uv_of(view, stroke.base)).rgb()),
+  )
+  quads.draw(
+    edit pass,
+    shot.sparks,
+    :add,
+    spark => water.mirror(spark.quad(), spark.waterline),
+    (spot, spark) => spark.color_at(spot.uv),
+  )
+}
+
+fn Painter.draw_scene(self, edit pass: RenderPass, shot: Shot, light: Texture, mirror: Texture) {
+  (view, time) = (shot.view, shot.time)
+  pass.fill(pixel => backdrop(pixel.position_2d(), time, view, mirror))
+  quads.draw(
+    edit pass,
+    @plants,
+    :alpha,
+    stroke => stroke.quad(time),
+    (spot, stroke) => stroke.color_at(spot.uv, light.sample(uv_of(view, spot.at)).rgb()),
+  )
+  quads.draw(
+    edit pass,
+    shot.sparks,
+    :add,
+    spark => spark.quad(),
+    (spot, spark) => spark.color_at(spot.uv),
+  )
+}
+
+fn backdrop(at: Vec2, time: F32, view: Camera2d, mirror: Texture) -> Rgb {
   if at.y < sky.shore_at(at.x) { return sky.color_at(at, time) }
-  water.color_at(at, water.ripple(at, time), time)
+  bend = water.ripple(at, time)
+  var mirrored = transparent
+  for k in -1..=1 {
+    mirrored += mirror.sample(uv_of(view, at + bend + vec2(F32(k) * 2.5, 0))) / 3
+  }
+
+  water.color_at(at, bend, time) * (1 - min(mirrored.a, 1) * 0.72) + mirrored.rgb() * 0.36
 }
 
 // As on film, the corners are darker, and bright light fades gently to white.
