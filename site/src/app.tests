@@ -71,3 +71,24 @@ test "trees and palms stand dark against the dusk, and are mirrored in the water
     expect color_at(tab, palm.center.x, palm.center.y + 25).red < 20
   }
 }
+
+// The sum of the colors along a line through a tree's crown.
+fn tint_of(tab: BrowserTab, tree: banks.TreeId) -> Color {
+  crown = banks.to_point(banks.trees[tree].crown)
+  colors = List.filled_by(8, k => color_at(tab, crown.x - 40 + k * 8, crown.y - 20))
+  Color {
+    red: colors.sum(c => c.red),
+    green: colors.sum(c => c.green),
+    blue: colors.sum(c => c.blue),
+  }
+}
+
+test "the long exposure colors the slow island blue, and the quickest tree orange" {
+  set_time_limit(120s)
+  tab = open_river()
+  wait(6s)
+  draw(tab)
+  (slow, quick) = (tint_of(tab, banks.island), tint_of(tab, 1))
+  expect slow.blue > slow.red * 2 and slow.blue > 300
+  expect quick.red > quick.green > quick.blue and quick.red > 300
+}

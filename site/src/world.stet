@@ -1,5 +1,6 @@
 // One night on the river. There's no drawing here, so all of it can be tested without a GPU.
 import random
+import ./exposure { Exposure }
 import ./river/banks { TreeId }
 import ./river/dusk
 import ./rules/clock { ticks_per_second }
@@ -9,11 +10,9 @@ import ./rules/swarm { Swarm }
 pub type World {
   pub readonly swarm: Swarm,
   pub readonly homes: List<TreeId>,
-  pub readonly flashed_at: List<Int>,  // The tick of each firefly's latest flash.
+  pub readonly film: Exposure,
   pub readonly now: Int = 0,
 }
-
-const long_ago = -100_000
 
 pub fn World.new(seed: Int) -> World {
   var rng = random.new(seed), flies = List<Firefly>(), homes = List<TreeId>()
@@ -23,17 +22,16 @@ pub fn World.new(seed: Int) -> World {
     homes.grow_by(flies.size - homes.size, id)
   }
 
-  World {
-    homes,
-    flashed_at: List.filled(flies.size, long_ago),
-    swarm: Swarm(flies, banks.foliage()),
-  }
+  World { homes, film: Exposure(flies.size), swarm: Swarm(flies, banks.foliage()) }
 }
 
 pub fn World.step(edit self) {
   @now += 1
   flashed = @swarm.tick()
-  for id in flashed { @flashed_at[id] = @now }
+  for id in flashed {
+    fly = @swarm.flies[id]
+    @film.record(id, banks.to_place(fly.at), fly.clock.tempo, @now)
+  }
 
   lights = flashed.map(id => @swarm.flies[id].own_flash())
   @swarm.show(lights)

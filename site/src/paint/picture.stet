@@ -25,7 +25,7 @@ pub fn Painter.draw(self, canvas: HTMLCanvasElement, world: World) {
   shot = Shot {
     view: camera.framing(F32(frame.width) / F32(frame.height)),
     time: world.seconds(),
-    sparks: gpu.Buffer.of(sparks.alight(world)),
+    sparks: gpu.Buffer.of(sparks.gather(world)),
   }
 
   light = layer(edit frame, shot, 6, (edit pass) => draw_light(edit pass, shot))

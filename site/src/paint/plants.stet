@@ -9,7 +9,7 @@ import ./sky
 import ./strokes { Stroke }
 
 const shadow = rgb(0.0012, 0.0022, 0.0045)
-const moonlit_leaf = rgb(0.007, 0.018, 0.026)
+const moonlit_leaf = rgb(0.005, 0.012, 0.02)
 
 // `waterline` is that of the plant that's being grown.
 type Garden { strokes: List<Stroke> = [], rng: Rng, waterline: F32 = 0 }

@@ -1,46 +1,51 @@
-// The fireflies that are alight at this moment.
+// The fireflies' lights: each flash as it happens, and what it leaves on the long exposure.
 import shading { Quad, Rgb, Rgba, Vec2, exp, gray, random, smoothstep }
+import ../palette
 import ../river/banks
 import ../world { World }
-import ./palette
 
 // A flash is a single tick to the rules, but takes this many to fade from the eye.
 const glow_ticks = 30
 
-pub data Spark { at: Vec2, color: Rgb, brightness: F32, radius: F32, waterline: F32 }
+pub data Spark { at: Vec2, flash: Rgb, afterimage: Rgb, radius: F32, waterline: F32 }
 
-pub fn alight(world: World) -> List<Spark> {
-  var sparks = List<Spark>()
-  for id, fly in world.swarm.flies {
-    age = world.now - world.flashed_at[id]
-    if age >= glow_ticks { continue }
-    progress = F32(age + 1) / glow_ticks
-    waterline = banks.trees[world.homes[id]].foot.y
-    sparks.push(Spark {
-      at: banks.to_place(fly.at),
-      color: palette.color_of(fly.clock.tempo),
-      brightness: smoothstep(0, 0.12, progress) * (1 - progress).powi(3),
-      radius: (3.4 + random(id).powi(3) * 5) * (0.5 + waterline / 1000),
-      waterline,
-    })
+pub fn gather(world: World) -> List<Spark> {
+  List.filled_by(world.swarm.flies.size, id => of_firefly(world, id))
+}
+
+fn of_firefly(world: World, id: Size) -> Spark {
+  (fly, mark) = (world.swarm.flies[id], world.film.latest[id])
+  waterline = banks.trees[world.homes[id]].foot.y
+  Spark {
+    at: mark.at,
+    flash: palette.color_of(fly.clock.tempo) * brightness(world.now - mark.made_at),
+    afterimage: mark.light_at(world.now),
+    radius: (3.4 + random(id).powi(3) * 5) * (0.5 + waterline / 1000),
+    waterline,
   }
+}
 
-  sparks
+// How bright a flash is, this many ticks after it began.
+pub fn brightness(age: Int) -> F32 {
+  if age >= glow_ticks { return 0 }
+  progress = F32(age + 1) / glow_ticks
+  smoothstep(0, 0.12, progress) * (1 - progress).powi(3)
 }
 
 pub fn Spark.quad(self) -> Quad { Quad.square(@at, @radius) }
 
-// A spark has a hot white core inside a colored halo.
+// A flash has a hot white core inside a colored halo.
 pub fn Spark.color_at(self, uv: Vec2) -> Rgba {
   distance = (uv - 0.5).length() * 2
-  core = exp(-distance * distance * 30)
+  core = exp(-distance * distance * 26)
   halo = exp(-distance * 4) * smoothstep(1, 0.6, distance)
-  (@color * (core * 7 + halo * 1.6) + gray(core * 1.2)).with_alpha(@brightness)
+  heat = gray(@flash.r + @flash.g + @flash.b)
+  ((@flash * 9 + heat * 1.6 + @afterimage * 0.075) * core + @flash * (halo * 2.2)).opaque()
 }
 
 // The faint, wide pool of light that a spark throws on the leaves around it.
-pub fn Spark.pool(self) -> Quad { Quad.square(@at, 30) }
+pub fn Spark.pool(self) -> Quad { Quad.square(@at, 34) }
 
 pub fn Spark.pool_color_at(self, uv: Vec2) -> Rgba {
-  @color.with_alpha(@brightness * 0.16 * smoothstep(0.5, 0, (uv - 0.5).length()).powi(2))
+  (@flash * 0.13 + @afterimage * 0.0015).with_alpha(smoothstep(0.5, 0, (uv - 0.5).length()).powi(2))
 }

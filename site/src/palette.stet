@@ -1,15 +1,15 @@
 // The colors of rhythm, from violet for the slowest to rose for the fastest.
 import shading { Rgb, floor, rgb }
-import ../rules/clock { Tempo }
+import ./rules/clock { Tempo }
 
 // These are six beats a minute apart, starting at 42.
 const spectrum = [
-  rgb(0.3, 0.14, 1),
-  rgb(0.03, 0.5, 1),
-  rgb(0.03, 0.9, 0.42),
-  rgb(0.5, 0.9, 0.04),
-  rgb(1, 0.62, 0.03),
-  rgb(1, 0.33, 0.03),
+  rgb(0.55, 0.16, 1.7),
+  rgb(0.03, 0.55, 1.5),
+  rgb(0.02, 0.8, 0.4),
+  rgb(0.42, 0.72, 0.03),
+  rgb(1, 0.48, 0.02),
+  rgb(1.1, 0.27, 0.02),
   rgb(1, 0.14, 0.1),
   rgb(1, 0.1, 0.32),
   rgb(1, 0.16, 0.7),
