@@ -92,3 +92,24 @@ test "the long exposure colors the slow island blue, and the quickest tree orang
   expect slow.blue > slow.red * 2 and slow.blue > 300
   expect quick.red > quick.green > quick.blue and quick.red > 300
 }
+
+fn touch(tab: BrowserTab, x: Int, y: Int) {
+  tab.point_at(css("canvas"), F64(x) / 2.0, F64(y) / 2.0)
+  tab.pointer_down()
+  tab.pointer_up()
+}
+
+test "the lantern floats to a touch and flashes, and a palm casts a shadow in its light" {
+  set_time_limit(120s)
+  tab = open_river()
+  touch(tab, 334, 374)
+  wait(2s)
+  draw(tab)
+  expect color_at(tab, 334, 374).red > 230 and color_at(tab, 660, 490).red < 150
+  (in_sight, hidden) = (color_at(tab, 350, 420), color_at(tab, 334, 300))
+
+  touch(tab, 334, 374)
+  draw(tab)
+  expect color_at(tab, 350, 420).red > in_sight.red + 40
+  expect color_at(tab, 334, 300).red < hidden.red + 5
+}

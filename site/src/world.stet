@@ -1,6 +1,7 @@
 // One night on the river. There's no drawing here, so all of it can be tested without a GPU.
 import random
 import ./exposure { Exposure }
+import ./lantern { Lantern }
 import ./river/banks { TreeId }
 import ./river/dusk
 import ./rules/clock { ticks_per_second }
@@ -11,6 +12,7 @@ pub type World {
   pub readonly swarm: Swarm,
   pub readonly homes: List<TreeId>,
   pub readonly film: Exposure,
+  pub lantern: Lantern = Lantern(),
   pub readonly now: Int = 0,
 }
 
@@ -33,7 +35,8 @@ pub fn World.step(edit self) {
     @film.record(id, banks.to_place(fly.at), fly.clock.tempo, @now)
   }
 
-  lights = flashed.map(id => @swarm.flies[id].own_flash())
+  var lights = flashed.map(id => @swarm.flies[id].own_flash())
+  if @lantern.tick() is some(light) { lights.push(light) }
   @swarm.show(lights)
 }
 

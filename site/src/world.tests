@@ -12,3 +12,35 @@ test "every tree is full of fireflies, and each of them can see another" {
     expect flies.count(other => sight.can_see(fly.at, other.at, Source.resident.reach, foliage)) > 1
   }
 }
+
+fn tap(edit world: World, times: Int, ticks_apart: Int) {
+  for _ in 0..times {
+    world.lantern.tap()
+    for _ in 0..ticks_apart { world.step() }
+  }
+}
+
+// The middle tempo of a tree's fireflies, in beats a minute.
+fn tempo_of(world: World, tree: TreeId) -> Int {
+  var tempos = List<Int>()
+  for id, fly in world.swarm.flies {
+    if world.homes[id] == tree { tempos.push(fly.clock.tempo) }
+  }
+
+  (tempos.sorted()[tempos.size / 2] + 5) / 10
+}
+
+test "a tree follows taps that speed up gently" {
+  var world = World(1)
+  tap(edit world, 6, 72)
+  for ticks_apart in reverse 50..72 { tap(edit world, 1, ticks_apart) }
+  tap(edit world, 10, 50)
+  expect tempo_of(world, banks.island) == 71
+}
+
+test "a tree is left behind by taps that speed up all at once" {
+  var world = World(1)
+  tap(edit world, 10, 72)
+  tap(edit world, 20, 50)
+  expect tempo_of(world, banks.island) == 49
+}

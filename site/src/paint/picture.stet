@@ -5,8 +5,9 @@ import graphics { Frame, RenderPass, Texture }
 import shading { Camera2d, Rgb, Vec2, black, exp, smoothstep, transparent, vec2 }
 import ../world { World }
 import ./camera { uv_of }
+import ./lamp { Lamp }
 import ./plants
-import ./quads
+import ./quads { Stage }
 import ./sky
 import ./sparks { Spark }
 import ./strokes { Stroke }
@@ -16,21 +17,29 @@ import ./water
 pub type Painter { plants: gpu.Buffer<Stroke> }
 
 // What the passes of one frame share.
-data Shot { view: Camera2d, time: F32, sparks: gpu.Buffer<Spark> }
+data Shot { view: Camera2d, sparks: gpu.Buffer<Spark>, lamps: gpu.Buffer<Lamp> }
 
 pub fn Painter.new() -> Painter { Painter { plants: gpu.Buffer.of(plants.grow()) } }
 
 pub fn Painter.draw(self, canvas: HTMLCanvasElement, world: World) {
   var frame = Frame.new(canvas)
+  (view, time) = (camera.framing(F32(frame.width) / F32(frame.height)), world.seconds())
   shot = Shot {
-    view: camera.framing(F32(frame.width) / F32(frame.height)),
-    time: world.seconds(),
+    view,
     sparks: gpu.Buffer.of(sparks.gather(world)),
+    lamps: gpu.Buffer.of([Lamp.of(world.lantern, time)]),
   }
 
   light = layer(edit frame, shot, 6, (edit pass) => draw_light(edit pass, shot))
-  mirror = layer(edit frame, shot, 2, (edit pass) => @draw_mirror(edit pass, shot, light))
-  scene = layer(edit frame, shot, 1, (edit pass) => @draw_scene(edit pass, shot, light, mirror))
+  mirror = layer(edit frame, shot, 2, (edit pass) => {
+    @draw_figures(edit pass, shot, Stage { time, light, is_mirrored: true })
+  })
+
+  scene = layer(edit frame, shot, 1, (edit pass) => {
+    pass.fill(pixel => backdrop(pixel.position_2d(), time, view, mirror))
+    @draw_figures(edit pass, shot, Stage { time, light, is_mirrored: false })
+  })
+
   frame.render_to_screen(black, (edit pass) => pass.fill(pixel => {
     haze = light.sample(pixel.uv).rgb() * 0.035
     develop(scene.sample(pixel.uv).rgb() + haze, pixel.uv)
@@ -51,48 +60,21 @@ fn draw_light(edit pass: RenderPass, shot: Shot) {
   quads.draw(
     edit pass,
     shot.sparks,
-    :add,
-    spark => spark.pool(),
-    (spot, spark) => spark.pool_color_at(spot.uv),
+    spark => (spark.pool(), none),
+    (spot, spark) => spark.light_at(spot.uv).with_alpha(0),
+  )
+  quads.draw(
+    edit pass,
+    shot.lamps,
+    lamp => (lamp.pool(), none),
+    (spot, lamp) => lamp.light_at(spot.at).with_alpha(0),
   )
 }
 
-// Everything that stands in the river, upside down.
-fn Painter.draw_mirror(self, edit pass: RenderPass, shot: Shot, light: Texture) {
-  (view, time) = (shot.view, shot.time)
-  quads.draw(
-    edit pass,
-    @plants,
-    :alpha,
-    stroke => water.mirror(stroke.quad(time), stroke.waterline),
-    (spot, stroke) => stroke.color_at(spot.uv, light.sample(uv_of(view, stroke.base)).rgb()),
-  )
-  quads.draw(
-    edit pass,
-    shot.sparks,
-    :add,
-    spark => water.mirror(spark.quad(), spark.waterline),
-    (spot, spark) => spark.color_at(spot.uv),
-  )
-}
-
-fn Painter.draw_scene(self, edit pass: RenderPass, shot: Shot, light: Texture, mirror: Texture) {
-  (view, time) = (shot.view, shot.time)
-  pass.fill(pixel => backdrop(pixel.position_2d(), time, view, mirror))
-  quads.draw(
-    edit pass,
-    @plants,
-    :alpha,
-    stroke => stroke.quad(time),
-    (spot, stroke) => stroke.color_at(spot.uv, light.sample(uv_of(view, spot.at)).rgb()),
-  )
-  quads.draw(
-    edit pass,
-    shot.sparks,
-    :add,
-    spark => spark.quad(),
-    (spot, spark) => spark.color_at(spot.uv),
-  )
+fn Painter.draw_figures(self, edit pass: RenderPass, shot: Shot, stage: Stage) {
+  quads.draw_figures(edit pass, @plants, stage)
+  quads.draw_figures(edit pass, shot.sparks, stage)
+  quads.draw_figures(edit pass, shot.lamps, stage)
 }
 
 fn backdrop(at: Vec2, time: F32, view: Camera2d, mirror: Texture) -> Rgb {

@@ -3,6 +3,7 @@ import shading { Quad, Rgb, Rgba, Vec2, exp, gray, random, smoothstep }
 import ../palette
 import ../river/banks
 import ../world { World }
+import ./quads { Figure, Spot }
 
 // A flash is a single tick to the rules, but takes this many to fade from the eye.
 const glow_ticks = 30
@@ -32,20 +33,24 @@ pub fn brightness(age: Int) -> F32 {
   smoothstep(0, 0.12, progress) * (1 - progress).powi(3)
 }
 
-pub fn Spark.quad(self) -> Quad { Quad.square(@at, @radius) }
+pub Spark is Figure {
+  fn quad(self, _time: F32) -> Quad { Quad.square(@at, @radius) }
 
-// A flash has a hot white core inside a colored halo.
-pub fn Spark.color_at(self, uv: Vec2) -> Rgba {
-  distance = (uv - 0.5).length() * 2
-  core = exp(-distance * distance * 26)
-  halo = exp(-distance * 4) * smoothstep(1, 0.6, distance)
-  heat = gray(@flash.r + @flash.g + @flash.b)
-  ((@flash * 9 + heat * 1.6 + @afterimage * 0.075) * core + @flash * (halo * 2.2)).opaque()
+  fn mirror_line(self) -> F32 { @waterline }
+
+  // A flash has a hot white core inside a colored halo.
+  fn color_at(self, spot: Spot, _light: Rgb) -> Rgba {
+    distance = (spot.uv - 0.5).length() * 2
+    core = exp(-distance * distance * 26)
+    halo = exp(-distance * 4) * smoothstep(1, 0.6, distance)
+    heat = gray(@flash.r + @flash.g + @flash.b)
+    ((@flash * 9 + heat * 1.6 + @afterimage * 0.075) * core + @flash * (halo * 2.2)).with_alpha(0)
+  }
 }
 
 // The faint, wide pool of light that a spark throws on the leaves around it.
 pub fn Spark.pool(self) -> Quad { Quad.square(@at, 34) }
 
-pub fn Spark.pool_color_at(self, uv: Vec2) -> Rgba {
-  (@flash * 0.13 + @afterimage * 0.0015).with_alpha(smoothstep(0.5, 0, (uv - 0.5).length()).powi(2))
+pub fn Spark.light_at(self, uv: Vec2) -> Rgb {
+  (@flash * 0.13 + @afterimage * 0.0015) * smoothstep(0.5, 0, (uv - 0.5).length()).powi(2)
 }

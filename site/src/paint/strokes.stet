@@ -1,5 +1,6 @@
 // Every plant is made of brush strokes, each of which is a leaf or a length of wood.
 import shading { Quad, Rgb, Rgba, Vec2, abs, mix, saturate, sin, smoothstep, vec2 }
+import ./quads { Figure, Spot }
 
 pub type Shape = leaf | wood
 
@@ -17,23 +18,24 @@ pub data Stroke {
   waterline: F32,
 }
 
-pub fn Stroke.quad(self, time: F32) -> Quad {
-  if @shape == :wood { return Quad.stroke(@base, @tip, @width + 1) }
-  gust = sin(time * 0.9 - @base.x * 0.012) * sin(time * 2.1 + @base.y * 0.3)
-  half = (@tip + vec2(gust * 1.3, 0) - @base) / 2
-  Quad {
-    center: @base + half,
-    across: half,
-    down: half.perpendicular().normalize_or_zero() * @width,
+pub Stroke is Figure {
+  fn quad(self, time: F32) -> Quad {
+    if @shape == :wood { return Quad.stroke(@base, @tip, @width + 1) }
+    gust = sin(time * 0.9 - @base.x * 0.012) * sin(time * 2.1 + @base.y * 0.3)
+    half = (@tip + vec2(gust * 1.3, 0) - @base) / 2
+    down = half.perpendicular().normalize_or_zero() * @width
+    Quad { center: @base + half, across: half, down }
   }
-}
 
-pub fn Stroke.color_at(self, uv: Vec2, light: Rgb) -> Rgba {
-  inside = if @shape == :wood { @depth_in_wood(uv) } else { @depth_in_leaf(uv) }
+  fn mirror_line(self) -> F32 { @waterline }
 
-  // A leaf is folded along its rib, so one half catches more light than the other.
-  fold = mix(0.7, 1.2, smoothstep(0.4, 0.6, uv.y))
-  (@color + light * (@gloss * fold)).with_alpha(smoothstep(0, 0.8, inside))
+  fn color_at(self, spot: Spot, light: Rgb) -> Rgba {
+    inside = if @shape == :wood { @depth_in_wood(spot.uv) } else { @depth_in_leaf(spot.uv) }
+
+    // A leaf is folded along its rib, so one half catches more light than the other.
+    fold = mix(0.7, 1.2, smoothstep(0.4, 0.6, spot.uv.y))
+    (@color + light * (@gloss * fold)).opaque() * smoothstep(0, 0.8, inside)
+  }
 }
 
 fn Stroke.depth_in_leaf(self, uv: Vec2) -> F32 {

@@ -1,5 +1,5 @@
 // The river's surface.
-import shading { Quad, Rgb, Vec2, exp, ln, noise, rgb, smoothstep, vec2 }
+import shading { Rgb, Vec2, exp, ln, noise, rgb, smoothstep, vec2 }
 import ./sky
 
 // How far the ripples move a reflection here. They look larger as they come nearer.
@@ -31,11 +31,4 @@ fn moon_path(at: Vec2, bend: Vec2, time: F32) -> Rgb {
     noise((at + bend * vec2(2, 0.15)) / vec2(15, 1.9) + vec2(0, -time * 2)),
   )
   sky.moonlight * (path * (glint * 0.4 + 0.006) * exp(-((depth - 300) / 170).powi(2)))
-}
-
-// Where a quad's reflection lies, if the water is still.
-pub fn mirror(quad: Quad, waterline: F32) -> Quad {
-  flip = vec2(1, -1)
-  center = vec2(quad.center.x, 2 * waterline - quad.center.y)
-  Quad { center, across: quad.across * flip, down: quad.down * flip }
 }

@@ -1,0 +1,36 @@
+fn tap_after(edit lantern: Lantern, ticks: Int) -> Flash {
+  for _ in 1..ticks { expect lantern.tick() is none }
+  lantern.tap()
+  lantern.tick() else panic("a tap should flash")
+}
+
+test "it takes two taps to make a tempo" {
+  var lantern = Lantern()
+  expect tap_after(edit lantern, 60).tempo is none
+  expect tap_after(edit lantern, 60).tempo == 594
+  expect lantern.tempo == 600
+}
+
+test "an uneven tap counts for a third, and a very different one starts a new tempo" {
+  var lantern = Lantern()
+  for ticks in [1, 60, 54] { _ = tap_after(edit lantern, ticks) }
+  expect lantern.tempo == 622
+  _ = tap_after(edit lantern, 30)
+  expect lantern.tempo == 1200
+}
+
+test "a tap that comes much too soon or too late flashes, but teaches nothing" {
+  var lantern = Lantern()
+  for ticks in [1, 60] { _ = tap_after(edit lantern, ticks) }
+  expect tap_after(edit lantern, each(1, 23, 121)).tempo is none
+  expect lantern.tempo == 600
+}
+
+test "it floats to where it's sent, and stops at the edge of the map" {
+  var lantern = Lantern()
+  lantern.carry_to(vec2(5000, -40))
+  _ = lantern.tick()
+  expect 6 < (lantern.at - start).length() < 8
+  for _ in 0..300 { _ = lantern.tick() }
+  expect (lantern.at - vec2(1580, 30)).length() < 1
+}

@@ -1,0 +1,78 @@
+// How the lantern looks: a paper globe, and the light that it throws as far as fireflies can see
+// it.
+import shading { Quad, Rgb, Rgba, Vec2, abs, cos, exp, rgb, saturate, sin, smoothstep, sqrt, vec2 }
+import ../lantern { Lantern }
+import ../river/banks
+import ../rules/flash { Source }
+import ./quads { Figure, Spot }
+import ./sky
+import ./sparks
+
+const reach = F32(Source.lantern.reach)
+const flame = rgb(1, 0.42, 0.1)
+
+data Disc { center: Vec2, radius: F32 }
+
+const thickets: List<Disc> = banks.foliage()
+  .map(thicket => Disc { center: banks.to_place(thicket.center), radius: F32(thicket.radius) })
+
+pub data Lamp { at: Vec2, flash: F32, sway: F32 }
+
+pub fn Lamp.of(lantern: Lantern, time: F32) -> Lamp {
+  Lamp { at: lantern.at, flash: sparks.brightness(lantern.age + 2), sway: sin(time * 1.3) * 0.07 }
+}
+
+pub Lamp is Figure {
+  fn quad(self, _time: F32) -> Quad { @pool() }
+
+  // It hangs low over the river, or high over the far shore.
+  fn mirror_line(self) -> F32 { max(@at.y * 0.8 + 210, sky.shore_at(@at.x) + 30) }
+
+  fn color_at(self, spot: Spot, _light: Rgb) -> Rgba {
+    @over((@light_at(spot.at) * 0.55).with_alpha(0), spot.at)
+  }
+}
+
+pub fn Lamp.pool(self) -> Quad { Quad.square(@at, reach + 2) }
+
+// Its light ends where its reach does, and foliage casts shadows in it.
+pub fn Lamp.light_at(self, at: Vec2) -> Rgb {
+  distance = (at - @at).length()
+  steady = exp(-distance / 20) * 0.7 + 0.012
+  flashing = (exp(-distance / 32) * 2 + 0.07) * @flash
+  flame * ((steady + flashing) * smoothstep(reach + 2, reach - 30, distance) * @clearance(at))
+}
+
+fn Lamp.clearance(self, at: Vec2) -> F32 {
+  ray = at - @at
+  var clear: F32 = 1
+  for thicket in thickets {
+    offset = thicket.center - @at
+    miss = offset - ray * saturate(offset.dot(ray) / (ray.length_squared() + 0.01))
+    clear *= smoothstep(-1, 1, miss.length() - thicket.radius)
+  }
+
+  clear
+}
+
+fn Lamp.over(self, behind: Rgba, at: Vec2) -> Rgba {
+  on_lamp = (at - @at).rotate(vec2(1, @sway)) / (1 + @flash * 0.15)
+  globe = smoothstep(1, 0.94, (on_lamp / vec2(15, 17)).length())
+  caps = smoothstep(7, 6, abs(on_lamp.x)) * smoothstep(2.8, 1.8, abs(abs(on_lamp.y) - 16.5))
+  handle =
+    smoothstep(1.2, 0.4, abs((on_lamp + vec2(0, 19)).length() - 5)) * saturate(-18 - on_lamp.y)
+  tassel =
+    smoothstep(0.5, -0.5, abs(on_lamp.x) - (on_lamp.y - 16) * 0.13) * smoothstep(34, 30, on_lamp.y)
+
+  behind
+    .mix(rgb(0.6, 0.04, 0.02).opaque(), tassel)
+    .mix(@paper(on_lamp).opaque(), globe)
+    .mix(rgb(0.05, 0.014, 0.006).opaque(), max(caps, handle))
+}
+
+fn Lamp.paper(self, on_lamp: Vec2) -> Rgb {
+  around = on_lamp.x / sqrt(max(1 - (on_lamp.y / 18).powi(2), 0.05))
+  ribs = 1 - smoothstep(0.6, 1, cos(around * 1.05)) * 0.4
+  candle = exp(-(on_lamp - vec2(0, 3)).length_squared() / 80)
+  (rgb(0.9, 0.13, 0.02) + rgb(3, 1.6, 0.4) * candle) * (ribs * (1 + @flash * 8))
+}
