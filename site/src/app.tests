@@ -1,5 +1,6 @@
 import test_tabs { BrowserTab, css, open_blank_tab, wait }
 import ./river/banks
+import ./river/crossings
 
 with test_tabs
 
@@ -112,4 +113,29 @@ test "the lantern floats to a touch and flashes, and a palm casts a shadow in it
   draw(tab)
   expect color_at(tab, 350, 420).red > in_sight.red + 40
   expect color_at(tab, 334, 300).red < hidden.red + 5
+}
+
+// The world that a tab is showing, if nobody has touched it, after this wait and a `draw`.
+fn world_after(time: Duration) -> World {
+  var world = World(1)
+  for _ in 0..(time + 300ms).ms() * 60 / 1000 { world.step() }
+  world
+}
+
+fn light_at(tab: BrowserTab, place: Vec2) -> Int {
+  color = color_at(tab, banks.to_point(place).x, banks.to_point(place).y)
+  max(color.red, max(color.green, color.blue))
+}
+
+test "a wanderer crosses the water, and leaves a trail" {
+  set_time_limit(120s)
+  tab = open_river()
+  wait(6s)
+  draw(tab)
+  (world, crossing) = (world_after(6s), crossings.all[3])
+  expect light_at(tab, crossing.place_at(world.now) - vec2(0, 2)) > 120
+  expect light_at(tab, crossing.place_at(world.now) + vec2(0, 20)) < 100
+
+  trail = world.film.trails.filter(mark => world.haunts[mark.id] == :wandering(crossing))
+  expect trail.last() is some(dash) and light_at(tab, dash.from.mix(dash.at, 0.2)) > 120
 }

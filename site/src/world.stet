@@ -1,41 +1,63 @@
 // One night on the river. There's no drawing here, so all of it can be tested without a GPU.
-import random
+import shading { Vec2 }
 import ./exposure { Exposure }
 import ./lantern { Lantern }
-import ./river/banks { TreeId }
+import ./river/banks
+import ./river/crossings
 import ./river/dusk
+import ./river/haunt { Haunt }
 import ./rules/clock { ticks_per_second }
-import ./rules/firefly { Firefly }
+import ./rules/flash { Flash }
 import ./rules/swarm { Swarm }
 
+// `haunts` and `places` have an entry for each of the swarm's fireflies, and the wanderers come
+// last. The swarm knows the same places, rounded to whole numbers.
 pub type World {
   pub readonly swarm: Swarm,
-  pub readonly homes: List<TreeId>,
+  pub readonly haunts: List<Haunt>,
+  places: List<Vec2>,
   pub readonly film: Exposure,
   pub lantern: Lantern = Lantern(),
   pub readonly now: Int = 0,
 }
 
 pub fn World.new(seed: Int) -> World {
-  var rng = random.new(seed), flies = List<Firefly>(), homes = List<TreeId>()
-  tempos = dusk.wild_tempos(edit rng)
-  for id, home in banks.trees {
-    flies.append(dusk.settle(home, tempos[id], edit rng))
-    homes.grow_by(flies.size - homes.size, id)
+  settlers = dusk.settlers(seed)
+  places = settlers.map(settler => settler.haunt.place_at(0))
+  World {
+    swarm: Swarm(settlers.map(settler => settler.firefly), banks.foliage()),
+    haunts: settlers.map(settler => settler.haunt),
+    film: Exposure(places),
+    places,
   }
-
-  World { homes, film: Exposure(flies.size), swarm: Swarm(flies, banks.foliage()) }
 }
 
 pub fn World.step(edit self) {
   @now += 1
-  flashed = @swarm.tick()
-  for id in flashed {
-    fly = @swarm.flies[id]
-    @film.record(id, banks.to_place(fly.at), fly.clock.tempo, @now)
+  @wander()
+  @exchange_flashes()
+  if @now % ticks_per_second == 0 { @film.drop_faded(@now) }
+}
+
+fn World.wander(edit self) {
+  for id in @haunts.size - crossings.all.size..@haunts.size {
+    @fly_to(id, @haunts[id].place_at(@now))
+  }
+}
+
+fn World.fly_to(edit self, id: Size, place: Vec2) {
+  @places[id] = place
+  @swarm.move(id, banks.to_point(place))
+  @film.follow(id, place, @now)
+}
+
+fn World.exchange_flashes(edit self) {
+  var lights = List<Flash>()
+  for id in @swarm.tick() {
+    lights.push(@swarm.flies[id].own_flash())
+    @film.record(id, @places[id], @swarm.flies[id].clock.tempo, @now)
   }
 
-  var lights = flashed.map(id => @swarm.flies[id].own_flash())
   if @lantern.tick() is some(light) { lights.push(light) }
   @swarm.show(lights)
 }

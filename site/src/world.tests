@@ -21,10 +21,10 @@ fn tap(edit world: World, times: Int, ticks_apart: Int) {
 }
 
 // The middle tempo of a tree's fireflies, in beats a minute.
-fn tempo_of(world: World, tree: TreeId) -> Int {
+fn tempo_of(world: World, tree: banks.TreeId) -> Int {
   var tempos = List<Int>()
   for id, fly in world.swarm.flies {
-    if world.homes[id] == tree { tempos.push(fly.clock.tempo) }
+    if world.haunts[id] is :perch(home, _) and home == tree { tempos.push(fly.clock.tempo) }
   }
 
   (tempos.sorted()[tempos.size / 2] + 5) / 10
@@ -43,4 +43,18 @@ test "a tree is left behind by taps that speed up all at once" {
   tap(edit world, 10, 72)
   tap(edit world, 20, 50)
   expect tempo_of(world, banks.island) == 49
+}
+
+test "the beat crosses open water with the wanderers, and not without them" {
+  has_wanderers = each(true, false)
+  var world = World(1)
+  for tick in 0..40 * 60 {
+    if tick % 69 == 0 { world.lantern.tap() }
+    world.now += 1
+    if has_wanderers { world.wander() }
+    world.exchange_flashes()
+  }
+
+  expect tempo_of(world, banks.island) == 52
+  expect tempo_of(world, 7) == (if has_wanderers { 52 } else { 54 })
 }

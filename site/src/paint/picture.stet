@@ -11,13 +11,21 @@ import ./quads { Stage }
 import ./sky
 import ./sparks { Spark }
 import ./strokes { Stroke }
+import ./trails { Dash }
 import ./water
+import ./wings { Wings }
 
 // What lasts from one frame to the next.
 pub type Painter { plants: gpu.Buffer<Stroke> }
 
 // What the passes of one frame share.
-data Shot { view: Camera2d, sparks: gpu.Buffer<Spark>, lamps: gpu.Buffer<Lamp> }
+data Shot {
+  view: Camera2d,
+  sparks: gpu.Buffer<Spark>,
+  dashes: gpu.Buffer<Dash>,
+  wings: gpu.Buffer<Wings>,
+  lamps: gpu.Buffer<Lamp>,
+}
 
 pub fn Painter.new() -> Painter { Painter { plants: gpu.Buffer.of(plants.grow()) } }
 
@@ -27,6 +35,8 @@ pub fn Painter.draw(self, canvas: HTMLCanvasElement, world: World) {
   shot = Shot {
     view,
     sparks: gpu.Buffer.of(sparks.gather(world)),
+    dashes: gpu.Buffer.of(trails.gather(world)),
+    wings: gpu.Buffer.of(wings.gather(world.now)),
     lamps: gpu.Buffer.of([Lamp.of(world.lantern, time)]),
   }
 
@@ -73,6 +83,8 @@ fn draw_light(edit pass: RenderPass, shot: Shot) {
 
 fn Painter.draw_figures(self, edit pass: RenderPass, shot: Shot, stage: Stage) {
   quads.draw_figures(edit pass, @plants, stage)
+  quads.draw_figures(edit pass, shot.dashes, stage)
+  quads.draw_figures(edit pass, shot.wings, stage)
   quads.draw_figures(edit pass, shot.sparks, stage)
   quads.draw_figures(edit pass, shot.lamps, stage)
 }

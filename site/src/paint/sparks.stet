@@ -1,12 +1,9 @@
 // The fireflies' lights: each flash as it happens, and what it leaves on the long exposure.
-import shading { Quad, Rgb, Rgba, Vec2, exp, gray, random, smoothstep }
+import shading { Quad, Rgb, Rgba, Vec2, black, exp, gray, random, smoothstep }
+import ../exposure { glow_ticks }
 import ../palette
-import ../river/banks
 import ../world { World }
 import ./quads { Figure, Spot }
-
-// A flash is a single tick to the rules, but takes this many to fade from the eye.
-const glow_ticks = 30
 
 pub data Spark { at: Vec2, flash: Rgb, afterimage: Rgb, radius: F32, waterline: F32 }
 
@@ -16,12 +13,13 @@ pub fn gather(world: World) -> List<Spark> {
 
 fn of_firefly(world: World, id: Size) -> Spark {
   (fly, mark) = (world.swarm.flies[id], world.film.latest[id])
-  waterline = banks.trees[world.homes[id]].foot.y
+  waterline = world.haunts[id].waterline_at(world.now)
+  size = if fly.source == :wanderer { 17 } else { 3.4 + random(id).powi(3) * 5 }
   Spark {
     at: mark.at,
     flash: palette.color_of(fly.clock.tempo) * brightness(world.now - mark.made_at),
-    afterimage: mark.light_at(world.now),
-    radius: (3.4 + random(id).powi(3) * 5) * (0.5 + waterline / 1000),
+    afterimage: if mark.from == mark.at { mark.light_at(world.now) } else { black },
+    radius: size * (0.5 + waterline / 1000),
     waterline,
   }
 }

@@ -1,0 +1,65 @@
+// The dashes that flying fireflies leave on the long exposure.
+import shading { Quad, Rgb, Rgba, Vec2, exp, rgb, saturate }
+import ../exposure { Mark }
+import ../river/crossings { Crossing }
+import ../world { World }
+import ./quads { Figure, Spot }
+
+const thread_pieces = 70
+const ticks_per_piece = 5
+
+// `taper` is how much of its light and width a dash loses by its end, from 0 to 1.
+pub data Dash { from: Vec2, to: Vec2, light: Rgb, width: F32, taper: F32, waterline: F32 }
+
+pub fn gather(world: World) -> List<Dash> {
+  var dashes = world.film.trails.map(mark => dash_of(mark, world))
+  for mark in world.film.latest {
+    if mark.from != mark.at { dashes.push(dash_of(mark, world)) }
+  }
+
+  for crossing in crossings.all { add_thread(edit dashes, crossing, world.now) }
+
+  dashes
+}
+
+// The moonlight on a wanderer's wings draws a faint thread, on which its flashes are strung.
+fn add_thread(edit dashes: List<Dash>, crossing: Crossing, now: Int) {
+  for k in 0..min(thread_pieces, now / ticks_per_piece) {
+    then = now - k * ticks_per_piece
+    dashes.push(Dash {
+      from: crossing.place_at(then - ticks_per_piece),
+      to: crossing.place_at(then),
+      light: rgb(0.1, 0.11, 0.15) * (1 - F32(k) / thread_pieces).powi(2),
+      width: 0.7,
+      taper: 0,
+      waterline: crossing.waterline_at(then),
+    })
+  }
+}
+
+fn dash_of(mark: Mark, world: World) -> Dash {
+  haunt = world.haunts[mark.id]
+  is_bold = haunt is :wandering(_)
+  Dash {
+    from: mark.from,
+    to: mark.at,
+    light: mark.light_at(world.now) * (if is_bold { 2.4 } else { 0.3 }),
+    width: if is_bold { 2 } else { 1 },
+    taper: 0.85,
+    waterline: haunt.waterline_at(mark.made_at),
+  }
+}
+
+pub Dash is Figure {
+  fn quad(self, _time: F32) -> Quad { Quad.stroke(@from, @to, @width * 2.5) }
+
+  fn mirror_line(self) -> F32 { @waterline }
+
+  fn color_at(self, spot: Spot, _light: Rgb) -> Rgba {
+    line = @to - @from
+    along = saturate((spot.at - @from).dot(line) / (line.length_squared() + 0.01))
+    strength = 1 - along * @taper
+    aside = (spot.at - @from - line * along).length() / (@width * strength)
+    (@light * (exp(-aside * aside) * strength * strength)).with_alpha(0)
+  }
+}
