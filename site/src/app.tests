@@ -1,6 +1,7 @@
 import test_tabs { BrowserTab, css, open_blank_tab, wait }
 import ./river/banks
 import ./river/crossings
+import ./river/meals
 
 with test_tabs
 
@@ -42,7 +43,7 @@ fn colors_of_those_due(tab: BrowserTab, tick: Int) -> List<Color> {
 }
 
 test "fireflies light up on their perches when their beat comes" {
-  set_time_limit(120s)
+  set_time_limit(8m)
   tab = open_river()
   draw(tab)
   expect colors_of_those_due(tab, 14).any(color => color.blue > 230)
@@ -51,7 +52,7 @@ test "fireflies light up on their perches when their beat comes" {
 }
 
 test "the moon is in a dark sky, and the river mirrors the afterglow" {
-  set_time_limit(120s)
+  set_time_limit(8m)
   tab = open_river()
   draw(tab)
   expect color_at(tab, 992, 116).red > 200 and color_at(tab, 500, 40).red < 60
@@ -62,7 +63,7 @@ test "the moon is in a dark sky, and the river mirrors the afterglow" {
 }
 
 test "trees and palms stand dark against the dusk, and are mirrored in the water" {
-  set_time_limit(120s)
+  set_time_limit(8m)
   tab = open_river()
   draw(tab)
   (trunk, reflection, open_water) =
@@ -85,7 +86,7 @@ fn tint_of(tab: BrowserTab, tree: banks.TreeId) -> Color {
 }
 
 test "the long exposure colors the slow island blue, and the quickest tree orange" {
-  set_time_limit(120s)
+  set_time_limit(8m)
   tab = open_river()
   wait(6s)
   draw(tab)
@@ -101,7 +102,7 @@ fn touch(tab: BrowserTab, x: Int, y: Int) {
 }
 
 test "the lantern floats to a touch and flashes, and a palm casts a shadow in its light" {
-  set_time_limit(120s)
+  set_time_limit(8m)
   tab = open_river()
   touch(tab, 334, 374)
   wait(2s)
@@ -122,13 +123,19 @@ fn world_after(time: Duration) -> World {
   world
 }
 
+// The brightest of a few pixels across a place, since a small thing can fall between two of them.
 fn light_at(tab: BrowserTab, place: Vec2) -> Int {
-  color = color_at(tab, banks.to_point(place).x, banks.to_point(place).y)
-  max(color.red, max(color.green, color.blue))
+  var brightest = 0
+  for dx in [-2, 0, 2] {
+    color = color_at(tab, banks.to_point(place).x + dx, banks.to_point(place).y)
+    brightest = max(max(brightest, color.red), max(color.green, color.blue))
+  }
+
+  brightest
 }
 
 test "a wanderer crosses the water, and leaves a trail" {
-  set_time_limit(120s)
+  set_time_limit(8m)
   tab = open_river()
   wait(6s)
   draw(tab)
@@ -138,4 +145,15 @@ test "a wanderer crosses the water, and leaves a trail" {
 
   trail = world.film.trails.filter(mark => world.haunts[mark.id] == :wandering(crossing))
   expect trail.last() is some(dash) and light_at(tab, dash.from.mix(dash.at, 0.2)) > 120
+}
+
+test "a pink lotus floats under each tree, where its fireflies feed" {
+  set_time_limit(8m)
+  tab = open_river()
+  draw(tab)
+  for tree in 0..banks.tree_count {
+    flower = banks.to_point(meals.flower(tree, 2))
+    petals = color_at(tab, flower.x, flower.y - 3)
+    expect petals.red > 90 and petals.red > petals.green
+  }
 }

@@ -6,9 +6,13 @@ import ./river/banks
 import ./river/crossings
 import ./river/dusk
 import ./river/haunt { Haunt }
+import ./river/meals { Meal }
 import ./rules/clock { ticks_per_second }
 import ./rules/flash { Flash }
 import ./rules/swarm { Swarm }
+
+// Each firefly thinks of food once in this many ticks.
+const hunger_period = 12 * ticks_per_second
 
 // `haunts` and `places` have an entry for each of the swarm's fireflies, and the wanderers come
 // last. The swarm knows the same places, rounded to whole numbers.
@@ -16,6 +20,7 @@ pub type World {
   pub readonly swarm: Swarm,
   pub readonly haunts: List<Haunt>,
   places: List<Vec2>,
+  outings: Map<Size, Meal> = Map(),
   pub readonly film: Exposure,
   pub lantern: Lantern = Lantern(),
   pub readonly now: Int = 0,
@@ -35,13 +40,32 @@ pub fn World.new(seed: Int) -> World {
 pub fn World.step(edit self) {
   @now += 1
   @wander()
+  @send_out_the_hungry()
+  @forage()
   @exchange_flashes()
   if @now % ticks_per_second == 0 { @film.drop_faded(@now) }
 }
 
 fn World.wander(edit self) {
   for id in @haunts.size - crossings.all.size..@haunts.size {
-    @fly_to(id, @haunts[id].place_at(@now))
+    if not @outings.has(id) { @fly_to(id, @haunts[id].place_at(@now)) }
+  }
+}
+
+fn World.send_out_the_hungry(edit self) {
+  for id in @now % hunger_period..@haunts.size by hunger_period {
+    if meals.wants_one(@swarm.flies[id], id) and not @outings.has(id) {
+      @outings[id] = Meal(id, @haunts[id], @now)
+    }
+  }
+}
+
+fn World.forage(edit self) {
+  for id in @outings.keys() {
+    meal = @outings[id]
+    @fly_to(id, meal.place_at(@now, id, @haunts[id].place_at(@now)))
+    if @now == meal.eaten_at() { @swarm.feed(id) }
+    if @now == meal.home_at() { _ = @outings.swap_remove(id) }
   }
 }
 

@@ -58,3 +58,20 @@ test "the beat crosses open water with the wanderers, and not without them" {
   expect tempo_of(world, banks.island) == 52
   expect tempo_of(world, 7) == (if has_wanderers { 52 } else { 54 })
 }
+
+test "a firefly only gains energy at a flower, and ends up back on its perch" {
+  var world = World(1), meals_eaten = 0
+  for _ in 0..20 * 60 {
+    before = world.swarm.flies.map(fly => fly.energy)
+    world.step()
+    for id, fly in world.swarm.flies {
+      :perch(tree, perch) = world.haunts[id] else continue
+      if not world.outings.has(id) { expect fly.at == banks.to_point(perch) }
+      if fly.energy <= before[id] { continue }
+      meals_eaten += 1
+      expect sight.is_within(fly.at, banks.to_point(meals.flower(tree, id % 6)), 8)
+    }
+  }
+
+  expect meals_eaten > 100
+}

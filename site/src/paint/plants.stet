@@ -1,8 +1,9 @@
-// Grows the mangroves, ferns and palms out of strokes. This is done once, when the page opens.
+// Grows the mangroves, ferns, palms and flowers out of strokes.
 import math { pi, tau }
 import random { Rng }
 import shading { Rgb, Vec2, direction, mix, rgb, saturate, smoothstep, sqrt, vec2 }
 import ../river/banks
+import ../river/meals
 import ../river/tree { Bough, Tree, bough_shape }
 import ../rules/sight { Thicket }
 import ./sky
@@ -17,7 +18,11 @@ type Garden { strokes: List<Stroke> = [], rng: Rng, waterline: F32 = 0 }
 // The strokes are listed from far to near.
 pub fn grow() -> List<Stroke> {
   var garden = Garden { rng: random.new(7) }
-  for mangrove in banks.trees { garden.add_mangrove(mangrove) }
+  for id, mangrove in banks.trees {
+    garden.add_mangrove(mangrove)
+    for number in 0..meals.flowers_per_tree { garden.add_lotus(meals.flower(id, number)) }
+  }
+
   for palm in banks.palms { garden.add_palm(palm) }
   garden.strokes
 }
@@ -102,6 +107,21 @@ fn Garden.add_mudbank(edit self, middle: Vec2, reach: F32) {
       span = direction(@between(-0.6, 0.6) - pi / 2) * (height * @between(0.5, 1))
       @add_leaf(tuft + vec2(span.x * 0.3, 0), span, 0.045, shadow, 0.3)
     }
+  }
+}
+
+// The outer petals are pink, and the inner ones are nearly white.
+fn Garden.add_lotus(edit self, at: Vec2) {
+  @waterline = at.y + 1
+  size = (at.y - 200) * 0.026
+  for side in [-1, 1] {
+    pad = vec2(F32(side) * size * @between(1.5, 2.3), @between(-1, 3))
+    @add_leaf(at + vec2(0, 1), pad, 0.11, rgb(0.004, 0.028, 0.022), 0.3)
+  }
+
+  for petal in [-3, 3, -2, 2, -1, 1, 0] {
+    color = rgb(0.5, 0.3, 0.42).mix(rgb(0.2, 0.035, 0.12), F32(petal.abs()) / 3)
+    @add_leaf(at, direction(F32(petal) * 0.41 - pi / 2) * size, 0.22, color, 0.7)
   }
 }
 

@@ -37,16 +37,21 @@ fn add_thread(edit dashes: List<Dash>, crossing: Crossing, now: Int) {
   }
 }
 
+// A wanderer's flash is bright enough to leave a streak. Of any other, only the peak shows.
 fn dash_of(mark: Mark, world: World) -> Dash {
   haunt = world.haunts[mark.id]
-  is_bold = haunt is :wandering(_)
-  Dash {
-    from: mark.from,
-    to: mark.at,
-    light: mark.light_at(world.now) * (if is_bold { 2.4 } else { 0.3 }),
-    width: if is_bold { 2 } else { 1 },
-    taper: 0.85,
-    waterline: haunt.waterline_at(mark.made_at),
+  (from, light, waterline) = (mark.from, mark.light_at(world.now), haunt.waterline_at(mark.made_at))
+  if haunt is :wandering(_) {
+    Dash { from, to: mark.at, light: light * 2.4, width: 2, taper: 0.85, waterline }
+  } else {
+    Dash {
+      from,
+      to: from.mix(mark.at, 0.12),
+      light: light * 0.45,
+      width: 1.3,
+      taper: 0.4,
+      waterline,
+    }
   }
 }
 

@@ -14,11 +14,11 @@ pub const trees: [Tree; tree_count] = [
   Tree { crown: vec2(935, 300), spread: vec2(78, 58), foot: vec2(950, 410) },
   Tree { crown: vec2(462, 280), spread: vec2(124, 94), foot: vec2(440, 452) },
   Tree { crown: vec2(1135, 285), spread: vec2(116, 88), foot: vec2(1155, 450) },
-  Tree { crown: vec2(165, 300), spread: vec2(158, 118), foot: vec2(135, 515) },
-  Tree { crown: vec2(1432, 280), spread: vec2(160, 126), foot: vec2(1465, 515) },
+  Tree { crown: vec2(165, 300), spread: vec2(158, 118), foot: vec2(135, 500) },
+  Tree { crown: vec2(1432, 280), spread: vec2(160, 126), foot: vec2(1465, 496) },
   Tree { crown: vec2(770, 520), spread: vec2(124, 86), foot: vec2(785, 672) },
-  Tree { crown: vec2(215, 680), spread: vec2(190, 122), foot: vec2(175, 892) },
-  Tree { crown: vec2(1385, 675), spread: vec2(184, 120), foot: vec2(1430, 886) },
+  Tree { crown: vec2(215, 672), spread: vec2(190, 112), foot: vec2(175, 858) },
+  Tree { crown: vec2(1385, 672), spread: vec2(184, 110), foot: vec2(1430, 856) },
 ]
 
 // The tree that stands alone in midstream.

@@ -58,7 +58,7 @@ fn hatch(place: Haunt, turn: F32, tempo: Tempo, edit rng: Rng) -> Settler {
   source = if place is :wandering(_) { Source.wanderer } else { Source.resident }
   hand = (turn * clock.dial).to_int_clamped(0, clock.dial - 1)
   own_clock = Clock { hand, tempo: tempo + rng.between(-8, 8) }
-  energy = rng.between(150, firefly.full_energy)
+  energy = rng.between(125, firefly.full_energy)
   at = banks.to_point(place.place_at(0))
   Settler { haunt: place, firefly: Firefly(at, source, own_clock, energy) }
 }
