@@ -1,3 +1,4 @@
+import math { tau }
 import ./rules/flash { Source }
 import ./rules/sight
 
@@ -74,4 +75,34 @@ test "a firefly only gains energy at a flower, and ends up back on its perch" {
   }
 
   expect meals_eaten > 100
+}
+
+// How many whole turns the clocks gain along a walk around this place. It's 0 unless a spiral turns
+// about it.
+fn turns_around(world: World, center: Vec2) -> Int {
+  hands = List.filled_by(12, k => {
+    stop = center + shading.direction(F32(k) * tau / 12) * 38
+    nearest = world.swarm.flies.min_by(fly => (banks.to_place(fly.at) - stop).length())
+    nearest?.clock.hand else panic("the river is empty")
+  })
+
+  var gained = 0
+  for k in 0..12 {
+    gained += (hands[(k + 1) % 12] - hands[k] + clock.dial / 2).floor_mod(clock.dial)
+      - clock.dial / 2
+  }
+
+  gained / clock.dial
+}
+
+test "left alone for five minutes, the river keeps its spirals, its colors and its energy" {
+  set_time_limit(8m)
+  var world = World(1)
+  tempos = List.filled_by(9, tree => tempo_of(world, tree))
+  for _ in 0..5 * 3600 { world.step() }
+
+  expect banks.ferns.count(fern => turns_around(world, banks.to_place(fern.center)) != 0) >= 5
+  expect List.filled_by(9, tree => tempo_of(world, tree)) == tempos
+  expect world.swarm.flies.all(fly => fly.energy > 50)
+  expect world.film.trails.size < 6000
 }

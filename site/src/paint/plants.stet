@@ -44,10 +44,7 @@ fn Garden.add_mangrove(edit self, mangrove: Tree) {
 
   for bough in boughs { @add_leaves(bough) }
 
-  for fern in banks.ferns {
-    offset = (banks.to_place(fern.center) - mangrove.crown) / mangrove.spread
-    if offset.length() < 1 { @add_rosette(fern, 30) }
-  }
+  for fern in banks.ferns_in(mangrove) { @add_rosette(fern, 30) }
 }
 
 // A mangrove stands on stilts, which arch out from its trunk.

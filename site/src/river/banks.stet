@@ -44,6 +44,10 @@ fn thicket(x: Coordinate, y: Coordinate, radius: Coordinate) -> Thicket {
   Thicket { center: Point { x, y }, radius }
 }
 
+pub fn ferns_in(host: Tree) -> List<Thicket> {
+  ferns.filter(fern => ((to_place(fern.center) - host.crown) / host.spread).length() < 1)
+}
+
 pub fn foliage() -> List<Thicket> { ferns[..] + palms }
 
 // The nearest place that the rules know of.

@@ -38,10 +38,10 @@ fn wild_tempos(edit rng: Rng) -> List<Tempo> {
 }
 
 // A tree's clocks start in a rough pinwheel, so that there's a spiral to see from the first moment.
-// From then on, only the nudges hold it together.
+// From then on, only the nudges hold it together. It lasts far longer if it turns about a fern.
 fn settle(id: TreeId, tempo: Tempo, edit rng: Rng) -> List<Settler> {
   home = banks.trees[id]
-  hub = home.crown + jitter(edit rng) * home.spread
+  hub = rng.choice(banks.ferns_in(home)).map(fern => banks.to_place(fern.center)) else home.crown
   spin: F32 = if rng.chance(0.5) { 1 } else { -1 }
   var flies = List<Settler>()
   for perch in perches(home, edit rng) {
