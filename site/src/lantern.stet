@@ -2,6 +2,7 @@
 import shading { Vec2, vec2 }
 import ./river/banks
 import ./rules/clock { Tempo }
+import ./rules/firefly
 import ./rules/flash { Flash }
 
 const start = vec2(660, 490)
@@ -15,6 +16,7 @@ pub type Lantern {
   pub readonly age: Size = 100_000,
   goal: Vec2 = start,
   is_tapped: Bool = false,
+  is_in_rhythm: Bool = false,
 }
 
 pub fn Lantern.new() -> Lantern { Lantern {} }
@@ -29,11 +31,17 @@ pub fn Lantern.tick(edit self) -> Flash? {
   @age += 1
   way = @goal - @at
   @at += way.normalize_or_zero() * min(way.length() * 0.14, top_speed)
-  if not replace(edit @is_tapped, false) { return none }
+  if replace(edit @is_tapped, false) { @beat() }
 
-  tapped = Tempo.of(clock.dial / @age) else return @flash(none)
-  @tempo = steadied(tapped, @tempo else tapped)
-  @flash(@tempo)
+  // The lantern glows for longer than a firefly rests, so those who flashed just before a tap see
+  // its tail. Otherwise a tree that got a little ahead would never hear from its conductor again.
+  if @age == 0 or @age == firefly.rest_ticks { @light() } else { none }
+}
+
+fn Lantern.beat(edit self) {
+  tapped = Tempo.of(clock.dial / replace(edit @age, 0))
+  @is_in_rhythm = tapped is not none
+  if tapped is some(tempo) { @tempo = steadied(tempo, @tempo else tempo) }
 }
 
 // Nobody taps evenly, so a small change only counts in part. A large one is a new tempo.
@@ -41,10 +49,9 @@ fn steadied(tapped: Tempo, before: Tempo) -> Tempo {
   if (tapped - before).abs() * 5 > before { tapped } else { (tapped + before * 2) / 3 }
 }
 
-// The lantern teaches a hair under its own tempo. A tree that ran even slightly ahead would be
-// resting at every tap, and would never hear from its conductor again.
-fn Lantern.flash(edit self, tempo: Tempo?) -> Flash {
-  @age = 0
-  taught = tempo.map(own => Tempo(max(own - 6, clock.slowest)))
+// It teaches a hair under its own tempo. So each fresh lesson runs slightly ahead of the last, and
+// wanderers reach the next tree just before its rest.
+fn Lantern.light(self) -> Flash {
+  taught = if @is_in_rhythm { @tempo.map(own => Tempo(max(own - 10, clock.slowest))) } else { none }
   Flash { at: banks.to_point(@at), source: :lantern, tempo: taught, spell: flash.full_spell }
 }

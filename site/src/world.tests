@@ -1,5 +1,5 @@
 import math { tau }
-import ./rules/flash { Source }
+import ./rules/flash { Source, full_spell }
 import ./rules/sight
 
 test "every tree is full of fireflies, and each of them can see another" {
@@ -56,8 +56,8 @@ test "the beat crosses open water with the wanderers, and not without them" {
     world.exchange_flashes()
   }
 
-  expect tempo_of(world, banks.island) == 52
-  expect tempo_of(world, 7) == (if has_wanderers { 52 } else { 54 })
+  expect tempo_of(world, banks.island) == 51
+  expect tempo_of(world, 7) == (if has_wanderers { 51 } else { 54 })
 }
 
 test "a firefly only gains energy at a flower, and ends up back on its perch" {
@@ -105,4 +105,14 @@ test "left alone for five minutes, the river keeps its spirals, its colors and i
   expect List.filled_by(9, tree => tempo_of(world, tree)) == tempos
   expect world.swarm.flies.all(fly => fly.energy > 50)
   expect world.film.trails.size < 6000
+}
+
+// The early tap puts the whole tree ahead, so that each later one lands in its rest.
+test "a tree that gets a little ahead of the taps stays under the spell" {
+  var world = World(1)
+  tap(edit world, 10, 72)
+  tap(edit world, 1, 66)
+  tap(edit world, 1, 76)
+  tap(edit world, 4, 72)
+  expect world.swarm.flies.count(fly => fly.spell > full_spell - 144) > 100
 }

@@ -38,7 +38,7 @@ pub fn Lamp.pool(self) -> Quad { Quad.square(@at, reach + 2) }
 // Its light ends where its reach does, and foliage casts shadows in it.
 pub fn Lamp.light_at(self, at: Vec2) -> Rgb {
   distance = (at - @at).length()
-  steady = exp(-distance / 20) * 0.7 + 0.012
+  steady = exp(-distance / 15) * 0.9 + 0.003
   flashing = (exp(-distance / 32) * 2 + 0.07) * @flash
   flame * ((steady + flashing) * smoothstep(reach + 2, reach - 30, distance) * @clearance(at))
 }

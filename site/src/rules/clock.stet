@@ -11,7 +11,8 @@ pub type Tempo = Int where slowest <= it <= fastest
 pub const dial = ticks_per_second * 60 * 10
 pub type Hand = Int where 0 <= it < dial
 
-pub type Percent = Int where 0 <= it <= 100
+// How hard a nudge pulls, in thousandths of the way to the top.
+pub type Pull = Int where 0 <= it <= 1000
 
 pub data Clock { hand: Hand, tempo: Tempo }
 
@@ -29,15 +30,15 @@ spec fn from_top(hand: Int) -> Int { min(hand, dial - hand) }
 
 // Pulls the hand toward the top by the shorter way. It stops short of the top, so a nudge can
 // neither skip a beat nor repeat one.
-pub fn Clock.nudge(edit self, pull: Percent) {
+pub fn Clock.nudge(edit self, pull: Pull) {
   claim from_top(@hand) <= from_top(old @hand) and @tempo == old @tempo
   claim (@hand < dial / 2) == (old @hand < dial / 2)
-  claim if pull > 0 and from_top(old @hand) > 100 { from_top(@hand) < from_top(old @hand) }
+  claim if pull > 0 and from_top(old @hand) > 1000 { from_top(@hand) < from_top(old @hand) }
 
   if @hand < dial / 2 {
-    @hand -= @hand * pull / 100
+    @hand -= @hand * pull / 1000
   } else {
-    @hand += (dial - 1 - @hand) * pull / 100
+    @hand += (dial - 1 - @hand) * pull / 1000
   }
 }
 

@@ -1,5 +1,5 @@
 // One firefly. Other modules can't write its fields, so only these methods can change it.
-import ./clock { Clock, Percent, Tempo, ticks_per_second }
+import ./clock { Clock, Pull, Tempo, ticks_per_second }
 import ./flash { Flash, Source, Spell }
 import ./sight { Point, Thicket }
 
@@ -8,6 +8,12 @@ pub type Energy = Int where 0 <= it <= full_energy
 
 pub const rest_ticks = ticks_per_second / 5
 pub type Rest = Int where 0 <= it <= rest_ticks
+
+// A firefly falls into step with whoever teaches it, and barely heeds those whose lesson is staler
+// than its own. That's how a lone wanderer keeps the beat in a strange tree.
+const teachers_pull: Pull = 900
+const neighbors_pull: Pull = 70
+const stragglers_pull: Pull = 1
 
 // `wild_tempo` is the one that it was born with, and goes back to when the spell has worn off.
 pub type Firefly {
@@ -64,30 +70,23 @@ pub fn Firefly.notice(edit self, light: Flash, foliage: [Thicket]) {
   claim identical(self, Firefly { ..old self, clock: @clock, spell: @spell })
 
   if @rest > 0 or not light.is_seen_from(@at, foliage) { return }
-  @clock.nudge(@pull_of(light))
   if light.spell > @spell {
-    @learn_from(light)
-  } else if @spell == 0 {
-    @clock.lean_toward(@wild_tempo, 1)
-  }
-}
-
-// A firefly follows those with a fresher lesson, and barely heeds those with a staler one. That's
-// how a lone wanderer keeps the beat in a strange tree.
-fn Firefly.pull_of(self, light: Flash) -> Percent {
-  if light.spell > @spell {
-    if light.source == :resident { 25 } else { 90 }
-  } else if light.spell == @spell {
-    7
+    has_learned = @learn_from(light)
+    @clock.nudge(
+      if has_learned or light.source == :lantern { teachers_pull } else { neighbors_pull }
+    )
   } else {
-    1
+    @clock.nudge(if light.spell == @spell { neighbors_pull } else { stragglers_pull })
+    if @spell == 0 { @clock.lean_toward(@wild_tempo, 1) }
   }
 }
 
-// The spell only takes hold once the tempo matches, so a half-learned tempo is never passed on.
-fn Firefly.learn_from(edit self, light: Flash) {
-  tempo = light.tempo else return
-  if not clock.can_learn(@clock.tempo, tempo) { return }
+// Returns true if the tempo now matches. Only then does the spell take hold, so a half-learned
+// tempo is never passed on as the real one.
+fn Firefly.learn_from(edit self, light: Flash) -> Bool {
+  tempo = light.tempo else return false
+  if not clock.can_learn(@clock.tempo, tempo) { return false }
   @clock.lean_toward(tempo, light.source.lesson)
   if @clock.tempo == tempo { @spell = light.spell }
+  @clock.tempo == tempo
 }

@@ -9,8 +9,8 @@ pub type Spell = Int where 0 <= it <= full_spell
 
 // `lesson` is the most that one flash can change a tempo by.
 pub table Source | reach: Coordinate | lesson: u8 {
-  resident       | 24                | 4
-  wanderer       | 46                | 30
+  resident       | 24                | 10
+  wanderer       | 54                | 50
   lantern        | 120               | 20
 }
 

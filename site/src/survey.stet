@@ -1,0 +1,66 @@
+// How the night is going, tree by tree.
+import ./river/banks { TreeId }
+import ./rules/clock { Tempo }
+import ./rules/firefly { Firefly, full_energy }
+import ./rules/flash { Source }
+import ./rules/sight
+import ./world { World }
+
+pub type Percent = Int where 0 <= it <= 100
+
+// `audience` is how many of the tree's fireflies can see the lantern.
+pub data TreeReport { tempo: Tempo, energy: Percent, is_following: Bool, audience: Size }
+
+// `tempo` is the lantern's.
+pub data Survey { trees: List<TreeReport> = [], tempo: Tempo? = none }
+
+data Tally {
+  count: Size = 0,
+  tempo: Size = 0,
+  energy: Size = 0,
+  in_time: Size = 0,
+  audience: Size = 0,
+}
+
+pub fn Survey.of(world: World) -> Survey {
+  var tallies = List.filled(banks.tree_count, Tally {})
+  lantern_at = banks.to_point(world.lantern.at)
+  for id, fly in world.swarm.flies {
+    :perch(tree, _) = world.haunts[id] else continue
+    edit tally = tallies[tree]
+    tally.count += 1
+    tally.tempo += fly.clock.tempo
+    tally.energy += fly.energy
+    if world.lantern.tempo is some(tempo) and keeps_time(fly, tempo) { tally.in_time += 1 }
+    if sight.can_see(fly.at, lantern_at, Source.lantern.reach, world.swarm.foliage) {
+      tally.audience += 1
+    }
+  }
+
+  Survey { trees: tallies.map(report), tempo: world.lantern.tempo }
+}
+
+// A firefly that only happens to have the lantern's tempo doesn't count, and nor does a dark one.
+fn keeps_time(fly: Firefly, tempo: Tempo) -> Bool {
+  fly.spell > 0 and fly.energy > 0 and (fly.clock.tempo - tempo).abs() * 10 <= tempo
+}
+
+// A tree follows when four in five of its fireflies keep time.
+fn report(tally: Tally) -> TreeReport {
+  TreeReport {
+    tempo: tally.tempo / tally.count,
+    energy: tally.energy * 100 / (tally.count * full_energy),
+    is_following: tally.in_time * 5 >= tally.count * 4,
+    audience: tally.audience,
+  }
+}
+
+pub fn Survey.followers(self) -> Int { @trees.count(tree => tree.is_following) }
+
+pub fn Survey.is_unison(self) -> Bool { @followers() == banks.tree_count }
+
+// The tree that sees the lantern best, if any can.
+pub fn Survey.pupil(self) -> TreeId? {
+  most = try @trees.map(tree => tree.audience).max()
+  @trees.find_where(tree => tree.audience == most and most > 0)
+}

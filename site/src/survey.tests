@@ -1,0 +1,48 @@
+import shading { vec2 }
+
+// Plays as a careful person would: it takes the lantern to the slowest tree that doesn't follow,
+// and eases toward that tree's tempo. Its taps are up to a twentieth of a second out.
+fn conduct_until(edit world: World, seconds: Int, is_done: fn(Survey) -> Bool) -> Bool {
+  var tempo = 470
+  end = world.now + seconds * 60
+  while world.now < end {
+    report = Survey.of(world)
+    if is_done(report) { return true }
+    slowest = report.trees.filter(tree => not tree.is_following).min_by(tree => tree.tempo)
+    if slowest is some(tree) and report.trees.find(tree) is some(id) {
+      world.lantern.carry_to(banks.trees[id].crown + vec2(0, 45))
+      tempo = (tree.tempo + 20).clamp(tempo - 4, tempo + 4)
+    }
+
+    world.lantern.tap()
+    wobble = (shading.random(world.now) * 7).to_int_clamped(0, 6) - 3
+    for _ in 0..clock.dial / tempo + wobble { world.step() }
+  }
+
+  false
+}
+
+test "at dusk no tree follows, and the lantern is by the island" {
+  report = Survey.of(World(1))
+  expect report.followers() == 0 and report.pupil() == banks.island
+  expect report.trees[banks.island].tempo is 478..=482
+  expect report.trees.all(tree => tree.energy is 70..=82)
+}
+
+test "a careful conductor can win the whole river" {
+  set_time_limit(8m)
+  var world = World(each(2, 3, 4))
+  expect conduct_until(edit world, 150, report => report.is_unison())
+}
+
+test "conducting for too long wears the river out, and it recovers when it's left alone" {
+  set_time_limit(8m)
+  var world = World(1)
+  expect conduct_until(edit world, 150, report => report.is_unison())
+  expect conduct_until(edit world, 180, report => report.trees.sum(tree => tree.energy) < 9 * 12)
+  expect Survey.of(world).followers() <= 2
+  expect world.swarm.flies.count(fly => fly.energy == 0) > world.swarm.flies.size / 2
+
+  for _ in 0..75 * 60 { world.step() }
+  expect world.swarm.flies.all(fly => fly.energy > 50)
+}
