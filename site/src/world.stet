@@ -14,12 +14,10 @@ import ./rules/swarm { Swarm }
 // Each firefly thinks of food once in this many ticks.
 const hunger_period = 12 * ticks_per_second
 
-// `haunts` and `places` have an entry for each of the swarm's fireflies, and the wanderers come
-// last. The swarm knows the same places, rounded to whole numbers.
+// `haunts` has an entry for each of the swarm's fireflies, and the wanderers come last.
 pub type World {
   pub readonly swarm: Swarm,
   pub readonly haunts: List<Haunt>,
-  places: List<Vec2>,
   outings: Map<Size, Meal> = Map(),
   pub readonly film: Exposure,
   pub lantern: Lantern = Lantern(),
@@ -33,7 +31,6 @@ pub fn World.new(seed: Int) -> World {
     swarm: Swarm(settlers.map(settler => settler.firefly), banks.foliage()),
     haunts: settlers.map(settler => settler.haunt),
     film: Exposure(places),
-    places,
   }
 }
 
@@ -46,10 +43,18 @@ pub fn World.step(edit self) {
   if @now % ticks_per_second == 0 { @film.drop_faded(@now) }
 }
 
+pub fn World.wanderers(self) -> List<Size> {
+  List.filled_by(crossings.all.size, k => Size(@haunts.size - crossings.all.size + k))
+}
+
+// Where a firefly is at this tick, which may be a little in the past.
+pub fn World.place_of(self, id: Size, tick: Int) -> Vec2 {
+  home = @haunts[id].place_at(tick)
+  if @outings.get(id) is some(meal) { meal.place_at(tick, id, home) } else { home }
+}
+
 fn World.wander(edit self) {
-  for id in @haunts.size - crossings.all.size..@haunts.size {
-    if not @outings.has(id) { @fly_to(id, @haunts[id].place_at(@now)) }
-  }
+  for id in @wanderers() { @fly(id) }
 }
 
 fn World.send_out_the_hungry(edit self) {
@@ -63,14 +68,14 @@ fn World.send_out_the_hungry(edit self) {
 fn World.forage(edit self) {
   for id in @outings.keys() {
     meal = @outings[id]
-    @fly_to(id, meal.place_at(@now, id, @haunts[id].place_at(@now)))
+    @fly(id)
     if @now == meal.eaten_at() { @swarm.feed(id) }
     if @now == meal.home_at() { _ = @outings.swap_remove(id) }
   }
 }
 
-fn World.fly_to(edit self, id: Size, place: Vec2) {
-  @places[id] = place
+fn World.fly(edit self, id: Size) {
+  place = @place_of(id, @now)
   @swarm.move(id, banks.to_point(place))
   @film.follow(id, place, @now)
 }
@@ -79,7 +84,7 @@ fn World.exchange_flashes(edit self) {
   var lights = List<Flash>()
   for id in @swarm.tick() {
     lights.push(@swarm.flies[id].own_flash())
-    @film.record(id, @places[id], @swarm.flies[id].clock.tempo, @now)
+    @film.record(id, @place_of(id, @now), @swarm.flies[id].clock.tempo, @now)
   }
 
   if @lantern.tick() is some(light) { lights.push(light) }

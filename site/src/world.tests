@@ -116,3 +116,12 @@ test "a tree that gets a little ahead of the taps stays under the spell" {
   tap(edit world, 4, 72)
   expect world.swarm.flies.count(fly => fly.spell > full_spell - 144) > 100
 }
+
+test "a wanderer that leaves its route to feed is drawn where the rules have it" {
+  var world = World(1)
+  id = world.wanderers()[3]
+  world.outings[id] = Meal(id, world.haunts[id], 0)
+  for _ in 0..330 { world.step() }
+  expect banks.to_point(world.place_of(id, world.now)) == world.swarm.flies[id].at
+  expect (world.place_of(id, world.now) - world.outings[id].flower).length() < 8
+}

@@ -36,7 +36,7 @@ pub fn Painter.draw(self, canvas: HTMLCanvasElement, world: World) {
     view,
     sparks: gpu.Buffer.of(sparks.gather(world)),
     dashes: gpu.Buffer.of(trails.gather(world)),
-    wings: gpu.Buffer.of(wings.gather(world.now)),
+    wings: gpu.Buffer.of(wings.gather(world)),
     lamps: gpu.Buffer.of([Lamp.of(world.lantern, time)]),
   }
 

@@ -1,7 +1,6 @@
 // The dashes that flying fireflies leave on the long exposure.
 import shading { Quad, Rgb, Rgba, Vec2, exp, rgb, saturate }
 import ../exposure { Mark }
-import ../river/crossings { Crossing }
 import ../world { World }
 import ./quads { Figure, Spot }
 
@@ -17,22 +16,22 @@ pub fn gather(world: World) -> List<Dash> {
     if mark.from != mark.at { dashes.push(dash_of(mark, world)) }
   }
 
-  for crossing in crossings.all { add_thread(edit dashes, crossing, world.now) }
+  for id in world.wanderers() { add_thread(edit dashes, world, id) }
 
   dashes
 }
 
 // The moonlight on a wanderer's wings draws a faint thread, on which its flashes are strung.
-fn add_thread(edit dashes: List<Dash>, crossing: Crossing, now: Int) {
-  for k in 0..min(thread_pieces, now / ticks_per_piece) {
-    then = now - k * ticks_per_piece
+fn add_thread(edit dashes: List<Dash>, world: World, id: Size) {
+  for k in 0..min(thread_pieces, world.now / ticks_per_piece) {
+    then = world.now - k * ticks_per_piece
     dashes.push(Dash {
-      from: crossing.place_at(then - ticks_per_piece),
-      to: crossing.place_at(then),
+      from: world.place_of(id, then - ticks_per_piece),
+      to: world.place_of(id, then),
       light: rgb(0.1, 0.11, 0.15) * (1 - F32(k) / thread_pieces).powi(2),
       width: 0.7,
       taper: 0,
-      waterline: crossing.waterline_at(then),
+      waterline: world.haunts[id].waterline_at(then),
     })
   }
 }

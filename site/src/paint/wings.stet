@@ -1,16 +1,17 @@
 // A wanderer's wings catch the moonlight, so the eye can follow it between its flashes.
+import math { tau }
 import shading { Quad, Rgb, Rgba, Vec2, abs, direction, rgb, sin, smoothstep, vec2 }
-import ../river/crossings
+import ../world { World }
 import ./quads { Figure, Spot }
 
 // `beat` is how far the wings are raised, in radians.
 pub data Wings { at: Vec2, beat: F32, waterline: F32 }
 
-pub fn gather(now: Int) -> List<Wings> {
-  crossings.all.map(crossing => Wings {
-    at: crossing.place_at(now),
-    beat: 0.4 + sin(F32(now % crossing.ticks) * 0.8) * 0.45,
-    waterline: crossing.waterline_at(now),
+pub fn gather(world: World) -> List<Wings> {
+  world.wanderers().map(id => Wings {
+    at: world.place_of(id, world.now),
+    beat: 0.4 + sin(F32((world.now + id) % 8) * tau / 8) * 0.45,
+    waterline: world.haunts[id].waterline_at(world.now),
   })
 }
 
