@@ -1,7 +1,10 @@
+import shading { Vec2 }
 import test_tabs { BrowserTab, css, open_blank_tab, wait }
 import ./river/banks
 import ./river/crossings
 import ./river/meals
+import ./rules/clock
+import ./world { World }
 
 with test_tabs
 
@@ -156,4 +159,39 @@ test "a pink lotus floats under each tree, where its fireflies feed" {
     petals = color_at(tab, flower.x, flower.y - 3)
     expect petals.red > 90 and petals.red > petals.green
   }
+}
+
+test "tapping by the island shows the tempo, and wins its tag" {
+  set_time_limit(8m)
+  tab = open_river()
+  expect tab.texts(css(".tags li")) == ["57", "69", "44", "51", "46", "64", "48", "54", "60"]
+  expect tab.texts(css(".score dd")) == ["–", "0 of 9"]
+  expect tab.is_visible("Tap the lantern, or press Space, each time the ring closes on it.")
+
+  for _ in 0..6 {
+    touch(tab, 720, 520)
+    wait(1200ms)
+  }
+
+  expect tab.texts(css(".score dd")) == ["50", "1 of 9"]
+  expect tab.texts(css(".following")) == ["49 , following"]
+  expect tab.attribute(css(".following [role=meter]"), "aria-valuenow") == "74"
+}
+
+test "without a GPU, the page says what it needs" {
+  tab = open_blank_tab()
+  tab.visit("/")
+  wait(100ms)
+  expect tab.is_visible("This page needs a browser that has WebGPU.")
+}
+
+test "the night goes on from where it was when a lost GPU comes back" {
+  set_time_limit(8m)
+  tab = open_river()
+  touch(tab, 500, 100)
+  wait(2s)
+  tab.lose_gpu(missing_for: 1s)
+  wait(2500ms)
+  draw(tab)
+  expect color_at(tab, 500, 100).red > 230
 }

@@ -1,7 +1,7 @@
 // The player's lantern, which turns taps into flashes that have a tempo.
 import shading { Vec2, vec2 }
 import ./river/banks
-import ./rules/clock { Tempo }
+import ./rules/clock { Clock, Tempo }
 import ./rules/firefly
 import ./rules/flash { Flash }
 
@@ -9,11 +9,18 @@ const start = vec2(660, 490)
 const margin = vec2(20, 30)
 const top_speed = 7.0
 
+// The lantern runs this much faster than the tempo that it teaches. So each fresh lesson is
+// slightly ahead of the last, and a wanderer's flash comes just before the next tree's rest.
+const lead = 10
+
 // `tempo` is that of the latest run of taps, and `age` counts the ticks since the latest flash.
+// `metronome` counts down to the next beat, which the lantern taps by itself while it `is_holding`.
 pub type Lantern {
   pub readonly at: Vec2 = start,
   pub readonly tempo: Tempo? = none,
   pub readonly age: Size = 100_000,
+  pub readonly metronome: Clock = Clock { hand: 0, tempo: 500 },
+  pub readonly is_holding: Bool = false,
   goal: Vec2 = start,
   is_tapped: Bool = false,
   is_in_rhythm: Bool = false,
@@ -24,14 +31,35 @@ pub fn Lantern.new() -> Lantern { Lantern {} }
 // The lantern floats toward this place, but stays on the map.
 pub fn Lantern.carry_to(edit self, goal: Vec2) { @goal = goal.max(margin).min(banks.size - margin) }
 
-pub fn Lantern.tap(edit self) { @is_tapped = true }
+// A tap also takes the beat back from the metronome.
+pub fn Lantern.tap(edit self) { (@is_tapped, @is_holding) = (true, false) }
+
+// Sets the metronome to the beat that would suit a tree with this tempo, unless it's being held.
+pub fn Lantern.cue(edit self, tempo: Tempo) {
+  if not @is_holding { @metronome.tempo = min(tempo + lead, clock.fastest) }
+}
+
+// It holds the player's tempo if they're tapping, and otherwise the one that it was cued with.
+pub fn Lantern.toggle_hold(edit self) {
+  @is_holding = not @is_holding
+  is_tapping = @is_in_rhythm and @age <= clock.dial / clock.slowest
+  if @is_holding and is_tapping and @tempo is some(tapped) { @metronome.tempo = tapped }
+}
+
+pub fn Lantern.change_tempo(edit self, change: i8) {
+  if not @is_holding { @toggle_hold() }
+  @metronome.tempo = (@metronome.tempo + change).clamp(clock.slowest, clock.fastest)
+}
 
 // Lets one tick pass, and returns the flash if there is one.
 pub fn Lantern.tick(edit self) -> Flash? {
   @age += 1
   way = @goal - @at
   @at += way.normalize_or_zero() * min(way.length() * 0.14, top_speed)
+  is_due = @metronome.tick()
   if replace(edit @is_tapped, false) { @beat() }
+  if @is_holding { @tempo = @metronome.tempo }
+  if @is_holding and is_due { (@age, @is_in_rhythm) = (0, true) }
 
   // The lantern glows for longer than a firefly rests, so those who flashed just before a tap see
   // its tail. Otherwise a tree that got a little ahead would never hear from its conductor again.
@@ -39,6 +67,7 @@ pub fn Lantern.tick(edit self) -> Flash? {
 }
 
 fn Lantern.beat(edit self) {
+  @metronome.hand = 0
   tapped = Tempo.of(clock.dial / replace(edit @age, 0))
   @is_in_rhythm = tapped is not none
   if tapped is some(tempo) { @tempo = steadied(tempo, @tempo else tempo) }
@@ -49,9 +78,9 @@ fn steadied(tapped: Tempo, before: Tempo) -> Tempo {
   if (tapped - before).abs() * 5 > before { tapped } else { (tapped + before * 2) / 3 }
 }
 
-// It teaches a hair under its own tempo. So each fresh lesson runs slightly ahead of the last, and
-// wanderers reach the next tree just before its rest.
+pub fn taught(tempo: Tempo) -> Tempo { max(tempo - lead, clock.slowest) }
+
 fn Lantern.light(self) -> Flash {
-  taught = if @is_in_rhythm { @tempo.map(own => Tempo(max(own - 10, clock.slowest))) } else { none }
-  Flash { at: banks.to_point(@at), source: :lantern, tempo: taught, spell: flash.full_spell }
+  tempo = if @is_in_rhythm { @tempo.map(taught) } else { none }
+  Flash { at: banks.to_point(@at), source: :lantern, tempo, spell: flash.full_spell }
 }

@@ -34,3 +34,27 @@ test "it floats to where it's sent, and stops at the edge of the map" {
   for _ in 0..300 { _ = lantern.tick() }
   expect (lantern.at - vec2(1580, 30)).length() < 1
 }
+
+fn beats_in_a_minute(edit lantern: Lantern) -> Int {
+  var beats = 0
+  for _ in 0..3600 {
+    if lantern.tick() is not none and lantern.age == 0 { beats += 1 }
+  }
+
+  beats
+}
+
+test "a held beat keeps the tapped tempo, changes by steps, and ends at the next tap" {
+  var lantern = Lantern()
+  for ticks in [1, 60] { _ = tap_after(edit lantern, ticks) }
+  lantern.cue(440)
+  lantern.toggle_hold()
+  lantern.cue(440)
+  expect beats_in_a_minute(edit lantern) == 60
+  lantern.change_tempo(20)
+  expect beats_in_a_minute(edit lantern) == 62
+  for _ in 0..9 { lantern.change_tempo(-100) }
+  expect beats_in_a_minute(edit lantern) == 30
+  lantern.tap()
+  expect beats_in_a_minute(edit lantern) == 1
+}

@@ -8,7 +8,8 @@ import ./world { World }
 
 pub type Percent = Int where 0 <= it <= 100
 
-// `audience` is how many of the tree's fireflies can see the lantern.
+// `tempo` is that of its followers if the tree follows, and otherwise that of those still to be
+// won. `audience` is how many of the tree's fireflies can see the lantern.
 pub data TreeReport { tempo: Tempo, energy: Percent, is_following: Bool, audience: Size }
 
 // `tempo` is the lantern's.
@@ -16,7 +17,8 @@ pub data Survey { trees: List<TreeReport> = [], tempo: Tempo? = none }
 
 data Tally {
   count: Size = 0,
-  tempo: Size = 0,
+  tempo_in_time: Size = 0,
+  tempo_of_rest: Size = 0,
   energy: Size = 0,
   in_time: Size = 0,
   audience: Size = 0,
@@ -29,9 +31,14 @@ pub fn Survey.of(world: World) -> Survey {
     :perch(tree, _) = world.haunts[id] else continue
     edit tally = tallies[tree]
     tally.count += 1
-    tally.tempo += fly.clock.tempo
     tally.energy += fly.energy
-    if world.lantern.tempo is some(tempo) and keeps_time(fly, tempo) { tally.in_time += 1 }
+    if world.lantern.tempo is some(tempo) and keeps_time(fly, tempo) {
+      tally.in_time += 1
+      tally.tempo_in_time += fly.clock.tempo
+    } else {
+      tally.tempo_of_rest += fly.clock.tempo
+    }
+
     if sight.can_see(fly.at, lantern_at, Source.lantern.reach, world.swarm.foliage) {
       tally.audience += 1
     }
@@ -47,10 +54,16 @@ fn keeps_time(fly: Firefly, tempo: Tempo) -> Bool {
 
 // A tree follows when four in five of its fireflies keep time.
 fn report(tally: Tally) -> TreeReport {
+  is_following = tally.in_time * 5 >= tally.count * 4
+  rest = tally.count - tally.in_time
   TreeReport {
-    tempo: tally.tempo / tally.count,
+    tempo: if is_following {
+      tally.tempo_in_time / tally.in_time
+    } else {
+      tally.tempo_of_rest / rest
+    },
     energy: tally.energy * 100 / (tally.count * full_energy),
-    is_following: tally.in_time * 5 >= tally.count * 4,
+    is_following,
     audience: tally.audience,
   }
 }

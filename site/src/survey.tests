@@ -3,7 +3,7 @@ import shading { vec2 }
 // Plays as a careful person would: it takes the lantern to the slowest tree that doesn't follow,
 // and eases toward that tree's tempo. Its taps are up to a twentieth of a second out.
 fn conduct_until(edit world: World, seconds: Int, is_done: fn(Survey) -> Bool) -> Bool {
-  var tempo = 470
+  var tempo: Int = world.lantern.tempo else 470
   end = world.now + seconds * 60
   while world.now < end {
     report = Survey.of(world)
@@ -43,6 +43,6 @@ test "conducting for too long wears the river out, and it recovers when it's lef
   expect Survey.of(world).followers() <= 2
   expect world.swarm.flies.count(fly => fly.energy == 0) > world.swarm.flies.size / 2
 
-  for _ in 0..75 * 60 { world.step() }
+  for _ in 0..85 * 60 { world.step() }
   expect world.swarm.flies.all(fly => fly.energy > 50)
 }

@@ -3,6 +3,7 @@
 import shading { Quad, Rgb, Rgba, Vec2, abs, cos, exp, rgb, saturate, sin, smoothstep, sqrt, vec2 }
 import ../lantern { Lantern }
 import ../river/banks
+import ../rules/clock
 import ../rules/flash { Source }
 import ./quads { Figure, Spot }
 import ./sky
@@ -16,10 +17,16 @@ data Disc { center: Vec2, radius: F32 }
 const thickets: List<Disc> = banks.foliage()
   .map(thicket => Disc { center: banks.to_place(thicket.center), radius: F32(thicket.radius) })
 
-pub data Lamp { at: Vec2, flash: F32, sway: F32 }
+// `wait` falls from 1 to 0 as the next beat comes due.
+pub data Lamp { at: Vec2, flash: F32, wait: F32, sway: F32 }
 
 pub fn Lamp.of(lantern: Lantern, time: F32) -> Lamp {
-  Lamp { at: lantern.at, flash: sparks.brightness(lantern.age + 2), sway: sin(time * 1.3) * 0.07 }
+  Lamp {
+    at: lantern.at,
+    flash: sparks.brightness(lantern.age + 2),
+    wait: 1 - F32(lantern.metronome.hand) / clock.dial,
+    sway: sin(time * 1.3) * 0.07,
+  }
 }
 
 pub Lamp is Figure {
@@ -29,7 +36,7 @@ pub Lamp is Figure {
   fn mirror_line(self) -> F32 { max(@at.y * 0.8 + 210, sky.shore_at(@at.x) + 30) }
 
   fn color_at(self, spot: Spot, _light: Rgb) -> Rgba {
-    @over((@light_at(spot.at) * 0.55).with_alpha(0), spot.at)
+    @over((@light_at(spot.at) * 0.55 + @cue_at(spot.at)).with_alpha(0), spot.at)
   }
 }
 
@@ -41,6 +48,12 @@ pub fn Lamp.light_at(self, at: Vec2) -> Rgb {
   steady = exp(-distance / 15) * 0.9 + 0.003
   flashing = (exp(-distance / 32) * 2 + 0.07) * @flash
   flame * ((steady + flashing) * smoothstep(reach + 2, reach - 30, distance) * @clearance(at))
+}
+
+// A ring closes in on the lantern, and meets it on the beat.
+fn Lamp.cue_at(self, at: Vec2) -> Rgb {
+  off_ring = (at - @at).length() - 16 - @wait * 56
+  rgb(1, 0.7, 0.36) * (exp(-off_ring * off_ring * 0.8) * smoothstep(1, 0.1, @wait) * 0.7)
 }
 
 fn Lamp.clearance(self, at: Vec2) -> F32 {

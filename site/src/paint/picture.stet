@@ -29,9 +29,9 @@ data Shot {
 
 pub fn Painter.new() -> Painter { Painter { plants: gpu.Buffer.of(plants.grow()) } }
 
-pub fn Painter.draw(self, canvas: HTMLCanvasElement, world: World) {
+pub fn Painter.draw(self, canvas: HTMLCanvasElement, world: World, view: Camera2d) {
   var frame = Frame.new(canvas)
-  (view, time) = (camera.framing(F32(frame.width) / F32(frame.height)), world.seconds())
+  time = world.seconds()
   shot = Shot {
     view,
     sparks: gpu.Buffer.of(sparks.gather(world)),

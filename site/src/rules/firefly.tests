@@ -66,7 +66,7 @@ test "wild neighbors bring it back to its own tempo, but only when the spell has
   for _ in 0..30 { fly.notice(neighbor(), []) }
   expect fly.clock.tempo == 620
 
-  _ = flashes_in(edit fly, 50)
+  _ = flashes_in(edit fly, 60)
   for _ in 0..30 { fly.notice(neighbor(), []) }
   expect fly.clock.tempo == 600
 }

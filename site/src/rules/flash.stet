@@ -4,7 +4,7 @@ import ./sight { Coordinate, Point, Thicket }
 
 // A firefly that has learned the lantern's tempo is under its spell for this many more ticks. It
 // passes on what's left, so the firefly with more of the spell always has the fresher lesson.
-pub const full_spell = 50 * ticks_per_second
+pub const full_spell = 60 * ticks_per_second
 pub type Spell = Int where 0 <= it <= full_spell
 
 // `lesson` is the most that one flash can change a tempo by.

@@ -1,0 +1,38 @@
+// The one line of advice that suits this moment.
+import ./lantern
+import ./rules/clock { Tempo }
+import ./survey { Survey }
+
+pub fn beats_a_minute(tempo: Tempo) -> Int { (tempo + 5) / 10 }
+
+pub fn advice(report: Survey) -> Text {
+  if report.is_unison() { return "The whole river keeps your beat." }
+  if report.trees.any(tree => tree.energy < 12) {
+    return "They're going dark. Leave the lantern for a minute, and they'll fly down to feed."
+  }
+
+  id = report.pupil()
+    else return "No firefly can see the lantern. Touch a tree, clear of its ferns."
+  pupil = report.trees[id]
+  tempo = report.tempo.map(lantern.taught)
+    else return "Tap the lantern, or press Space, each time the ring closes on it."
+  if not clock.can_learn(pupil.tempo, tempo) {
+    fault = if tempo > pupil.tempo { "fast" } else { "slow" }
+    return "That's too {fault} for this tree, which keeps {beats_a_minute(pupil.tempo)} beats a minute."
+  }
+
+  if not pupil.is_following { return "Keep it steady. This tree is learning your tempo." }
+  next_step(report, tempo)
+}
+
+// Slow trees come first, since they're out of reach once the river has sped up.
+fn next_step(report: Survey, tempo: Tempo) -> Str {
+  wild = report.trees.filter(tree => not tree.is_following)
+  if wild.any(tree => tree.tempo < tempo and not clock.can_learn(tree.tempo, tempo)) {
+    "A slow tree has been left behind. Ease off, and go back for it."
+  } else if wild.any(tree => clock.can_learn(tree.tempo, tempo)) {
+    "Wanderers are carrying your beat. Wait for them, or touch a tree that's near your tempo."
+  } else {
+    "The other trees are quicker. Speed up gently, a little ahead of the ring."
+  }
+}

@@ -1,0 +1,26 @@
+import ./survey { TreeReport }
+
+const pupil = TreeReport { tempo: 500, energy: 50, is_following: true, audience: 9 }
+
+fn wild(tempo: Tempo) -> TreeReport {
+  TreeReport { ..pupil, tempo, is_following: false, audience: 0 }
+}
+
+fn at(tempo: Tempo?, take trees: List<TreeReport>) -> Text { advice(Survey { trees, tempo }) }
+
+test "the advice suits the tree that sees the lantern" {
+  expect at(none, [pupil]).starts_with("Tap the lantern")
+  expect at(500, [wild(500)]).starts_with("No firefly can see")
+  expect at(600, [wild(600), pupil])
+    == "That's too fast for this tree, which keeps 50 beats a minute."
+  expect at(400, [pupil]).starts_with("That's too slow")
+  expect at(500, [TreeReport { ..pupil, is_following: false }]).starts_with("Keep it steady")
+}
+
+test "once that tree follows, the advice is about the rest of the river" {
+  expect at(500, [pupil, wild(520), wild(400)]).starts_with("A slow tree")
+  expect at(500, [pupil, wild(520), wild(700)]).starts_with("Wanderers")
+  expect at(500, [pupil, wild(700)]).starts_with("The other trees are quicker")
+  expect at(500, [pupil, TreeReport { ..wild(500), energy: 11 }]).starts_with("They're going dark")
+  expect at(500, List.filled(9, pupil)) == "The whole river keeps your beat."
+}

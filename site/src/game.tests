@@ -1,0 +1,39 @@
+import shading { vec2 }
+import ./river/banks
+
+fn play_for(edit game: Game, seconds: Int) {
+  for _ in 0..seconds * 60 { game.step() }
+}
+
+test "holding the beat starts at the nearest tree's tempo, and wins that tree" {
+  var game = Game(1)
+  game.obey(:hold)
+  play_for(edit game, 8)
+  expect game.survey.tempo is some(488..=492)
+  expect game.survey.trees[banks.island].is_following and game.won_at is none
+}
+
+test "the first night can be won with the beat held, and the next one starts afresh" {
+  set_time_limit(8m)
+  var game = Game(1)
+  first_tempos = game.survey.trees.map(tree => tree.tempo / 30)
+  game.obey(:hold)
+
+  // It goes from the slowest tree to the quickest, and calls on the far end so as not to lose it.
+  for tree in [2, 3, 7, 0, 8, 4, 5, 1] {
+    game.obey(:carry_to(banks.trees[tree].crown + vec2(0, 45)))
+    while game.world.now < 9000 and not game.survey.trees[tree].is_following {
+      play_for(edit game, 4)
+      if tree != 2 { game.obey(:faster) }
+    }
+
+    play_for(edit game, 8)
+  }
+
+  play_for(edit game, 20)
+  expect game.won_at is not none
+
+  game.obey(:next_night)
+  expect game.night == 2 and game.won_at is none and game.survey.followers() == 0
+  expect game.survey.trees.map(tree => tree.tempo / 30) != first_tempos
+}

@@ -1,0 +1,43 @@
+// The words and figures that lie over the picture.
+import shading { Camera2d }
+import ./coach { beats_a_minute }
+import ./paint/camera
+import ./river/banks { TreeId }
+import ./session { Status }
+import ./survey { TreeReport }
+
+pub view Readouts(status: Status) {
+  <p class="advice" role="status">{coach.advice(status.survey)}</p>
+  <dl class="score">
+    <div>
+      <dt>"Your tempo"</dt>
+      <dd>
+        if status.survey.tempo is some(tempo) { "{beats_a_minute(tempo)}" } else { "–" }
+      </dd>
+    </div>
+    <div><dt>"Following"</dt><dd>"{status.survey.followers()} of {banks.tree_count}"</dd></div>
+  </dl>
+  <ul class="tags" aria-label="Each tree's beats a minute, and its energy">
+    for id, report in status.survey.trees key id {
+      <Tag id={id} report={report} framing={status.view}/>
+    }
+  </ul>
+}
+
+// A tag hangs on each trunk, with the tree's tempo and how much energy it has left.
+view Tag(id: TreeId, report: TreeReport, framing: Camera2d) {
+  live uv = camera.uv_of(framing, banks.trees[id].foot.mix(banks.trees[id].crown, 0.1))
+
+  <li class.following={report.is_following} style.left="{@uv.x * 100}%" style.top="{@uv.y * 100}%">
+    "{beats_a_minute(report.tempo)}"
+    if report.is_following { <span class="sr-only">", following"</span> }
+    <div
+      role="meter"
+      aria-label="Energy"
+      aria-valuenow={report.energy}
+      class.low={report.energy < 30}
+    >
+      <div style.width="{report.energy}%"></div>
+    </div>
+  </li>
+}

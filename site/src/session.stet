@@ -1,0 +1,68 @@
+// The page's state. It steps the game 60 times a second, and draws it on each frame.
+import browser
+import gpu
+import graphics
+import shading { Camera2d }
+import ./game { Command, Game }
+import ./paint/camera
+import ./paint/picture { Painter }
+import ./rules/clock
+import ./survey { Survey }
+
+const tick_ms = 1000.0 / F64(clock.ticks_per_second)
+
+// The game itself is too large and busy to keep in a var, so the views get this much of it.
+pub data Status { night: Int, survey: Survey, is_holding: Bool, won_at: Int?, view: Camera2d }
+
+pub var status: Status? = none
+pub var has_gpu: Bool? = none
+var painter: Painter? = none
+var commands: List<Command> = []
+
+// The game obeys it on the next frame.
+pub fn send(command: Command) {
+  if @has_gpu == true { @commands.push(command) }
+}
+
+// A browser may take its GPU away, as after a long sleep, and then have none for a while.
+task find_gpu {
+  loop {
+    @has_gpu = await gpu.start()
+    if @has_gpu == true {
+      @painter = Painter()
+      await gpu.lost()
+      (@has_gpu, @painter) = (none, none)
+    }
+
+    await sleep(2s)
+  }
+}
+
+// The night pauses while there's no GPU, and then goes on from where it was.
+pub fn play(canvas: HTMLCanvasElement) {
+  var tonight = Game(1)
+  var last_frame = await Window.next_frame(), unspent = tick_ms / 4.0
+  loop {
+    now = await Window.next_frame()
+    elapsed = now - replace(edit last_frame, now)
+    some(brush) = @painter else continue
+    for command in replace(edit @commands, []) { tonight.obey(command) }
+
+    // A hidden tab gets no frames, so the gap is limited.
+    unspent += min(elapsed, 100.0)
+    while unspent >= tick_ms {
+      tonight.step()
+      unspent -= tick_ms
+    }
+
+    graphics.resize_to_display(canvas)
+    view = camera.framing(F32(canvas.width) / F32(max(canvas.height, 1)))
+    brush.draw(canvas, tonight.world, view)
+    @status = status_of(tonight, view)
+  }
+}
+
+fn status_of(tonight: Game, view: Camera2d) -> Status {
+  is_holding = tonight.world.lantern.is_holding
+  Status { night: tonight.night, survey: tonight.survey, is_holding, won_at: tonight.won_at, view }
+}
