@@ -16,6 +16,7 @@ canvas {
   inset: 0;
   width: 100%;
   height: 100%;
+  outline: none;
   cursor: pointer;
   touch-action: none;
   -webkit-tap-highlight-color: transparent;
@@ -59,3 +60,19 @@ h1 { top: 20px; left: 28px; font: italic 400 26px/1.2 var(--font-heading); color
 .tags [role=meter] { height: 2px; background: rgb(128 128 128 / 35%); }
 .tags [role=meter] div { height: 100%; background: currentColor; }
 .tags .low { color: #f0344a; }
+
+.controls {
+  position: fixed;
+  bottom: 14px;
+  left: 50%;
+  display: flex;
+  gap: 2px;
+  padding: 4px;
+  translate: -50%;
+  border: 1px solid rgb(255 255 255 / 10%);
+  border-radius: 99px;
+  background: var(--shade);
+}
+
+.controls button { border-radius: 99px; white-space: nowrap; color: var(--moonlit); }
+.controls button[aria-pressed=true] { color: #3a2000; background: var(--candle); }

@@ -1,18 +1,20 @@
 // The page: the river fills the window, and everything else lies over it.
 import browser
 import shading { vec2 }
+import ./controls { Controls }
 import ./paint/camera
 import ./readouts { Readouts }
 import ./session
 
 view Page() {
-  <main class="dark">
+  <main class="dark" on.keydown={controls.press(event)}>
     <River/>
     <h1>"Conducting the Fireflies"</h1>
     if session.has_gpu == false {
       <p class="advice">"This page needs a browser that has WebGPU."</p>
     } else if session.status is some(status) {
       <Readouts status={status}/>
+      <Controls is_holding={status.is_holding}/>
     }
   </main>
 }
@@ -21,13 +23,15 @@ view River() {
   var is_carrying = false
 
   <canvas
+    id="river"
+    tabindex="-1"
     role="img"
     aria-label="Fireflies in nine trees along a river at dusk, and a paper lantern"
     on.mount={await session.play(element)}
     on.pointerdown={
       @is_carrying = true
       carry(event)
-      session.send(:tap)
+      session.send(:touch)
     }
     on.pointermove={if @is_carrying { carry(event) }}
     on.pointerup={@is_carrying = false}

@@ -195,3 +195,43 @@ test "the night goes on from where it was when a lost GPU comes back" {
   draw(tab)
   expect color_at(tab, 500, 100).red > 230
 }
+
+fn shown_tempo(tab: BrowserTab) -> Text {
+  wait(400ms)
+  tab.texts(css(".score dd"))[0]
+}
+
+test "the buttons and keys hold a beat and change it, and Space takes it back" {
+  set_time_limit(8m)
+  tab = open_river()
+  tab.click("Hold the beat")
+  expect shown_tempo(tab) == "49"
+  tab.click("Faster")
+  tab.press("up")
+  expect shown_tempo(tab) == "51"
+  tab.press("down")
+  touch(tab, 770, 560)
+  tab.click("Slower")
+  expect shown_tempo(tab) == "49" and tab.attribute("Hold the beat", "aria-pressed") == "true"
+
+  for _ in 0..3 {
+    tab.press("space")
+    wait(500ms)
+  }
+
+  expect shown_tempo(tab) == "120" and tab.attribute("Hold the beat", "aria-pressed") == "false"
+}
+
+test "the buttons open the help, and start a night with other tempos" {
+  set_time_limit(8m)
+  tab = open_river()
+  tab.click("How to play")
+  expect tab.is_visible("Bring all nine trees to one beat") and tab.is_visible("Tap the lantern")
+  tab.click("Back to the river")
+
+  first_night = tab.texts(css(".tags li"))
+  tab.click("Next night")
+  wait(200ms)
+  expect tab.texts(css(".tags li")) != first_night
+  expect tab.texts(css(".tags li")).sorted() == first_night.sorted()
+}

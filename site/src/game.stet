@@ -1,11 +1,22 @@
 // A night as the player knows it: what they can do, and how far they've got.
-import shading { Vec2 }
+import shading { Vec2, vec2 }
+import ./river/banks
 import ./survey { Survey }
 import ./world { World }
 
 const ticks_per_survey = 15
 
-pub type Command = tap | carry_to(Vec2) | hold | faster | slower | next_night
+// A touch is a tap, except that it leaves a held beat alone, so the lantern can be moved meanwhile.
+pub type Command =
+  | tap
+  | touch
+  | carry_to(Vec2)
+  | to_left
+  | to_right
+  | hold
+  | faster
+  | slower
+  | next_night
 
 // `won_at` is the tick at which every tree first followed.
 pub type Game {
@@ -25,12 +36,23 @@ pub fn Game.new(night: Int) -> Game {
 pub fn Game.obey(edit self, command: Command) {
   match command {
     :tap => @world.lantern.tap()
+    :touch => if not @world.lantern.is_holding { @world.lantern.tap() }
     :carry_to(place) => @world.lantern.carry_to(place)
+    :to_left => @visit_next_tree(-1)
+    :to_right => @visit_next_tree(1)
     :hold => @world.lantern.toggle_hold()
     :faster => @world.lantern.change_tempo(10)
     :slower => @world.lantern.change_tempo(-10)
     :next_night => self = Game(@night + 1)
   }
+}
+
+// `side` is -1 for the left, and 1 for the right. The lantern hangs low, clear of the ferns.
+fn Game.visit_next_tree(edit self, side: F32) {
+  from = @world.lantern.goal.x
+  beyond = banks.trees.filter(tree => (tree.crown.x - from) * side > 1)
+  next = beyond.min_by(tree => tree.crown.x * side) else return
+  @world.lantern.carry_to(next.crown + vec2(0, 45))
 }
 
 pub fn Game.step(edit self) {

@@ -1,6 +1,3 @@
-import shading { vec2 }
-import ./river/banks
-
 fn play_for(edit game: Game, seconds: Int) {
   for _ in 0..seconds * 60 { game.step() }
 }
@@ -36,4 +33,16 @@ test "the first night can be won with the beat held, and the next one starts afr
   game.obey(:next_night)
   expect game.night == 2 and game.won_at is none and game.survey.followers() == 0
   expect game.survey.trees.map(tree => tree.tempo / 30) != first_tempos
+}
+
+test "the arrows visit every tree in turn, and each of them can see the lantern" {
+  var game = Game(1), visited = List<banks.TreeId>()
+  for _ in 0..9 { game.obey(:to_left) }
+  for _ in 0..9 {
+    play_for(edit game, 2)
+    if game.survey.pupil() is some(tree) { visited.push(tree) }
+    game.obey(:to_right)
+  }
+
+  expect visited == [4, 7, 2, 0, 6, 1, 3, 8, 5]
 }

@@ -21,7 +21,7 @@ pub type Lantern {
   pub readonly age: Size = 100_000,
   pub readonly metronome: Clock = Clock { hand: 0, tempo: 500 },
   pub readonly is_holding: Bool = false,
-  goal: Vec2 = start,
+  pub readonly goal: Vec2 = start,
   is_tapped: Bool = false,
   is_in_rhythm: Bool = false,
 }

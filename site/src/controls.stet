@@ -1,0 +1,70 @@
+// The buttons, the keys and the help.
+import icons { Icon }
+import widgets/dialog { Dialog }
+import widgets/shortcuts
+import widgets/tooltips { Tooltips }
+import ./game { Command }
+import ./session
+
+const keys: List<shortcuts.Command<Command>> = [
+  shortcuts.Command { id: Command.tap, label: "Tap the lantern", keys: "space" },
+  shortcuts.Command { id: Command.to_left, label: "Go to the next tree on the left", keys: "left" },
+  shortcuts.Command { id: Command.to_right, label: "Go to the next on the right", keys: "right" },
+  shortcuts.Command { id: Command.hold, label: "Hold the beat, or let it go", keys: "h" },
+  shortcuts.Command { id: Command.faster, label: "Hold a faster beat", keys: "up" },
+  shortcuts.Command { id: Command.slower, label: "Hold a slower beat", keys: "down" },
+]
+
+var listener = shortcuts.Listener()
+
+// A Space that's held down repeats far too quickly to be a rhythm.
+pub fn press(event: KeyEvent) {
+  command = @listener.press(event, keys) else return
+  if not (event.repeat and command == :tap) { session.send(command) }
+}
+
+// Space presses a button for someone who has tabbed to it. After a click it should tap the lantern,
+// so the focus goes back to the river.
+pub view Controls(is_holding: Bool) {
+  var shows_help = false
+
+  <div
+    class="controls"
+    role="group"
+    aria-label="Controls"
+    on.keydown.space={event.stop_propagation()}
+    on.pointerup={Window.focus("river")}
+  >
+    <Button label="Slower" icon={icons.minus} on.click={session.send(:slower)}/>
+    <button class="ghost" aria-pressed={is_holding} on.click={session.send(:hold)}>
+      "Hold the beat"
+    </button>
+    <Button label="Faster" icon={icons.plus} on.click={session.send(:faster)}/>
+    <Button label="Next night" icon={icons.moon_star} on.click={session.send(:next_night)}/>
+    <Button label="How to play" icon={icons.info} on.click={@shows_help = true}/>
+  </div>
+  <Tooltips/>
+  if @shows_help { <Help on.close={@shows_help = false}/> }
+}
+
+view Button(label: Str, icon: icons.Drawing, ...button) {
+  <button class="ghost icon" aria-label={label} data-tip={label} ...><Icon name={icon}/></button>
+}
+
+view Help(on.close) {
+  <Dialog aria-label="How to play" on.close={on.close()}>
+    <div class="stack">
+      <h2>"Bring all nine trees to one beat"</h2>
+      <p>
+        "Each tree has a tempo, which its color and its tag show. Touch a tree to send the lantern "
+        "there, and tap near that tempo. Then speed up gently to gather the quicker trees."
+      </p>
+      <p>
+        "Ferns and palms block the light, but the winged wanderers carry your beat across the gaps. "
+        "Don't take too long: fireflies that follow you forget to feed, and go dark."
+      </p>
+      <shortcuts.Sheet commands={keys}/>
+      <button class="primary" on.click={on.close()}>"Back to the river"</button>
+    </div>
+  </Dialog>
+}
