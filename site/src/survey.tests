@@ -39,7 +39,7 @@ test "conducting for too long wears the river out, and it recovers when it's lef
   set_time_limit(8m)
   var world = World(1)
   expect conduct_until(edit world, 150, report => report.is_unison())
-  expect conduct_until(edit world, 180, report => report.trees.sum(tree => tree.energy) < 9 * 12)
+  expect conduct_until(edit world, 180, report => report.trees.sum(tree => tree.energy) < 9 * 8)
   expect Survey.of(world).followers() <= 2
   expect world.swarm.flies.count(fly => fly.energy == 0) > world.swarm.flies.size / 2
 
