@@ -1,5 +1,6 @@
 import shading { Vec2 }
 import test_tabs { BrowserTab, css, open_blank_tab, wait }
+import ./paint/finale
 import ./river/banks
 import ./river/crossings
 import ./river/meals
@@ -234,4 +235,38 @@ test "the buttons open the help, and start a night with other tempos" {
   wait(200ms)
   expect tab.texts(css(".tags li")) != first_night
   expect tab.texts(css(".tags li")).sorted() == first_night.sorted()
+}
+
+// It goes from the slowest tree to the quickest, and calls on the far end so as not to lose it.
+fn win_the_first_night(tab: BrowserTab) {
+  tab.press("h")
+  for (tree, steps) in [(2, 0), (3, 1), (7, 1), (0, 3), (8, 3), (4, 1), (5, 2), (1, 3)] {
+    crown = banks.to_point(banks.trees[tree].crown)
+    touch(tab, crown.x, crown.y + 45)
+    for _ in 0..steps {
+      wait(3s)
+      tab.press("up")
+    }
+
+    wait(8s)
+  }
+}
+
+test "winning all nine trees is announced, and sends up sky lanterns" {
+  set_time_limit(15m)
+  tab = open_river()
+  win_the_first_night(tab)
+  wait(5s)
+  expect tab.is_visible("The whole river keeps your beat.") and tab.is_visible("Night 1 won")
+  expect tab.texts(css(".score dd")) == ["63", "9 of 9", "1:40"]
+
+  // The page counts its followers four times a second, so it was won at one of these ticks.
+  draw(tab)
+  expect [6000, 6015, 6030, 6045].any(won_at => shows_sky_lanterns(tab, 111 * 60 + 18, won_at))
+}
+
+fn shows_sky_lanterns(tab: BrowserTab, now: Int, won_at: Int) -> Bool {
+  large = finale.gather(now, won_at).filter(one => one.size > 8 and one.opacity == 1)
+  places = large.map(one => banks.to_point(one.at))
+  places.size > 2 and places.all(at => color_at(tab, at.x, at.y).red > 200)
 }

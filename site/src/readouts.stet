@@ -3,6 +3,7 @@ import shading { Camera2d }
 import ./coach { beats_a_minute }
 import ./paint/camera
 import ./river/banks { TreeId }
+import ./rules/clock { ticks_per_second }
 import ./session { Status }
 import ./survey { TreeReport }
 
@@ -16,6 +17,12 @@ pub view Readouts(status: Status) {
       </dd>
     </div>
     <div><dt>"Following"</dt><dd>"{status.survey.followers()} of {banks.tree_count}"</dd></div>
+    if status.won_at is some(tick) {
+      seconds = tick / ticks_per_second
+      <div>
+        <dt>"Night {status.night} won"</dt><dd>"{seconds / 60}:{(seconds % 60).zero_pad(2)}"</dd>
+      </div>
+    }
   </dl>
   <ul class="tags" aria-label="Each tree's beats a minute, and its energy">
     for id, report in status.survey.trees key id {

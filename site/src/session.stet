@@ -57,7 +57,7 @@ pub fn play(canvas: HTMLCanvasElement) {
 
     graphics.resize_to_display(canvas)
     view = camera.framing(F32(canvas.width) / F32(max(canvas.height, 1)))
-    brush.draw(canvas, tonight.world, view)
+    brush.draw(canvas, tonight, view)
     @status = status_of(tonight, view)
   }
 }

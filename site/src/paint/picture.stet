@@ -3,8 +3,9 @@ import browser
 import gpu
 import graphics { Frame, RenderPass, Texture }
 import shading { Camera2d, Rgb, Vec2, black, exp, smoothstep, transparent, vec2 }
-import ../world { World }
+import ../game { Game }
 import ./camera { uv_of }
+import ./finale { SkyLantern }
 import ./lamp { Lamp }
 import ./plants
 import ./quads { Stage }
@@ -24,22 +25,27 @@ data Shot {
   sparks: gpu.Buffer<Spark>,
   dashes: gpu.Buffer<Dash>,
   wings: gpu.Buffer<Wings>,
+  sky_lanterns: gpu.Buffer<SkyLantern>,
   lamps: gpu.Buffer<Lamp>,
 }
 
-pub fn Painter.new() -> Painter { Painter { plants: gpu.Buffer.of(plants.grow()) } }
-
-pub fn Painter.draw(self, canvas: HTMLCanvasElement, world: World, view: Camera2d) {
-  var frame = Frame.new(canvas)
-  time = world.seconds()
-  shot = Shot {
+fn Shot.new(game: Game, view: Camera2d) -> Shot {
+  world = game.world
+  Shot {
     view,
     sparks: gpu.Buffer.of(sparks.gather(world)),
     dashes: gpu.Buffer.of(trails.gather(world)),
     wings: gpu.Buffer.of(wings.gather(world)),
-    lamps: gpu.Buffer.of([Lamp.of(world.lantern, time)]),
+    sky_lanterns: gpu.Buffer.of(finale.gather(world.now, game.won_at)),
+    lamps: gpu.Buffer.of([Lamp.of(world.lantern, world.seconds())]),
   }
+}
 
+pub fn Painter.new() -> Painter { Painter { plants: gpu.Buffer.of(plants.grow()) } }
+
+pub fn Painter.draw(self, canvas: HTMLCanvasElement, game: Game, view: Camera2d) {
+  var frame = Frame.new(canvas)
+  (shot, time) = (Shot(game, view), game.world.seconds())
   light = layer(edit frame, shot, 6, (edit pass) => draw_light(edit pass, shot))
   mirror = layer(edit frame, shot, 2, (edit pass) => {
     @draw_figures(edit pass, shot, Stage { time, light, is_mirrored: true })
@@ -86,6 +92,7 @@ fn Painter.draw_figures(self, edit pass: RenderPass, shot: Shot, stage: Stage) {
   quads.draw_figures(edit pass, shot.dashes, stage)
   quads.draw_figures(edit pass, shot.wings, stage)
   quads.draw_figures(edit pass, shot.sparks, stage)
+  quads.draw_figures(edit pass, shot.sky_lanterns, stage)
   quads.draw_figures(edit pass, shot.lamps, stage)
 }
 
