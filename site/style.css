@@ -76,3 +76,15 @@ h1 { top: 20px; left: 28px; font: italic 400 26px/1.2 var(--font-heading); color
 
 .controls button { border-radius: 99px; white-space: nowrap; color: var(--moonlit); }
 .controls button[aria-pressed=true] { color: #3a2000; background: var(--candle); }
+
+@media (max-width: 760px) {
+  h1, .advice, .score { left: 16px; right: 16px; max-width: none; text-align: center; }
+  .score { top: auto; bottom: 80px; justify-content: center; }
+}
+
+@media (max-height: 520px) {
+  h1 { top: 8px; font-size: 18px; text-align: left; }
+  .advice { top: 32px; max-width: 55vw; font-size: 13px; text-align: left; }
+  .score { inset: 8px 16px auto auto; gap: 16px; }
+  .score dd { font-size: 20px; }
+}

@@ -40,7 +40,8 @@ view River() {
 }
 
 fn carry(event: PointerEvent) {
+  shown = session.status?.view else return
   size = vec2(F32(event.width), F32(event.height)).max(vec2(1, 1))
   uv = vec2(F32(event.x), F32(event.y)) / size
-  session.send(:carry_to(camera.place_under(uv, size.x / size.y)))
+  session.send(:carry_to(camera.place_at(shown, uv)))
 }

@@ -270,3 +270,17 @@ fn shows_sky_lanterns(tab: BrowserTab, now: Int, won_at: Int) -> Bool {
   places = large.map(one => banks.to_point(one.at))
   places.size > 2 and places.all(at => color_at(tab, at.x, at.y).red > 200)
 }
+
+test "on a phone, the view pans after the lantern, and the buttons fit" {
+  set_time_limit(8m)
+  tab = open_river()
+  tab.resize(375, 750)
+  wait(200ms)
+  tab.point_at(css("canvas"), 360.0, 200.0)
+  tab.pointer_down()
+  tab.pointer_up()
+  wait(3s)
+  draw(tab)
+  expect tab.color_at(css("canvas"), 281.0, 200.0).r > 230
+  expect tab.bounding_box(css(".controls")).width < 360.0
+}

@@ -40,7 +40,7 @@ task find_gpu {
 
 // The night pauses while there's no GPU, and then goes on from where it was.
 pub fn play(canvas: HTMLCanvasElement) {
-  var tonight = Game(1)
+  var tonight = Game(1), view = camera.whole_river
   var last_frame = await Window.next_frame(), unspent = tick_ms / 4.0
   loop {
     now = await Window.next_frame()
@@ -56,7 +56,8 @@ pub fn play(canvas: HTMLCanvasElement) {
     }
 
     graphics.resize_to_display(canvas)
-    view = camera.framing(F32(canvas.width) / F32(max(canvas.height, 1)))
+    aspect = F32(max(canvas.width, 1)) / F32(max(canvas.height, 1))
+    view = camera.follow(view, aspect, tonight.world.lantern.at)
     brush.draw(canvas, tonight, view)
     @status = status_of(tonight, view)
   }
