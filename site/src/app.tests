@@ -205,6 +205,8 @@ fn shown_tempo(tab: BrowserTab) -> Text {
 test "the buttons and keys hold a beat and change it, and Space takes it back" {
   set_time_limit(8m)
   tab = open_river()
+  tab.click("Sound")
+  expect tab.attribute("Sound", "aria-pressed") == "true"
   tab.click("Hold the beat")
   expect shown_tempo(tab) == "49"
   tab.click("Faster")

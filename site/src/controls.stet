@@ -3,6 +3,7 @@ import icons { Icon }
 import widgets/dialog { Dialog }
 import widgets/shortcuts
 import widgets/tooltips { Tooltips }
+import ./chimes
 import ./game { Command }
 import ./session
 
@@ -40,6 +41,12 @@ pub view Controls(is_holding: Bool) {
       "Hold the beat"
     </button>
     <Button label="Faster" icon={icons.plus} on.click={session.send(:faster)}/>
+    <Button
+      label="Sound"
+      icon={if chimes.is_on { icons.volume_2 } else { icons.volume_x }}
+      aria-pressed={chimes.is_on}
+      on.click={chimes.toggle()}
+    />
     <Button label="Next night" icon={icons.moon_star} on.click={session.send(:next_night)}/>
     <Button label="How to play" icon={icons.info} on.click={@shows_help = true}/>
   </div>

@@ -1,6 +1,6 @@
 // A night as the player knows it: what they can do, and how far they've got.
 import shading { Vec2, vec2 }
-import ./river/banks
+import ./river/banks { TreeId }
 import ./survey { Survey }
 import ./world { World }
 
@@ -18,17 +18,26 @@ pub type Command =
   | slower
   | next_night
 
-// `won_at` is the tick at which every tree first followed.
+pub type Voice = lantern | tree(TreeId)
+
+// `won_at` is the tick at which every tree first followed. `soloists` has a firefly from each tree,
+// on whose flash that tree sings.
 pub type Game {
   pub readonly night: Int,
   pub readonly world: World,
   pub readonly survey: Survey,
   pub readonly won_at: Int? = none,
+  soloists: List<Size>,
 }
 
 pub fn Game.new(night: Int) -> Game {
   dusk = World(night)
-  var game = Game { night, survey: Survey {}, world: dusk }
+  soloists: List<Size> = List.filled_by(banks.tree_count, tree => {
+    first = dusk.haunts.find_where(haunt => haunt is :perch(home, _) and home == tree)
+    first else panic("every tree has fireflies")
+  })
+
+  var game = Game { night, soloists, survey: Survey {}, world: dusk }
   game.take_stock()
   game
 }
@@ -58,6 +67,18 @@ fn Game.visit_next_tree(edit self, side: F32) {
 pub fn Game.step(edit self) {
   @world.step()
   if @world.now % ticks_per_survey == 0 { @take_stock() }
+}
+
+// What sounds on this tick. Only the trees that follow the lantern sing.
+pub fn Game.voices(self) -> List<Voice> {
+  var voices = List<Voice>()
+  if @world.lantern.age == 0 { voices.push(:lantern) }
+  for tree, id in @soloists {
+    is_flashing = @world.film.latest[id].made_at == @world.now
+    if is_flashing and @survey.trees[tree].is_following { voices.push(:tree(tree)) }
+  }
+
+  voices
 }
 
 fn Game.take_stock(edit self) {

@@ -46,3 +46,17 @@ test "the arrows visit every tree in turn, and each of them can see the lantern"
 
   expect visited == [4, 7, 2, 0, 6, 1, 3, 8, 5]
 }
+
+test "the lantern and a tree that follows it each sound once a beat, and wild trees are silent" {
+  var game = Game(1), heard = List<Voice>()
+  game.obey(:hold)
+  play_for(edit game, 8)
+  for _ in 0..5 * 73 {
+    game.step()
+    heard.append(game.voices())
+  }
+
+  expect heard.count(voice => voice == :lantern) == 5
+  expect heard.count(voice => voice == :tree(banks.island)) == 5
+  expect not heard.has(:tree(1))
+}

@@ -3,6 +3,7 @@ import browser
 import gpu
 import graphics
 import shading { Camera2d }
+import ./chimes
 import ./game { Command, Game }
 import ./paint/camera
 import ./paint/picture { Painter }
@@ -52,6 +53,7 @@ pub fn play(canvas: HTMLCanvasElement) {
     unspent += min(elapsed, 100.0)
     while unspent >= tick_ms {
       tonight.step()
+      for voice in tonight.voices() { chimes.play(voice) }
       unspent -= tick_ms
     }
 
