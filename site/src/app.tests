@@ -286,3 +286,27 @@ test "on a phone, the view pans after the lantern, and the buttons fit" {
   expect tab.color_at(css("canvas"), 281.0, 200.0).r > 230
   expect tab.bounding_box(css(".controls")).width < 360.0
 }
+
+test "a ring closes in on the lantern" {
+  set_time_limit(8m)
+  tab = open_river()
+  touch(tab, 700, 100)
+  wait(2s)
+  touch(tab, 700, 100)
+  wait(400ms)
+  draw(tab)
+  early = ring_radius(tab)
+  wait(200ms)
+  draw(tab)
+  expect 20 < ring_radius(tab) < early - 8
+}
+
+// The lantern's own glow fades outward, so the ring is where the light jumps up again.
+fn ring_radius(tab: BrowserTab) -> Int {
+  greens = List.filled_by(16, k => color_at(tab, 718 + k * 2, 100).green)
+  for k in 1..16 {
+    if greens[k] > greens[k - 1] + 10 { return 18 + k * 2 }
+  }
+
+  0
+}

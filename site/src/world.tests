@@ -125,3 +125,37 @@ test "a wanderer that leaves its route to feed is drawn where the rules have it"
   expect banks.to_point(world.place_of(id, world.now)) == world.swarm.flies[id].at
   expect (world.place_of(id, world.now) - world.outings[id].flower).length() < 8
 }
+
+// The swarm's methods are proved one at a time. This checks the step that puts them together.
+test "in whole steps, only a flash costs energy, and only one that's in sight shifts a clock" {
+  set_time_limit(8m)
+  var world = World(1), shifts = 0
+  world.lantern.carry_to(shading.vec2(334, 250))
+  tap(edit world, 5, 75)
+  world.lantern.tap()
+  for _ in 0..150 {
+    before = copy world.swarm.flies
+    world.step()
+    flashed = world.film.latest.filter(mark => mark.made_at == world.now).map(mark => mark.id)
+    for id, fly in world.swarm.flies {
+      was_fed = world.outings.get(id) is some(meal) and meal.eaten_at() == world.now
+      had = if was_fed { 240 } else { before[id].energy }
+      expect fly.energy == had - (if flashed.has(id) { 1 } else { 0 })
+
+      var free_running = copy before[id].clock
+      _ = free_running.tick()
+      if fly.clock == free_running { continue }
+      shifts += 1
+      expect fly.rest == 0 and sees_a_light(world, fly.at, flashed)
+    }
+  }
+
+  expect shifts > 10_000
+}
+
+fn sees_a_light(world: World, eye: sight.Point, flashed: [Size]) -> Bool {
+  (flies, foliage) = (world.swarm.flies, banks.ferns[..] + banks.palms)
+  is_lantern_lit = world.lantern.age is 0 | 12
+  (is_lantern_lit and sight.can_see(eye, banks.to_point(world.lantern.at), 120, foliage))
+    or flashed.any(id => sight.can_see(eye, flies[id].at, flies[id].source.reach, foliage))
+}
