@@ -14,6 +14,9 @@ pub const glow_ticks = 30
 // `light` is how bright the mark was then.
 pub data Mark { id: Size, from: Vec2, at: Vec2, light: Rgb = black, made_at: Int = long_ago }
 
+// This is asked of every mark on every frame, and `==` on whole vectors is slow in a browser.
+pub fn Mark.is_streak(self) -> Bool { @from.x != @at.x or @from.y != @at.y }
+
 // The last of the light goes quickly, so that nothing is left of a trail when it's dropped.
 pub fn Mark.light_at(self, now: Int) -> Rgb {
   @light * (1 - F32(min(now - @made_at, fade_ticks)) / fade_ticks).powi(2)

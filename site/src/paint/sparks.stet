@@ -18,7 +18,7 @@ fn of_firefly(world: World, id: Size) -> Spark {
   Spark {
     at: mark.at,
     flash: palette.color_of(fly.clock.tempo) * brightness(world.now - mark.made_at),
-    afterimage: if mark.from == mark.at { mark.light_at(world.now) } else { black },
+    afterimage: if mark.is_streak() { black } else { mark.light_at(world.now) },
     radius: size * (0.5 + waterline / 1000),
     waterline,
   }

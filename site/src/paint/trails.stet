@@ -13,7 +13,7 @@ pub data Dash { from: Vec2, to: Vec2, light: Rgb, width: F32, taper: F32, waterl
 pub fn gather(world: World) -> List<Dash> {
   var dashes = world.film.trails.map(mark => dash_of(mark, world))
   for mark in world.film.latest {
-    if mark.from != mark.at { dashes.push(dash_of(mark, world)) }
+    if mark.is_streak() { dashes.push(dash_of(mark, world)) }
   }
 
   for id in world.wanderers() { add_thread(edit dashes, world, id) }
@@ -23,11 +23,13 @@ pub fn gather(world: World) -> List<Dash> {
 
 // The moonlight on a wanderer's wings draws a faint thread, on which its flashes are strung.
 fn add_thread(edit dashes: List<Dash>, world: World, id: Size) {
+  var from = world.place_of(id, world.now)
   for k in 0..min(thread_pieces, world.now / ticks_per_piece) {
     then = world.now - k * ticks_per_piece
+    to = replace(edit from, world.place_of(id, then - ticks_per_piece))
     dashes.push(Dash {
-      from: world.place_of(id, then - ticks_per_piece),
-      to: world.place_of(id, then),
+      from,
+      to,
       light: rgb(0.1, 0.11, 0.15) * (1 - F32(k) / thread_pieces).powi(2),
       width: 0.7,
       taper: 0,
