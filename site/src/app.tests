@@ -177,6 +177,14 @@ test "tapping by the island shows the tempo, and wins its tag" {
   expect tab.texts(css(".score dd")) == ["50", "1 of 9"]
   expect tab.texts(css(".following")) == ["49 , following"]
   expect tab.attribute(css(".following [role=meter]"), "aria-valuenow") == "74"
+
+  // The tag is on the island's trunk.
+  tag = tab.bounding_box(css(".following"))
+  expect tag.x < 392.0 < tag.x + tag.width and tag.y < 328.0 < tag.y + tag.height
+
+  expect not tab.has_text(css(".advice"), "Tap the lantern")
+  wait(2s)
+  expect tab.has_text(css(".advice"), "Tap the lantern")
 }
 
 test "without a GPU, the page says what it needs" {

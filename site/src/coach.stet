@@ -3,6 +3,8 @@ import ./lantern
 import ./rules/clock { Tempo }
 import ./survey { Survey }
 
+const invitation = "Tap the lantern, or press Space, each time the ring closes on it."
+
 pub fn beats_a_minute(tempo: Tempo) -> Int { (tempo + 5) / 10 }
 
 pub fn advice(report: Survey) -> Text {
@@ -14,8 +16,8 @@ pub fn advice(report: Survey) -> Text {
   id = report.pupil()
     else return "No firefly can see the lantern. Touch a tree, clear of its ferns."
   pupil = report.trees[id]
-  tempo = report.tempo.map(lantern.taught)
-    else return "Tap the lantern, or press Space, each time the ring closes on it."
+  if report.is_idle { return invitation }
+  tempo = report.tempo.map(lantern.taught) else return invitation
   if not clock.can_learn(pupil.tempo, tempo) {
     fault = if tempo > pupil.tempo { "fast" } else { "slow" }
     return "That's too {fault} for this tree, which keeps {beats_a_minute(pupil.tempo)} beats a minute."

@@ -12,8 +12,8 @@ pub type Percent = Int where 0 <= it <= 100
 // won. `audience` is how many of the tree's fireflies can see the lantern.
 pub data TreeReport { tempo: Tempo, energy: Percent, is_following: Bool, audience: Size }
 
-// `tempo` is the lantern's.
-pub data Survey { trees: List<TreeReport> = [], tempo: Tempo? = none }
+// `tempo` and `is_idle` are the lantern's.
+pub data Survey { trees: List<TreeReport> = [], tempo: Tempo? = none, is_idle: Bool = false }
 
 data Tally {
   count: Size = 0,
@@ -44,7 +44,11 @@ pub fn Survey.of(world: World) -> Survey {
     }
   }
 
-  Survey { trees: tallies.map(report), tempo: world.lantern.tempo }
+  Survey {
+    trees: tallies.map(report),
+    tempo: world.lantern.tempo,
+    is_idle: world.lantern.is_idle(),
+  }
 }
 
 // A firefly that only happens to have the lantern's tempo doesn't count, and nor does a dark one.
