@@ -69,6 +69,7 @@ proof fn line_stays_clear(x: Int, y: Int, u: Int, v: Int, limit: Int, part: Int,
 
   claim gap_x * gap_x + gap_y * gap_y > limit * whole * whole
 
+  // This is Pythagoras, for the triangle that the center makes with the line.
   prove aside * aside == length * (u * u + v * v) - along * along
   parabola_stays_positive(length, along, u * u + v * v - limit, part, whole)
 }
@@ -83,16 +84,9 @@ proof fn parabola_stays_positive(a: Int, b: Int, c: Int, part: Int, whole: Int) 
 
   claim height > 0
 
-  if b <= 0 {
-    prove b * part * whole <= 0 and c * whole * whole > 0 and a * part * part >= 0
-  } else if b >= a {
-    rest = whole - part
-    prove (a - 2 * b + c) * whole * whole > 0
-    prove (b - a) * rest * whole >= 0
-    prove a * rest * rest >= 0
-  } else {
+  // If it turns between the ends, then `a * height` is the sum of these two.
+  if 0 < b < a {
     prove (a * part - b * whole) * (a * part - b * whole) >= 0
     prove (a * c - b * b) * whole * whole > 0
-    prove a * height > 0
   }
 }

@@ -20,13 +20,9 @@ pub fn Swarm.tick(edit self) -> List<Size> {
   claim every id in result { id < @flies.size }
   claim every id, before in old @flies { has_ticked(before, @flies[id], result.has(id)) }
 
-  spec start = @flies
   var flashed = List<Size>()
   for id in 0..@flies.size {
-    invariant total_energy(@flies) == total_energy(start) - flashed.size
     invariant every done in flashed { done < id }
-    invariant every done in 0..id { has_ticked(start[done], @flies[done], flashed.has(done)) }
-    invariant every later in id..@flies.size { identical(@flies[later], start[later]) }
 
     if @flies[id].tick() { flashed.push(id) }
   }
@@ -55,11 +51,7 @@ pub fn Swarm.show(edit self, lights: [Flash]) {
   for light in lights {
     invariant every k, before in start { has_watched(before, @flies[k], lights, @foliage) }
 
-    for id in squares.near(light.at, light.source.reach) {
-      invariant every k, before in start { has_watched(before, @flies[k], lights, @foliage) }
-
-      @flies[id].notice(light, @foliage)
-    }
+    for id in squares.near(light.at, light.source.reach) { @flies[id].notice(light, @foliage) }
   }
 }
 
