@@ -1,6 +1,7 @@
 import shading { Vec2 }
 import test_tabs { BrowserTab, css, open_blank_tab, wait }
 import ./paint/finale
+import ./paint/wings
 import ./river/banks
 import ./river/crossings
 import ./river/meals
@@ -123,19 +124,13 @@ test "the lantern floats to a touch and flashes, and a palm casts a shadow in it
 // The world that a tab is showing, if nobody has touched it, after this wait and a `draw`.
 fn world_after(time: Duration) -> World {
   var world = World(1)
-  for _ in 0..(time + 300ms).ms() * 60 / 1000 { world.step() }
+  for _ in 0..(time + 400ms).ms() * 60 / 1000 { world.step() }
   world
 }
 
-// The brightest of a few pixels across a place, since a small thing can fall between two of them.
 fn light_at(tab: BrowserTab, place: Vec2) -> Int {
-  var brightest = 0
-  for dx in [-2, 0, 2] {
-    color = color_at(tab, banks.to_point(place).x + dx, banks.to_point(place).y)
-    brightest = max(max(brightest, color.red), max(color.green, color.blue))
-  }
-
-  brightest
+  color = color_at(tab, banks.to_point(place).x, banks.to_point(place).y)
+  max(color.red, max(color.green, color.blue))
 }
 
 test "a wanderer crosses the water, and leaves a trail" {
@@ -146,6 +141,12 @@ test "a wanderer crosses the water, and leaves a trail" {
   (world, crossing) = (world_after(6s), crossings.all[3])
   expect light_at(tab, crossing.place_at(world.now) - vec2(0, 2)) > 120
   expect light_at(tab, crossing.place_at(world.now) + vec2(0, 20)) < 100
+
+  insect = wings.gather(world)[3]
+  for side in [vec2(-4.5, 4.5), vec2(4.5, 4.5)] {
+    wing = banks.to_point(insect.at - vec2(0, 2) + shading.direction(-insect.beat) * side)
+    expect color_at(tab, wing.x, wing.y).blue > 140
+  }
 
   trail = world.film.trails.filter(mark => world.haunts[mark.id] == :wandering(crossing))
   expect trail.last() is some(dash) and light_at(tab, dash.from.mix(dash.at, 0.2)) > 120
@@ -272,7 +273,7 @@ test "winning all nine trees is announced, and sends up sky lanterns" {
 
   // The page counts its followers four times a second, so it was won at one of these ticks.
   draw(tab)
-  expect [6000, 6015, 6030, 6045].any(won_at => shows_sky_lanterns(tab, 111 * 60 + 18, won_at))
+  expect [6000, 6015, 6030, 6045].any(won_at => shows_sky_lanterns(tab, 111 * 60 + 24, won_at))
 }
 
 fn shows_sky_lanterns(tab: BrowserTab, now: Int, won_at: Int) -> Bool {
