@@ -17,6 +17,9 @@ pub table Source | reach: Coordinate | lesson: u8 {
 // The lantern's first tap has no tempo, since it takes two to make one.
 pub data Flash { at: Point, source: Source, tempo: Tempo?, spell: Spell }
 
+// The swarm's claims rest on this, so its own claim ties it to what's proved about sight.
 pub fn Flash.is_seen_from(self, eye: Point, foliage: [Thicket]) -> Bool {
+  claim result == sight.can_see(eye, @at, @source.reach, foliage)
+
   sight.can_see(eye, @at, @source.reach, foliage)
 }
