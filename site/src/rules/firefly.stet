@@ -49,6 +49,8 @@ pub fn Firefly.tick(edit self) -> Bool {
   claim @rest == (if result { rest_ticks } else { max(old @rest - 1, 0) })
   claim @clock.hand == (old @clock.hand + old @clock.tempo) % clock.dial
   claim @clock.tempo == old @clock.tempo
+  claim @spell == max(old @spell - 1, 0)
+  claim (@at, @source, @wild_tempo) == old (@at, @source, @wild_tempo)
 
   @rest = max(@rest - 1, 0)
   @spell = max(@spell - 1, 0)

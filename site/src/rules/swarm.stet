@@ -6,6 +6,16 @@ import ./grid { Grid }
 import ./sight { Point, Thicket }
 
 pub type Swarm { pub readonly flies: List<Firefly>, pub readonly foliage: List<Thicket> }
+  claim every method { is_same_swarm(old self, self) }
+
+// The foliage is kept, and so is each firefly, with its kind and the tempo that it was born with.
+pub spec fn is_same_swarm(before: Swarm, after: Swarm) -> Bool {
+  identical(after.foliage, before.foliage)
+    and after.flies.size == before.flies.size
+    and every id, fly in before.flies {
+      after.flies[id].source == fly.source and after.flies[id].wild_tempo == fly.wild_tempo
+    }
+}
 
 pub fn Swarm.new(take flies: List<Firefly>, take foliage: List<Thicket>) -> Swarm {
   Swarm { flies, foliage }
@@ -15,7 +25,6 @@ pub fn total_energy(flies: [Firefly]) -> Int { flies.sum(fly => fly.energy) }
 
 // Lets one tick pass, and returns the fireflies that flash.
 pub fn Swarm.tick(edit self) -> List<Size> {
-  claim @flies.size == old @flies.size
   claim total_energy(@flies) == total_energy(old @flies) - result.size
   claim every id in result { id < @flies.size }
   claim every id, before in old @flies { has_ticked(before, @flies[id], result.has(id)) }
@@ -31,7 +40,7 @@ pub fn Swarm.tick(edit self) -> List<Size> {
 }
 
 // A firefly flashes on its beat unless it's empty. That costs one unit and begins its rest. Its
-// clock just runs on at its own tempo.
+// clock just runs on at its own tempo, its spell wears off by a tick, and it stays where it is.
 spec fn has_ticked(before: Firefly, after: Firefly, has_flashed: Bool) -> Bool {
   moved = before.clock.hand + before.clock.tempo
   has_flashed == (moved >= clock.dial and before.energy > 0)
@@ -39,11 +48,12 @@ spec fn has_ticked(before: Firefly, after: Firefly, has_flashed: Bool) -> Bool {
     and after.rest == (if has_flashed { firefly.rest_ticks } else { max(before.rest - 1, 0) })
     and after.clock.hand == moved % clock.dial
     and after.clock.tempo == before.clock.tempo
+    and after.spell == max(before.spell - 1, 0)
+    and after.at == before.at
 }
 
 // Shows these flashes to the fireflies. Those that are resting or see none of them don't change.
 pub fn Swarm.show(edit self, lights: [Flash]) {
-  claim @flies.size == old @flies.size and identical(@foliage, old @foliage)
   claim every id, before in old @flies { has_watched(before, @flies[id], lights, @foliage) }
 
   spec start = @flies
@@ -65,24 +75,25 @@ spec fn has_watched(before: Firefly, after: Firefly, lights: [Flash], foliage: [
 }
 
 pub fn Swarm.move(edit self, id: Size, to: Point) {
-  claim @flies.size == old @flies.size
   claim every k, before in old @flies {
-    keeps_time(before, @flies[k]) and @flies[k].energy == before.energy
+    keeps_time(before, @flies[k])
+      and @flies[k].energy == before.energy
+      and @flies[k].at == (if k == id { to } else { before.at })
   }
 
   @flies[id].move_to(to)
 }
 
 pub fn Swarm.feed(edit self, id: Size) {
-  claim @flies.size == old @flies.size
   claim every k, before in old @flies {
     keeps_time(before, @flies[k])
       and @flies[k].energy == (if k == id { firefly.full_energy } else { before.energy })
+      and @flies[k].at == before.at
   }
 
   @flies[id].feed()
 }
 
 spec fn keeps_time(before: Firefly, after: Firefly) -> Bool {
-  after.clock == before.clock and after.rest == before.rest
+  after.clock == before.clock and after.rest == before.rest and after.spell == before.spell
 }
