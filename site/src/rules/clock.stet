@@ -28,6 +28,16 @@ pub fn Clock.tick(edit self) -> Bool {
 
 spec fn from_top(hand: Int) -> Int { min(hand, dial - hand) }
 
+// The hand is on the same side of the dial as it was, and no farther from the top.
+pub spec fn is_no_farther(before: Int, after: Int) -> Bool {
+  if before < dial / 2 { after <= before } else { after >= before }
+}
+
+// The hand is nearer the top than it was, unless it was very near already.
+pub spec fn is_nearer(before: Int, after: Int) -> Bool {
+  from_top(after) < from_top(before) or from_top(before) <= 1000
+}
+
 // Pulls the hand toward the top by the shorter way. It stops short of the top, so a nudge can
 // neither skip a beat nor repeat one.
 pub fn Clock.nudge(edit self, pull: Pull) {

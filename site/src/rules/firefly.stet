@@ -71,9 +71,10 @@ pub fn Firefly.notice(edit self, light: Flash, foliage: [Thicket]) {
   claim if not light.is_seen_from(old @at, foliage) { identical(self, old self) }
   claim identical(self, Firefly { ..old self, clock: @clock, spell: @spell })
 
-  // Otherwise its hand does move, unless it's already very near the top.
+  // Otherwise its hand moves toward the top, by the shorter way.
+  claim clock.is_no_farther(old @clock.hand, @clock.hand)
   claim if old @rest == 0 and light.is_seen_from(old @at, foliage) {
-    @clock.hand != old @clock.hand or not (1000 < old @clock.hand < clock.dial - 1000)
+    clock.is_nearer(old @clock.hand, @clock.hand)
   }
 
   if @rest > 0 or not light.is_seen_from(@at, foliage) { return }

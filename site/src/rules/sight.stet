@@ -8,6 +8,8 @@ pub data Point { x: Coordinate, y: Coordinate }
 pub data Thicket { center: Point, radius: Coordinate }
 
 pub fn is_within(a: Point, b: Point, reach: Coordinate) -> Bool {
+  claim if result { (a.x - b.x).abs() <= reach and (a.y - b.y).abs() <= reach }
+
   (a.x - b.x) * (a.x - b.x) + (a.y - b.y) * (a.y - b.y) <= reach * reach
 }
 

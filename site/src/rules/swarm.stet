@@ -56,19 +56,49 @@ spec fn has_ticked(before: Firefly, after: Firefly, has_flashed: Bool) -> Bool {
 pub fn Swarm.show(edit self, lights: [Flash]) {
   claim every id, before in old @flies { has_watched(before, @flies[id], lights, @foliage) }
 
+  // Nobody is passed over.
+  claim every id, before in old @flies { has_answered(before, @flies[id], lights, @foliage) }
+
   spec start = @flies
   squares = Grid(@flies)
-  for light in lights {
+  for shown, light in lights {
     invariant every k, before in start { has_watched(before, @flies[k], lights, @foliage) }
+    invariant every k, before in start {
+      has_answered(before, @flies[k], lights[..shown], @foliage)
+    }
 
-    for id in squares.near(light.at, light.source.reach) { @flies[id].notice(light, @foliage) }
+    @show_one(light, squares)
   }
+}
+
+fn Swarm.show_one(edit self, light: Flash, squares: Grid) {
+  proved require squares.places == @flies.map(fly => fly.at)
+  claim every id, before in old @flies { has_watched(before, @flies[id], [light], @foliage) }
+  claim every id, before in old @flies { has_answered(before, @flies[id], [light], @foliage) }
+
+  spec start = @flies
+  nearby = squares.near(light.at, light.source.reach)
+  for done, id in nearby {
+    invariant every k, before in start { has_watched(before, @flies[k], [light], @foliage) }
+    invariant every k in nearby[..done] {
+      0 <= k < start.size and has_answered(start[k], @flies[k], [light], @foliage)
+    }
+
+    @flies[id].notice(light, @foliage)
+  }
+}
+
+// A firefly that's awake and sees any of the lights is nudged toward the top.
+spec fn has_answered(before: Firefly, after: Firefly, lights: [Flash], foliage: [Thicket]) -> Bool {
+  sees_one = any light in lights { light.is_seen_from(before.at, foliage) }
+  if before.rest == 0 and sees_one { clock.is_nearer(before.clock.hand, after.clock.hand) }
 }
 
 spec fn has_watched(before: Firefly, after: Firefly, lights: [Flash], foliage: [Thicket]) -> Bool {
   sees_one = any light in lights { light.is_seen_from(before.at, foliage) }
   if before.rest == 0 and sees_one {
     (after.at, after.energy, after.rest) == (before.at, before.energy, before.rest)
+      and clock.is_no_farther(before.clock.hand, after.clock.hand)
   } else {
     identical(after, before)
   }
