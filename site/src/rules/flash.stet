@@ -19,7 +19,7 @@ pub data Flash { at: Point, source: Source, tempo: Tempo?, spell: Spell }
 
 // The swarm's claims rest on this, so its own claim ties it to what's proved about sight.
 pub fn Flash.is_seen_from(self, eye: Point, foliage: [Thicket]) -> Bool {
-  claim result == sight.can_see(eye, @at, @source.reach, foliage)
+  claim result == sight.is_in_sight(eye, @at, @source.reach, foliage)
 
   sight.can_see(eye, @at, @source.reach, foliage)
 }

@@ -28,7 +28,32 @@ pub fn Thicket.blocks(self, eye: Point, light: Point) -> Bool {
 }
 
 pub fn can_see(eye: Point, light: Point, reach: Coordinate, foliage: [Thicket]) -> Bool {
+  claim result == is_in_sight(eye, light, reach, foliage)
+
+  prove every thicket in foliage {
+    thicket.blocks(eye, light) == is_in_the_way(thicket, eye, light)
+  } by {
+    blocks_just_what_it_covers(thicket, eye, light)
+  }
+
   is_within(eye, light, reach) and not foliage.any(thicket => thicket.blocks(eye, light))
+}
+
+// What a line of sight is: the light is within reach, and no spot on the way is in any thicket.
+pub spec fn is_in_sight(eye: Point, light: Point, reach: Int, foliage: [Thicket]) -> Bool {
+  opaque
+
+  (x, y) = (light.x - eye.x, light.y - eye.y)
+  x * x + y * y <= reach * reach
+    and every thicket in foliage { not is_in_the_way(thicket, eye, light) }
+}
+
+spec fn is_in_the_way(thicket: Thicket, eye: Point, light: Point) -> Bool {
+  any whole: Int {
+    any part: Int {
+      whole > 0 and 0 <= part <= whole and covers(thicket, eye, light, part, whole)
+    }
+  }
 }
 
 // Whether the spot that's `part / whole` of the way from the eye to the light is in the thicket.
@@ -55,6 +80,47 @@ pub proof fn nothing_is_seen_through_foliage(
   (line_x, line_y) = (light.x - eye.x, light.y - eye.y)
   (center_x, center_y) = (thicket.center.x - eye.x, thicket.center.y - eye.y)
   line_stays_clear(line_x, line_y, center_x, center_y, thicket.radius * thicket.radius, part, whole)
+}
+
+proof fn blocks_just_what_it_covers(thicket: Thicket, eye: Point, light: Point) {
+  claim thicket.blocks(eye, light) == is_in_the_way(thicket, eye, light)
+
+  (x, y) = (light.x - eye.x, light.y - eye.y)
+  (u, v) = (thicket.center.x - eye.x, thicket.center.y - eye.y)
+  limit = thicket.radius * thicket.radius
+
+  // If it blocks the line, then it covers one of the ends, or the spot that's nearest its center.
+  if not thicket.blocks(eye, light) {
+    prove every whole: Int {
+      every part: Int {
+        if whole > 0 and 0 <= part <= whole { not covers(thicket, eye, light, part, whole) }
+      }
+    } by {
+      line_stays_clear(x, y, u, v, limit, part, whole)
+    }
+  } else if is_within(eye, thicket.center, thicket.radius) {
+    prove covers(thicket, eye, light, 0, 1)
+  } else if is_within(light, thicket.center, thicket.radius) {
+    prove covers(thicket, eye, light, 1, 1)
+  } else {
+    nearest_spot_is_covered(x, y, u, v, limit)
+    prove covers(thicket, eye, light, u * x + v * y, x * x + y * y)
+  }
+}
+
+// On the line from the origin to (x, y), the spot nearest to (u, v) is `along / length` of the way.
+proof fn nearest_spot_is_covered(x: Int, y: Int, u: Int, v: Int, limit: Int) {
+  spec length = x * x + y * y
+  spec along = u * x + v * y
+  spec aside = u * y - v * x
+  spec gap_x = x * along - u * length
+  spec gap_y = y * along - v * length
+
+  require aside * aside <= limit * length
+
+  claim gap_x * gap_x + gap_y * gap_y <= limit * length * length
+
+  prove gap_x * gap_x + gap_y * gap_y == aside * aside * length
 }
 
 // The line runs from the origin to (x, y), past a center at (u, v).
