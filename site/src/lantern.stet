@@ -83,7 +83,8 @@ fn steadied(tapped: Tempo, before: Tempo) -> Tempo {
 
 pub fn taught(tempo: Tempo) -> Tempo { max(tempo - lead, clock.slowest) }
 
+// The minute is counted from the tap, so its tail has that much less of the spell to give.
 fn Lantern.light(self) -> Flash {
   tempo = if @is_in_rhythm { @tempo.map(taught) } else { none }
-  Flash { at: banks.to_point(@at), source: :lantern, tempo, spell: flash.full_spell }
+  Flash { at: banks.to_point(@at), source: :lantern, tempo, spell: flash.full_spell - @age }
 }

@@ -22,6 +22,21 @@ fn conduct_until(edit world: World, seconds: Int, is_done: fn(Survey) -> Bool) -
   false
 }
 
+// Keeps the tempo, and calls on each tree in turn, so that none is left alone long enough to feed.
+fn do_the_rounds_until(edit world: World, seconds: Int, is_done: fn(Survey) -> Bool) -> Bool {
+  tempo = world.lantern.tempo else panic("nobody has been conducting")
+  ticks_apart = clock.dial / tempo
+  for beat in 0..seconds * 60 / ticks_apart {
+    if is_done(Survey.of(world)) { return true }
+    tree = [6, 7, 4, 2, 0, 1, 3, 5, 8][beat / 5 % 9]
+    world.lantern.carry_to(banks.trees[tree].crown + vec2(0, 45))
+    world.lantern.tap()
+    for _ in 0..ticks_apart { world.step() }
+  }
+
+  false
+}
+
 test "at dusk no tree follows, and the lantern is by the island" {
   report = Survey.of(World(1))
   expect report.followers() == 0 and report.pupil() == banks.island
@@ -39,7 +54,11 @@ test "conducting for too long wears the river out, and it recovers when it's lef
   set_time_limit(8m)
   var world = World(1)
   expect conduct_until(edit world, 150, report => report.is_unison())
-  expect conduct_until(edit world, 180, report => report.trees.sum(tree => tree.energy) < 9 * 8)
+  expect do_the_rounds_until(
+    edit world,
+    180,
+    report => report.trees.sum(tree => tree.energy) < 9 * 8,
+  )
   expect Survey.of(world).followers() <= 2
   expect world.swarm.flies.count(fly => fly.energy == 0) > world.swarm.flies.size / 2
 

@@ -1,4 +1,6 @@
 import math { tau }
+import ./rules/clock { Clock, Tempo }
+import ./rules/firefly { Energy, Firefly }
 import ./rules/flash { Source, full_spell }
 import ./rules/sight
 
@@ -158,4 +160,46 @@ fn sees_a_light(world: World, eye: sight.Point, flashed: [Size]) -> Bool {
   is_lantern_lit = world.lantern.age is 0 | 12
   (is_lantern_lit and sight.can_see(eye, banks.to_point(world.lantern.at), 120, foliage))
     or flashed.any(id => sight.can_see(eye, flies[id].at, flies[id].source.reach, foliage))
+}
+
+// A firefly that perches this far to the right of where the lantern starts.
+pub fn resident(
+  distance: u8,
+  hand: clock.Hand = 0,
+  tempo: Tempo = 590,
+  energy: Energy = 240,
+) -> Firefly {
+  Firefly(sight.Point { x: 660 + distance, y: 490 }, :resident, Clock { hand, tempo }, energy)
+}
+
+// A river with no foliage, and just these fireflies on the island. The wanderers are all empty.
+fn river_of(flies: [Firefly]) -> World {
+  var all = flies.map(fly => fly)
+  var haunts = flies.map(fly => Haunt.perch(banks.island, banks.to_place(fly.at)))
+  for crossing in crossings.all {
+    at = banks.to_point(crossing.place_at(0))
+    all.push(Firefly(at, :wanderer, Clock { hand: 0, tempo: 300 }, 0))
+    haunts.push(:wandering(crossing))
+  }
+
+  World { swarm: Swarm(all, []), film: Exposure(haunts.map(home => home.place_at(0))), haunts }
+}
+
+// The next step is the second of two taps at sixty a minute. No firefly has seen the first.
+fn give_one_lesson(edit world: World) {
+  world.lantern.tap()
+  for _ in 0..60 { _ = world.lantern.tick() }
+  world.lantern.tap()
+}
+
+// The tap is at tick 1. Depending on its hand, the first firefly sees the tap, its tail or both.
+// The other is too far from the lantern, so it learns from the first.
+test "a lesson lasts until exactly a minute after its tap, however it was passed on" {
+  hand = each(3000, 30_000, 35_999)
+  var world = river_of([resident(115, hand: hand), resident(135, hand: 18_000)])
+  give_one_lesson(edit world)
+  while world.now < 1 + 3599 { world.step() }
+  expect world.swarm.flies[..2].map(fly => fly.spell) == [1, 1]
+  world.step()
+  expect world.swarm.flies.all(fly => fly.spell == 0)
 }
