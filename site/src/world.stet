@@ -8,8 +8,10 @@ import ./river/dusk
 import ./river/haunt { Haunt }
 import ./river/meals { Meal }
 import ./rules/clock { ticks_per_second }
+import ./rules/firefly { full_energy }
 import ./rules/flash { Flash }
 import ./rules/swarm { Swarm }
+import ./step_rules
 
 // Each firefly thinks of food once in this many ticks.
 const hunger_period = 12 * ticks_per_second
@@ -23,6 +25,9 @@ pub type World {
   pub lantern: Lantern = Lantern(),
   pub readonly now: Int = 0,
 }
+  claim @swarm.foliage == banks.ferns[..] + banks.palms
+  claim @film.latest.size == @swarm.flies.size
+  claim every mark in @film.latest { mark.made_at <= @now }
 
 pub fn World.new(seed: Int) -> World {
   settlers = dusk.settlers(seed)
@@ -34,7 +39,17 @@ pub fn World.new(seed: Int) -> World {
   }
 }
 
+pub spec fn is_one_step(before: World, after: World) -> Bool {
+  after.now == before.now + 1
+    and after.swarm.flies.size == before.swarm.flies.size
+    and every id, was in before.swarm.flies {
+      step_rules.are_kept(was, before.has_meal_at(id, after.now), after, id)
+    }
+}
+
 pub fn World.step(edit self) {
+  claim is_one_step(old self, self)
+
   @now += 1
   @wander()
   @send_out_the_hungry()
@@ -53,11 +68,41 @@ pub fn World.place_of(self, id: Size, tick: Int) -> Vec2 {
   if @outings.get(id) is some(meal) { meal.place_at(tick, id, home) } else { home }
 }
 
+spec fn World.has_meal_at(self, id: Size, tick: Int) -> Bool {
+  @outings.get(id) is some(meal) and meal.is_eaten_at(tick)
+}
+
+// No time has passed, no clock has changed, and nobody has flashed.
+spec fn is_same_moment(before: World, after: World) -> Bool {
+  after.now == before.now
+    and identical(after.lantern, before.lantern)
+    and after.swarm.flies.size == before.swarm.flies.size
+    and every id, fly in before.swarm.flies {
+      swarm.keeps_time(fly, after.swarm.flies[id])
+        and after.film.latest[id].made_at == before.film.latest[id].made_at
+    }
+}
+
+spec fn have_only_moved(before: World, after: World) -> Bool {
+  is_same_moment(before, after)
+    and identical(after.outings, before.outings)
+    and every id, fly in before.swarm.flies { after.swarm.flies[id].energy == fly.energy }
+}
+
 fn World.wander(edit self) {
-  for id in @wanderers() { @fly(id) }
+  claim have_only_moved(old self, self)
+
+  for id in @wanderers() {
+    invariant have_only_moved(old self, self)
+
+    @fly(id)
+  }
 }
 
 fn World.send_out_the_hungry(edit self) {
+  claim identical(self, World { ..old self, outings: @outings })
+  claim every id: Size { @has_meal_at(id, @now) == (old self).has_meal_at(id, @now) }
+
   for id in @now % hunger_period..@haunts.size by hunger_period {
     if meals.wants_one(@swarm.flies[id], id) and not @outings.has(id) {
       @outings[id] = Meal(id, @haunts[id], @now)
@@ -66,7 +111,28 @@ fn World.send_out_the_hungry(edit self) {
 }
 
 fn World.forage(edit self) {
-  for id in @outings.keys() {
+  claim is_same_moment(old self, self)
+  claim every id, fly in old @swarm.flies {
+    @swarm.flies[id].energy
+      == (if (old self).has_meal_at(id, @now) { full_energy } else { fly.energy })
+  }
+
+  diners = @outings.keys()
+  for done, id in diners {
+    invariant is_same_moment(old self, self)
+    invariant every k, meal in @outings {
+      (old @outings).has(k) and (old @outings)[k].began_at == meal.began_at
+    }
+
+    invariant every k, fly in old @swarm.flies {
+      @swarm.flies[k].energy
+        == (if diners[..done].has(k) and (old self).has_meal_at(k, @now) {
+          full_energy
+        } else {
+          fly.energy
+        })
+    }
+
     meal = @outings[id]
     @fly(id)
     if @now == meal.eaten_at() { @swarm.feed(id) }
@@ -75,20 +141,38 @@ fn World.forage(edit self) {
 }
 
 fn World.fly(edit self, id: Size) {
+  claim have_only_moved(old self, self)
+
   place = @place_of(id, @now)
   @swarm.move(id, banks.to_point(place))
   @film.follow(id, place, @now)
 }
 
 fn World.exchange_flashes(edit self) {
-  var lights = List<Flash>()
-  for id in @swarm.tick() {
-    lights.push(@swarm.flies[id].own_flash())
-    @film.record(id, @place_of(id, @now), @swarm.flies[id].clock.tempo, @now)
-  }
+  proved require every mark in @film.latest { mark.made_at < @now }
+  claim @now == old @now and @swarm.flies.size == old @swarm.flies.size
+  claim every id, was in old @swarm.flies { step_rules.are_kept(was, false, self, id) }
 
+  flashed = @swarm.tick()
+  @record(flashed)
+  var lights = flashed.map(id => @swarm.flies[id].own_flash())
   if @lantern.tick() is some(light) { lights.push(light) }
   @swarm.show(lights)
+  prove every fly in @swarm.flies {
+    step_rules.sees_a_flash(self, fly.at)
+      == any light in lights { light.is_seen_from(fly.at, @swarm.foliage) }
+  }
+}
+
+fn World.record(edit self, flashed: [Size]) {
+  claim identical(self, World { ..old self, film: @film })
+  claim every id, mark in old @film.latest {
+    @film.latest[id].made_at == (if flashed.has(id) { @now } else { mark.made_at })
+  }
+
+  for id in flashed {
+    @film.record(id, @place_of(id, @now), @swarm.flies[id].clock.tempo, @now)
+  }
 }
 
 pub fn World.seconds(self) -> F32 { F32(@now) / ticks_per_second }

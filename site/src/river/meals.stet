@@ -40,6 +40,10 @@ pub fn Meal.new(id: Size, home: Haunt, now: Int) -> Meal {
 
 pub fn Meal.eaten_at(self) -> Int { @began_at + flight_ticks + sipping_ticks }
 
+pub spec fn Meal.is_eaten_at(self, tick: Int) -> Bool {
+  tick == @began_at + flight_ticks + sipping_ticks
+}
+
 pub fn Meal.home_at(self) -> Int { @eaten_at() + flight_ticks }
 
 // The flight meanders, but starts and ends exactly at home.

@@ -124,6 +124,6 @@ pub fn Swarm.feed(edit self, id: Size) {
   @flies[id].feed()
 }
 
-spec fn keeps_time(before: Firefly, after: Firefly) -> Bool {
+pub spec fn keeps_time(before: Firefly, after: Firefly) -> Bool {
   after.clock == before.clock and after.rest == before.rest and after.spell == before.spell
 }

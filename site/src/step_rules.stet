@@ -1,0 +1,75 @@
+// The rules of the world, as they hold across one whole step. Only proofs use this file. Its
+// times are written out again, so that a change to the code's can't pass unnoticed.
+import ./river/banks
+import ./rules/clock
+import ./rules/firefly { Firefly, full_energy }
+import ./rules/flash { Source }
+import ./rules/sight { Point, is_in_sight }
+import ./world { World }
+
+const fifth_of_a_second = clock.ticks_per_second / 5
+
+// `was` is the firefly `id` as the step found it, and `world` is what the step has left.
+pub spec fn are_kept(was: Firefly, has_fed: Bool, world: World, id: Size) -> Bool {
+  fly = world.swarm.flies.get(id) else return false
+  energy = if has_fed { full_energy } else { was.energy }
+  flashes = is_flashing(world, id)
+  pays_for_its_flash(energy, fly, flashes)
+    and flashes_unless_empty(energy, was, flashes)
+    and rests_after_its_flash(was, fly, flashes)
+    and if fly.rest == 0 and sees_a_flash(world, fly.at) {
+      is_nudged(was, fly)
+    } else {
+      runs_on(was, fly)
+    }
+}
+
+spec fn pays_for_its_flash(energy: Int, fly: Firefly, flashes: Bool) -> Bool {
+  fly.energy == (if flashes { energy - 1 } else { energy })
+}
+
+spec fn flashes_unless_empty(energy: Int, was: Firefly, flashes: Bool) -> Bool {
+  flashes == (energy > 0 and was.clock.hand + was.clock.tempo >= clock.dial)
+}
+
+spec fn rests_after_its_flash(was: Firefly, fly: Firefly, flashes: Bool) -> Bool {
+  fly.rest == (if flashes { fifth_of_a_second } else { max(was.rest - 1, 0) })
+}
+
+spec fn is_nudged(was: Firefly, fly: Firefly) -> Bool {
+  hand = (was.clock.hand + was.clock.tempo) % clock.dial
+  clock.is_no_farther(hand, fly.clock.hand) and clock.is_nearer(hand, fly.clock.hand)
+}
+
+spec fn runs_on(was: Firefly, fly: Firefly) -> Bool {
+  fly.clock.hand == (was.clock.hand + was.clock.tempo) % clock.dial
+    and fly.clock.tempo == was.clock.tempo
+    and fly.spell == max(was.spell - 1, 0)
+}
+
+// A flash is what the film records, since that's what the page draws.
+pub spec fn is_flashing(world: World, id: Int) -> Bool {
+  0 <= id < world.film.latest.size and world.film.latest[id].made_at == world.now
+}
+
+pub spec fn sees_a_flash(world: World, eye: Point) -> Bool {
+  sees_the_lantern(world, eye)
+    or any other in 0..world.swarm.flies.size { sees_flash_of(world, eye, other) }
+}
+
+spec fn sees_the_lantern(world: World, eye: Point) -> Bool {
+  (world.lantern.age == 0 or world.lantern.age == fifth_of_a_second)
+    and is_in_sight(
+      eye,
+      banks.to_point(world.lantern.at),
+      Source.lantern.reach,
+      world.swarm.foliage,
+    )
+}
+
+spec fn sees_flash_of(world: World, eye: Point, other: Size) -> Bool {
+  require other < world.swarm.flies.size
+
+  fly = world.swarm.flies[other]
+  is_flashing(world, other) and is_in_sight(eye, fly.at, fly.source.reach, world.swarm.foliage)
+}
