@@ -29,8 +29,14 @@ pub type Game {
   pub readonly won_at: Int? = none,
   soloists: List<Size>,
 }
+  // Only a step changes a night's fireflies, so the player can reach them only by the lantern.
+  claim every method except [step] {
+    @night != old @night or world.is_same_river(old @world, @world)
+  }
 
 pub fn Game.new(night: Int) -> Game {
+  claim result.night == night and result.world.now == 0
+
   dusk = World(night)
   soloists: List<Size> = List.filled_by(banks.tree_count, tree => {
     first = dusk.haunts.find_where(haunt => haunt is :perch(home, _) and home == tree)
@@ -43,6 +49,12 @@ pub fn Game.new(night: Int) -> Game {
 }
 
 pub fn Game.obey(edit self, command: Command) {
+  claim if command == :next_night {
+    @night == old @night + 1 and @world.now == 0
+  } else {
+    @night == old @night and @world.lantern.age == old @world.lantern.age
+  }
+
   match command {
     :tap => @world.lantern.tap()
     :touch => if not @world.lantern.is_holding { @world.lantern.tap() }
@@ -65,6 +77,8 @@ fn Game.visit_next_tree(edit self, side: F32) {
 }
 
 pub fn Game.step(edit self) {
+  claim world.is_one_step(old @world, @world) and @night == old @night
+
   @world.step()
   if @world.now % ticks_per_survey == 0 { @take_stock() }
 }

@@ -30,6 +30,8 @@ pub type World {
   claim every mark in @film.latest { mark.made_at <= @now }
 
 pub fn World.new(seed: Int) -> World {
+  claim result.now == 0
+
   settlers = dusk.settlers(seed)
   places = settlers.map(settler => settler.haunt.place_at(0))
   World {
@@ -39,6 +41,12 @@ pub fn World.new(seed: Int) -> World {
   }
 }
 
+// Nothing differs but the lantern.
+pub spec fn is_same_river(before: World, after: World) -> Bool {
+  identical(after, World { ..before, lantern: after.lantern })
+}
+
+// One tick has passed, and every firefly has kept the rules.
 pub spec fn is_one_step(before: World, after: World) -> Bool {
   after.now == before.now + 1
     and after.swarm.flies.size == before.swarm.flies.size

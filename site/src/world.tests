@@ -128,14 +128,36 @@ test "a wanderer that leaves its route to feed is drawn where the rules have it"
   expect (world.place_of(id, world.now) - world.outings[id].flower).length() < 8
 }
 
-// The swarm's methods are proved one at a time. This checks the step that puts them together.
+// What a run of steps came across. `dark_beats` are those on which a firefly was empty.
+data Sightings { shifts: Int = 0, dark_beats: Int = 0, revivals: Int = 0 }
+
 test "in whole steps, only a flash costs energy, and only one that's in sight shifts a clock" {
   set_time_limit(8m)
-  var world = World(1), shifts = 0
+  var world = World(1)
   world.lantern.carry_to(shading.vec2(334, 250))
   tap(edit world, 5, 75)
   world.lantern.tap()
-  for _ in 0..150 {
+  expect watch_steps(edit world, 150).shifts > 10_000
+}
+
+test "whole steps keep the rules on a river whose fireflies are running out and feeding" {
+  set_time_limit(8m)
+  var world = World(2)
+  tired = List.filled_by(world.haunts.size, id => {
+    fly = world.swarm.flies[id]
+    Firefly(fly.at, fly.source, fly.clock, id % 10)
+  })
+
+  world.swarm = Swarm(tired, banks.foliage())
+  tap(edit world, 5, 75)
+  world.lantern.tap()
+  seen = watch_steps(edit world, 150)
+  expect seen.shifts > 10_000 and seen.dark_beats > 1000 and seen.revivals > 100
+}
+
+fn watch_steps(edit world: World, steps: Int) -> Sightings {
+  var seen = Sightings {}
+  for _ in 0..steps {
     before = copy world.swarm.flies
     world.step()
     flashed = world.film.latest.filter(mark => mark.made_at == world.now).map(mark => mark.id)
@@ -145,14 +167,19 @@ test "in whole steps, only a flash costs energy, and only one that's in sight sh
       expect fly.energy == had - (if flashed.has(id) { 1 } else { 0 })
 
       var free_running = copy before[id].clock
-      _ = free_running.tick()
+      is_beat = free_running.tick()
+      expect flashed.has(id) == (is_beat and had > 0)
+      expect fly.rest == (if flashed.has(id) { 12 } else { max(before[id].rest - 1, 0) })
+      if is_beat and had == 0 { seen.dark_beats += 1 }
+      if was_fed and before[id].energy == 0 { seen.revivals += 1 }
+
       if fly.clock == free_running { continue }
-      shifts += 1
+      seen.shifts += 1
       expect fly.rest == 0 and sees_a_light(world, fly.at, flashed)
     }
   }
 
-  expect shifts > 10_000
+  seen
 }
 
 fn sees_a_light(world: World, eye: sight.Point, flashed: [Size]) -> Bool {
