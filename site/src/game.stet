@@ -1,6 +1,7 @@
 // A night as the player knows it: what they can do, and how far they've got.
 import shading { Vec2, vec2 }
 import ./river/banks { TreeId }
+import ./step_rules
 import ./survey { Survey }
 import ./world { World }
 
@@ -29,6 +30,7 @@ pub type Game {
   pub readonly won_at: Int? = none,
   soloists: List<Size>,
 }
+  claim step_rules.no_lesson_outlasts_the_taps(@world)
   // Only a step changes a night's fireflies, so the player can reach them only by the lantern.
   claim every method except [step] {
     @night != old @night or world.is_same_river(old @world, @world)

@@ -7,6 +7,7 @@ import ./rules/flash { Source }
 import ./rules/sight { Point, is_in_sight }
 import ./world { World }
 
+const one_minute = 60 * clock.ticks_per_second
 const fifth_of_a_second = clock.ticks_per_second / 5
 
 // `was` is the firefly `id` as the step found it, and `world` is what the step has left.
@@ -17,6 +18,7 @@ pub spec fn are_kept(was: Firefly, has_fed: Bool, world: World, id: Size) -> Boo
   pays_for_its_flash(energy, fly, flashes)
     and flashes_unless_empty(energy, was, flashes)
     and rests_after_its_flash(was, fly, flashes)
+    and follows_for_a_minute(was, fly, world)
     and if fly.rest == 0 and sees_a_flash(world, fly.at) {
       is_nudged(was, fly)
     } else {
@@ -34,6 +36,25 @@ spec fn flashes_unless_empty(energy: Int, was: Firefly, flashes: Bool) -> Bool {
 
 spec fn rests_after_its_flash(was: Firefly, fly: Firefly, flashes: Bool) -> Bool {
   fly.rest == (if flashes { fifth_of_a_second } else { max(was.rest - 1, 0) })
+}
+
+// A lesson wears off by a tick, unless the firefly is shown a fresher one.
+spec fn follows_for_a_minute(was: Firefly, fly: Firefly, world: World) -> Bool {
+  left = max(was.spell - 1, 0)
+  fly.spell == left or (fly.spell > left and is_shown_a_lesson(world, fly.at, fly.spell))
+}
+
+// The lantern gives what's left of the minute since its tap, and a firefly gives what it has left.
+pub spec fn is_shown_a_lesson(world: World, eye: Point, ticks: Int) -> Bool {
+  (sees_the_lantern(world, eye) and ticks == one_minute - world.lantern.age)
+    or any other, teacher in world.swarm.flies {
+      sees_flash_of(world, eye, other) and ticks == teacher.spell
+    }
+}
+
+// However the fireflies pass a lesson around, they can't keep it alive once the taps have stopped.
+pub spec fn no_lesson_outlasts_the_taps(world: World) -> Bool {
+  every fly in world.swarm.flies { fly.spell <= max(one_minute - world.lantern.age, 0) }
 }
 
 spec fn is_nudged(was: Firefly, fly: Firefly) -> Bool {

@@ -30,7 +30,7 @@ pub type World {
   claim every mark in @film.latest { mark.made_at <= @now }
 
 pub fn World.new(seed: Int) -> World {
-  claim result.now == 0
+  claim result.now == 0 and every fly in result.swarm.flies { fly.spell == 0 }
 
   settlers = dusk.settlers(seed)
   places = settlers.map(settler => settler.haunt.place_at(0))
@@ -55,8 +55,18 @@ pub spec fn is_one_step(before: World, after: World) -> Bool {
     }
 }
 
+spec fn no_follower_has_left(before: World, after: World) -> Bool {
+  every id, fly in before.swarm.flies {
+    if fly.spell > 0 and after.outings.has(id) { before.outings.has(id) }
+  }
+}
+
 pub fn World.step(edit self) {
   claim is_one_step(old self, self)
+  claim no_follower_has_left(old self, self)
+  claim if step_rules.no_lesson_outlasts_the_taps(old self) {
+    step_rules.no_lesson_outlasts_the_taps(self)
+  }
 
   @now += 1
   @wander()
@@ -109,6 +119,7 @@ fn World.wander(edit self) {
 
 fn World.send_out_the_hungry(edit self) {
   claim identical(self, World { ..old self, outings: @outings })
+  claim no_follower_has_left(old self, self)
   claim every id: Size { @has_meal_at(id, @now) == (old self).has_meal_at(id, @now) }
 
   for id in @now % hunger_period..@haunts.size by hunger_period {
@@ -120,6 +131,7 @@ fn World.send_out_the_hungry(edit self) {
 
 fn World.forage(edit self) {
   claim is_same_moment(old self, self)
+  claim every id, _ in @outings { (old @outings).has(id) }
   claim every id, fly in old @swarm.flies {
     @swarm.flies[id].energy
       == (if (old self).has_meal_at(id, @now) { full_energy } else { fly.energy })
@@ -160,12 +172,23 @@ fn World.exchange_flashes(edit self) {
   proved require every mark in @film.latest { mark.made_at < @now }
   claim @now == old @now and @swarm.flies.size == old @swarm.flies.size
   claim every id, was in old @swarm.flies { step_rules.are_kept(was, false, self, id) }
+  claim if step_rules.no_lesson_outlasts_the_taps(old self) {
+    step_rules.no_lesson_outlasts_the_taps(self)
+  }
 
   flashed = @swarm.tick()
   @record(flashed)
   var lights = flashed.map(id => @swarm.flies[id].own_flash())
   if @lantern.tick() is some(light) { lights.push(light) }
   @swarm.show(lights)
+  prove every fly in @swarm.flies {
+    every light in lights {
+      if light.is_seen_from(fly.at, @swarm.foliage) {
+        step_rules.is_shown_a_lesson(self, fly.at, light.spell)
+      }
+    }
+  }
+
   prove every fly in @swarm.flies {
     step_rules.sees_a_flash(self, fly.at)
       == any light in lights { light.is_seen_from(fly.at, @swarm.foliage) }

@@ -230,3 +230,18 @@ test "a lesson lasts until exactly a minute after its tap, however it was passed
   world.step()
   expect world.swarm.flies.all(fly => fly.spell == 0)
 }
+
+// It thinks of food at every 720th tick, and the last tick of its lesson is the 3600th.
+test "a follower that has run out waits for its lesson to end, and then feeds" {
+  var world = river_of([resident(50, energy: 3)])
+  give_one_lesson(edit world)
+  while world.now < 3600 + 719 {
+    world.step()
+    expect not world.outings.has(0)
+  }
+
+  for _ in 0..6 * 60 { world.step() }
+  expect world.swarm.flies[0].energy == 0
+  world.step()
+  expect world.swarm.flies[0].energy == 240
+}

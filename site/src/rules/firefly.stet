@@ -77,6 +77,19 @@ pub fn Firefly.notice(edit self, light: Flash, foliage: [Thicket]) {
     clock.is_nearer(old @clock.hand, @clock.hand)
   }
 
+  // It only takes a fresher spell, and only along with the light's tempo.
+  claim @spell == old @spell or (old @spell < @spell == light.spell and light.tempo == @clock.tempo)
+
+  // Its tempo only moves toward a lesson that's within an eighth of it, or else back to the wild.
+  claim @clock.tempo == old @clock.tempo
+    or if @spell == 0 and light.spell == 0 {
+      is_toward(@wild_tempo, old @clock.tempo, @clock.tempo)
+    } else {
+      light.tempo is some(lesson)
+        and 7 * old @clock.tempo <= 8 * lesson <= 9 * old @clock.tempo
+        and is_toward(lesson, old @clock.tempo, @clock.tempo)
+    }
+
   if @rest > 0 or not light.is_seen_from(@at, foliage) { return }
   if light.spell > @spell {
     has_learned = @learn_from(light)
@@ -87,6 +100,10 @@ pub fn Firefly.notice(edit self, light: Flash, foliage: [Thicket]) {
     @clock.nudge(if light.spell == @spell { neighbors_pull } else { stragglers_pull })
     if @spell == 0 { @clock.lean_toward(@wild_tempo, 1) }
   }
+}
+
+spec fn is_toward(goal: Int, before: Int, after: Int) -> Bool {
+  before < after <= goal or goal <= after < before
 }
 
 // Returns true if the tempo now matches. Only then does the spell take hold, so a half-learned

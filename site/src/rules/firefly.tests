@@ -70,3 +70,10 @@ test "wild neighbors bring it back to its own tempo, but only when the spell has
   for _ in 0..30 { fly.notice(neighbor(), []) }
   expect fly.clock.tempo == 600
 }
+
+test "a tempo that's just an eighth from its own is learned" {
+  tempo = each(525, 675)
+  var fly = firefly(0)
+  for _ in 0..4 { fly.notice(lantern(tempo), []) }
+  expect (fly.clock.tempo, fly.spell) == (tempo, flash.full_spell)
+}

@@ -99,6 +99,9 @@ spec fn has_watched(before: Firefly, after: Firefly, lights: [Flash], foliage: [
   if before.rest == 0 and sees_one {
     (after.at, after.energy, after.rest) == (before.at, before.energy, before.rest)
       and clock.is_no_farther(before.clock.hand, after.clock.hand)
+      and (after.spell == before.spell or any light in lights {
+        light.is_seen_from(before.at, foliage) and before.spell < after.spell == light.spell
+      })
   } else {
     identical(after, before)
   }
