@@ -1,6 +1,7 @@
 // A night as the player knows it: what they can do, and how far they've got.
 import shading { Vec2, vec2 }
 import ./river/banks { TreeId }
+import ./rules/clock
 import ./step_rules
 import ./survey { Survey }
 import ./world { World }
@@ -37,7 +38,7 @@ pub type Game {
   }
 
 pub fn Game.new(night: Int) -> Game {
-  claim result.night == night and result.world.now == 0
+  claim result.night == night and result.world.now == 0 and result.won_at is none
 
   dusk = World(night)
   soloists: List<Size> = List.filled_by(banks.tree_count, tree => {
@@ -52,9 +53,12 @@ pub fn Game.new(night: Int) -> Game {
 
 pub fn Game.obey(edit self, command: Command) {
   claim if command == :next_night {
-    @night == old @night + 1 and @world.now == 0
+    @night == old @night + 1 and @world.now == 0 and @won_at is none
   } else {
-    @night == old @night and @world.lantern.age == old @world.lantern.age
+    @night == old @night
+      and @world.lantern.age == old @world.lantern.age
+      and @won_at == old @won_at
+      and identical(@survey, old @survey)
   }
 
   match command {
@@ -80,6 +84,11 @@ fn Game.visit_next_tree(edit self, side: F32) {
 
 pub fn Game.step(edit self) {
   claim world.is_one_step(old @world, @world) and @night == old @night
+  claim if @world.now % (clock.ticks_per_second / 4) == 0 {
+    is_judged(old @won_at, self)
+  } else {
+    @won_at == old @won_at and identical(@survey, old @survey)
+  }
 
   @world.step()
   if @world.now % ticks_per_survey == 0 { @take_stock() }
@@ -97,7 +106,20 @@ pub fn Game.voices(self) -> List<Voice> {
   voices
 }
 
+// The tags are up to date. The night is won when every tree first follows, and then it stays won.
+spec fn is_judged(was_won_at: Int?, game: Game) -> Bool {
+  all_follow = every tree in 0..banks.tree_count { survey.follows(game.world, tree) }
+  game.survey.trees.size == banks.tree_count
+    and (every tree, tag in game.survey.trees {
+      tag.is_following == survey.follows(game.world, tree)
+    })
+    and game.won_at
+      == (if was_won_at is none and all_follow { some(game.world.now) } else { was_won_at })
+}
+
 fn Game.take_stock(edit self) {
+  claim is_judged(old @won_at, self)
+
   @survey = Survey.of(@world)
   if @survey.pupil() is some(tree) { @world.lantern.cue(@survey.trees[tree].tempo) }
   if @won_at is none and @survey.is_unison() { @won_at = @world.now }

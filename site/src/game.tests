@@ -60,3 +60,18 @@ test "the lantern and a tree that follows it each sound once a beat, and wild tr
   expect heard.count(voice => voice == :tree(banks.island)) == 5
   expect not heard.has(:tree(1))
 }
+
+test "a night is won at the first count that finds all nine, and stays won when the lesson is over" {
+  var game = Game(1)
+  game.world = world.river_of(List.filled(9, List.filled(1, world.resident(50))))
+  world.give_one_lesson(edit game.world)
+  for _ in 0..14 { game.step() }
+  expect game.won_at is none
+  game.step()
+  expect game.won_at == 15
+
+  while game.world.now < 3600 { game.step() }
+  expect game.survey.followers() == 9 and game.won_at == 15
+  for _ in 0..15 { game.step() }
+  expect game.survey.followers() == 0 and game.won_at == 15
+}

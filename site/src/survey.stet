@@ -1,5 +1,6 @@
 // How the night is going, tree by tree.
 import ./river/banks { TreeId }
+import ./river/haunt { Haunt }
 import ./rules/clock { Tempo }
 import ./rules/firefly { Firefly, full_energy }
 import ./rules/flash { Source }
@@ -24,10 +25,64 @@ data Tally {
   audience: Size = 0,
 }
 
+// At least four in five of the tree's own fireflies are in time. Wanderers belong to no tree.
+pub spec fn follows(world: World, tree: Int) -> Bool {
+  (flies, haunts) = (world.swarm.flies, world.haunts)
+  in_time = residents_in_time(haunts, tree, flies, world.lantern.tempo, flies.size)
+  in_time > 0 and 100 * in_time >= 80 * residents(haunts, tree, flies.size)
+}
+
+// It's alight, it has been taught, and it's within a tenth of the player's tempo.
+spec fn is_in_time(fly: Firefly, tempo: Tempo?) -> Bool {
+  tempo is some(beat)
+    and fly.energy > 0
+    and fly.spell > 0
+    and 9 * beat <= 10 * fly.clock.tempo <= 11 * beat
+}
+
+spec fn lives_in(haunts: [Haunt], id: Int, tree: Int) -> Bool {
+  0 <= id < haunts.size and haunts[id] is :perch(home, _) and home == tree
+}
+
+// These two count among the ids below `end`.
+spec fn residents(haunts: [Haunt], tree: Int, end: Int) -> Int {
+  range_list(0, end).count(id => lives_in(haunts, id, tree))
+}
+
+spec fn residents_in_time(
+  haunts: [Haunt],
+  tree: Int,
+  flies: [Firefly],
+  tempo: Tempo?,
+  end: Int,
+) -> Int {
+  range_list(0, end)
+    .count(id => lives_in(haunts, id, tree) and id < flies.size and is_in_time(flies[id], tempo))
+}
+
 pub fn Survey.of(world: World) -> Survey {
+  claim result.trees.size == banks.tree_count and result.tempo == world.lantern.tempo
+  claim every tree, found in result.trees { found.is_following == follows(world, tree) }
+
+  // A tree can't turn gold unless someone in it is both alight and under the spell.
+  claim every tree, found in result.trees {
+    if found.is_following {
+      any id, fly in world.swarm.flies {
+        lives_in(world.haunts, id, tree) and fly.energy > 0 and fly.spell > 0
+      }
+    }
+  }
+
   var tallies = List.filled(banks.tree_count, Tally {})
   lantern_at = banks.to_point(world.lantern.at)
   for id, fly in world.swarm.flies {
+    invariant tallies.size == banks.tree_count
+    invariant every k, so_far in tallies {
+      so_far.count == residents(world.haunts, k, id)
+        and so_far.in_time
+          == residents_in_time(world.haunts, k, world.swarm.flies, world.lantern.tempo, id)
+    }
+
     :perch(tree, _) = world.haunts[id] else continue
     edit tally = tallies[tree]
     tally.count += 1
@@ -74,7 +129,13 @@ fn report(tally: Tally) -> TreeReport {
 
 pub fn Survey.followers(self) -> Int { @trees.count(tree => tree.is_following) }
 
-pub fn Survey.is_unison(self) -> Bool { @followers() == banks.tree_count }
+pub fn Survey.is_unison(self) -> Bool {
+  claim if @trees.size == banks.tree_count {
+    result == every tree in @trees { tree.is_following }
+  }
+
+  @followers() == banks.tree_count
+}
 
 // The tree that sees the lantern best, if any can.
 pub fn Survey.pupil(self) -> TreeId? {

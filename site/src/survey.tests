@@ -65,3 +65,50 @@ test "conducting for too long wears the river out, and it recovers when it's lef
   for _ in 0..85 * 60 { world.step() }
   expect world.swarm.flies.all(fly => fly.energy > 50)
 }
+
+// The lantern teaches a tempo of 590 at once to whoever has it already, and is in reach.
+type Pupil = willing | dark | out_of_reach
+
+fn pupil(kind: Pupil) -> Firefly {
+  match kind {
+    :willing => world.resident(50)
+    :dark => world.resident(50, energy: 0)
+    :out_of_reach => world.resident(200)
+  }
+}
+
+fn tree_of(willing: Size, others: Size, kind: Pupil) -> List<Firefly> {
+  List.filled(willing, pupil(:willing)) + List.filled(others, pupil(kind))
+}
+
+fn after_one_lesson(trees: [List<Firefly>]) -> Survey {
+  var river = world.river_of(trees)
+  world.give_one_lesson(edit river)
+  river.step()
+  Survey.of(river)
+}
+
+test "a tree follows at four in five, with no dark or untaught one counted, and a win takes all nine" {
+  (kind, odd_one) = (each(Pupil.dark, Pupil.out_of_reach), each(0, 8))
+  (willing, others, is_enough) =
+    each((4, 1, true), (400, 100, true), (399, 100, false), (3, 1, false), (0, 1, false))
+  var trees = List.filled(9, tree_of(1, 0, kind))
+  trees[odd_one] = tree_of(willing, others, kind)
+  found = after_one_lesson(trees)
+  expect found.trees[odd_one].is_following == is_enough and found.is_unison() == is_enough
+  expect found.followers() == (if is_enough { 9 } else { 8 })
+}
+
+fn taught(tempo: Tempo) -> Firefly {
+  var fly = world.resident(0, tempo: tempo, energy: 1)
+  fly.notice(flash.Flash { at: fly.at, source: :lantern, tempo, spell: 1 }, [])
+  fly
+}
+
+// The tenth is of the player's tempo. One unit of energy and one tick of the spell are enough.
+test keeps_time {
+  taught(539), 600 => false
+  taught(540), 600 => true
+  taught(660), 600 => true
+  taught(661), 600 => false
+}

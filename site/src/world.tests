@@ -199,21 +199,29 @@ pub fn resident(
   Firefly(sight.Point { x: 660 + distance, y: 490 }, :resident, Clock { hand, tempo }, energy)
 }
 
-// A river with no foliage, and just these fireflies on the island. The wanderers are all empty.
-fn river_of(flies: [Firefly]) -> World {
-  var all = flies.map(fly => fly)
-  var haunts = flies.map(fly => Haunt.perch(banks.island, banks.to_place(fly.at)))
+// A river that has just these fireflies in each tree. Its wanderers are all empty.
+pub fn river_of(trees: [List<Firefly>]) -> World {
+  var all = List<Firefly>(), haunts = List<Haunt>()
+  for tree, flies in trees {
+    all.extend(flies)
+    haunts.append(flies.map(fly => Haunt.perch(tree, banks.to_place(fly.at))))
+  }
+
   for crossing in crossings.all {
     at = banks.to_point(crossing.place_at(0))
     all.push(Firefly(at, :wanderer, Clock { hand: 0, tempo: 300 }, 0))
     haunts.push(:wandering(crossing))
   }
 
-  World { swarm: Swarm(all, []), film: Exposure(haunts.map(home => home.place_at(0))), haunts }
+  World {
+    swarm: Swarm(all, banks.foliage()),
+    film: Exposure(haunts.map(home => home.place_at(0))),
+    haunts,
+  }
 }
 
 // The next step is the second of two taps at sixty a minute. No firefly has seen the first.
-fn give_one_lesson(edit world: World) {
+pub fn give_one_lesson(edit world: World) {
   world.lantern.tap()
   for _ in 0..60 { _ = world.lantern.tick() }
   world.lantern.tap()
@@ -223,7 +231,7 @@ fn give_one_lesson(edit world: World) {
 // The other is too far from the lantern, so it learns from the first.
 test "a lesson lasts until exactly a minute after its tap, however it was passed on" {
   hand = each(3000, 30_000, 35_999)
-  var world = river_of([resident(115, hand: hand), resident(135, hand: 18_000)])
+  var world = river_of([[resident(115, hand: hand), resident(135, hand: 18_000)]])
   give_one_lesson(edit world)
   while world.now < 1 + 3599 { world.step() }
   expect world.swarm.flies[..2].map(fly => fly.spell) == [1, 1]
@@ -233,7 +241,7 @@ test "a lesson lasts until exactly a minute after its tap, however it was passed
 
 // It thinks of food at every 720th tick, and the last tick of its lesson is the 3600th.
 test "a follower that has run out waits for its lesson to end, and then feeds" {
-  var world = river_of([resident(50, energy: 3)])
+  var world = river_of([[resident(50, energy: 3)]])
   give_one_lesson(edit world)
   while world.now < 3600 + 719 {
     world.step()
