@@ -253,3 +253,60 @@ test "a follower that has run out waits for its lesson to end, and then feeds" {
   world.step()
   expect world.swarm.flies[0].energy == 240
 }
+
+test "a wanderer only gains energy at a flower too" {
+  var world = river_of([]), fed = Set<Size>()
+  for _ in 0..20 * 60 {
+    world.step()
+    for id, fly in world.swarm.flies {
+      if fly.energy == 0 or fed.has(id) { continue }
+      fed.add(id)
+      flower = meals.flower(crossings.all[id].from, id % 6)
+      expect sight.is_within(fly.at, banks.to_point(flower), 8)
+    }
+  }
+
+  expect fed.size == 11
+}
+
+data Percher { distance: u8, hand: clock.Hand, tempo: u8, energy: Energy }
+type Rhythm = List<u8> where it.size <= 6
+
+// The proofs say which way a clock moves. This says how far, so a flash can't be shown twice. It
+// ends before anyone can have fed, and leaves the flights to the world.
+test "steps agree with a plain model that shows every flash to everyone" (
+  perchers: List<Percher>,
+  gaps: Rhythm,
+) {
+  var world =
+    river_of([perchers.map(one => resident(one.distance, one.hand, 500 + one.tempo, one.energy))])
+  var model = copy world.swarm.flies, lamp = Lantern()
+  taps = List.filled_by(gaps.size, k => gaps[..k].sum(gap => 50 + Int(gap) % 20))
+  for tick in 0..300 {
+    if taps.has(tick) {
+      world.lantern.tap()
+      lamp.tap()
+    }
+
+    world.step()
+    var lights = List<Flash>()
+    for id, edit fly in model {
+      fly.move_to(world.swarm.flies[id].at)
+      if fly.tick() {
+        lights.push(Flash {
+          at: fly.at,
+          source: fly.source,
+          tempo: fly.clock.tempo,
+          spell: fly.spell,
+        })
+      }
+    }
+
+    if lamp.tick() is some(light) { lights.push(light) }
+    for edit fly in model {
+      for light in lights { fly.notice(light, banks.ferns[..] + banks.palms) }
+    }
+
+    expect world.swarm.flies == model
+  }
+}
