@@ -110,11 +110,7 @@ spec fn have_only_moved(before: World, after: World) -> Bool {
 fn World.wander(edit self) {
   claim have_only_moved(old self, self)
 
-  for id in @wanderers() {
-    invariant have_only_moved(old self, self)
-
-    @fly(id)
-  }
+  for id in @wanderers() { @fly(id) }
 }
 
 fn World.send_out_the_hungry(edit self) {
@@ -139,18 +135,13 @@ fn World.forage(edit self) {
 
   diners = @outings.keys()
   for done, id in diners {
-    invariant is_same_moment(old self, self)
     invariant every k, meal in @outings {
       (old @outings).has(k) and (old @outings)[k].began_at == meal.began_at
     }
 
     invariant every k, fly in old @swarm.flies {
-      @swarm.flies[k].energy
-        == (if diners[..done].has(k) and (old self).has_meal_at(k, @now) {
-          full_energy
-        } else {
-          fly.energy
-        })
+      has_fed = diners[..done].has(k) and (old self).has_meal_at(k, @now)
+      @swarm.flies[k].energy == (if has_fed { full_energy } else { fly.energy })
     }
 
     meal = @outings[id]
@@ -181,6 +172,8 @@ fn World.exchange_flashes(edit self) {
   var lights = flashed.map(id => @swarm.flies[id].own_flash())
   if @lantern.tick() is some(light) { lights.push(light) }
   @swarm.show(lights)
+
+  // These two say that `lights` has just the flashes that the rules speak of.
   prove every fly in @swarm.flies {
     every light in lights {
       if light.is_seen_from(fly.at, @swarm.foliage) {

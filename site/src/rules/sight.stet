@@ -120,6 +120,7 @@ proof fn nearest_spot_is_covered(x: Int, y: Int, u: Int, v: Int, limit: Int) {
 
   claim gap_x * gap_x + gap_y * gap_y <= limit * length * length
 
+  // The gap is square to the line, so it's as long as the center is to one side.
   prove gap_x * gap_x + gap_y * gap_y == aside * aside * length
 }
 
