@@ -16,28 +16,43 @@ Nine mangroves stand in a river at dusk, with some 4,600 fireflies in them. Each
 
 ## The rules
 
-These are proved of every firefly, in each of the four things that can be done to the swarm: a tick, showing it flashes, a move and a meal (site/src/rules).
+### Proved
 
-- Every flash costs exactly one unit of energy, and only feeding gives any back.
-- An empty firefly doesn't flash. Any other flashes each time that its clock comes round.
-- A firefly's clock runs on at its own tempo unless it sees a flash. If it does see one, no spot on the line between them is in the foliage.
+The page changes a night only by `Game.step` and `Game.obey`. No command changes a firefly, except by starting the next night. Every step keeps these rules for every firefly (site/src/step_rules.stet):
+
+- Every flash costs exactly one unit of energy, and only a meal gives any back.
+- An empty firefly doesn't flash until it has fed. Any other flashes each time that its clock comes round, and the long exposure records just those flashes.
+- A firefly's clock runs on at its own tempo unless it sees a flash. It sees one exactly when it's within that light's reach, and no spot on the line between them is in one of the river's ferns or palms.
 - A flash begins a rest of a fifth of a second, during which no signal changes the firefly at all.
+- A firefly that's awake and sees a flash has its hand moved toward the top of its dial, by the shorter way. If it's already within 3% of the top, the proof only says that it gets no farther away.
+- A lesson ends a minute after the tap that it came from, however it was passed on, unless the firefly sees a fresher one. A held beat counts as a tap. So nobody follows a minute after the last tap, and nobody sets off to feed while following.
 
-It's also proved that a firefly which is awake, and is shown a flash that it can see, does move its clock, unless that's already within 3% of the beat.
+These are proved too:
 
-These are only tested:
+- A firefly's tempo only moves toward a lesson that's within an eighth of it, or back toward the one that it was born with when it isn't following. That's proved of each flash that it's shown.
+- The followers are counted four times a second. A tree follows exactly when at least four in five of its own fireflies have energy, have a lesson, and are within a tenth of the lantern's tempo. The night is won at the first count that finds all nine following, and stays won.
 
-- The world's step puts those four together properly. It shows just the flashes that happened, uses the river's ferns and palms as its foliage, and feeds a firefly only at a flower.
-- A light is seen as far as its reach and no farther, and everyone who can see it is shown it.
+### Where the proofs stop
+
+They cover the calls that return, and don't rule out a panic. Where the compiler can't prove them, these are checked at run time: indexes, ranges, that every tree has fireflies, and that none begins the night with a lesson.
+
+They take as given where each firefly and the lantern have flown to, who has set off for a meal, each light's reach, and the tempo that the lantern makes of your taps. They don't say how far a nudge goes, or that a lesson is ever learned. They end at the long exposure's marks and the count of followers, and say nothing of how those are drawn.
+
+### Only tested
+
+- A firefly has its meal at a flower, and a hungry one sets off once its lesson has ended.
+- A step shows each flash just once, with its own tempo, as a plain model does. A near tempo is learned.
+- Taps make the tempo that they should.
 - A tree follows a gentle rise in tempo, and not a sudden one. The beat needs wanderers to cross open water.
 - The first four nights can be won. Conducting for too long darkens the river, and it recovers.
 - Left alone for five minutes, the first night keeps its colors, its energy and at least five spirals. The spirals are seeded at dusk, and after that only the nudges hold them together.
+- An empty firefly is drawn dark, on its perch and in flight, from when its last flash has faded until it has fed.
 - The page draws the fireflies, trees, reflections, wanderers, flowers and lanterns where they belong, and its words, buttons and keys work.
 
 When each note sounds is tested, but nobody has listened to them. The page has only been run on Chromium's software GPU.
 
 ## The code
 
-It's all in site/src. rules/ has the whole-number rules and their proofs, and river/ has the map and the flights. world.stet steps them, game.stet keeps the score, paint/ draws, and app.stet is the page.
+It's all in site/src. rules/ has the whole-number rules and their proofs, and river/ has the map and the flights. world.stet steps them, step_rules.stet says what a step has to do, survey.stet counts the followers, game.stet keeps the score, paint/ draws, and app.stet is the page.
 
 The page uses Stet's look, icons, dialog, tooltips and shortcuts. It leaves out toasts, since the advice has to stay for as long as it applies. It leaves out zoomable and gestures too, since a press has to flash the lantern at once and a drag has to carry it.
