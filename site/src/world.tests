@@ -227,6 +227,26 @@ pub fn give_one_lesson(edit world: World) {
   world.lantern.tap()
 }
 
+// It flashes at tick 1, so its rest lasts until tick 12.
+test "a tap that falls in a firefly's rest doesn't shift its clock, then or later" {
+  tapped_at = each(1..=13)
+  var alone = river_of([[resident(0, hand: 35_999)]]), tapped = copy alone
+  for tick in 1..=50 {
+    if tick == tapped_at { tapped.lantern.tap() }
+    tapped.step()
+    alone.step()
+  }
+
+  expect (tapped.swarm.flies[0] == alone.swarm.flies[0]) == (tapped_at <= 12)
+}
+
+test "a tap that's out of a firefly's sight doesn't shift its clock when the lantern floats nearer" {
+  var world = river_of([[resident(125)]])
+  world.lantern.carry_to(shading.vec2(680, 490))
+  tap(edit world, 1, 30)
+  expect world.swarm.flies[0].clock.hand == 30 * 590
+}
+
 // The tap is at tick 1. Depending on its hand, the first firefly sees the tap, its tail or both.
 // The other is too far from the lantern, so it learns from the first.
 test "a lesson lasts until exactly a minute after its tap, however it was passed on" {
