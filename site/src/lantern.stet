@@ -57,12 +57,10 @@ pub fn Lantern.change_tempo(edit self, change: i8) {
 // Lets one tick pass, and returns the flash if there is one.
 pub fn Lantern.tick(edit self) -> Flash? {
   spec is_held_beat = old @is_holding and old @metronome.hand + old @metronome.tempo >= clock.dial
-  claim @age == (if old @is_tapped or is_held_beat { 0 } else { old @age + 1 })
-  claim (result is not none) == (@age == 0 or @age == firefly.rest_ticks)
+  claim (result is not none) == (old @is_tapped or is_held_beat) and not @is_tapped
+  claim @age == (if result is none { old @age + 1 } else { 0 })
   claim if result is some(light) {
-    light.at == banks.to_point(@at)
-      and light.source == :lantern
-      and light.spell == flash.full_spell - @age
+    light.at == banks.to_point(@at) and light.source == :lantern and light.spell == flash.full_spell
   }
 
   @age += 1

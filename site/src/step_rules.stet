@@ -44,9 +44,9 @@ spec fn follows_for_a_minute(was: Firefly, fly: Firefly, world: World) -> Bool {
   fly.spell == left or (fly.spell > left and is_shown_a_lesson(world, fly.at, fly.spell))
 }
 
-// The lantern gives what's left of the minute since its tap, and a firefly gives what it has left.
+// The lantern gives a whole minute, and a firefly gives what it has left.
 pub spec fn is_shown_a_lesson(world: World, eye: Point, ticks: Int) -> Bool {
-  (sees_the_lantern(world, eye) and ticks == one_minute - world.lantern.age)
+  (sees_the_lantern(world, eye) and ticks == one_minute)
     or any other, teacher in world.swarm.flies {
       sees_flash_of(world, eye, other) and ticks == teacher.spell
     }
@@ -78,8 +78,9 @@ pub spec fn sees_a_flash(world: World, eye: Point) -> Bool {
     or any other in 0..world.swarm.flies.size { sees_flash_of(world, eye, other) }
 }
 
+// Like any flash, the lantern's acts on the tick when it's made, and on no other.
 spec fn sees_the_lantern(world: World, eye: Point) -> Bool {
-  (world.lantern.age == 0 or world.lantern.age == fifth_of_a_second)
+  world.lantern.age == 0
     and is_in_sight(
       eye,
       banks.to_point(world.lantern.at),
