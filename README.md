@@ -23,7 +23,7 @@ The page changes a night only by `Game.step` and `Game.obey`. No command changes
 - Every flash costs exactly one unit of energy, and only a meal gives any back.
 - An empty firefly doesn't flash until it has fed. Any other flashes each time that its clock comes round, and the long exposure records just those flashes.
 - A firefly's clock runs on at its own tempo unless it sees a flash. It sees one exactly when it's within that light's reach, and no spot on the line between them is in one of the river's ferns or palms.
-- A flash begins a rest of a fifth of a second, during which no signal changes the firefly at all.
+- A flash begins a rest of a fifth of a second, during which no signal changes the firefly at all. Every flash, including the lantern's, acts only at the moment when it's made, so one that's missed never arrives later.
 - A firefly that's awake and sees a flash has its hand moved toward the top of its dial, by the shorter way. If it's already within 3% of the top, the proof only says that it gets no farther away.
 - A lesson ends a minute after the tap that it came from, however it was passed on, unless the firefly sees a fresher one. A held beat counts as a tap. So nobody follows a minute after the last tap, and nobody sets off to feed while following.
 

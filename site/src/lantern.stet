@@ -2,7 +2,6 @@
 import shading { Vec2, vec2 }
 import ./river/banks
 import ./rules/clock { Clock, Tempo }
-import ./rules/firefly
 import ./rules/flash { Flash }
 
 const start = vec2(660, 490)
@@ -70,10 +69,7 @@ pub fn Lantern.tick(edit self) -> Flash? {
   if replace(edit @is_tapped, false) { @beat() }
   if @is_holding { @tempo = @metronome.tempo }
   if @is_holding and is_due { (@age, @is_in_rhythm) = (0, true) }
-
-  // The lantern glows for longer than a firefly rests, so those who flashed just before a tap see
-  // its tail. Otherwise a tree that got a little ahead would never hear from its conductor again.
-  if @age == 0 or @age == firefly.rest_ticks { @light() } else { none }
+  if @age == 0 { @light() } else { none }
 }
 
 fn Lantern.beat(edit self) {
@@ -90,8 +86,7 @@ fn steadied(tapped: Tempo, before: Tempo) -> Tempo {
 
 pub fn taught(tempo: Tempo) -> Tempo { max(tempo - lead, clock.slowest) }
 
-// The minute is counted from the tap, so its tail has that much less of the spell to give.
 fn Lantern.light(self) -> Flash {
   tempo = if @is_in_rhythm { @tempo.map(taught) } else { none }
-  Flash { at: banks.to_point(@at), source: :lantern, tempo, spell: flash.full_spell - @age }
+  Flash { at: banks.to_point(@at), source: :lantern, tempo, spell: flash.full_spell }
 }

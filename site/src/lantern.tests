@@ -1,5 +1,5 @@
 fn tap_after(edit lantern: Lantern, ticks: Int) -> Flash {
-  for _ in 1..ticks { expect (lantern.tick() is none) == (lantern.age != 12) }
+  for _ in 1..ticks { expect lantern.tick() is none }
   lantern.tap()
   lantern.tick() else panic("a tap should flash")
 }

@@ -23,12 +23,13 @@ fn conduct_until(edit world: World, seconds: Int, is_done: fn(Survey) -> Bool) -
 }
 
 // Keeps the tempo, and calls on each tree in turn, so that none is left alone long enough to feed.
+// A tree may rest through a whole visit, so two rounds have to take less than a lesson lasts.
 fn do_the_rounds_until(edit world: World, seconds: Int, is_done: fn(Survey) -> Bool) -> Bool {
   tempo = world.lantern.tempo else panic("nobody has been conducting")
   ticks_apart = clock.dial / tempo
   for beat in 0..seconds * 60 / ticks_apart {
     if is_done(Survey.of(world)) { return true }
-    tree = [6, 7, 4, 2, 0, 1, 3, 5, 8][beat / 5 % 9]
+    tree = [6, 7, 4, 2, 0, 1, 3, 5, 8][beat / 3 % 9]
     world.lantern.carry_to(banks.trees[tree].crown + vec2(0, 45))
     world.lantern.tap()
     for _ in 0..ticks_apart { world.step() }

@@ -3,6 +3,7 @@ import ./rules/clock { Clock, Tempo }
 import ./rules/firefly { Energy, Firefly }
 import ./rules/flash { Source, full_spell }
 import ./rules/sight
+import ./survey { Survey }
 
 test "every tree is full of fireflies, and each of them can see another" {
   world = World(each(1, 2))
@@ -109,13 +110,17 @@ test "left alone for five minutes, the river keeps its spirals, its colors and i
   expect world.film.trails.size < 6000
 }
 
-// The early tap puts the whole tree ahead, so that each later one lands in its rest.
-test "a tree that gets a little ahead of the taps stays under the spell" {
+// The early tap puts the whole tree ahead, so that the next ones land in its rest.
+test "a tree that gets a little ahead of the taps stays under the spell, and drifts back to them" {
   var world = World(1)
   tap(edit world, 10, 72)
   tap(edit world, 1, 66)
   tap(edit world, 1, 76)
-  tap(edit world, 4, 72)
+  for _ in 0..20 {
+    tap(edit world, 1, 72)
+    expect Survey.of(world).trees[banks.island].is_following
+  }
+
   expect world.swarm.flies.count(fly => fly.spell > full_spell - 144) > 100
 }
 
@@ -184,7 +189,7 @@ fn watch_steps(edit world: World, steps: Int) -> Sightings {
 
 fn sees_a_light(world: World, eye: sight.Point, flashed: [Size]) -> Bool {
   (flies, foliage) = (world.swarm.flies, banks.ferns[..] + banks.palms)
-  is_lantern_lit = world.lantern.age is 0 | 12
+  is_lantern_lit = world.lantern.age == 0
   (is_lantern_lit and sight.can_see(eye, banks.to_point(world.lantern.at), 120, foliage))
     or flashed.any(id => sight.can_see(eye, flies[id].at, flies[id].source.reach, foliage))
 }
@@ -247,10 +252,10 @@ test "a tap that's out of a firefly's sight doesn't shift its clock when the lan
   expect world.swarm.flies[0].clock.hand == 30 * 590
 }
 
-// The tap is at tick 1. Depending on its hand, the first firefly sees the tap, its tail or both.
-// The other is too far from the lantern, so it learns from the first.
+// The tap is at tick 1. The second firefly is too far from the lantern, so it learns from the
+// first.
 test "a lesson lasts until exactly a minute after its tap, however it was passed on" {
-  hand = each(3000, 30_000, 35_999)
+  hand = each(3000, 30_000, 35_409)
   var world = river_of([[resident(115, hand: hand), resident(135, hand: 18_000)]])
   give_one_lesson(edit world)
   while world.now < 1 + 3599 { world.step() }

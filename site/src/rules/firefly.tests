@@ -48,7 +48,7 @@ test "it ignores the lantern for a fifth of a second after its own flash" {
 
 test "it learns a near tempo over a few flashes, and only then falls under the spell" {
   var fly = firefly(0)
-  for _ in 0..2 { fly.notice(lantern(650), []) }
+  fly.notice(lantern(650), [])
   expect (fly.clock.tempo, fly.spell) == (640, 0)
   fly.notice(lantern(650), [])
   expect (fly.clock.tempo, fly.spell) == (650, flash.full_spell)

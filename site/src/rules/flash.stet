@@ -11,7 +11,7 @@ pub type Spell = Int where 0 <= it <= full_spell
 pub table Source | reach: Coordinate | lesson: u8 {
   resident       | 24                | 10
   wanderer       | 54                | 50
-  lantern        | 120               | 20
+  lantern        | 120               | 40
 }
 
 // The lantern's first tap has no tempo, since it takes two to make one.
