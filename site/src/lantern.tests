@@ -26,6 +26,12 @@ test "a tap that comes much too soon or too late flashes, but teaches nothing" {
   expect lantern.tempo == 600
 }
 
+test "after a pause, two taps make their own tempo, even if it's near the last one" {
+  var lantern = Lantern()
+  for ticks in [1, 60, 3600, 72] { _ = tap_after(edit lantern, ticks) }
+  expect lantern.tempo == 500
+}
+
 test "it floats to where it's sent, and stops at the edge of the map" {
   var lantern = Lantern()
   lantern.carry_to(vec2(5000, -40))
