@@ -64,3 +64,30 @@ test "a held beat keeps the tapped tempo, changes by steps, and ends at the next
   lantern.tap()
   expect beats_in_a_minute(edit lantern) == 1
 }
+
+// Taps that are this many ticks apart make a tempo.
+type Gap = Int where 24 <= it <= 120
+type Move = tap | toggle_hold | change_tempo(i8) | cue(Tempo)
+
+test "after a pause, taps do just what they would on a new lantern" (
+  past: List<(Move, u8)>,
+  gaps: List<Gap>,
+) {
+  var used = Lantern(), fresh = Lantern()
+  for (move, ticks) in past {
+    match move {
+      :tap => used.tap()
+      :toggle_hold => used.toggle_hold()
+      :change_tempo(change) => used.change_tempo(change)
+      :cue(tempo) => used.cue(tempo)
+    }
+
+    for _ in 0..=ticks { _ = used.tick() }
+  }
+
+  if used.is_holding { used.toggle_hold() }
+  expect tap_after(edit used, 121) == tap_after(edit fresh, 1)
+  for gap in gaps {
+    expect tap_after(edit used, gap) == tap_after(edit fresh, gap)
+  }
+}
