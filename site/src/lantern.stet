@@ -14,6 +14,7 @@ const lead = 10
 
 // `tempo` is that of the latest run of taps, and `age` counts the ticks since the latest flash.
 // `metronome` counts down to the next beat, which the lantern taps by itself while it `is_holding`.
+// `tempo_since_pause` is `tempo` too, but is forgotten whenever the lantern is idle.
 pub type Lantern {
   pub readonly at: Vec2 = start,
   pub readonly tempo: Tempo? = none,
@@ -23,6 +24,7 @@ pub type Lantern {
   pub readonly goal: Vec2 = start,
   is_tapped: Bool = false,
   is_in_rhythm: Bool = false,
+  tempo_since_pause: Tempo? = none,
 }
 
 pub fn Lantern.new() -> Lantern { Lantern {} }
@@ -66,8 +68,9 @@ pub fn Lantern.tick(edit self) -> Flash? {
   way = @goal - @at
   @at += way.normalize_or_zero() * min(way.length() * 0.14, top_speed)
   is_due = @metronome.tick()
+  if @is_idle() { @tempo_since_pause = none }
   if replace(edit @is_tapped, false) { @beat() }
-  if @is_holding { @tempo = @metronome.tempo }
+  if @is_holding { @keep(@metronome.tempo) }
   if @is_holding and is_due { (@age, @is_in_rhythm) = (0, true) }
   if @age == 0 { @light() } else { none }
 }
@@ -76,8 +79,10 @@ fn Lantern.beat(edit self) {
   @metronome.hand = 0
   tapped = Tempo.of(clock.dial / replace(edit @age, 0))
   @is_in_rhythm = tapped is not none
-  if tapped is some(tempo) { @tempo = steadied(tempo, @tempo else tempo) }
+  if tapped is some(tempo) { @keep(steadied(tempo, @tempo_since_pause else tempo)) }
 }
+
+fn Lantern.keep(edit self, tempo: Tempo) { (@tempo, @tempo_since_pause) = (tempo, tempo) }
 
 // Nobody taps evenly, so a small change only counts in part. A large one is a new tempo.
 fn steadied(tapped: Tempo, before: Tempo) -> Tempo {
