@@ -1,4 +1,6 @@
+import ./rules/firefly { Firefly }
 import ./survey { TreeReport }
+import ./world { World }
 
 const pupil = TreeReport { tempo: 500, energy: 50, is_following: true, audience: 9 }
 
@@ -23,4 +25,22 @@ test "once that tree follows, the advice is about the rest of the river" {
   expect at(500, [pupil, wild(700)]).starts_with("The other trees are quicker")
   expect at(500, [pupil, TreeReport { ..wild(500), energy: 11 }]).starts_with("They're going dark")
   expect at(500, List.filled(9, pupil)) == "The whole river keeps your beat."
+}
+
+// The lantern is by the first tree, which has these fireflies. It can't reach the other eight.
+fn river_by(take flies: List<Firefly>) -> World {
+  var trees = List.filled(9, List.filled(1, world.resident(200)))
+  trees[0] = flies
+  world.river_of(trees)
+}
+
+fn tap(edit river: World, ticks_to_wait: Int) {
+  river.lantern.tap()
+  for _ in 0..ticks_to_wait { river.step() }
+}
+
+test "a tree isn't said to be learning from taps that are too quick to teach anything" {
+  var river = river_by([world.resident(50, tempo: 540)])
+  for ticks in [60, 20, 20, 20] { tap(edit river, ticks) }
+  expect advice(Survey.of(river)) == invitation
 }
