@@ -44,3 +44,20 @@ test "a tree isn't said to be learning from taps that are too quick to teach any
   for ticks in [60, 20, 20, 20] { tap(edit river, ticks) }
   expect advice(Survey.of(river)) == invitation
 }
+
+// There are too few of these to tire a tree, which would change the advice.
+type Gaps = List<u8> where it.size <= 8
+
+// Taps make a tempo when they're from 24 to 120 ticks apart.
+test "the advice judges the player's tempo just while their taps are making one" (gaps: Gaps) {
+  var river = river_by([world.resident(50)]), has_tempo = false
+  for gap in gaps {
+    river.lantern.tap()
+    for age in 0..=gap {
+      river.step()
+      expect (advice(Survey.of(river)) != invitation) == (has_tempo and age <= 120)
+    }
+
+    has_tempo = Int(gap) + 1 is 24..=120
+  }
+}
