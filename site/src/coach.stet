@@ -16,7 +16,7 @@ pub fn advice(report: Survey) -> Text {
   id = report.pupil()
     else return "No firefly can see the lantern. Touch a tree, clear of its ferns."
   pupil = report.trees[id]
-  if report.is_idle { return invitation }
+  if not report.has_beat { return invitation }
   tempo = report.tempo.map(lantern.taught) else return invitation
   if not clock.can_learn(pupil.tempo, tempo) {
     fault = if tempo > pupil.tempo { "fast" } else { "slow" }

@@ -8,7 +8,9 @@ fn wild(tempo: Tempo) -> TreeReport {
   TreeReport { ..pupil, tempo, is_following: false, audience: 0 }
 }
 
-fn at(tempo: Tempo?, take trees: List<TreeReport>) -> Text { advice(Survey { trees, tempo }) }
+fn at(tempo: Tempo?, take trees: List<TreeReport>) -> Text {
+  advice(Survey { trees, tempo, has_beat: true })
+}
 
 test "the advice suits the tree that sees the lantern" {
   expect at(none, [pupil]).starts_with("Tap the lantern")

@@ -36,7 +36,10 @@ pub fn Lantern.carry_to(edit self, goal: Vec2) { @goal = goal.max(margin).min(ba
 pub fn Lantern.tap(edit self) { (@is_tapped, @is_holding) = (true, false) }
 
 // It has been dark for longer than the slowest beat.
-pub fn Lantern.is_idle(self) -> Bool { @age > clock.dial / clock.slowest }
+fn Lantern.is_idle(self) -> Bool { @age > clock.dial / clock.slowest }
+
+// Its latest flash had a tempo, and the next isn't overdue. Otherwise `tempo` is an old one.
+pub fn Lantern.has_beat(self) -> Bool { @is_in_rhythm and not @is_idle() }
 
 // Sets the metronome to the beat that would suit a tree with this tempo, unless it's being held.
 pub fn Lantern.cue(edit self, tempo: Tempo) {
@@ -46,8 +49,7 @@ pub fn Lantern.cue(edit self, tempo: Tempo) {
 // It holds the player's tempo if they're tapping, and otherwise the one that it was cued with.
 pub fn Lantern.toggle_hold(edit self) {
   @is_holding = not @is_holding
-  is_tapping = @is_in_rhythm and not @is_idle()
-  if @is_holding and is_tapping and @tempo is some(tapped) { @metronome.tempo = tapped }
+  if @is_holding and @has_beat() and @tempo is some(tapped) { @metronome.tempo = tapped }
 }
 
 pub fn Lantern.change_tempo(edit self, change: i8) {

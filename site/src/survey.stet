@@ -13,8 +13,8 @@ pub type Percent = Int where 0 <= it <= 100
 // won. `audience` is how many of the tree's fireflies can see the lantern.
 pub data TreeReport { tempo: Tempo, energy: Percent, is_following: Bool, audience: Size }
 
-// `tempo` and `is_idle` are the lantern's.
-pub data Survey { trees: List<TreeReport> = [], tempo: Tempo? = none, is_idle: Bool = false }
+// `tempo` and `has_beat` are the lantern's.
+pub data Survey { trees: List<TreeReport> = [], tempo: Tempo? = none, has_beat: Bool = false }
 
 data Tally {
   count: Size = 0,
@@ -102,7 +102,7 @@ pub fn Survey.of(world: World) -> Survey {
   Survey {
     trees: tallies.map(report),
     tempo: world.lantern.tempo,
-    is_idle: world.lantern.is_idle(),
+    has_beat: world.lantern.has_beat(),
   }
 }
 
