@@ -1,4 +1,4 @@
-import ./rules/firefly { Firefly }
+import ./rules/firefly { Energy, Firefly }
 import ./survey { TreeReport }
 import ./world { World }
 
@@ -62,4 +62,17 @@ test "the advice judges the player's tempo just while their taps are making one"
 
     has_tempo = Int(gap) + 1 is 24..=120
   }
+}
+
+// Each of the tree's fireflies has one of these energies, and has learned the lesson.
+fn after_teaching(energies: [Energy]) -> Survey {
+  var river = river_by(energies.map(energy => world.resident(50, energy: energy)))
+  world.give_one_lesson(edit river)
+  river.step()
+  Survey.of(river)
+}
+
+test "a tree that's half fed and half empty is said to need a rest, even from a held beat" {
+  said = advice(after_teaching([240, 0]))
+  expect said.starts_with("They're going dark") and said.contains("holding")
 }
