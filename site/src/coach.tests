@@ -76,3 +76,13 @@ test "a tree that's half fed and half empty is said to need a rest, even from a 
   said = advice(after_teaching([240, 0]))
   expect said.starts_with("They're going dark") and said.contains("holding")
 }
+
+// Everyone has been taught, so only darkness can keep this tree from following.
+test "the advice is to rest just when a tree is nearly spent, or is too dark to follow" (
+  first: Energy,
+  others: List<Energy?>,
+) {
+  report = after_teaching([first][..] + others.map(energy => energy else 0))
+  needs_rest = report.trees[0].energy < 12 or not report.trees[0].is_following
+  expect advice(report).starts_with("They're going dark") == needs_rest
+}
