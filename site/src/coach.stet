@@ -9,8 +9,8 @@ pub fn beats_a_minute(tempo: Tempo) -> Int { (tempo + 5) / 10 }
 
 pub fn advice(report: Survey) -> Text {
   if report.is_unison() { return "The whole river keeps your beat." }
-  if report.trees.any(tree => tree.energy < 12) {
-    return "They're going dark. Leave the lantern for a minute, and they'll fly down to feed."
+  if report.trees.any(tree => tree.energy < 12 or tree.is_too_dark) {
+    return "They're going dark. Stop tapping or holding the beat, and in a minute they'll go to feed."
   }
 
   id = report.pupil()

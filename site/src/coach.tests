@@ -2,7 +2,13 @@ import ./rules/firefly { Energy, Firefly }
 import ./survey { TreeReport }
 import ./world { World }
 
-const pupil = TreeReport { tempo: 500, energy: 50, is_following: true, audience: 9 }
+const pupil = TreeReport {
+  tempo: 500,
+  energy: 50,
+  is_following: true,
+  is_too_dark: false,
+  audience: 9,
+}
 
 fn wild(tempo: Tempo) -> TreeReport {
   TreeReport { ..pupil, tempo, is_following: false, audience: 0 }

@@ -10,8 +10,15 @@ import ./world { World }
 pub type Percent = Int where 0 <= it <= 100
 
 // `tempo` is that of its followers if the tree follows, and otherwise that of those still to be
-// won. `audience` is how many of the tree's fireflies can see the lantern.
-pub data TreeReport { tempo: Tempo, energy: Percent, is_following: Bool, audience: Size }
+// won. `audience` is how many of the tree's fireflies can see the lantern. A tree `is_too_dark` if
+// too few have any energy for it to follow.
+pub data TreeReport {
+  tempo: Tempo,
+  energy: Percent,
+  is_following: Bool,
+  is_too_dark: Bool,
+  audience: Size,
+}
 
 // `tempo` and `has_beat` are the lantern's.
 pub data Survey { trees: List<TreeReport> = [], tempo: Tempo? = none, has_beat: Bool = false }
@@ -21,6 +28,7 @@ data Tally {
   tempo_in_time: Size = 0,
   tempo_of_rest: Size = 0,
   energy: Size = 0,
+  alight: Size = 0,
   in_time: Size = 0,
   audience: Size = 0,
 }
@@ -87,6 +95,7 @@ pub fn Survey.of(world: World) -> Survey {
     edit tally = tallies[tree]
     tally.count += 1
     tally.energy += fly.energy
+    if fly.energy > 0 { tally.alight += 1 }
     if world.lantern.tempo is some(tempo) and keeps_time(fly, tempo) {
       tally.in_time += 1
       tally.tempo_in_time += fly.clock.tempo
@@ -112,8 +121,10 @@ fn keeps_time(fly: Firefly, tempo: Tempo) -> Bool {
 }
 
 // A tree follows when four in five of its fireflies keep time.
+fn Tally.is_enough(self, flies: Size) -> Bool { flies * 5 >= @count * 4 }
+
 fn report(tally: Tally) -> TreeReport {
-  is_following = tally.in_time * 5 >= tally.count * 4
+  is_following = tally.is_enough(tally.in_time)
   rest = tally.count - tally.in_time
   TreeReport {
     tempo: if is_following {
@@ -123,6 +134,7 @@ fn report(tally: Tally) -> TreeReport {
     },
     energy: tally.energy * 100 / (tally.count * full_energy),
     is_following,
+    is_too_dark: not tally.is_enough(tally.alight),
     audience: tally.audience,
   }
 }
