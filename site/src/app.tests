@@ -236,6 +236,15 @@ test "the buttons and keys hold a beat and change it, and Space takes it back" {
   expect shown_tempo(tab) == "120" and tab.attribute("Hold the beat", "aria-pressed") == "false"
 }
 
+test "an H that's kept down holds the beat, and doesn't let it go again" {
+  set_time_limit(8m)
+  tab = open_river()
+  tab.key_down("h")
+  tab.key_repeat("h")
+  wait(100ms)
+  expect tab.attribute("Hold the beat", "aria-pressed") == "true"
+}
+
 test "the buttons open the help, and start a night with other tempos" {
   set_time_limit(8m)
   tab = open_river()
