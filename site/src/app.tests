@@ -15,7 +15,7 @@ with test_tabs
 data Color { red: Int, green: Int, blue: Int }
 
 // The window is half the size of the map. Drawing is slow, so it's off until a test calls `draw`.
-fn open_river() -> BrowserTab {
+pub fn open_river() -> BrowserTab {
   tab = open_blank_tab()
   tab.add_gpu()
   tab.resize(800, 450)

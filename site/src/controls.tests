@@ -1,0 +1,21 @@
+import test_tabs { wait }
+import ./app
+
+with test_tabs
+
+test "a key's repeats never undo what its press did to the beat" {
+  set_time_limit(8m)
+  tab = app.open_river()
+  for command in keys {
+    tab.key_down(command.keys)
+    wait(100ms)
+    is_held = tab.attribute("Hold the beat", "aria-pressed")
+    for _ in 0..2 {
+      tab.key_repeat(command.keys)
+      wait(500ms)
+      expect tab.attribute("Hold the beat", "aria-pressed") == is_held
+    }
+
+    tab.key_up(command.keys)
+  }
+}
