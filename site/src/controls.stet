@@ -18,10 +18,10 @@ const keys: List<shortcuts.Command<Command>> = [
 
 var listener = shortcuts.Listener()
 
-// A Space that's held down repeats far too quickly to be a rhythm.
+// A key that's kept down repeats far too quickly to be a rhythm, or to work a switch.
 pub fn press(event: KeyEvent) {
   command = @listener.press(event, keys) else return
-  if not (event.repeat and command == :tap) { session.send(command) }
+  if not (event.repeat and command is :tap | :hold) { session.send(command) }
 }
 
 // Space presses a button for someone who has tabbed to it. After a click it should tap the lantern,
