@@ -208,7 +208,7 @@ test "the night goes on from where it was when a lost GPU comes back" {
   expect color_at(tab, 500, 100).red > 230
 }
 
-fn shown_tempo(tab: BrowserTab) -> Text {
+pub fn shown_tempo(tab: BrowserTab) -> Text {
   wait(400ms)
   tab.texts(css(".score dd"))[0]
 }

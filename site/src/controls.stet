@@ -24,18 +24,12 @@ pub fn press(event: KeyEvent) {
   if not (event.repeat and command is :tap | :hold) { session.send(command) }
 }
 
-// Space presses a button for someone who has tabbed to it. After a click it should tap the lantern,
-// so the focus goes back to the river.
+// Space taps the lantern even while a button has the focus, and Enter presses the button. After a
+// click the focus goes back to the river, so that a stray Enter does nothing.
 pub view Controls(is_holding: Bool) {
   var shows_help = false
 
-  <div
-    class="controls"
-    role="group"
-    aria-label="Controls"
-    on.keydown.space={event.stop_propagation()}
-    on.pointerup={Window.focus("river")}
-  >
+  <div class="controls" role="group" aria-label="Controls" on.pointerup={Window.focus("river")}>
     <Button label="Slower" icon={icons.minus} on.click={session.send(:slower)}/>
     <button class="ghost" aria-pressed={is_holding} on.click={session.send(:hold)}>
       "Hold the beat"

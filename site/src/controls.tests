@@ -19,3 +19,14 @@ test "a key's repeats never undo what its press did to the beat" {
     tab.key_up(command.keys)
   }
 }
+
+test "on a button, Enter presses it and Space still taps, so a tap can't end the night" {
+  set_time_limit(8m)
+  tab = app.open_river()
+  tab.press_in("Next night", "space")
+  wait(1s)
+  tab.press("space")
+  expect app.shown_tempo(tab) == "60"
+  tab.press("enter")
+  expect app.shown_tempo(tab) == "–"
+}
