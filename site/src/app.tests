@@ -295,9 +295,7 @@ fn shows_sky_lanterns(tab: BrowserTab, now: Int, won_at: Int) -> Bool {
 
 test "on a phone, the view pans after the lantern, and the buttons fit" {
   set_time_limit(8m)
-  tab = open_river()
-  tab.resize(375, 750)
-  wait(200ms)
+  tab = open_on_a_phone()
   tab.point_at(css("canvas"), 360.0, 200.0)
   tab.pointer_down()
   tab.pointer_up()
@@ -305,6 +303,40 @@ test "on a phone, the view pans after the lantern, and the buttons fit" {
   draw(tab)
   expect tab.color_at(css("canvas"), 281.0, 200.0).r > 230
   expect tab.bounding_box(css(".controls")).width < 360.0
+}
+
+// A phone's view pans after the lantern, so this is how far right the lantern has gone, if it has
+// gone far. It's 0 at the start, and is much quicker to read than a pixel.
+fn pan_of(tab: BrowserTab) -> Int {
+  wait(2s)
+  (175.0 - tab.bounding_box(css(".tags li:nth-child(7)")).x).to_int_clamped(-999, 999) / 30
+}
+
+fn open_on_a_phone() -> BrowserTab {
+  tab = open_river()
+  tab.resize(375, 750)
+  wait(200ms)
+  tab
+}
+
+test "a finger goes on carrying the lantern after another has tapped" {
+  set_time_limit(8m)
+  tab = open_on_a_phone()
+  tab.finger_down(css("canvas"), 180.0, 200.0)
+  tab.finger_down(css("canvas"), 200.0, 200.0, finger: 2)
+  tab.finger_up(finger: 2)
+  expect pan_of(tab) == 0
+  tab.finger_move(css("canvas"), 360.0, 200.0)
+  expect pan_of(tab) > 0
+}
+
+test "a right click doesn't tap the lantern" {
+  set_time_limit(8m)
+  tab = open_river()
+  tab.right_click(css("canvas"))
+  wait(1s)
+  tab.right_click(css("canvas"))
+  expect shown_tempo(tab) == "–"
 }
 
 test "a ring closes in on the lantern" {
