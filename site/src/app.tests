@@ -319,15 +319,24 @@ fn open_on_a_phone() -> BrowserTab {
   tab
 }
 
-test "a finger goes on carrying the lantern after another has tapped" {
+test "a pointer carries the lantern just while it's down, whatever another one does" {
   set_time_limit(8m)
+  (lifted, kept) = each((1, 2), (2, 1))
+  is_interrupted = each(false, true)
   tab = open_on_a_phone()
   tab.finger_down(css("canvas"), 180.0, 200.0)
   tab.finger_down(css("canvas"), 200.0, 200.0, finger: 2)
-  tab.finger_up(finger: 2)
+  tab.point_at(css("canvas"), 10.0, 200.0)
   expect pan_of(tab) == 0
-  tab.finger_move(css("canvas"), 360.0, 200.0)
-  expect pan_of(tab) > 0
+
+  tab.finger_up(finger: lifted)
+  tab.finger_move(css("canvas"), 360.0, 200.0, finger: kept)
+  carried = pan_of(tab)
+  expect carried > 0
+
+  if is_interrupted { tab.cancel_touch() } else { tab.finger_up(finger: kept) }
+  tab.point_at(css("canvas"), 20.0, 200.0)
+  expect pan_of(tab) == carried
 }
 
 test "a right click doesn't tap the lantern" {
