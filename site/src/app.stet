@@ -20,7 +20,8 @@ view Page() {
 }
 
 view River() {
-  var is_carrying = false
+  // One finger may carry the lantern while another taps.
+  var pointers_down = Set<Int>()
 
   <canvas
     id="river"
@@ -29,13 +30,14 @@ view River() {
     aria-label="Fireflies in nine trees along a river at dusk, and a paper lantern"
     on.mount={await session.play(element)}
     on.pointerdown={
-      @is_carrying = true
+      if event.button != 0 { return }
+      _ = @pointers_down.add(event.id)
       carry(event)
       session.send(:touch)
     }
-    on.pointermove={if @is_carrying { carry(event) }}
-    on.pointerup={@is_carrying = false}
-    on.pointercancel={@is_carrying = false}
+    on.pointermove={if @pointers_down.has(event.id) { carry(event) }}
+    on.pointerup={_ = @pointers_down.swap_remove(event.id)}
+    on.pointercancel={_ = @pointers_down.swap_remove(event.id)}
   ></canvas>
 }
 
