@@ -1,4 +1,4 @@
-import test_tabs { wait }
+import test_tabs { css, wait }
 import ./app
 
 with test_tabs
@@ -29,4 +29,11 @@ test "on a button, Enter presses it and Space still taps, so a tap can't end the
   expect app.shown_tempo(tab) == "60"
   tab.press("enter")
   expect app.shown_tempo(tab) == "–"
+}
+
+test "in a short window, the help opens at its beginning" {
+  set_time_limit(8m)
+  tab = app.open_river()
+  tab.click("How to play")
+  expect tab.bounding_box(css("dialog h2")).y > tab.bounding_box(css("dialog")).y
 }
