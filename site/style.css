@@ -77,6 +77,8 @@ h1 { top: 20px; left: 28px; font: italic 400 26px/1.2 var(--font-heading); color
 .controls button { border-radius: 99px; white-space: nowrap; color: var(--moonlit); }
 .controls button[aria-pressed=true] { color: #3a2000; background: var(--candle); }
 
+dialog h2 { outline: none; }
+
 @media (max-width: 760px) {
   h1, .advice, .score { left: 16px; right: 16px; max-width: none; text-align: center; }
   .score { top: auto; bottom: 80px; justify-content: center; }

@@ -55,7 +55,8 @@ view Button(label: Str, icon: icons.Drawing, ...button) {
 view Help(on.close) {
   <Dialog aria-label="How to play" on.close={on.close()}>
     <div class="stack">
-      <h2>"Bring all nine trees to one beat"</h2>
+      // Otherwise the button gets the focus, and a short window scrolls down to it.
+      <h2 tabindex="-1" autofocus>"Bring all nine trees to one beat"</h2>
       <p>
         "Each tree has a tempo, which its color and its tag show. Touch a tree to send the lantern "
         "there, and tap near that tempo. Then speed up gently to gather the quicker trees."
