@@ -1,5 +1,6 @@
 // A night as the player knows it: what they can do, and how far they've got.
 import shading { Vec2, vec2 }
+import ./lantern
 import ./river/banks { TreeId }
 import ./rules/clock
 import ./step_rules
@@ -39,6 +40,7 @@ pub type Game {
 
 pub fn Game.new(night: Int) -> Game {
   claim result.night == night and result.world.now == 0 and result.won_at is none
+  claim not result.world.lantern.is_tapped and not result.world.lantern.is_holding
 
   dusk = World(night)
   soloists: List<Size> = List.filled_by(banks.tree_count, tree => {
@@ -59,6 +61,12 @@ pub fn Game.obey(edit self, command: Command) {
       and @world.lantern.age == old @world.lantern.age
       and @won_at == old @won_at
       and identical(@survey, old @survey)
+  }
+
+  // Only the player taps, or holds the beat.
+  claim if @world.lantern.is_tapped { old @world.lantern.is_tapped or command is :tap | :touch }
+  claim if @world.lantern.is_holding {
+    old @world.lantern.is_holding or command is :hold | :faster | :slower
   }
 
   match command {
@@ -84,6 +92,7 @@ fn Game.visit_next_tree(edit self, side: F32) {
 
 pub fn Game.step(edit self) {
   claim world.is_one_step(old @world, @world) and @night == old @night
+  claim lantern.has_only_obeyed(old @world.lantern, @world.lantern)
   claim if @world.now % (clock.ticks_per_second / 4) == 0 {
     is_judged(old @won_at, self)
   } else {

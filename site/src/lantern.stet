@@ -22,7 +22,7 @@ pub type Lantern {
   pub readonly metronome: Clock = Clock { hand: 0, tempo: 500 },
   pub readonly is_holding: Bool = false,
   pub readonly goal: Vec2 = start,
-  is_tapped: Bool = false,
+  pub readonly is_tapped: Bool = false,
   is_in_rhythm: Bool = false,
   tempo_since_pause: Tempo? = none,
 }
@@ -57,11 +57,18 @@ pub fn Lantern.change_tempo(edit self, change: i8) {
   @metronome.tempo = (@metronome.tempo + change).clamp(clock.slowest, clock.fastest)
 }
 
+// Over one tick, it flashes only for a tap or a held beat, and it makes up neither.
+pub spec fn has_only_obeyed(before: Lantern, after: Lantern) -> Bool {
+  is_held_beat = before.is_holding and before.metronome.hand + before.metronome.tempo >= clock.dial
+  after.age == (if before.is_tapped or is_held_beat { 0 } else { before.age + 1 })
+    and not after.is_tapped
+    and after.is_holding == before.is_holding
+}
+
 // Lets one tick pass, and returns the flash if there is one.
 pub fn Lantern.tick(edit self) -> Flash? {
-  spec is_held_beat = old @is_holding and old @metronome.hand + old @metronome.tempo >= clock.dial
-  claim (result is not none) == (old @is_tapped or is_held_beat) and not @is_tapped
-  claim @age == (if result is none { old @age + 1 } else { 0 })
+  claim has_only_obeyed(old self, self)
+  claim (result is not none) == (@age == 0)
   claim if result is some(light) {
     light.at == banks.to_point(@at) and light.source == :lantern and light.spell == flash.full_spell
   }

@@ -80,12 +80,13 @@ pub fn Firefly.notice(edit self, light: Flash, foliage: [Thicket]) {
   // It only takes a fresher spell, and only along with the light's tempo.
   claim @spell == old @spell or (old @spell < @spell == light.spell and light.tempo == @clock.tempo)
 
-  // Its tempo only moves toward a lesson that's within an eighth of it, or else back to the wild.
+  // Its tempo only moves toward a fresher lesson that's within an eighth, or else back to the wild.
   claim @clock.tempo == old @clock.tempo
     or if @spell == 0 and light.spell == 0 {
       is_toward(@wild_tempo, old @clock.tempo, @clock.tempo)
     } else {
       light.tempo is some(lesson)
+        and light.spell > old @spell
         and 7 * old @clock.tempo <= 8 * lesson <= 9 * old @clock.tempo
         and is_toward(lesson, old @clock.tempo, @clock.tempo)
     }
