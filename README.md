@@ -6,13 +6,23 @@ Nine mangroves stand in a river at dusk, with some 4,600 fireflies in them. Each
     stet prove   # proves the rules
     stet test    # takes a few minutes, since it draws in software
 
+## Questions for the owner
+
+The spec leaves these open, and the proofs allow them.
+
+1. **Should a night be lost when the energy runs out?** Today it can't be. A dark river feeds once it's left alone, and can still be won.
+2. **Should an empty follower go to feed?** Today it waits for its lesson to end, so it stays dark for as long as you keep teaching it. If it left at once, there would be much less of a race.
+3. **How close is "one beat"?** Today it's within a tenth of your tempo, in any phase, so a night can be won with tags from 55 to 63. A closer match would make it harder.
+4. **Should very quick taps silence a tree?** At 120 a minute they keep pulling a slow tree's clocks back, so those in sight never flash, though they have energy. A clock could instead ignore a flash early in its beat.
+5. **Should a mangrove's own leaves block sight?** Today only ferns and palms do. If leaves did, fewer waves would cross a crown.
+
 ## Playing
 
 - **Tap,** or press Space, as the ring closes on the lantern. Touch a tree, or press ← or →, to send the lantern there.
-- **Speed up gently.** A firefly only learns a tempo that's within an eighth of its own, so win the slow trees first. A tree's tag shows its tempo and energy, and turns gold when four in five of its fireflies are keeping to within a tenth of your tempo.
+- **Speed up gently.** A firefly only learns a tempo that's within an eighth of its own, so win the slow trees first. A tree rests just after it flashes, so it misses a tap that's a little late. A tree's tag shows its tempo and energy, and turns gold when four in five of its fireflies are keeping to within a tenth of your tempo.
 - **Use the wanderers.** Ferns and palms block the light, but eleven winged wanderers carry your beat across the gaps.
-- **Don't take too long.** A firefly follows you for a minute after the tap that its lesson came from, and won't leave to feed meanwhile. After two or three minutes the trees start to go dark. Leave them, and they feed at the lotus flowers and light up again.
-- **Hold the beat** (H) taps for you, and ↑ and ↓ change its tempo. There are also buttons for sound, and for a new night with the tempos shuffled.
+- **Don't take too long.** A firefly follows you for a minute after the tap that its lesson came from, and won't leave to feed meanwhile. After two or three minutes the trees start to go dark. Stop tapping or holding the beat, and they feed at the lotus flowers and light up again.
+- **Hold the beat** (H) taps for you, and ↑ and ↓ change its tempo. There are also buttons for sound, and for a new night with the tempos shuffled. Space taps even while one of them has the focus, so press it with Enter.
 
 ## The rules
 
@@ -29,7 +39,8 @@ The page changes a night only by `Game.step` and `Game.obey`. No command changes
 
 These are proved too:
 
-- A firefly's tempo only moves toward a lesson that's within an eighth of it, or back toward the one that it was born with when it isn't following. That's proved of each flash that it's shown.
+- The lantern flashes only for your taps, and on the beats that you've asked it to hold.
+- A firefly's tempo only moves toward a lesson that's fresher than its own and within an eighth of it, or back toward the one that it was born with when it isn't following. That's proved of each flash that it's shown.
 - The followers are counted four times a second. A tree follows exactly when at least four in five of its own fireflies have energy, have a lesson, and are within a tenth of the lantern's tempo. The night is won at the first count that finds all nine following, and stays won.
 
 ### Where the proofs stop
@@ -42,12 +53,13 @@ They take as given where each firefly and the lantern have flown to, who has set
 
 - A firefly has its meal at a flower, and a hungry one sets off once its lesson has ended.
 - A step shows each flash just once, with its own tempo, as a plain model does. A near tempo is learned.
-- Taps make the tempo that they should.
+- Taps make the tempo that they should, and start afresh after a pause of over two seconds.
+- The advice only judges your tempo while your taps are making one. It calls for a rest when a tree is nearly spent, or is too dark to follow.
 - A tree follows a gentle rise in tempo, and not a sudden one. The beat needs wanderers to cross open water.
 - The first four nights can be won. Conducting for too long darkens the river, and it recovers.
 - Left alone for five minutes, the first night keeps its colors, its energy and at least five spirals. The spirals are seeded at dusk, and after that only the nudges hold them together.
 - An empty firefly is drawn dark, on its perch and in flight, from when its last flash has faded until it has fed.
-- The page draws the fireflies, trees, reflections, wanderers, flowers and lanterns where they belong, and its words, buttons and keys work.
+- The page draws the fireflies, trees, reflections, wanderers, flowers and lanterns where they belong, and its words, buttons, keys and dragging work.
 
 When each note sounds is tested, but nobody has listened to them. The page has only been run on Chromium's software GPU.
 
