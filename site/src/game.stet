@@ -65,8 +65,11 @@ pub fn Game.obey(edit self, command: Command) {
 
   // Only the player taps, or holds the beat.
   claim if @world.lantern.is_tapped { old @world.lantern.is_tapped or command is :tap | :touch }
-  claim if @world.lantern.is_holding {
-    old @world.lantern.is_holding or command is :hold | :faster | :slower
+  claim @world.lantern.is_holding == match command {
+    :hold => not old @world.lantern.is_holding
+    :faster | :slower => true
+    :tap | :next_night => false
+    else => old @world.lantern.is_holding
   }
 
   match command {
