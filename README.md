@@ -6,16 +6,6 @@ Nine mangroves stand in a river at dusk, with some 4,600 fireflies in them. Each
     stet prove   # proves the rules
     stet test    # takes a few minutes, since it draws in software
 
-## Questions for the owner
-
-The spec leaves these open, and the proofs allow them.
-
-1. **Should a night be lost when the energy runs out?** Today it can't be. A dark river feeds once it's left alone, and can still be won.
-2. **Should an empty follower go to feed?** Today it waits for its lesson to end, so it stays dark for as long as you keep teaching it. If it left at once, there would be much less of a race.
-3. **How close is "one beat"?** Today it's within a tenth of your tempo, in any phase, so a night can be won with tags from 55 to 63. A closer match would make it harder.
-4. **Should very quick taps silence a tree?** At 120 a minute they keep pulling a slow tree's clocks back, so those in sight never flash, though they have energy. A clock could instead ignore a flash early in its beat.
-5. **Should a mangrove's own leaves block sight?** Today only ferns and palms do. If leaves did, fewer waves would cross a crown.
-
 ## Playing
 
 - **Tap,** or press Space, as the ring closes on the lantern. Touch a tree, or press ← or →, to send the lantern there.
@@ -25,6 +15,14 @@ The spec leaves these open, and the proofs allow them.
 - **Hold the beat** (H) taps for you, and ↑ and ↓ change its tempo. There are also buttons for sound, and for a new night with the tempos shuffled. Space taps even while one of them has the focus, so press it with Enter.
 
 ## The rules
+
+The spec leaves these open, and the owner has settled them:
+
+- A night isn't lost when the energy runs out. A dark river feeds once it's left alone, and can still be won.
+- An empty follower waits for its lesson to end before it goes to feed, so it stays dark for as long as you keep teaching it.
+- A tree follows when it's within a tenth of your tempo, in any phase. So a night can be won with tags from 55 to 63.
+- Very quick taps may hold a slow tree's clocks back, so that those in sight never flash, though they have energy.
+- Only ferns and palms block sight. A mangrove's own leaves don't.
 
 ### Proved
 
