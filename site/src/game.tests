@@ -1,3 +1,6 @@
+import random
+import ./players { Hand, Wobble, reading }
+
 fn play_for(edit game: Game, seconds: Int) {
   for _ in 0..seconds * 60 { game.step() }
 }
@@ -74,4 +77,31 @@ test "a night is won at the first count that finds all nine, and stays won when 
   expect game.survey.followers() == 9 and game.won_at == 15
   for _ in 0..15 { game.step() }
   expect game.survey.followers() == 0 and game.won_at == 15
+}
+
+fn uneven() -> Wobble {
+  var rng = random.new(1)
+  List.filled_by(90, _ => rng.between(-3, 3))
+}
+
+test "for 90 seconds, a hand that's within 50 ms of the ring holds its tempo" {
+  set_time_limit(8m)
+  var game = Game(1), hand = Hand { wobble: each([-3], [3], [-2], [2], uneven()) }
+  while reading(game) is none { hand.follow_the_ring(edit game) }
+  first = reading(game)
+  while game.world.now < 90 * 60 {
+    hand.follow_the_ring(edit game)
+    expect reading(game) == first
+  }
+
+  expect game.survey.trees[banks.island].is_following
+}
+
+test "a player who means to change their tempo can, whatever the ring does" {
+  set_time_limit(8m)
+  (way, last) = each((1, 60), (-1, 40))
+  var game = Game(1)
+  tempos = List.filled(12, 50) + List.filled_by(30, k => 50 + way * (k / 3 + 1))
+  for tempo in tempos + List.filled(6, last) { players.tap(edit game, (3600 + tempo / 2) / tempo) }
+  expect reading(game) == last and game.survey.trees[banks.island].is_following
 }
