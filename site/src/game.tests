@@ -97,6 +97,22 @@ test "for 90 seconds, a hand that's within 50 ms of the ring holds its tempo" {
   expect game.survey.trees[banks.island].is_following
 }
 
+test "at any tree, any hand that's within 50 ms of the ring stays at that tree's own tempo" (
+  night: u8,
+  tree: TreeId,
+  wobble: Wobble,
+) {
+  set_time_limit(8m)
+  var game = players.arrive(night, tree), hand = Hand { wobble }
+  wild = game.survey.trees[tree].tempo
+  while hand.taps < 12 {
+    hand.follow_the_ring(edit game)
+    if game.survey.tempo is some(tempo) { expect wild <= tempo <= wild + 20 }
+  }
+
+  expect game.survey.tempo is not none
+}
+
 test "a player who means to change their tempo can, whatever the ring does" {
   set_time_limit(8m)
   (way, last) = each((1, 60), (-1, 40))

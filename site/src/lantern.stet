@@ -65,12 +65,29 @@ pub spec fn has_only_obeyed(before: Lantern, after: Lantern) -> Bool {
     and after.is_holding == before.is_holding
 }
 
+// The next tick has a tap that's within 50 ms of the ring, and the player hasn't skipped a ring.
+pub spec fn keeps_to_the_ring(lantern: Lantern) -> Bool {
+  ring = lantern.metronome
+  hand = (ring.hand + ring.tempo) % clock.dial
+  lantern.is_tapped
+    and not lantern.is_holding
+    and (hand / ring.tempo <= 3 or hand + 3 * ring.tempo >= clock.dial)
+    and 2 * (lantern.age + 1) * ring.tempo < 3 * clock.dial
+}
+
 // Lets one tick pass, and returns the flash if there is one.
 pub fn Lantern.tick(edit self) -> Flash? {
   claim has_only_obeyed(old self, self)
   claim (result is not none) == (@age == 0)
   claim if result is some(light) {
     light.at == banks.to_point(@at) and light.source == :lantern and light.spell == flash.full_spell
+  }
+
+  // However a tap that keeps to the ring errs, that changes neither the ring nor the tempo.
+  claim if keeps_to_the_ring(old self) {
+    ring = old @metronome
+    @metronome == Clock { ..ring, hand: (ring.hand + ring.tempo) % clock.dial }
+      and @tempo == (if @has_beat() { some(ring.tempo) } else { old @tempo })
   }
 
   @age += 1

@@ -1,6 +1,8 @@
 // Players for the tests, who know only what the page shows them.
+import shading { vec2 }
 import ./coach
 import ./game { Game }
+import ./river/banks { TreeId }
 import ./rules/clock
 
 // How many ticks after the ring a tap comes. Three ticks are 50 ms.
@@ -22,6 +24,14 @@ pub fn Hand.follow_the_ring(edit self, edit tonight: Game) {
   }
 
   tonight.step()
+}
+
+// A new night, four seconds after the lantern was sent to where the arrows would send it.
+pub fn arrive(night: Int, tree: TreeId) -> Game {
+  var tonight = Game(night)
+  tonight.obey(:carry_to(banks.trees[tree].crown + vec2(0, 45)))
+  for _ in 0..4 * 60 { tonight.step() }
+  tonight
 }
 
 // Taps, and then lets this many ticks pass.
