@@ -133,6 +133,11 @@ fn Game.take_stock(edit self) {
   claim is_judged(old @won_at, self)
 
   @survey = Survey.of(@world)
-  if @survey.pupil() is some(tree) { @world.lantern.cue(@survey.trees[tree].tempo) }
+  if @survey.pupil() is some(tree) {
+    // The ring mustn't take its tempo from a tree that's taking its own from the ring.
+    tempo = @survey.trees[tree].tempo
+    if not @world.lantern.can_teach(tempo) { @world.lantern.cue(tempo) }
+  }
+
   if @won_at is none and @survey.is_unison() { @won_at = @world.now }
 }

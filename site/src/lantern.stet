@@ -12,9 +12,13 @@ const top_speed = 7.0
 // slightly ahead of the last, and a wanderer's flash comes just before the next tree's rest.
 const lead = 10
 
+// A tap that's within this many ticks of the ring is on it. That's 50 ms, and a frame to spare.
+const slack = 4
+
 // `tempo` is that of the latest run of taps, and `age` counts the ticks since the latest flash.
-// `metronome` counts down to the next beat, which the lantern taps by itself while it `is_holding`.
-// `tempo_since_pause` is `tempo` too, but is forgotten whenever the lantern is idle.
+// `metronome` is the ring. It counts down to the next beat, which the lantern taps by itself while
+// it `is_holding`. `tempo_since_pause` is what the gaps between the flashes make, whatever the ring
+// says, and is forgotten whenever the lantern is idle.
 pub type Lantern {
   pub readonly at: Vec2 = start,
   pub readonly tempo: Tempo? = none,
@@ -41,6 +45,11 @@ fn Lantern.is_idle(self) -> Bool { @age > clock.dial / clock.slowest }
 // Its latest flash had a tempo, and the next isn't overdue. Otherwise `tempo` is an old one.
 pub fn Lantern.has_beat(self) -> Bool { @is_in_rhythm and not @is_idle() }
 
+// It has a beat, and a tree with this tempo can learn from the taps that keep to the ring.
+pub fn Lantern.can_teach(self, tempo: Tempo) -> Bool {
+  @has_beat() and clock.can_learn(tempo, taught(@metronome.tempo))
+}
+
 // Sets the metronome to the beat that would suit a tree with this tempo, unless it's being held.
 pub fn Lantern.cue(edit self, tempo: Tempo) {
   if not @is_holding { @metronome.tempo = min(tempo + lead, clock.fastest) }
@@ -65,13 +74,14 @@ pub spec fn has_only_obeyed(before: Lantern, after: Lantern) -> Bool {
     and after.is_holding == before.is_holding
 }
 
-// The next tick has a tap that's within 50 ms of the ring, and the player hasn't skipped a ring.
+// The next tick has a tap within 50 ms of the ring, with no pause or skipped ring before it.
 pub spec fn keeps_to_the_ring(lantern: Lantern) -> Bool {
   ring = lantern.metronome
   hand = (ring.hand + ring.tempo) % clock.dial
   lantern.is_tapped
     and not lantern.is_holding
     and (hand / ring.tempo <= 3 or hand + 3 * ring.tempo >= clock.dial)
+    and lantern.age < 2 * clock.ticks_per_second
     and 2 * (lantern.age + 1) * ring.tempo < 3 * clock.dial
 }
 
@@ -96,19 +106,33 @@ pub fn Lantern.tick(edit self) -> Flash? {
   is_due = @metronome.tick()
   if @is_idle() { @tempo_since_pause = none }
   if replace(edit @is_tapped, false) { @beat() }
-  if @is_holding { @keep(@metronome.tempo) }
+  if @is_holding {
+    (@tempo, @tempo_since_pause) = (@metronome.tempo, @metronome.tempo)
+  }
+
   if @is_holding and is_due { (@age, @is_in_rhythm) = (0, true) }
   if @age == 0 { @light() } else { none }
 }
 
+// A tap on the ring takes the ring's tempo and leaves it alone, so a hand's errors can't add up.
+// Those of a player who keeps another beat do, until a tap is off the ring and sets it to theirs.
 fn Lantern.beat(edit self) {
-  @metronome.hand = 0
+  is_on_ring = @is_on_ring()
+  if not is_on_ring { @metronome.hand = 0 }
   tapped = Tempo.of(clock.dial / replace(edit @age, 0))
   @is_in_rhythm = tapped is not none
-  if tapped is some(tempo) { @keep(steadied(tempo, @tempo_since_pause else tempo)) }
+  tempo = tapped else return
+  own = steadied(tempo, @tempo_since_pause else tempo)
+  if not is_on_ring { @metronome.tempo = own }
+  (@tempo, @tempo_since_pause) = (@metronome.tempo, own)
 }
 
-fn Lantern.keep(edit self, tempo: Tempo) { (@tempo, @tempo_since_pause) = (tempo, tempo) }
+// A tap after a pause starts the ring afresh, and taps on every other ring are a slower beat.
+fn Lantern.is_on_ring(self) -> Bool {
+  Clock { hand, tempo } = @metronome
+  is_near = hand / tempo <= slack or hand + slack * tempo >= clock.dial
+  is_near and not @is_idle() and 2 * @age * tempo < 3 * clock.dial
+}
 
 // Nobody taps evenly, so a small change only counts in part. A large one is a new tempo.
 fn steadied(tapped: Tempo, before: Tempo) -> Tempo {

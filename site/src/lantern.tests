@@ -32,6 +32,28 @@ test "after a pause, two taps make their own tempo, even if it's near the last o
   expect lantern.tempo == 500
 }
 
+test "an even beat that's near the ring's takes over once its taps have drifted off the ring" {
+  var lantern = Lantern()
+  _ = tap_after(edit lantern, 1)
+  for tempo in [500, 500, 514, 514] {
+    _ = tap_after(edit lantern, 70)
+    expect lantern.tempo == tempo and lantern.metronome.tempo == tempo
+  }
+}
+
+test "taps on every other ring make half its tempo" {
+  var lantern = Lantern()
+  for ticks in [1, 60, 120] { _ = tap_after(edit lantern, ticks) }
+  expect lantern.tempo == 300
+}
+
+test "a tap after a pause starts the ring afresh, even if a slow one was just closing" {
+  var lantern = Lantern()
+  lantern.cue(300)
+  for ticks in [1, 121] { _ = tap_after(edit lantern, ticks) }
+  expect lantern.metronome.hand == 0
+}
+
 test "it floats to where it's sent, and stops at the edge of the map" {
   var lantern = Lantern()
   lantern.carry_to(vec2(5000, -40))
@@ -69,8 +91,9 @@ test "a held beat keeps the tapped tempo, changes by steps, and ends at the next
 type Gap = Int where 24 <= it <= 120
 type Move = tap | toggle_hold | change_tempo(i8) | cue(Tempo)
 
-test "after a pause, taps do just what they would on a new lantern" (
+test "after a pause, taps do just what they would on a new lantern by the same tree" (
   past: List<(Move, u8)>,
+  tree: Tempo,
   gaps: List<Gap>,
 ) {
   var used = Lantern(), fresh = Lantern()
@@ -86,6 +109,10 @@ test "after a pause, taps do just what they would on a new lantern" (
   }
 
   if used.is_holding { used.toggle_hold() }
+
+  // In a pause, the tree that it's by sets the ring.
+  used.cue(tree)
+  fresh.cue(tree)
   expect tap_after(edit used, 121) == tap_after(edit fresh, 1)
   for gap in gaps {
     expect tap_after(edit used, gap) == tap_after(edit fresh, gap)

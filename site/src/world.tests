@@ -38,7 +38,7 @@ test "a tree follows taps that speed up gently" {
   var world = World(1)
   tap(edit world, 6, 72)
   for ticks_apart in reverse 50..72 { tap(edit world, 1, ticks_apart) }
-  tap(edit world, 10, 50)
+  tap(edit world, 16, 50)
   expect tempo_of(world, banks.island) == 71
 }
 
