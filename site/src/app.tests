@@ -250,6 +250,7 @@ test "the buttons open the help, and start a night with other tempos" {
   tab = open_river()
   tab.click("How to play")
   expect tab.is_visible("Bring all nine trees to one beat") and tab.is_visible("Tap the lantern")
+  expect tab.has_text(css("dialog"), "tap an even beat of your own that's slightly quicker")
   tab.click("Back to the river")
 
   first_night = tab.texts(css(".tags li"))

@@ -31,10 +31,10 @@ pub fn advice(report: Survey) -> Text {
 fn next_step(report: Survey, tempo: Tempo) -> Str {
   wild = report.trees.filter(tree => not tree.is_following)
   if wild.any(tree => tree.tempo < tempo and not clock.can_learn(tree.tempo, tempo)) {
-    "A slow tree has been left behind. Ease off, and go back for it."
+    "A slow tree has been left behind. Tap a slightly slower beat of your own, and go back for it."
   } else if wild.any(tree => clock.can_learn(tree.tempo, tempo)) {
     "Wanderers are carrying your beat. Wait for them, or touch a tree that's near your tempo."
   } else {
-    "The other trees are quicker. Speed up gently, a little ahead of the ring."
+    "The other trees are quicker. Tap a slightly quicker beat of your own, and the ring will follow."
   }
 }

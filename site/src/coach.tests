@@ -28,9 +28,11 @@ test "the advice suits the tree that sees the lantern" {
 }
 
 test "once that tree follows, the advice is about the rest of the river" {
-  expect at(500, [pupil, wild(520), wild(400)]).starts_with("A slow tree")
+  expect at(500, [pupil, wild(520), wild(400)])
+    == "A slow tree has been left behind. Tap a slightly slower beat of your own, and go back for it."
   expect at(500, [pupil, wild(520), wild(700)]).starts_with("Wanderers")
-  expect at(500, [pupil, wild(700)]).starts_with("The other trees are quicker")
+  expect at(500, [pupil, wild(700)])
+    == "The other trees are quicker. Tap a slightly quicker beat of your own, and the ring will follow."
   expect at(500, [pupil, TreeReport { ..wild(500), energy: 11 }]).starts_with("They're going dark")
   expect at(500, List.filled(9, pupil)) == "The whole river keeps your beat."
 }

@@ -59,7 +59,11 @@ view Help(on.close) {
       <h2 tabindex="-1" autofocus>"Bring all nine trees to one beat"</h2>
       <p>
         "Each tree has a tempo, which its color and its tag show. Touch a tree to send the lantern "
-        "there, and tap near that tempo. Then speed up gently to gather the quicker trees."
+        "there, and tap as the ring closes. Then speed up gently to gather the quicker trees."
+      </p>
+      <p>
+        "Taps that stay near the ring hold your tempo. To change it, tap an even beat of your own "
+        "that's slightly quicker or slower, and the ring will soon follow."
       </p>
       <p>
         "Ferns and palms block the light, but the winged wanderers carry your beat across the gaps. "

@@ -41,6 +41,27 @@ test "an even beat that's near the ring's takes over once its taps have drifted 
   }
 }
 
+// This is how the advice and the help say to change tempo. `steadied` rounds down, so it may stop
+// two tenths short.
+test "the ring follows an even beat that's slightly quicker or slower, and doesn't overshoot it" {
+  (before, change) = (each(40..=100), each(-3, -2, -1, 1, 2, 3))
+  var lantern = Lantern()
+  lantern.cue(clock.dial / before - lead)
+  _ = tap_after(edit lantern, 1)
+  for _ in 0..9 { _ = tap_after(edit lantern, before) }
+  (was, meant) = (clock.dial / before, clock.dial / (before + change))
+  for taps in 1..=30 {
+    _ = tap_after(edit lantern, before + change)
+    tempo = lantern.metronome.tempo
+    expect lantern.tempo == tempo and min(was, meant - 2) <= tempo <= max(was, meant)
+
+    // By now even a tick a beat has crossed the slack, from one side of the ring to the other.
+    if taps > 2 * slack + 1 {
+      expect (tempo - meant).abs() <= max((was - meant).abs() / 2, 2)
+    }
+  }
+}
+
 test "taps on every other ring make half its tempo" {
   var lantern = Lantern()
   for ticks in [1, 60, 120] { _ = tap_after(edit lantern, ticks) }
