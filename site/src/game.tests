@@ -84,7 +84,7 @@ fn uneven() -> Wobble {
   List.filled_by(90, _ => rng.between(-3, 3))
 }
 
-test "for 90 seconds, a hand that's within 50 ms of the ring holds its tempo" {
+test "for 90 seconds, a hand that's within 50 ms of the ring holds its tempo and the island" {
   set_time_limit(8m)
   var game = Game(1), hand = Hand { wobble: each([-3], [3], [-2], [2], uneven()) }
   while reading(game) is none { hand.follow_the_ring(edit game) }
@@ -92,9 +92,8 @@ test "for 90 seconds, a hand that's within 50 ms of the ring holds its tempo" {
   while game.world.now < 90 * 60 {
     hand.follow_the_ring(edit game)
     expect reading(game) == first
+    if game.world.now >= 15 * 60 { expect game.survey.trees[banks.island].is_following }
   }
-
-  expect game.survey.trees[banks.island].is_following
 }
 
 test "at any tree, any hand that's within 50 ms of the ring stays at that tree's own tempo" (
@@ -120,4 +119,17 @@ test "a player who means to change their tempo can, whatever the ring does" {
   tempos = List.filled(12, 50) + List.filled_by(30, k => 50 + way * (k / 3 + 1))
   for tempo in tempos + List.filled(6, last) { players.tap(edit game, (3600 + tempo / 2) / tempo) }
   expect reading(game) == last and game.survey.trees[banks.island].is_following
+}
+
+test "tapping just as each ring closes wins the island within ten seconds" {
+  var game = Game(each(1..=4)), hand = Hand { wobble: [0] }
+  expect hand.win(edit game, banks.island, 10)
+}
+
+test "holding the beat wins any tree of the first four nights within ten seconds" {
+  set_time_limit(8m)
+  (night, tree) = (each(1..=4), each(0..banks.tree_count))
+  var game = players.arrive(night, tree)
+  game.obey(:hold)
+  expect players.wait_for(edit game, tree, 10)
 }

@@ -26,6 +26,27 @@ pub fn Hand.follow_the_ring(edit self, edit tonight: Game) {
   tonight.step()
 }
 
+// Returns false if the tree isn't gold within this many seconds of the hand's first tap.
+pub fn Hand.win(edit self, edit tonight: Game, tree: TreeId, seconds: Int) -> Bool {
+  while @taps == 0 { @follow_the_ring(edit tonight) }
+  for _ in 1..seconds * 60 {
+    if tonight.survey.trees[tree].is_following { return true }
+    @follow_the_ring(edit tonight)
+  }
+
+  false
+}
+
+// Lets the night run until the tree is gold, and returns false if that takes too long.
+pub fn wait_for(edit tonight: Game, tree: TreeId, seconds: Int) -> Bool {
+  for _ in 0..seconds * 60 {
+    tonight.step()
+    if tonight.survey.trees[tree].is_following { return true }
+  }
+
+  false
+}
+
 // A new night, four seconds after the lantern was sent to where the arrows would send it.
 pub fn arrive(night: Int, tree: TreeId) -> Game {
   var tonight = Game(night)
