@@ -133,3 +133,22 @@ test "holding the beat wins any tree of the first four nights within ten seconds
   game.obey(:hold)
   expect players.wait_for(edit game, tree, 10)
 }
+
+// With no wobble, the player holds the beat.
+test "whenever a player starts, the ring or a held beat wins any fresh tree within ten seconds" (
+  night: u8,
+  tree: TreeId,
+  delay: u8,
+  wobble: Wobble?,
+) {
+  set_time_limit(8m)
+  var game = players.arrive(night, tree)
+  for _ in 0..delay { game.step() }
+  if wobble is some(errors) {
+    var hand = Hand { wobble: errors }
+    expect hand.win(edit game, tree, 10)
+  } else {
+    game.obey(:hold)
+    expect players.wait_for(edit game, tree, 10)
+  }
+}
