@@ -281,11 +281,11 @@ test "winning all nine trees is announced, and sends up sky lanterns" {
   win_the_first_night(tab)
   wait(5s)
   expect tab.is_visible("The whole river keeps your beat.") and tab.is_visible("Night 1 won")
-  expect tab.texts(css(".score dd")) == ["63", "9 of 9", "1:42"]
+  expect tab.texts(css(".score dd")) == ["63", "9 of 9", "1:40"]
 
   // The page counts its followers four times a second, so it was won at one of these ticks.
   draw(tab)
-  expect [6120, 6135, 6150, 6165].any(won_at => shows_sky_lanterns(tab, 111 * 60 + 24, won_at))
+  expect [6000, 6015, 6030, 6045].any(won_at => shows_sky_lanterns(tab, 111 * 60 + 24, won_at))
 }
 
 fn shows_sky_lanterns(tab: BrowserTab, now: Int, won_at: Int) -> Bool {
@@ -353,7 +353,9 @@ test "a ring closes in on the lantern" {
   set_time_limit(8m)
   tab = open_river()
   touch(tab, 700, 100)
-  wait(2s)
+
+  // This is a pause, so the two touches don't give the ring a tempo of their own.
+  wait(3s)
   touch(tab, 700, 100)
   wait(400ms)
   draw(tab)

@@ -4,7 +4,7 @@ import ./lantern
 import ./river/banks { TreeId }
 import ./rules/clock
 import ./step_rules
-import ./survey { Survey }
+import ./survey { Survey, TreeReport }
 import ./world { World }
 
 const ticks_per_survey = 15
@@ -59,6 +59,8 @@ pub fn Game.obey(edit self, command: Command) {
   } else {
     @night == old @night
       and @world.lantern.age == old @world.lantern.age
+      and @world.lantern.metronome.hand == old @world.lantern.metronome.hand
+      and @world.lantern.misses == old @world.lantern.misses
       and @won_at == old @won_at
       and identical(@survey, old @survey)
   }
@@ -96,6 +98,7 @@ fn Game.visit_next_tree(edit self, side: F32) {
 pub fn Game.step(edit self) {
   claim world.is_one_step(old @world, @world) and @night == old @night
   claim lantern.has_only_obeyed(old @world.lantern, @world.lantern)
+  claim lantern.has_held_the_beat(old @world.lantern, @world.lantern)
   claim if @world.now % (clock.ticks_per_second / 4) == 0 {
     is_judged(old @won_at, self)
   } else {
@@ -103,7 +106,17 @@ pub fn Game.step(edit self) {
   }
 
   @world.step()
+  if @world.lantern.age == 0 { @world.lantern.take_note(@is_missing_the_beat()) }
   if @world.now % ticks_per_survey == 0 { @take_stock() }
+}
+
+// The tree by the lantern could be learning from it, but isn't.
+fn Game.is_missing_the_beat(self) -> Bool {
+  tree = @survey.pupil() else return false
+  pupil = @survey.trees[tree]
+  @world.lantern.can_teach(pupil.tempo)
+    and not pupil.is_too_dark
+    and not survey.has_fresh_lessons(@world, tree)
 }
 
 // What sounds on this tick. Only the trees that follow the lantern sing.
@@ -133,11 +146,13 @@ fn Game.take_stock(edit self) {
   claim is_judged(old @won_at, self)
 
   @survey = Survey.of(@world)
-  if @survey.pupil() is some(tree) {
-    // The ring mustn't take its tempo from a tree that's taking its own from the ring.
-    tempo = @survey.trees[tree].tempo
-    if not @world.lantern.can_teach(tempo) { @world.lantern.cue(tempo) }
-  }
-
+  if @survey.pupil() is some(tree) { @cue_the_ring(@survey.trees[tree]) }
   if @won_at is none and @survey.is_unison() { @won_at = @world.now }
+}
+
+// The ring only takes a tree's tempo when its own won't do, or the two would chase each other.
+fn Game.cue_the_ring(edit self, pupil: TreeReport) {
+  edit lamp = @world.lantern
+  is_stuck = lamp.is_stalled() and not pupil.is_following
+  if is_stuck or not lamp.can_teach(pupil.tempo) { lamp.cue(pupil.tempo) }
 }

@@ -152,3 +152,34 @@ test "whenever a player starts, the ring or a held beat wins any fresh tree with
     expect players.wait_for(edit game, tree, 10)
   }
 }
+
+// The ticks between the lantern's flashes, over this many seconds.
+fn gaps_in(edit game: Game, seconds: Int) -> List<Int> {
+  var gaps = List<Int>()
+  for _ in 0..seconds * 60 {
+    age = game.world.lantern.age
+    game.step()
+    if game.world.lantern.age == 0 { gaps.push(age + 1) }
+  }
+
+  gaps[1..]
+}
+
+test "a held beat comes early once for a tree that rests through it, and is even again after" {
+  var game = players.arrive(1, 1)
+  game.obey(:hold)
+  gaps = gaps_in(edit game, 20)
+  expect gaps[2] is 39 | 40 and gaps.count(gap => gap is not 51 | 52) == 1
+  expect game.survey.trees[1].is_following and reading(game) == 70
+}
+
+// The tree is out of sight, too quick or too dark. Half of it never gets a lesson.
+test "a held beat stays even where an early one wouldn't help" {
+  (distance, tempo, energy) = each((u8(200), 490, 240), (50, 600, 240), (50, 490, 0))
+  var game = Game(1)
+  var trees = List.filled(9, List.filled(1, world.resident(200)))
+  trees[0] = [distance, 250].map(away => world.resident(away, tempo: tempo, energy: energy))
+  game.world = world.river_of(trees)
+  game.obey(:hold)
+  expect gaps_in(edit game, 10) == List.filled(7, 72)
+}

@@ -2,6 +2,7 @@
 import shading { Vec2, vec2 }
 import ./river/banks
 import ./rules/clock { Clock, Tempo }
+import ./rules/firefly { rest_ticks }
 import ./rules/flash { Flash }
 
 const start = vec2(660, 490)
@@ -15,10 +16,15 @@ const lead = 10
 // A tap that's within this many ticks of the ring is on it. That's 50 ms, and a frame to spare.
 const slack = 4
 
+// The ring closes early once this many flashes in a row haven't got through. It takes more than
+// one, since a lesson needs time to cross a crown, and any hand is sometimes late.
+const patience = 3
+
 // `tempo` is that of the latest run of taps, and `age` counts the ticks since the latest flash.
 // `metronome` is the ring. It counts down to the next beat, which the lantern taps by itself while
 // it `is_holding`. `tempo_since_pause` is what the gaps between the flashes make, whatever the ring
-// says, and is forgotten whenever the lantern is idle.
+// says, and is forgotten whenever the lantern is idle. `misses` counts the flashes in a row that
+// haven't got through to the tree, and starts again on an early ring.
 pub type Lantern {
   pub readonly at: Vec2 = start,
   pub readonly tempo: Tempo? = none,
@@ -27,6 +33,7 @@ pub type Lantern {
   pub readonly is_holding: Bool = false,
   pub readonly goal: Vec2 = start,
   pub readonly is_tapped: Bool = false,
+  pub readonly misses: Size = 0,
   is_in_rhythm: Bool = false,
   tempo_since_pause: Tempo? = none,
 }
@@ -55,6 +62,18 @@ pub fn Lantern.cue(edit self, tempo: Tempo) {
   if not @is_holding { @metronome.tempo = min(tempo + lead, clock.fastest) }
 }
 
+// Its flashes are getting nowhere, so the next ring closes early.
+pub fn Lantern.is_stalled(self) -> Bool { @misses >= patience }
+
+// Is told, after each flash, how that went. A tree that flashes just before each beat rests through
+// it, so a beat that's earlier by the length of a rest finds it awake.
+pub fn Lantern.take_note(edit self, is_missed: Bool) {
+  @misses = if is_missed { @misses + 1 } else { 0 }
+  if @is_stalled() {
+    @metronome.hand = (@metronome.hand + rest_ticks * @metronome.tempo) % clock.dial
+  }
+}
+
 // It holds the player's tempo if they're tapping, and otherwise the one that it was cued with.
 pub fn Lantern.toggle_hold(edit self) {
   @is_holding = not @is_holding
@@ -72,6 +91,20 @@ pub spec fn has_only_obeyed(before: Lantern, after: Lantern) -> Bool {
   after.age == (if before.is_tapped or is_held_beat { 0 } else { before.age + 1 })
     and not after.is_tapped
     and after.is_holding == before.is_holding
+}
+
+// Over one tick, a held beat keeps its tempo and its time, except that the third miss in a row
+// brings the next beat forward by a fifth of a second. Then the count starts again.
+pub spec fn has_held_the_beat(before: Lantern, after: Lantern) -> Bool {
+  ring = before.metronome
+  is_early = after.age == 0 and after.misses == 3
+  hand = (ring.hand + ring.tempo) % clock.dial + (if is_early { 12 * ring.tempo } else { 0 })
+  most_misses = if after.age > 0 { before.misses } else { min(before.misses, 3) % 3 + 1 }
+  if before.is_holding and not before.is_tapped {
+    after.metronome.tempo == ring.tempo
+      and after.metronome.hand == hand
+      and after.misses <= most_misses
+  }
 }
 
 // The next tick has a tap within 50 ms of the ring, with no pause or skipped ring before it.
@@ -110,7 +143,11 @@ pub fn Lantern.tick(edit self) -> Flash? {
     (@tempo, @tempo_since_pause) = (@metronome.tempo, @metronome.tempo)
   }
 
-  if @is_holding and is_due { (@age, @is_in_rhythm) = (0, true) }
+  if @is_holding and is_due {
+    (@age, @is_in_rhythm) = (0, true)
+    if @is_stalled() { @misses = 0 }
+  }
+
   if @age == 0 { @light() } else { none }
 }
 
@@ -119,7 +156,11 @@ pub fn Lantern.tick(edit self) -> Flash? {
 fn Lantern.beat(edit self) {
   is_on_ring = @is_on_ring()
   if not is_on_ring { @metronome.hand = 0 }
-  tapped = Tempo.of(clock.dial / replace(edit @age, 0))
+  var gap = replace(edit @age, 0)
+
+  // A tap on an early ring isn't a quicker one.
+  if is_on_ring and @is_stalled() { (gap, @misses) = (gap + rest_ticks, 0) }
+  tapped = Tempo.of(clock.dial / gap)
   @is_in_rhythm = tapped is not none
   tempo = tapped else return
   own = steadied(tempo, @tempo_since_pause else tempo)

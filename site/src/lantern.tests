@@ -62,6 +62,21 @@ test "the ring follows an even beat that's slightly quicker or slower, and doesn
   }
 }
 
+test "after three misses the ring closes a fifth of a second early, and a tap on it isn't quicker" {
+  beat = each(30, 60)
+  var lantern = Lantern()
+  _ = tap_after(edit lantern, 1)
+  for is_missed in [true, true, false, true, true, true] {
+    expect not lantern.is_stalled()
+    _ = tap_after(edit lantern, beat)
+    lantern.take_note(is_missed)
+  }
+
+  expect lantern.is_stalled() and lantern.metronome.hand == 12 * clock.dial / beat
+  expect tap_after(edit lantern, beat - 12).tempo == clock.dial / beat - 10
+  expect not lantern.is_stalled() and lantern.tempo_since_pause == clock.dial / beat
+}
+
 test "taps on every other ring make half its tempo" {
   var lantern = Lantern()
   for ticks in [1, 60, 120] { _ = tap_after(edit lantern, ticks) }

@@ -3,7 +3,7 @@ import ./river/banks { TreeId }
 import ./river/haunt { Haunt }
 import ./rules/clock { Tempo }
 import ./rules/firefly { Firefly, full_energy }
-import ./rules/flash { Source }
+import ./rules/flash { Source, full_spell }
 import ./rules/sight
 import ./world { World }
 
@@ -137,6 +137,21 @@ fn report(tally: Tally) -> TreeReport {
     is_too_dark: not tally.is_enough(tally.alight),
     audience: tally.audience,
   }
+}
+
+// Enough of the tree to turn it gold has the lesson of the lantern's latest flash, or the one
+// before. It isn't enough that those in sight have, since the others may rest through their flashes.
+pub fn has_fresh_lessons(world: World, tree: TreeId) -> Bool {
+  beat = clock.dial / world.lantern.metronome.tempo
+  var tally = Tally {}, fresh = 0
+  for id, fly in world.swarm.flies {
+    if world.haunts[id] is :perch(home, _) and home == tree {
+      tally.count += 1
+      if fly.spell >= full_spell - beat * 3 / 2 { fresh += 1 }
+    }
+  }
+
+  tally.is_enough(fresh)
 }
 
 pub fn Survey.followers(self) -> Int { @trees.count(tree => tree.is_following) }
