@@ -1,5 +1,6 @@
 import random
-import ./players { Hand, Wobble, reading }
+import ./players { Hand, Wobble, is_told, reading }
+import ./rules/flash { full_spell }
 
 fn play_for(edit game: Game, seconds: Int) {
   for _ in 0..seconds * 60 { game.step() }
@@ -182,4 +183,63 @@ test "a held beat stays even where an early one wouldn't help" {
   game.world = world.river_of(trees)
   game.obey(:hold)
   expect gaps_in(edit game, 10) == List.filled(7, 72)
+}
+
+const tap_early = "Tap once a little early"
+
+// The player makes one gap this many ticks short, or else goes by the ring.
+fn take_the_advice(edit game: Game, gap: Int, short_by: Int?, seconds: Int) {
+  var hand = Hand { wobble: [0] }
+  var next = game.world.now - game.world.lantern.age - 1 + gap - (short_by else 0)
+  for _ in 0..seconds * 60 {
+    if short_by is none {
+      hand.follow_the_ring(edit game)
+    } else if game.world.now == next {
+      players.tap(edit game, 1)
+      next += gap
+    } else {
+      game.step()
+    }
+  }
+}
+
+test "even taps that are getting nowhere are told to tap early, and that wins the island" {
+  set_time_limit(8m)
+  (first_wait, gap) = (each(9, 18, 27), each(74, 75))
+  short_by = each(none, some(6), some(12), some(18))
+  var game = Game(1)
+  for _ in 0..first_wait { game.step() }
+  for _ in 0..(15 * 60 - first_wait) / gap - 1 { players.tap(edit game, gap) }
+  players.tap(edit game, 15)
+  if game.survey.trees[banks.island].is_following { return }
+
+  expect is_told(game, tap_early) and not is_told(game, "Keep it steady")
+  take_the_advice(edit game, gap, short_by, 10)
+  expect game.survey.trees[banks.island].is_following
+}
+
+// How many of the tree's fireflies have a lesson from a flash that's at most this old.
+fn taught_within(game: Game, tree: TreeId, ticks: Int) -> Int {
+  var count = 0
+  for id, fly in game.world.swarm.flies {
+    is_home = game.world.haunts[id] is :perch(home, _) and home == tree
+    if is_home and fly.spell >= full_spell - ticks { count += 1 }
+  }
+
+  count
+}
+
+// The early tap puts the whole tree ahead, so that the next ones land in its rest.
+test "within four beats, a gold tree that's ahead of the taps gets the advice that mends that" {
+  var game = Game(1)
+  for gap in List.filled(10, 72) + [66, 76] { players.tap(edit game, gap) }
+  for gap in [72, 72, 72, 15] {
+    players.tap(edit game, gap)
+    expect game.survey.trees[banks.island].is_following
+  }
+
+  expect taught_within(game, banks.island, 4 * 72) == 0 and is_told(game, tap_early)
+  take_the_advice(edit game, 72, each(none, some(12)), 1)
+  expect taught_within(game, banks.island, 60) > 100
+  expect game.survey.trees[banks.island].is_following
 }
