@@ -1,5 +1,5 @@
 import random
-import ./players { Hand, Wobble, is_told, reading }
+import ./players { Hand, Lateness, Wobble, is_told, reading }
 import ./rules/flash { full_spell }
 
 fn play_for(edit game: Game, seconds: Int) {
@@ -242,4 +242,34 @@ test "within four beats, a gold tree that's ahead of the taps gets the advice th
   take_the_advice(edit game, 72, each(none, some(12)), 1)
   expect taught_within(game, banks.island, 60) > 100
   expect game.survey.trees[banks.island].is_following
+}
+
+type Slip = Int where -12 <= it <= 12
+
+// The gaps are within three ticks of the tree's own, but for one that's out by `slip`.
+test "even taps near any tree's tempo get through, or are soon told what will win it" (
+  night: u8,
+  tree: TreeId,
+  offset: Lateness,
+  slip: Slip,
+  goes_by_the_ring: Bool,
+) {
+  set_time_limit(8m)
+  var game = players.arrive(night, tree)
+  gap = clock.dial / game.survey.trees[tree].tempo + offset
+  var steady_beats = 0, unheard_beats = 0
+  for beat in 0..14 {
+    players.tap(edit game, 15)
+    if is_told(game, tap_early) {
+      take_the_advice(edit game, gap, if goes_by_the_ring { none } else { some(12) }, 10)
+      break
+    }
+
+    steady_beats = if is_told(game, "Keep it steady") { steady_beats + 1 } else { 0 }
+    unheard_beats = if taught_within(game, tree, gap) > 100 { 0 } else { unheard_beats + 1 }
+    expect steady_beats <= 4 and unheard_beats <= 4
+    for _ in 15..gap + (if beat == 6 { slip } else { 0 }) { game.step() }
+  }
+
+  expect game.survey.trees[tree].is_following
 }
