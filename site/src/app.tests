@@ -190,6 +190,27 @@ test "tapping by the island shows the tempo, and wins its tag" {
   expect tab.has_text(css(".advice"), "Tap the lantern")
 }
 
+test "taps that the island rests through are told to come early, and one that does wins it" {
+  set_time_limit(8m)
+  tab = open_river()
+  for _ in 0..3 {
+    tab.press("space")
+    wait(1200ms)
+  }
+
+  tab.press("space")
+  wait(1000ms)
+  expect tab.texts(css(".score dd"))[1] == "0 of 9"
+  expect tab.texts(css(".advice")) == [
+    "Your taps aren't getting through to this tree. Tap once a fifth of a second early, as the ring closes, and carry on evenly.",
+  ]
+
+  tab.press("space")
+  wait(1200ms)
+  expect tab.texts(css(".score dd")) == ["49", "1 of 9"]
+  expect not tab.has_text(css(".advice"), "getting through")
+}
+
 test "without a GPU, the page says what it needs" {
   tab = open_blank_tab()
   tab.visit("/")

@@ -8,7 +8,7 @@ const invitation = "Tap the lantern, or press Space, each time the ring closes o
 pub fn beats_a_minute(tempo: Tempo) -> Int { (tempo + 5) / 10 }
 
 pub fn advice(report: Survey) -> Text {
-  if report.is_unison() { return "The whole river keeps your beat." }
+  if report.is_unison() and not must_tap_early(report) { return "The whole river keeps your beat." }
   if report.trees.any(tree => tree.energy < 12 or tree.is_too_dark) {
     return "They're going dark. Stop tapping or holding the beat, and in a minute they'll go to feed."
   }
@@ -23,8 +23,18 @@ pub fn advice(report: Survey) -> Text {
     return "That's too {fault} for this tree, which keeps {beats_a_minute(pupil.tempo)} beats a minute."
   }
 
+  if must_tap_early(report) {
+    return "Your taps aren't getting through to this tree. Tap once a fifth of a second early, as the ring closes, and carry on evenly."
+  }
+
   if not pupil.is_following { return "Keep it steady. This tree is learning your tempo." }
   next_step(report, tempo)
+}
+
+// A held beat comes early by itself, and the tap that stalled may have got through since.
+fn must_tap_early(report: Survey) -> Bool {
+  pupil = report.trees[report.pupil() else return false]
+  report.is_stalled and report.has_beat and not report.is_holding and not pupil.is_hearing
 }
 
 // Slow trees come first, since they're out of reach once the river has sped up.

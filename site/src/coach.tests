@@ -7,6 +7,7 @@ const pupil = TreeReport {
   energy: 50,
   is_following: true,
   is_too_dark: false,
+  is_hearing: false,
   audience: 9,
 }
 
@@ -35,6 +36,16 @@ test "once that tree follows, the advice is about the rest of the river" {
     == "The other trees are quicker. Tap a slightly quicker beat of your own, and the ring will follow."
   expect at(500, [pupil, TreeReport { ..wild(500), energy: 11 }]).starts_with("They're going dark")
   expect at(500, List.filled(9, pupil)) == "The whole river keeps your beat."
+}
+
+test "taps that aren't getting through are told so, even on a won river, but a held beat isn't" {
+  trees = each([TreeReport { ..pupil, is_following: false }][..], [pupil], List.filled(9, pupil))
+  report = Survey { trees, tempo: 500, has_beat: true, is_stalled: true }
+  expect advice(report).starts_with("Your taps aren't getting through")
+  expect advice(Survey { ..report, is_holding: true }) == at(500, trees)
+
+  hearing = trees.map(tree => TreeReport { ..tree, is_hearing: true })
+  expect advice(Survey { ..report, trees: hearing }) == at(500, trees)
 }
 
 // The lantern is by the first tree, which has these fireflies. It can't reach the other eight.

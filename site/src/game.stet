@@ -112,11 +112,9 @@ pub fn Game.step(edit self) {
 
 // The tree by the lantern could be learning from it, but isn't.
 fn Game.is_missing_the_beat(self) -> Bool {
-  tree = @survey.pupil() else return false
-  pupil = @survey.trees[tree]
-  @world.lantern.can_teach(pupil.tempo)
-    and not pupil.is_too_dark
-    and not survey.has_fresh_lessons(@world, tree)
+  report = Survey.of(@world)
+  pupil = report.trees[report.pupil() else return false]
+  @world.lantern.can_teach(pupil.tempo) and not pupil.is_too_dark and not pupil.is_hearing
 }
 
 // What sounds on this tick. Only the trees that follow the lantern sing.

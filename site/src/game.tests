@@ -20,18 +20,17 @@ test "the first night can be won with the beat held, and the next one starts afr
   first_tempos = game.survey.trees.map(tree => tree.tempo / 30)
   game.obey(:hold)
 
-  // It goes from the slowest tree to the quickest, and calls on the far end so as not to lose it.
-  for tree in [2, 3, 7, 0, 8, 4, 5, 1] {
+  // It goes to the slowest tree that doesn't follow, and eases toward that tree's tempo.
+  while game.won_at is none and game.world.now < 9000 {
+    trees = copy game.survey.trees
+    wild = List.filled_by(banks.tree_count, id => id).filter(id => not trees[id].is_following)
+    tree = wild.min_by(id => trees[id].tempo) else panic("the night would be won")
     game.obey(:carry_to(banks.trees[tree].crown + vec2(0, 45)))
-    while game.world.now < 9000 and not game.survey.trees[tree].is_following {
-      play_for(edit game, 4)
-      if tree != 2 { game.obey(:faster) }
-    }
-
-    play_for(edit game, 8)
+    play_for(edit game, 3)
+    is_behind = game.world.lantern.metronome.tempo < trees[tree].tempo + 20
+    game.obey(if is_behind { :faster } else { :slower })
   }
 
-  play_for(edit game, 20)
   expect game.won_at is not none
 
   game.obey(:next_night)
@@ -185,7 +184,7 @@ test "a held beat stays even where an early one wouldn't help" {
   expect gaps_in(edit game, 10) == List.filled(7, 72)
 }
 
-const tap_early = "Tap once a little early"
+const tap_early = "Tap once a fifth of a second early"
 
 // The player makes one gap this many ticks short, or else goes by the ring.
 fn take_the_advice(edit game: Game, gap: Int, short_by: Int?, seconds: Int) {
@@ -206,7 +205,7 @@ fn take_the_advice(edit game: Game, gap: Int, short_by: Int?, seconds: Int) {
 test "even taps that are getting nowhere are told to tap early, and that wins the island" {
   set_time_limit(8m)
   (first_wait, gap) = (each(9, 18, 27), each(74, 75))
-  short_by = each(none, some(6), some(12), some(18))
+  short_by = each(none, some(12), some(18))
   var game = Game(1)
   for _ in 0..first_wait { game.step() }
   for _ in 0..(15 * 60 - first_wait) / gap - 1 { players.tap(edit game, gap) }

@@ -24,7 +24,7 @@ const patience = 3
 // `metronome` is the ring. It counts down to the next beat, which the lantern taps by itself while
 // it `is_holding`. `tempo_since_pause` is what the gaps between the flashes make, whatever the ring
 // says, and is forgotten whenever the lantern is idle. `misses` counts the flashes in a row that
-// haven't got through to the tree, and starts again on an early ring.
+// haven't got through to the tree, and starts again at the early beat that they call for.
 pub type Lantern {
   pub readonly at: Vec2 = start,
   pub readonly tempo: Tempo? = none,
@@ -156,11 +156,12 @@ pub fn Lantern.tick(edit self) -> Flash? {
 fn Lantern.beat(edit self) {
   is_on_ring = @is_on_ring()
   if not is_on_ring { @metronome.hand = 0 }
-  var gap = replace(edit @age, 0)
 
-  // A tap on an early ring isn't a quicker one.
-  if is_on_ring and @is_stalled() { (gap, @misses) = (gap + rest_ticks, 0) }
-  tapped = Tempo.of(clock.dial / gap)
+  // The early tap that a stall calls for isn't a quicker one, even if it misses the ring.
+  ends_stall = @is_stalled() and (is_on_ring or @is_early())
+  if ends_stall { @misses = 0 }
+  gap = replace(edit @age, 0)
+  tapped = if ends_stall { @tempo } else { Tempo.of(clock.dial / gap) }
   @is_in_rhythm = tapped is not none
   tempo = tapped else return
   own = steadied(tempo, @tempo_since_pause else tempo)
@@ -173,6 +174,12 @@ fn Lantern.is_on_ring(self) -> Bool {
   Clock { hand, tempo } = @metronome
   is_near = hand / tempo <= slack or hand + slack * tempo >= clock.dial
   is_near and not @is_idle() and 2 * @age * tempo < 3 * clock.dial
+}
+
+// It's too soon for the player's next beat, though over half of the wait has passed.
+fn Lantern.is_early(self) -> Bool {
+  gap = clock.dial / (@tempo else return false)
+  gap / 2 < @age < gap - slack
 }
 
 // Nobody taps evenly, so a small change only counts in part. A large one is a new tempo.

@@ -62,8 +62,8 @@ test "the ring follows an even beat that's slightly quicker or slower, and doesn
   }
 }
 
-test "after three misses the ring closes a fifth of a second early, and a tap on it isn't quicker" {
-  beat = each(30, 60)
+test "after three misses the ring closes a fifth of a second early, and an early tap isn't quicker" {
+  (beat, short_by) = each((30, 12), (60, 12), (60, 5), (60, 29))
   var lantern = Lantern()
   _ = tap_after(edit lantern, 1)
   for is_missed in [true, true, false, true, true, true] {
@@ -73,7 +73,7 @@ test "after three misses the ring closes a fifth of a second early, and a tap on
   }
 
   expect lantern.is_stalled() and lantern.metronome.hand == 12 * clock.dial / beat
-  expect tap_after(edit lantern, beat - 12).tempo == clock.dial / beat - 10
+  expect tap_after(edit lantern, beat - short_by).tempo == clock.dial / beat - 10
   expect not lantern.is_stalled() and lantern.tempo_since_pause == clock.dial / beat
 }
 

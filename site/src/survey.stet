@@ -11,17 +11,26 @@ pub type Percent = Int where 0 <= it <= 100
 
 // `tempo` is that of its followers if the tree follows, and otherwise that of those still to be
 // won. `audience` is how many of the tree's fireflies can see the lantern. A tree `is_too_dark` if
-// too few have any energy for it to follow.
+// too few have any energy for it to follow. It `is_hearing` if enough for that have a lesson from
+// the last beat and a half. Those in sight won't do, since the others may rest through their
+// flashes.
 pub data TreeReport {
   tempo: Tempo,
   energy: Percent,
   is_following: Bool,
   is_too_dark: Bool,
+  is_hearing: Bool,
   audience: Size,
 }
 
-// `tempo` and `has_beat` are the lantern's.
-pub data Survey { trees: List<TreeReport> = [], tempo: Tempo? = none, has_beat: Bool = false }
+// All but `trees` are the lantern's.
+pub data Survey {
+  trees: List<TreeReport> = [],
+  tempo: Tempo? = none,
+  has_beat: Bool = false,
+  is_stalled: Bool = false,
+  is_holding: Bool = false,
+}
 
 data Tally {
   count: Size = 0,
@@ -30,6 +39,7 @@ data Tally {
   energy: Size = 0,
   alight: Size = 0,
   in_time: Size = 0,
+  freshly_taught: Size = 0,
   audience: Size = 0,
 }
 
@@ -83,6 +93,7 @@ pub fn Survey.of(world: World) -> Survey {
 
   var tallies = List.filled(banks.tree_count, Tally {})
   lantern_at = banks.to_point(world.lantern.at)
+  fresh_spell = full_spell - clock.dial / world.lantern.metronome.tempo * 3 / 2
   for id, fly in world.swarm.flies {
     invariant tallies.size == banks.tree_count
     invariant every k, so_far in tallies {
@@ -96,6 +107,7 @@ pub fn Survey.of(world: World) -> Survey {
     tally.count += 1
     tally.energy += fly.energy
     if fly.energy > 0 { tally.alight += 1 }
+    if fly.spell >= fresh_spell { tally.freshly_taught += 1 }
     if world.lantern.tempo is some(tempo) and keeps_time(fly, tempo) {
       tally.in_time += 1
       tally.tempo_in_time += fly.clock.tempo
@@ -112,6 +124,8 @@ pub fn Survey.of(world: World) -> Survey {
     trees: tallies.map(report),
     tempo: world.lantern.tempo,
     has_beat: world.lantern.has_beat(),
+    is_stalled: world.lantern.is_stalled(),
+    is_holding: world.lantern.is_holding,
   }
 }
 
@@ -135,23 +149,9 @@ fn report(tally: Tally) -> TreeReport {
     energy: tally.energy * 100 / (tally.count * full_energy),
     is_following,
     is_too_dark: not tally.is_enough(tally.alight),
+    is_hearing: tally.is_enough(tally.freshly_taught),
     audience: tally.audience,
   }
-}
-
-// Enough of the tree to turn it gold has the lesson of the lantern's latest flash, or the one
-// before. It isn't enough that those in sight have, since the others may rest through their flashes.
-pub fn has_fresh_lessons(world: World, tree: TreeId) -> Bool {
-  beat = clock.dial / world.lantern.metronome.tempo
-  var tally = Tally {}, fresh = 0
-  for id, fly in world.swarm.flies {
-    if world.haunts[id] is :perch(home, _) and home == tree {
-      tally.count += 1
-      if fly.spell >= full_spell - beat * 3 / 2 { fresh += 1 }
-    }
-  }
-
-  tally.is_enough(fresh)
 }
 
 pub fn Survey.followers(self) -> Int { @trees.count(tree => tree.is_following) }
