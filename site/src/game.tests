@@ -272,3 +272,11 @@ test "even taps near any tree's tempo get through, or are soon told what will wi
 
   expect game.survey.trees[tree].is_following
 }
+
+// The tree starts at 60, and about half of it is left behind on the way to 85.
+test "the ring wins a tree that a rush has split between two tempos" {
+  var game = players.arrive(1, 8), hand = Hand { wobble: [0] }
+  for beat in 0..8 { players.tap(edit game, clock.dial / (610 + beat * 35)) }
+  expect not game.survey.trees[8].is_following
+  expect hand.win(edit game, 8, 15)
+}
