@@ -1,5 +1,7 @@
 import random
 import ./players { Hand, Lateness, Wobble, is_told, reading }
+import ./rules/clock { Clock }
+import ./rules/firefly { Firefly }
 import ./rules/flash { full_spell }
 
 fn play_for(edit game: Game, seconds: Int) {
@@ -279,4 +281,37 @@ test "the ring wins a tree that a rush has split between two tempos" {
   for beat in 0..8 { players.tap(edit game, clock.dial / (610 + beat * 35)) }
   expect not game.survey.trees[8].is_following
   expect hand.win(edit game, 8, 15)
+}
+
+type Pace = Int where 400 <= it <= 900
+
+// The other trees are left with one firefly each, far from the lantern.
+test "the ring wins a tree however it's split, and the advice never says otherwise" (
+  tree: TreeId,
+  cut: i8,
+  left: Pace,
+  right: Pace,
+  wobble: Wobble,
+) {
+  set_time_limit(8m)
+  var game = Game(1), hand = Hand { wobble }
+  var trees = List.filled(9, List.filled(1, world.resident(255)))
+  trees[tree] = []
+  crown = banks.trees[tree].crown
+  for id, fly in game.world.swarm.flies {
+    if game.world.haunts[id] is :perch(home, at) and home == tree {
+      tempo = if at.x < crown.x + F32(cut) { left } else { right }
+      trees[tree].push(Firefly(fly.at, fly.source, Clock { ..fly.clock, tempo }, 240))
+    }
+  }
+
+  game.world = world.river_of(trees)
+  game.obey(:carry_to(crown + vec2(0, 45)))
+  play_for(edit game, 4)
+  while game.world.now < 64 * 60 and not game.survey.trees[tree].is_following {
+    hand.follow_the_ring(edit game)
+    expect not is_told(game, "That's too")
+  }
+
+  expect game.survey.trees[tree].is_following
 }
