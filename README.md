@@ -10,7 +10,7 @@ Nine mangroves stand in a river at dusk, with some 4,600 fireflies in them. Each
 
 - **Tap,** or press Space, as the ring closes on the lantern. Within a fifteenth of a second either way, you're keeping the beat, and your tempo is the ring's. The ring holds that tempo for as long as the tree can learn it, and otherwise takes the tree's. Touch a tree, or press ← or →, to send the lantern there.
 - **Watch for an early ring.** A tree rests just after it flashes, so one that's a little ahead of you misses tap after tap. When three in a row haven't got through, the ring closes a fifth of a second early, and takes the tree's tempo unless the tree is gold. The advice says to tap that much early once, and carry on evenly. That tap doesn't count as a quicker one, even if it misses the ring.
-- **Speed up gently.** Tap an even beat of your own that's slightly quicker, or slower to ease off. Once your taps have drifted off the ring, it takes your tempo, and you can keep to it again. A firefly only learns a tempo that's within an eighth of its own, so win the slow trees first. A tree's tag shows its tempo and energy, and turns gold when four in five of its fireflies are keeping to within a tenth of your tempo.
+- **Speed up gently.** Tap an even beat of your own that's slightly quicker, or slower to ease off. Once your taps have drifted off the ring, it takes your tempo, and you can keep to it again. A firefly only learns a tempo that's within an eighth of its own, so win the slow trees first. If a rush splits a tree between two tempos, the ring leads one part back to the other. A tree's tag shows its tempo and energy, and turns gold when four in five of its fireflies are keeping to within a tenth of your tempo.
 - **Use the wanderers.** Ferns and palms block the light, but eleven winged wanderers carry your beat across the gaps.
 - **Don't take too long.** A firefly follows you for a minute after the tap that its lesson came from, and won't leave to feed meanwhile. After two or three minutes the trees start to go dark. Stop tapping or holding the beat, and they feed at the lotus flowers and light up again.
 - **Hold the beat** (H) taps each ring for you, the early ones too, and ↑ and ↓ change its tempo. There are also buttons for sound, and for a new night with the tempos shuffled. Space taps even while one of them has the focus, so press it with Enter.

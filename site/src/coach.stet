@@ -19,6 +19,10 @@ pub fn advice(report: Survey) -> Text {
   if not report.has_beat { return invitation }
   tempo = report.tempo.map(lantern.taught) else return invitation
   if not clock.can_learn(pupil.tempo, tempo) {
+    if clock.can_learn(pupil.next_lesson, tempo) and not report.is_holding {
+      return "This tree has split between two tempos. Tap as the ring closes, to draw them together."
+    }
+
     fault = if tempo > pupil.tempo { "fast" } else { "slow" }
     return "That's too {fault} for this tree, which keeps {beats_a_minute(pupil.tempo)} beats a minute."
   }

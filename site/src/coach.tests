@@ -4,6 +4,7 @@ import ./world { World }
 
 const pupil = TreeReport {
   tempo: 500,
+  next_lesson: 500,
   energy: 50,
   is_following: true,
   is_too_dark: false,
@@ -12,7 +13,7 @@ const pupil = TreeReport {
 }
 
 fn wild(tempo: Tempo) -> TreeReport {
-  TreeReport { ..pupil, tempo, is_following: false, audience: 0 }
+  TreeReport { ..pupil, tempo, next_lesson: tempo, is_following: false, audience: 0 }
 }
 
 fn at(tempo: Tempo?, take trees: List<TreeReport>) -> Text {
@@ -46,6 +47,14 @@ test "taps that aren't getting through are told so, even on a won river, but a h
 
   hearing = trees.map(tree => TreeReport { ..tree, is_hearing: true })
   expect advice(Survey { ..report, trees: hearing }) == at(500, trees)
+}
+
+test "a split tree is left to the ring, but a held beat is told which way to go" {
+  split = TreeReport { ..pupil, tempo: 700, next_lesson: 530, is_following: false }
+  expect at(500, [split]).starts_with("This tree has split")
+  expect at(400, [split]).starts_with("That's too slow")
+  expect advice(Survey { trees: [split], tempo: 500, has_beat: true, is_holding: true })
+    .starts_with("That's too slow")
 }
 
 // The lantern is by the first tree, which has these fireflies. It can't reach the other eight.

@@ -114,7 +114,7 @@ pub fn Game.step(edit self) {
 fn Game.is_missing_the_beat(self) -> Bool {
   report = Survey.of(@world)
   pupil = report.trees[report.pupil() else return false]
-  @world.lantern.can_teach(pupil.tempo) and not pupil.is_too_dark and not pupil.is_hearing
+  @world.lantern.can_teach(pupil.next_lesson) and not pupil.is_too_dark and not pupil.is_hearing
 }
 
 // What sounds on this tick. Only the trees that follow the lantern sing.
@@ -152,5 +152,5 @@ fn Game.take_stock(edit self) {
 fn Game.cue_the_ring(edit self, pupil: TreeReport) {
   edit lamp = @world.lantern
   is_stuck = lamp.is_stalled() and not pupil.is_following
-  if is_stuck or not lamp.can_teach(pupil.tempo) { lamp.cue(pupil.tempo) }
+  if is_stuck or not lamp.can_teach(pupil.next_lesson) { lamp.cue(pupil.next_lesson) }
 }

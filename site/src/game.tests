@@ -2,7 +2,7 @@ import random
 import ./players { Hand, Lateness, Wobble, is_told, reading }
 import ./rules/clock { Clock }
 import ./rules/firefly { Firefly }
-import ./rules/flash { full_spell }
+import ./rules/flash { Flash, full_spell }
 
 fn play_for(edit game: Game, seconds: Int) {
   for _ in 0..seconds * 60 { game.step() }
@@ -275,22 +275,30 @@ test "even taps near any tree's tempo get through, or are soon told what will wi
   expect game.survey.trees[tree].is_following
 }
 
-// The tree starts at 60, and about half of it is left behind on the way to 85.
+// The tree starts at 64, and part of it is left behind on the way to 100.
 test "the ring wins a tree that a rush has split between two tempos" {
-  var game = players.arrive(1, 8), hand = Hand { wobble: [0] }
-  for beat in 0..8 { players.tap(edit game, clock.dial / (610 + beat * 35)) }
-  expect not game.survey.trees[8].is_following
-  expect hand.win(edit game, 8, 15)
+  var game = players.arrive(1, 5), hand = Hand { wobble: [0] }
+  for beat in 0..8 { players.tap(edit game, clock.dial / (650 + beat * 50)) }
+  expect not game.survey.trees[5].is_following
+  expect hand.win(edit game, 5, 15)
 }
 
-type Pace = Int where 400 <= it <= 900
+type WildTempo = Int where 440 <= it <= 690
+type Lesson = Int where 400 <= it <= 900
 
-// The other trees are left with one firefly each, far from the lantern.
+fn lead_away(edit fly: Firefly, goal: Lesson) {
+  for spell in full_spell - 20..=full_spell {
+    tempo = goal.clamp(fly.clock.tempo - 30, fly.clock.tempo + 30)
+    fly.notice(Flash { at: fly.at, source: :lantern, tempo, spell }, [])
+  }
+}
+
+// Those to the left of the cut have been led away. The other trees have one firefly each.
 test "the ring wins a tree however it's split, and the advice never says otherwise" (
   tree: TreeId,
   cut: i8,
-  left: Pace,
-  right: Pace,
+  wild: WildTempo,
+  lesson: Lesson,
   wobble: Wobble,
 ) {
   set_time_limit(8m)
@@ -300,8 +308,9 @@ test "the ring wins a tree however it's split, and the advice never says otherwi
   crown = banks.trees[tree].crown
   for id, fly in game.world.swarm.flies {
     if game.world.haunts[id] is :perch(home, at) and home == tree {
-      tempo = if at.x < crown.x + F32(cut) { left } else { right }
-      trees[tree].push(Firefly(fly.at, fly.source, Clock { ..fly.clock, tempo }, 240))
+      var one = Firefly(fly.at, fly.source, Clock { ..fly.clock, tempo: wild }, 240)
+      if at.x < crown.x + F32(cut) { lead_away(edit one, lesson) }
+      trees[tree].push(one)
     }
   }
 

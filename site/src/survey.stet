@@ -7,15 +7,20 @@ import ./rules/flash { Source, full_spell }
 import ./rules/sight
 import ./world { World }
 
+// A tree that's led on by more than this at a time leaves stragglers behind.
+const gentle_step = 20
+
 pub type Percent = Int where 0 <= it <= 100
 
 // `tempo` is that of its followers if the tree follows, and otherwise that of those still to be
-// won. `audience` is how many of the tree's fireflies can see the lantern. A tree `is_too_dark` if
-// too few have any energy for it to follow. It `is_hearing` if enough for that have a lesson from
-// the last beat and a half. Those in sight won't do, since the others may rest through their
-// flashes.
+// won. `audience` is how many of the tree's fireflies can see the lantern. `next_lesson` is `tempo`
+// too, unless the tree has split, and then it's a gentle step that way from the audience's.
+//
+// A tree `is_too_dark` if too few have any energy for it to follow. It `is_hearing` if enough for
+// that, in sight of the lantern or not, have a lesson from the last beat and a half.
 pub data TreeReport {
   tempo: Tempo,
+  next_lesson: Tempo,
   energy: Percent,
   is_following: Bool,
   is_too_dark: Bool,
@@ -40,7 +45,7 @@ data Tally {
   alight: Size = 0,
   in_time: Size = 0,
   freshly_taught: Size = 0,
-  audience: Size = 0,
+  audience: List<Tempo> = [],
 }
 
 // At least four in five of the tree's own fireflies are in time. Wanderers belong to no tree.
@@ -116,7 +121,7 @@ pub fn Survey.of(world: World) -> Survey {
     }
 
     if sight.can_see(fly.at, lantern_at, Source.lantern.reach, world.swarm.foliage) {
-      tally.audience += 1
+      tally.audience.push(fly.clock.tempo)
     }
   }
 
@@ -140,17 +145,18 @@ fn Tally.is_enough(self, flies: Size) -> Bool { flies * 5 >= @count * 4 }
 fn report(tally: Tally) -> TreeReport {
   is_following = tally.is_enough(tally.in_time)
   rest = tally.count - tally.in_time
+  tempo = if is_following { tally.tempo_in_time / tally.in_time } else { tally.tempo_of_rest / rest }
+
+  // An average of two tempos might be too far from both for anyone to learn it.
+  median = tally.audience.sorted().get(tally.audience.size / 2) else tempo
   TreeReport {
-    tempo: if is_following {
-      tally.tempo_in_time / tally.in_time
-    } else {
-      tally.tempo_of_rest / rest
-    },
+    tempo,
+    next_lesson: tempo.clamp(median - gentle_step, median + gentle_step),
     energy: tally.energy * 100 / (tally.count * full_energy),
     is_following,
     is_too_dark: not tally.is_enough(tally.alight),
     is_hearing: tally.is_enough(tally.freshly_taught),
-    audience: tally.audience,
+    audience: tally.audience.size,
   }
 }
 
