@@ -63,7 +63,8 @@ view Help(on.close) {
       </p>
       <p>
         "Taps that stay near the ring hold your tempo. To change it, tap an even beat of your own "
-        "that's slightly quicker or slower, and the ring will soon follow."
+        "that's slightly quicker or slower, and the ring will soon follow. If a tree keeps "
+        "missing your taps, the ring closes early once to catch it awake."
       </p>
       <p>
         "Ferns and palms block the light, but the winged wanderers carry your beat across the gaps. "

@@ -233,7 +233,7 @@ fn taught_within(game: Game, tree: TreeId, ticks: Int) -> Int {
 // The early tap puts the whole tree ahead, so that the next ones land in its rest.
 test "within four beats, a gold tree that's ahead of the taps gets the advice that mends that" {
   var game = Game(1)
-  for gap in List.filled(10, 72) + [66, 76] { players.tap(edit game, gap) }
+  for gap in List.filled(each(9, 10), 72) + [66, 76] { players.tap(edit game, gap) }
   for gap in [72, 72, 72, 15] {
     players.tap(edit game, gap)
     expect game.survey.trees[banks.island].is_following

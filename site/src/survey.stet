@@ -145,7 +145,11 @@ fn Tally.is_enough(self, flies: Size) -> Bool { flies * 5 >= @count * 4 }
 fn report(tally: Tally) -> TreeReport {
   is_following = tally.is_enough(tally.in_time)
   rest = tally.count - tally.in_time
-  tempo = if is_following { tally.tempo_in_time / tally.in_time } else { tally.tempo_of_rest / rest }
+  tempo = if is_following {
+    tally.tempo_in_time / tally.in_time
+  } else {
+    tally.tempo_of_rest / rest
+  }
 
   // An average of two tempos might be too far from both for anyone to learn it.
   median = tally.audience.sorted().get(tally.audience.size / 2) else tempo
