@@ -188,20 +188,28 @@ test "a held beat stays even where an early one wouldn't help" {
 
 const tap_early = "Tap once a fifth of a second early"
 
-// The player makes one gap this many ticks short, or else goes by the ring.
-fn take_the_advice(edit game: Game, gap: Int, short_by: Int?, seconds: Int) {
-  var hand = Hand { wobble: [0] }
-  var next = game.world.now - game.world.lantern.age - 1 + gap - (short_by else 0)
+// The player goes by the ring, or else taps evenly and cuts a gap short whenever they're told to.
+// They read the advice 15 ticks after a tap. Returns how often it told them to.
+fn take_the_advice(edit game: Game, gap: Int, short_by: Int?, seconds: Int) -> Int {
+  var hand = Hand { wobble: [0] }, wait = gap, times_told = 0
   for _ in 0..seconds * 60 {
+    since_tap = game.world.lantern.age + 1
+    if since_tap == 15 and is_told(game, tap_early) {
+      wait -= short_by else 0
+      times_told += 1
+    }
+
     if short_by is none {
       hand.follow_the_ring(edit game)
-    } else if game.world.now == next {
+    } else if since_tap == wait {
       players.tap(edit game, 1)
-      next += gap
+      wait = gap
     } else {
       game.step()
     }
   }
+
+  times_told
 }
 
 test "even taps that are getting nowhere are told to tap early, and that wins the island" {
@@ -215,7 +223,7 @@ test "even taps that are getting nowhere are told to tap early, and that wins th
   if game.survey.trees[banks.island].is_following { return }
 
   expect is_told(game, tap_early) and not is_told(game, "Keep it steady")
-  take_the_advice(edit game, gap, short_by, 10)
+  expect take_the_advice(edit game, gap, short_by, 10) == 1
   expect game.survey.trees[banks.island].is_following
 }
 
@@ -240,7 +248,7 @@ test "within four beats, a gold tree that's ahead of the taps gets the advice th
   }
 
   expect taught_within(game, banks.island, 4 * 72) == 0 and is_told(game, tap_early)
-  take_the_advice(edit game, 72, each(none, some(12)), 1)
+  expect take_the_advice(edit game, 72, each(none, some(12)), 1) == 1
   expect taught_within(game, banks.island, 60) > 100
   expect game.survey.trees[banks.island].is_following
 }
@@ -262,7 +270,7 @@ test "even taps near any tree's tempo get through, or are soon told what will wi
   for beat in 0..14 {
     players.tap(edit game, 15)
     if is_told(game, tap_early) {
-      take_the_advice(edit game, gap, if goes_by_the_ring { none } else { some(12) }, 10)
+      _ = take_the_advice(edit game, gap, if goes_by_the_ring { none } else { some(12) }, 10)
       break
     }
 
@@ -273,6 +281,13 @@ test "even taps near any tree's tempo get through, or are soon told what will wi
   }
 
   expect game.survey.trees[tree].is_following
+}
+
+// The early ring has the tree's tempo, so the tree gets ahead again of taps that don't keep to it.
+test "a player who goes back to a slower beat than the ring's is told again, and wins" {
+  var game = players.arrive(13, 5)
+  for gap in [58, 58, 58, 15] { players.tap(edit game, gap) }
+  expect take_the_advice(edit game, 58, 12, 5) == 2 and game.survey.trees[5].is_following
 }
 
 // The tree starts at 64, and part of it is left behind on the way to 100.
