@@ -302,11 +302,11 @@ test "winning all nine trees is announced, and sends up sky lanterns" {
   win_the_first_night(tab)
   wait(5s)
   expect tab.is_visible("The whole river keeps your beat.") and tab.is_visible("Night 1 won")
-  expect tab.texts(css(".score dd")) == ["63", "9 of 9", "1:40"]
+  expect tab.texts(css(".score dd")) == ["63", "9 of 9", "1:39"]
 
   // The page counts its followers four times a second, so it was won at one of these ticks.
   draw(tab)
-  expect [6000, 6015, 6030, 6045].any(won_at => shows_sky_lanterns(tab, 111 * 60 + 24, won_at))
+  expect [5940, 5955, 5970, 5985].any(won_at => shows_sky_lanterns(tab, 111 * 60 + 24, won_at))
 }
 
 fn shows_sky_lanterns(tab: BrowserTab, now: Int, won_at: Int) -> Bool {
