@@ -39,8 +39,8 @@ The page changes a night only by `Game.step` and `Game.obey`. No command changes
 These are proved too:
 
 - The lantern flashes only for your taps, each at once, and on the beats that you've asked it to hold.
-- A held beat keeps its tempo and its time until you change it, except that one beat comes a fifth of a second early after three misses in a row. So at most one in three does. What counts as a miss is only tested.
-- A tap within 50 ms of the ring doesn't move the ring, and either gives you the ring's tempo or leaves yours as it was. That doesn't cover a tap after a pause or a skipped ring. When a tree may change the ring's tempo is only tested.
+- A held beat keeps its tempo and its time until you change it, except that one beat comes a fifth of a second early once three misses have been counted. So at most one in three does. What counts as a miss is only tested.
+- A tap within 50 ms of the ring doesn't itself move the ring, and either gives you the ring's tempo or leaves yours as it was. That doesn't cover a tap after a pause or a skipped ring. When a tree brings that ring forward, or changes its tempo, is only tested.
 - A firefly's tempo only moves toward a lesson that's fresher than its own and within an eighth of it, or back toward the one that it was born with when it isn't following. That's proved of each flash that it's shown.
 - The followers are counted four times a second. A tree follows exactly when at least four in five of its own fireflies have energy, have a lesson, and are within a tenth of the lantern's tempo. The night is won at the first count that finds all nine following, and stays won.
 
@@ -56,7 +56,7 @@ They take as given where each firefly and the lantern have flown to, who has set
 - A step shows each flash just once, with its own tempo, as a plain model does. A near tempo is learned.
 - Taps make the tempo that they should, and start afresh after a pause of over two seconds. The ring follows an even beat that's slightly quicker or slower.
 - Tapping within 50 ms of the ring, or holding the beat, turns a fresh tree gold within ten seconds. That hand's tempo holds, and it also wins a tree that has split.
-- Even taps near a tree's tempo reach it within four beats, or the advice says to tap early, and doing so wins the tree.
+- Even taps near a tree's tempo reach it within four beats, or the advice says to tap early, and doing so wins the tree. Someone who then taps more slowly than the ring may be told a second time.
 - The advice only judges your tempo while your taps are making one. It calls for a rest when a tree is nearly spent, or is too dark to follow.
 - A tree follows a gentle rise in tempo, and not a sudden one. The beat needs wanderers to cross open water.
 - The first four nights can be won. Conducting for too long darkens the river, and it recovers.

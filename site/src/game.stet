@@ -74,6 +74,16 @@ pub fn Game.obey(edit self, command: Command) {
     else => old @world.lantern.is_holding
   }
 
+  // No tap is dropped, and only the player changes a held beat's tempo.
+  spec was = old @world.lantern
+  claim if was.is_tapped or command == :tap or (command == :touch and not was.is_holding) {
+    @world.lantern.is_tapped or command == :next_night
+  }
+
+  claim if was.is_holding and command is not :faster | :slower | :next_night {
+    @world.lantern.metronome.tempo == was.metronome.tempo
+  }
+
   match command {
     :tap => @world.lantern.tap()
     :touch => if not @world.lantern.is_holding { @world.lantern.tap() }
