@@ -1,6 +1,6 @@
 # Conducting the Fireflies
 
-Nine mangroves stand in a river at dusk, with some 4,600 fireflies in them. Each firefly nudges its clock when it sees a neighbor flash, so waves and spirals run through the crowns, and a long exposure colors each tree by its tempo. You have a paper lantern. Bring all nine trees to your beat before their energy runs out, or just watch.
+Nine mangroves stand in a river at dusk, with some 4,600 fireflies in them. Each firefly nudges its clock when it sees a neighbor flash, so waves and spirals run through the crowns, and a long exposure colors each tree by its tempo. You have a paper lantern and five lamps. Bring all nine trees to your beat before their energy runs out, and then make the whole river flash at once. Or just watch.
 
     stet run     # serves it at http://127.0.0.1:8080, for a browser that has WebGPU
     stet prove   # proves the rules
@@ -12,6 +12,8 @@ Nine mangroves stand in a river at dusk, with some 4,600 fireflies in them. Each
 - **Watch for an early ring.** A tree rests just after it flashes, so one that's a little ahead of you misses tap after tap. When three in a row haven't got through, the ring closes a fifth of a second early, and takes the tree's tempo unless the tree is gold. The advice says to tap that much early once, and carry on evenly. That tap doesn't count as a quicker one, even if it misses the ring.
 - **Speed up gently.** Tap an even beat of your own that's slightly quicker, or slower to ease off. Once your taps have drifted off the ring, it takes your tempo, and you can keep to it again. A firefly only learns a tempo that's within an eighth of its own, so win the slow trees first. If a rush splits a tree between two tempos, the ring leads one part back to the other. A tree's tag shows its tempo and energy, and turns gold when four in five of its fireflies are keeping to within a tenth of your tempo.
 - **Use the wanderers.** Ferns and palms block the light, but eleven winged wanderers carry your beat across the gaps.
+- **Hang lamps.** L, or the button, hangs one of your five where the lantern is, for the tree that sees the lantern best. That tree has to be gold. If it has a lamp already, you take that back instead, gold or not. A lamp flashes when the lantern does, if it sees the lantern or another lamp that's flashing. It sees 500 units, on a map that's 1,600 wide, but not through ferns or palms. Threads show which lamps are joined, and one that's cut off looks unlit. To a firefly, a lamp's flash is the lantern's own, so its tree keeps learning, and doesn't feed.
+- **Earn the great flash.** Each flash of the lantern is a beat, and is judged 0.15 seconds later. A tree is in step if it's gold then, and four in five of its own fireflies flashed within 0.15 seconds of the beat, before or after. Its tag gets a star. The great flash takes all nine in step on three beats running, each 0.4 to 2 seconds after the one before.
 - **Don't take too long.** A firefly follows you for a minute after the tap that its lesson came from, and won't leave to feed meanwhile. After two or three minutes the trees start to go dark. Stop tapping or holding the beat, and they feed at the lotus flowers and light up again.
 - **Hold the beat** (H) taps each ring for you, the early ones too, and ↑ and ↓ change its tempo. There are also buttons for sound, and for a new night with the tempos shuffled. Space taps even while one of them has the focus, so press it with Enter.
 
@@ -24,6 +26,14 @@ The spec leaves these open, and the owner has settled them:
 - A tree follows when it's within a tenth of your tempo, in any phase. So a night can be won with tags from 55 to 63.
 - Very quick taps may hold a slow tree's clocks back, so that those in sight never flash, though they have energy.
 - Only ferns and palms block sight. A mangrove's own leaves don't.
+
+The ticket for the lamps left these open, and the owner hasn't seen the answers yet:
+
+- "Gold" is what the tag shows, which is counted four times a second. Which tree sees the lantern best is worked out at the very moment of the press.
+- A firefly that sees two lights, such as the lantern and a lamp, answers both.
+- A star goes two seconds after its beat was judged, unless another has been judged by then.
+- Warnings of darkness, a wrong tempo or missed taps replace any other advice, even the news of a win or of the great flash.
+- The advice suggests a lamp at the first tree that turns gold by the lantern, for as long as none is hung. It stops sending you to trees once the great flash is earned.
 
 ### Proved
 
