@@ -1,6 +1,7 @@
 // One night on the river. There's no drawing here, so all of it can be tested without a GPU.
 import shading { Vec2 }
 import ./exposure { Exposure }
+import ./lamps { Lamps }
 import ./lantern { Lantern }
 import ./river/banks
 import ./river/crossings
@@ -23,6 +24,7 @@ pub type World {
   outings: Map<Size, Meal> = Map(),
   pub readonly film: Exposure,
   pub lantern: Lantern = Lantern(),
+  pub lamps: Lamps = Lamps(),
   pub readonly now: Int = 0,
 }
   claim @swarm.foliage == banks.ferns[..] + banks.palms
@@ -170,7 +172,9 @@ fn World.exchange_flashes(edit self) {
   flashed = @swarm.tick()
   @record(flashed)
   var lights = flashed.map(id => @swarm.flies[id].own_flash())
-  if @lantern.tick() is some(light) { lights.push(light) }
+  beat = @lantern.tick()
+  if beat is some(light) { lights.push(light) }
+  lights.append(@lamps.tick(beat, @swarm.foliage))
   @swarm.show(lights)
 
   // These two say that `lights` has just the flashes that the rules speak of.

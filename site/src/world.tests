@@ -335,3 +335,56 @@ test "steps agree with a plain model that shows every flash to everyone" (
     expect world.swarm.flies == model
   }
 }
+
+fn lone_firefly(x: sight.Coordinate, y: sight.Coordinate, hand: clock.Hand) -> World {
+  river_of([[Firefly(sight.Point { x, y }, :resident, Clock { hand, tempo: 560 }, 240)]])
+}
+
+// The firefly, after a lesson from the lantern at this place on the seventh tick.
+fn after_a_lesson_from(take world: World, place: Vec2) -> Firefly {
+  world.lantern.carry_to(place)
+  for _ in 0..240 { _ = world.lantern.tick() }
+  for _ in 0..6 { world.step() }
+  give_one_lesson(edit world)
+  world.step()
+  world.swarm.flies[0]
+}
+
+const on_island = sight.Point { x: 770, y: 565 }
+const far_off = shading.vec2(400, 565)
+
+test "a firefly answers a lamp just as it would the lantern in the lamp's place" (
+  hand: clock.Hand,
+) {
+  bare = lone_firefly(each(870, 890), 565, hand)
+  var lit = copy bare
+  lit.lamps.hang(banks.island, on_island)
+  answer = after_a_lesson_from(lit, far_off)
+  expect answer == after_a_lesson_from(bare, banks.to_place(on_island))
+  expect answer.rest > 0 or (answer.clock.tempo, answer.spell) == (590, full_spell)
+}
+
+// The last of these flashes on the first tick, a tenth of a second before the lamp.
+test "a lamp doesn't change a firefly that's out of reach, behind a fern or resting" {
+  bare =
+    each(lone_firefly(891, 565, 9000), lone_firefly(840, 493, 9000), lone_firefly(870, 565, 35_999))
+  var lit = copy bare
+  lit.lamps.hang(banks.island, on_island)
+  expect after_a_lesson_from(lit, far_off) == after_a_lesson_from(bare, far_off)
+}
+
+// It's hungry from the start, and thinks of food at every 720th tick.
+test "a firefly by a lamp doesn't feed while the beat reaches it, and does once it's cut off" {
+  var world = river_of([[resident(100, energy: 80)]])
+  world.lamps.hang(0, on_island)
+  world.lantern.carry_to(far_off)
+  for _ in 0..60 { world.step() }
+  for _ in 0..90 {
+    tap(edit world, 1, 60)
+    expect not world.outings.has(0)
+  }
+
+  world.lantern.carry_to(shading.vec2(200, 565))
+  tap(edit world, 80, 60)
+  expect world.swarm.flies[0].energy > 200
+}
