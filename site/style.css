@@ -77,11 +77,25 @@ h1 { top: 20px; left: 28px; font: italic 400 26px/1.2 var(--font-heading); color
 .controls button { border-radius: 99px; white-space: nowrap; color: var(--moonlit); }
 .controls button[aria-pressed=true] { color: #3a2000; background: var(--candle); }
 
+/* It's as wide for either of its labels, so that the other buttons stay still. */
+.controls .lamp { width: 9.5em; padding-inline: 0; }
+
+/* A notice lies over the sky, and lets taps through. */
+.toasts { --toasts-inset: 96px 28px auto auto; }
+.toast { pointer-events: none; }
+.toast button { pointer-events: auto; }
+
 dialog h2 { outline: none; }
 
 @media (max-width: 760px) {
   h1, .advice, .score { left: 16px; right: 16px; max-width: none; text-align: center; }
   .score { top: auto; bottom: 80px; justify-content: center; }
+  .toasts { --toasts-inset: 140px 16px auto auto; }
+}
+
+@media (max-width: 600px) {
+  .controls { gap: 0; }
+  .controls button:not(.icon) { width: 5em; padding: 0; font-size: 12px; line-height: 1.1; white-space: normal; }
 }
 
 @media (max-height: 520px) {

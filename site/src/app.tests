@@ -102,7 +102,7 @@ test "the long exposure colors the slow island blue, and the quickest tree orang
   expect quick.red > quick.green > quick.blue and quick.red > 300
 }
 
-fn touch(tab: BrowserTab, x: Int, y: Int) {
+pub fn touch(tab: BrowserTab, x: Int, y: Int) {
   tab.point_at(css("canvas"), F64(x) / 2.0, F64(y) / 2.0)
   tab.pointer_down()
   tab.pointer_up()
@@ -169,7 +169,7 @@ test "tapping by the island shows the tempo, and wins its tag" {
   set_time_limit(8m)
   tab = open_river()
   expect tab.texts(css(".tags li")) == ["57", "69", "44", "51", "46", "64", "48", "54", "60"]
-  expect tab.texts(css(".score dd")) == ["–", "0 of 9"]
+  expect tab.texts(css(".score dd")) == ["–", "0 of 9", "5"]
   expect tab.is_visible("Tap the lantern, or press Space, each time the ring closes on it.")
 
   for _ in 0..6 {
@@ -177,7 +177,7 @@ test "tapping by the island shows the tempo, and wins its tag" {
     wait(1200ms)
   }
 
-  expect tab.texts(css(".score dd")) == ["50", "1 of 9"]
+  expect tab.texts(css(".score dd")) == ["50", "1 of 9", "5"]
   expect tab.texts(css(".following")) == ["49 , following"]
   expect tab.attribute(css(".following [role=meter]"), "aria-valuenow") == "74"
 
@@ -207,7 +207,7 @@ test "taps that the island rests through are told to come early, and one that do
 
   tab.press("space")
   wait(1200ms)
-  expect tab.texts(css(".score dd")) == ["49", "1 of 9"]
+  expect tab.texts(css(".score dd")) == ["49", "1 of 9", "5"]
   expect not tab.has_text(css(".advice"), "getting through")
 }
 
@@ -302,7 +302,7 @@ test "winning all nine trees is announced, and sends up sky lanterns" {
   win_the_first_night(tab)
   wait(5s)
   expect tab.is_visible("The whole river keeps your beat.") and tab.is_visible("Night 1 won")
-  expect tab.texts(css(".score dd")) == ["63", "9 of 9", "1:39"]
+  expect tab.texts(css(".score dd")) == ["63", "9 of 9", "5", "1:39"]
 
   // The page counts its followers four times a second, so it was won at one of these ticks.
   draw(tab)

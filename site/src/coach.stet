@@ -1,4 +1,5 @@
 // The one line of advice that suits this moment.
+import ./game { Refusal }
 import ./lantern
 import ./rules/clock { Tempo }
 import ./survey { Survey }
@@ -6,6 +7,12 @@ import ./survey { Survey }
 const invitation = "Tap the lantern, or press Space, each time the ring closes on it."
 
 pub fn beats_a_minute(tempo: Tempo) -> Int { (tempo + 5) / 10 }
+
+pub table excuse(refusal: Refusal) -> Str {
+  :no_tree => "There's no tree here to hang a lamp in."
+  :not_gold => "This tree isn't gold yet, so it can't take a lamp."
+  :none_left => "No lamps are left. Take one back from another tree."
+}
 
 pub fn advice(report: Survey) -> Text {
   if report.is_unison() and not must_tap_early(report) { return "The whole river keeps your beat." }

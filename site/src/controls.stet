@@ -2,6 +2,7 @@
 import icons { Icon }
 import widgets/dialog { Dialog }
 import widgets/shortcuts
+import widgets/toasts { ToastList }
 import widgets/tooltips { Tooltips }
 import ./chimes
 import ./game { Command }
@@ -14,6 +15,7 @@ const keys: List<shortcuts.Command<Command>> = [
   shortcuts.Command { id: Command.hold, label: "Hold the beat, or let it go", keys: "h" },
   shortcuts.Command { id: Command.faster, label: "Hold a faster beat", keys: "up" },
   shortcuts.Command { id: Command.slower, label: "Hold a slower beat", keys: "down" },
+  shortcuts.Command { id: Command.lamp, label: "Hang a lamp, or take it back", keys: "l" },
 ]
 
 var listener = shortcuts.Listener()
@@ -21,12 +23,12 @@ var listener = shortcuts.Listener()
 // A key that's kept down repeats far too quickly to be a rhythm, or to work a switch.
 pub fn press(event: KeyEvent) {
   command = @listener.press(event, keys) else return
-  if not (event.repeat and command is :tap | :hold) { session.send(command) }
+  if not (event.repeat and command is :tap | :hold | :lamp) { session.send(command) }
 }
 
 // Space taps the lantern even while a button has the focus, and Enter presses the button. After a
 // click the focus goes back to the river, so that a stray Enter does nothing.
-pub view Controls(is_holding: Bool) {
+pub view Controls(is_holding: Bool, is_by_a_lamp: Bool) {
   var shows_help = false
 
   <div class="controls" role="group" aria-label="Controls" on.pointerup={Window.focus("river")}>
@@ -35,6 +37,9 @@ pub view Controls(is_holding: Bool) {
       "Hold the beat"
     </button>
     <Button label="Faster" icon={icons.plus} on.click={session.send(:faster)}/>
+    <button class="ghost lamp" on.click={session.send(:lamp)}>
+      if is_by_a_lamp { "Take lamp back" } else { "Hang a lamp" }
+    </button>
     <Button
       label="Sound"
       icon={if chimes.is_on { icons.volume_2 } else { icons.volume_x }}
@@ -45,6 +50,7 @@ pub view Controls(is_holding: Bool) {
     <Button label="How to play" icon={icons.info} on.click={@shows_help = true}/>
   </div>
   <Tooltips/>
+  <ToastList/>
   if @shows_help { <Help on.close={@shows_help = false}/> }
 }
 

@@ -19,7 +19,12 @@ pub type Command =
   | hold
   | faster
   | slower
+  | lamp
   | next_night
+
+// What the command `:lamp` does.
+pub type LampMove = hang(TreeId) | take_back(TreeId) | refuse(Refusal)
+pub type Refusal = no_tree | not_gold | none_left
 
 pub type Voice = lantern | tree(TreeId)
 
@@ -33,7 +38,7 @@ pub type Game {
   soloists: List<Size>,
 }
   claim step_rules.no_lesson_outlasts_the_taps(@world)
-  // Only a step changes a night's fireflies, so the player can reach them only by the lantern.
+  // Only a step changes a night's fireflies, so the player can reach them only by their lights.
   claim every method except [step] {
     @night != old @night or world.is_same_river(old @world, @world)
   }
@@ -93,8 +98,25 @@ pub fn Game.obey(edit self, command: Command) {
     :hold => @world.lantern.toggle_hold()
     :faster => @world.lantern.change_tempo(10)
     :slower => @world.lantern.change_tempo(-10)
+    :lamp => @use_a_lamp()
     :next_night => self = Game(@night + 1)
   }
+}
+
+fn Game.use_a_lamp(edit self) {
+  match @lamp_move() {
+    :hang(tree) => @world.lamps.hang(tree, banks.to_point(@world.lantern.at))
+    :take_back(tree) => @world.lamps.take_back(tree)
+    :refuse(_) => return
+  }
+}
+
+// The lantern may have flown to another tree since the last count, so this looks afresh.
+pub fn Game.lamp_move(self) -> LampMove {
+  tree = Survey.of(@world).pupil() else return :refuse(:no_tree)
+  if @world.lamps.has_one_in(tree) { return :take_back(tree) }
+  if not @survey.trees[tree].is_following { return :refuse(:not_gold) }
+  if @world.lamps.in_hand() == 0 { :refuse(:none_left) } else { :hang(tree) }
 }
 
 // `side` is -1 for the left, and 1 for the right. The lantern hangs low, clear of the ferns.

@@ -339,3 +339,78 @@ test "the ring wins a tree however it's split, and the advice never says otherwi
 
   expect game.survey.trees[tree].is_following
 }
+
+fn go_to(edit game: Game, x: F32, y: F32) {
+  game.obey(:carry_to(vec2(x, y)))
+  play_for(edit game, 4)
+}
+
+// Checks that the press leaves the lantern and its beat alone, and returns how many lamps are left.
+fn press_l(edit game: Game) -> Int {
+  before = copy game.world.lantern
+  game.obey(:lamp)
+  expect game.world.lantern == before
+  game.world.lamps.in_hand()
+}
+
+test "a lamp is hung at a gold tree and taken back, and anywhere else it's refused" {
+  var game = Game(1)
+  go_to(edit game, 770, 565)
+  expect game.lamp_move() == :refuse(:not_gold) and press_l(edit game) == 5
+
+  game.obey(:hold)
+  play_for(edit game, 10)
+  expect press_l(edit game) == 4
+  expect game.world.lamps.hung.map(lamp => (lamp.tree, lamp.at.x, lamp.at.y)) == [(6, 770, 565)]
+  expect press_l(edit game) == 5
+
+  go_to(edit game, 800, 60)
+  expect game.lamp_move() == :refuse(:no_tree) and press_l(edit game) == 5
+}
+
+// Every tree is gold. Each has one firefly, which is where the arrows send the lantern.
+fn golden_river() -> Game {
+  var game = Game(1)
+  game.world = world.river_of(banks.trees.map(tree => {
+    at = banks.to_point(tree.crown + vec2(0, 45))
+    var fly = Firefly(at, :resident, Clock { hand: 0, tempo: 590 }, 240)
+    fly.notice(Flash { at, source: :lantern, tempo: 590, spell: full_spell }, [])
+    List.filled(1, fly)
+  }))
+
+  world.give_one_lesson(edit game.world)
+  game
+}
+
+fn visit(edit game: Game, tree: TreeId) {
+  go_to(edit game, banks.trees[tree].crown.x, banks.trees[tree].crown.y + 45)
+}
+
+test "a sixth lamp is refused, any can be taken back, gold or not, and the next night has five" {
+  var game = golden_river()
+  for tree in 0..5 {
+    visit(edit game, tree)
+    expect press_l(edit game) == 4 - tree
+  }
+
+  visit(edit game, 5)
+  expect game.lamp_move() == :refuse(:none_left) and press_l(edit game) == 0
+
+  play_for(edit game, 60)
+  visit(edit game, 2)
+  expect game.survey.followers() == 0 and press_l(edit game) == 1
+  expect game.world.lamps.hung.map(lamp => lamp.tree) == [0, 1, 3, 4]
+
+  game.obey(:next_night)
+  expect game.world.lamps.in_hand() == 5 and game.world.lamps.hung == []
+}
+
+test "a lamp that's hung in flight never goes to a tree that the lantern has left behind" {
+  var game = golden_river()
+  visit(edit game, banks.island)
+  game.obey(:carry_to(vec2(1000, 565)))
+  for _ in 0..17 { game.step() }
+  expect game.lamp_move() == :hang(banks.island)
+  game.step()
+  expect game.survey.pupil() == banks.island and game.lamp_move() == :refuse(:no_tree)
+}

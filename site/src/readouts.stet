@@ -17,6 +17,7 @@ pub view Readouts(status: Status) {
       </dd>
     </div>
     <div><dt>"Following"</dt><dd>"{status.survey.followers()} of {banks.tree_count}"</dd></div>
+    <div><dt>"Lamps left"</dt><dd>"{status.lamps_left}"</dd></div>
     if status.won_at is some(tick) {
       seconds = tick / ticks_per_second
       <div>

@@ -3,7 +3,9 @@ import browser
 import gpu
 import graphics
 import shading { Camera2d }
+import widgets/toasts
 import ./chimes
+import ./coach
 import ./game { Command, Game }
 import ./paint/camera
 import ./paint/picture { Painter }
@@ -13,7 +15,15 @@ import ./survey { Survey }
 const tick_ms = 1000.0 / F64(clock.ticks_per_second)
 
 // The game itself is too large and busy to keep in a var, so the views get this much of it.
-pub data Status { night: Int, survey: Survey, is_holding: Bool, won_at: Int?, view: Camera2d }
+pub data Status {
+  night: Int,
+  survey: Survey,
+  is_holding: Bool,
+  lamps_left: Int,
+  is_by_a_lamp: Bool,
+  won_at: Int?,
+  view: Camera2d,
+}
 
 pub var status: Status? = none
 pub var has_gpu: Bool? = none
@@ -47,7 +57,7 @@ pub fn play(canvas: HTMLCanvasElement) {
     now = await Window.next_frame()
     elapsed = now - replace(edit last_frame, now)
     some(brush) = @painter else continue
-    for command in replace(edit @commands, []) { tonight.obey(command) }
+    for command in replace(edit @commands, []) { carry_out(command, edit tonight) }
 
     // A hidden tab gets no frames, so the gap is limited.
     unspent += min(elapsed, 100.0)
@@ -65,7 +75,23 @@ pub fn play(canvas: HTMLCanvasElement) {
   }
 }
 
+fn carry_out(command: Command, edit tonight: Game) {
+  if command == :lamp and tonight.lamp_move() is :refuse(why) {
+    toasts.show(coach.excuse(why), duration: 3s)
+  }
+
+  tonight.obey(command)
+}
+
 fn status_of(tonight: Game, view: Camera2d) -> Status {
-  is_holding = tonight.world.lantern.is_holding
-  Status { night: tonight.night, survey: tonight.survey, is_holding, won_at: tonight.won_at, view }
+  lamps = tonight.world.lamps
+  Status {
+    night: tonight.night,
+    survey: tonight.survey,
+    is_holding: tonight.world.lantern.is_holding,
+    lamps_left: lamps.in_hand(),
+    is_by_a_lamp: not lamps.hung.is_empty() and tonight.lamp_move() is :take_back(_),
+    won_at: tonight.won_at,
+    view,
+  }
 }

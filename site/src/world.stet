@@ -43,9 +43,9 @@ pub fn World.new(seed: Int) -> World {
   }
 }
 
-// Nothing differs but the lantern.
+// Nothing differs but the player's lights.
 pub spec fn is_same_river(before: World, after: World) -> Bool {
-  identical(after, World { ..before, lantern: after.lantern })
+  identical(after, World { ..before, lantern: after.lantern, lamps: after.lamps })
 }
 
 // One tick has passed, and every firefly has kept the rules.
