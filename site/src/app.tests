@@ -463,3 +463,44 @@ test "an empty firefly is drawn dark on its beat, on its perch and in flight, un
   expect twins.light_on_beat(id, fly => fly.energy == 0 and fly.at.y > perch.y + 20) < 150
   expect twins.light_on_beat(id, fly => fly.energy > 0 and fly.rest > 0) > 230
 }
+
+// It leaves the beat held, and the lantern at the second of the lamps.
+fn hang_two_lamps(tab: BrowserTab) {
+  tab.press("h")
+  touch(tab, 770, 565)
+  wait(8s)
+  tab.press("l")
+  touch(tab, 668, 350)
+  for _ in 0..5 {
+    wait(2s)
+    tab.press("up")
+  }
+
+  wait(6s)
+  tab.press("l")
+}
+
+// The brightest red in a short upright line, which a slanting thread has to cross.
+fn red_near(tab: BrowserTab, x: Int, y: Int) -> Int {
+  [-2, 0, 2].map(down => color_at(tab, x, y + down).red).max() else 0
+}
+
+test "joined lamps are lit and have threads, and those that are cut off look unlit" {
+  set_time_limit(8m)
+  tab = open_river()
+  hang_two_lamps(tab)
+  touch(tab, 400, 560)
+  wait(4s)
+  draw(tab)
+  expect color_at(tab, 770, 565).red > 230 and color_at(tab, 668, 350).red > 230
+  threads = [red_near(tab, 560, 562), red_near(tab, 534, 455)]
+
+  touch(tab, 1432, 325)
+  wait(4s)
+  draw(tab)
+  for lamp in [color_at(tab, 770, 565), color_at(tab, 668, 350)] {
+    expect 50 < lamp.red < lamp.blue < 150
+  }
+
+  expect red_near(tab, 560, 562) < threads[0] - 30 and red_near(tab, 534, 455) < threads[1] - 30
+}

@@ -9,8 +9,8 @@ const invitation = "Tap the lantern, or press Space, each time the ring closes o
 pub fn beats_a_minute(tempo: Tempo) -> Int { (tempo + 5) / 10 }
 
 pub table excuse(refusal: Refusal) -> Str {
-  :no_tree => "There's no tree here to hang a lamp in."
-  :not_gold => "This tree isn't gold yet, so it can't take a lamp."
+  :no_tree   => "There's no tree here to hang a lamp in."
+  :not_gold  => "This tree isn't gold, so it can't take a lamp."
   :none_left => "No lamps are left. Take one back from another tree."
 }
 

@@ -51,7 +51,7 @@ test "L or the button hangs a lamp and takes it back, or the page says why not" 
   wait(4s)
   tab.press("l")
   expect lamps_left(tab) == "5" and app.shown_tempo(tab) == "–"
-  expect tab.is_visible("This tree isn't gold yet, so it can't take a lamp.")
+  expect tab.is_visible("This tree isn't gold, so it can't take a lamp.")
 
   tab.press("h")
   wait(10s)

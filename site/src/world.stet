@@ -11,6 +11,7 @@ import ./river/meals { Meal }
 import ./rules/clock { ticks_per_second }
 import ./rules/firefly { full_energy }
 import ./rules/flash { Flash }
+import ./rules/sight { Point }
 import ./rules/swarm { Swarm }
 import ./step_rules
 
@@ -201,6 +202,11 @@ fn World.record(edit self, flashed: [Size]) {
   for id in flashed {
     @film.record(id, @place_of(id, @now), @swarm.flies[id].clock.tempo, @now)
   }
+}
+
+// For each lamp, where the beat would come to it from now, or none if it's cut off.
+pub fn World.lamp_leaders(self) -> List<Point?> {
+  @lamps.leaders(banks.to_point(@lantern.at), @swarm.foliage)
 }
 
 pub fn World.seconds(self) -> F32 { F32(@now) / ticks_per_second }

@@ -1,10 +1,10 @@
-// How the lantern looks: a paper globe, and the light that it throws as far as fireflies can see
-// it.
+// How the lantern and the lamps look: paper globes, and the light that they throw as far as
+// fireflies can see it.
 import shading { Quad, Rgb, Rgba, Vec2, abs, cos, exp, rgb, saturate, sin, smoothstep, sqrt, vec2 }
-import ../lantern { Lantern }
 import ../river/banks
 import ../rules/clock
 import ../rules/flash { Source }
+import ../world { World }
 import ./quads { Figure, Spot }
 import ./sky
 import ./sparks
@@ -17,35 +17,61 @@ data Disc { center: Vec2, radius: F32 }
 const thickets: List<Disc> = banks.foliage()
   .map(thicket => Disc { center: banks.to_place(thicket.center), radius: F32(thicket.radius) })
 
-// `wait` falls from 1 to 0 as the next beat comes due.
-pub data Lamp { at: Vec2, flash: F32, wait: F32, sway: F32 }
+pub type Kind = lantern | joined | cut_off
 
-pub fn Lamp.of(lantern: Lantern, time: F32) -> Lamp {
-  Lamp {
-    at: lantern.at,
-    flash: sparks.brightness(lantern.age + 2),
-    wait: 1 - F32(lantern.metronome.hand) / clock.dial,
-    sway: sin(time * 1.3) * 0.07,
+// `wait` falls from 1 to 0 as the next beat comes due. Only the lantern has a ring to show it.
+pub data Lamp { kind: Kind, at: Vec2, flash: F32, wait: F32 = 1, sway: F32 }
+
+// The lantern comes first, so that it doesn't hide a lamp that has just been hung.
+pub fn gather(world: World) -> List<Lamp> {
+  (lantern, time) = (world.lantern, world.seconds())
+  var lights: List<Lamp> = [
+    Lamp {
+      kind: :lantern,
+      at: lantern.at,
+      flash: sparks.brightness(lantern.age + 2),
+      wait: 1 - F32(lantern.metronome.hand) / clock.dial,
+      sway: sin(time * 1.3) * 0.07,
+    },
+  ]
+
+  for k, leader in world.lamp_leaders() {
+    hung = world.lamps.hung[k]
+    lights.push(Lamp {
+      kind: if leader is none { :cut_off } else { :joined },
+      at: banks.to_place(hung.at),
+      flash: sparks.brightness(hung.age + 2),
+      sway: sin(time * 1.7 + F32(hung.tree)) * 0.1,
+    })
   }
+
+  lights
 }
 
 pub Lamp is Figure {
   fn quad(self, _time: F32) -> Quad { @pool() }
 
-  // It hangs low over the river, or high over the far shore.
-  fn mirror_line(self) -> F32 { max(@at.y * 0.8 + 210, sky.shore_at(@at.x) + 30) }
+  fn mirror_line(self) -> F32 { waterline_under(@at) }
 
   fn color_at(self, spot: Spot, _light: Rgb) -> Rgba {
     @over((@light_at(spot.at) * 0.55 + @cue_at(spot.at)).with_alpha(0), spot.at)
   }
 }
 
+// A light hangs low over the river, or high over the far shore.
+pub fn waterline_under(at: Vec2) -> F32 { max(at.y * 0.8 + 210, sky.shore_at(at.x) + 30) }
+
 pub fn Lamp.pool(self) -> Quad { Quad.square(@at, reach + 2) }
 
 // Its light ends where its reach does, and foliage casts shadows in it.
 pub fn Lamp.light_at(self, at: Vec2) -> Rgb {
   distance = (at - @at).length()
-  steady = exp(-distance / 15) * 0.9 + 0.003
+  steady = match @kind {
+    :lantern => exp(-distance / 15) * 0.9 + 0.003
+    :joined => exp(-distance / 11) * 0.9
+    :cut_off => 0
+  }
+
   flashing = (exp(-distance / 32) * 2 + 0.07) * @flash
   flame * ((steady + flashing) * smoothstep(reach + 2, reach - 30, distance) * @clearance(at))
 }
@@ -69,7 +95,8 @@ fn Lamp.clearance(self, at: Vec2) -> F32 {
 }
 
 fn Lamp.over(self, behind: Rgba, at: Vec2) -> Rgba {
-  on_lamp = (at - @at).rotate(vec2(1, @sway)) / (1 + @flash * 0.15)
+  size: F32 = if @kind == :lantern { 1 } else { 0.66 }
+  on_lamp = (at - @at).rotate(vec2(1, @sway)) / (size * (1 + @flash * 0.15))
   globe = smoothstep(1, 0.94, (on_lamp / vec2(15, 17)).length())
   caps = smoothstep(7, 6, abs(on_lamp.x)) * smoothstep(2.8, 1.8, abs(abs(on_lamp.y) - 16.5))
   handle =
@@ -87,5 +114,11 @@ fn Lamp.paper(self, on_lamp: Vec2) -> Rgb {
   around = on_lamp.x / sqrt(max(1 - (on_lamp.y / 18).powi(2), 0.05))
   ribs = 1 - smoothstep(0.6, 1, cos(around * 1.05)) * 0.4
   candle = exp(-(on_lamp - vec2(0, 3)).length_squared() / 80)
-  (rgb(0.9, 0.13, 0.02) + rgb(3, 1.6, 0.4) * candle) * (ribs * (1 + @flash * 8))
+  color = match @kind {
+    :lantern => rgb(0.9, 0.13, 0.02) + rgb(3, 1.6, 0.4) * candle
+    :joined => rgb(1.1, 0.62, 0.16) + rgb(3, 2.6, 1.4) * candle
+    :cut_off => rgb(0.07, 0.08, 0.13) * (1 - on_lamp.y / 30)
+  }
+
+  color * (ribs * (1 + @flash * 8))
 }

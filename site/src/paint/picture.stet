@@ -37,7 +37,7 @@ fn Shot.new(game: Game, view: Camera2d) -> Shot {
     dashes: gpu.Buffer.of(trails.gather(world)),
     wings: gpu.Buffer.of(wings.gather(world)),
     sky_lanterns: gpu.Buffer.of(finale.gather(world.now, game.won_at)),
-    lamps: gpu.Buffer.of([Lamp.of(world.lantern, world.seconds())]),
+    lamps: gpu.Buffer.of(lamp.gather(world)),
   }
 }
 

@@ -1,8 +1,11 @@
-// The dashes that flying fireflies leave on the long exposure.
+// The dashes that flying fireflies leave on the long exposure, and the threads between the lamps.
 import shading { Quad, Rgb, Rgba, Vec2, exp, rgb, saturate }
 import ../exposure { Mark }
+import ../river/banks
 import ../world { World }
+import ./lamp
 import ./quads { Figure, Spot }
+import ./sparks
 
 const thread_pieces = 70
 const ticks_per_piece = 5
@@ -18,7 +21,27 @@ pub fn gather(world: World) -> List<Dash> {
 
   for id in world.wanderers() { add_thread(edit dashes, world, id) }
 
+  dashes.append(lamp_threads(world))
   dashes
+}
+
+// A thread runs to each joined lamp from the light that it takes the beat from.
+fn lamp_threads(world: World) -> List<Dash> {
+  var threads = List<Dash>()
+  for k, leader in world.lamp_leaders() {
+    from = banks.to_place(leader else continue)
+    (to, age) = (banks.to_place(world.lamps.hung[k].at), world.lamps.hung[k].age)
+    threads.push(Dash {
+      from,
+      to,
+      light: rgb(0.2, 0.12, 0.04) * (1 + sparks.brightness(age + 2) * 4),
+      width: 1.1,
+      taper: 0,
+      waterline: max(lamp.waterline_under(from), lamp.waterline_under(to)),
+    })
+  }
+
+  threads
 }
 
 // The moonlight on a wanderer's wings draws a faint thread, on which its flashes are strung.
