@@ -1,5 +1,6 @@
 // A night as the player knows it: what they can do, and how far they've got.
 import shading { Vec2, vec2 }
+import ./judge { Judge }
 import ./lantern
 import ./river/banks { TreeId }
 import ./rules/clock
@@ -35,6 +36,7 @@ pub type Game {
   pub readonly world: World,
   pub readonly survey: Survey,
   pub readonly won_at: Int? = none,
+  pub readonly judge: Judge = Judge(),
   soloists: List<Size>,
 }
   claim step_rules.no_lesson_outlasts_the_taps(@world)
@@ -140,6 +142,7 @@ pub fn Game.step(edit self) {
   @world.step()
   if @world.lantern.age == 0 { @world.lantern.take_note(@is_missing_the_beat()) }
   if @world.now % ticks_per_survey == 0 { @take_stock() }
+  @judge.watch(@world, @survey)
 }
 
 // The tree by the lantern could be learning from it, but isn't.

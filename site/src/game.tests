@@ -4,6 +4,9 @@ import ./rules/clock { Clock }
 import ./rules/firefly { Firefly }
 import ./rules/flash { Flash, full_spell }
 
+// The first night, on another river.
+pub fn on(take river: World) -> Game { Game { ..Game(1), world: river } }
+
 fn play_for(edit game: Game, seconds: Int) {
   for _ in 0..seconds * 60 { game.step() }
 }
