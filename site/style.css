@@ -32,9 +32,17 @@ h1, .advice, .score, .tags {
 
 h1 { top: 20px; left: 28px; font: italic 400 26px/1.2 var(--font-heading); color: var(--candle); }
 
-.advice { top: 58px; left: 28px; max-width: min(34rem, 55vw); font-size: 15px; color: var(--moonlit); }
+.advice { top: 58px; left: 28px; max-width: min(34rem, 55vw, 100vw - 370px); font-size: 15px; color: var(--moonlit); }
 
-.score { top: 22px; right: 28px; display: flex; gap: 32px; text-align: right; }
+.score {
+  top: 22px;
+  right: 28px;
+  display: grid;
+  grid-template-columns: repeat(3, auto);
+  gap: 6px 28px;
+  text-align: right;
+}
+
 .score > div { display: block; }
 .score dt { font-size: 11px; letter-spacing: 0.12em; text-transform: uppercase; color: var(--moonlit); }
 .score dd { margin: 0; font: 28px/1.2 var(--font-heading); color: var(--candle); }
@@ -43,7 +51,7 @@ h1 { top: 20px; left: 28px; font: italic 400 26px/1.2 var(--font-heading); color
 
 .tags li {
   position: absolute;
-  width: 36px;
+  min-width: 36px;
   margin: 0;
   padding: 1px 5px 5px;
   translate: -50% -50%;
@@ -51,12 +59,14 @@ h1 { top: 20px; left: 28px; font: italic 400 26px/1.2 var(--font-heading); color
   font-size: 12px;
   line-height: 16px;
   text-align: center;
+  white-space: nowrap;
   color: var(--moonlit);
   background: var(--shade);
   transition: background 0.6s, color 0.6s, box-shadow 0.6s;
 }
 
 .tags li.following { color: #3a2000; background: var(--candle); box-shadow: 0 0 18px #ffb34799; }
+.tags svg { display: inline; width: 12px; height: 12px; margin-left: 2px; vertical-align: -1px; fill: currentColor; }
 .tags [role=meter] { height: 2px; background: rgb(128 128 128 / 35%); }
 .tags [role=meter] div { height: 100%; background: currentColor; }
 .tags .low { color: #f0344a; }
@@ -81,7 +91,7 @@ h1 { top: 20px; left: 28px; font: italic 400 26px/1.2 var(--font-heading); color
 .controls .lamp { width: 9.5em; padding-inline: 0; }
 
 /* A notice lies over the sky, and lets taps through. */
-.toasts { --toasts-inset: 96px 28px auto auto; }
+.toasts { --toasts-inset: 130px 28px auto auto; }
 .toast { pointer-events: none; }
 .toast button { pointer-events: auto; }
 
@@ -89,8 +99,15 @@ dialog h2 { outline: none; }
 
 @media (max-width: 760px) {
   h1, .advice, .score { left: 16px; right: 16px; max-width: none; text-align: center; }
-  .score { top: auto; bottom: 80px; justify-content: center; }
-  .toasts { --toasts-inset: 140px 16px auto auto; }
+  .score { top: auto; bottom: 72px; justify-content: center; }
+  .toasts { --toasts-inset: 150px 16px auto auto; }
+}
+
+/* A second row would cover the nearest trees' tags, so after the win all six figures share one. */
+@media (max-width: 760px) and (min-height: 521px) {
+  .score:has(> :nth-child(4)) { display: flex; align-items: end; gap: 2vw; inset-inline: 4px; }
+  .score:has(> :nth-child(4)) dt { font-size: 10px; line-height: 1.2; letter-spacing: 0; text-transform: none; }
+  .score:has(> :nth-child(4)) dd { font-size: min(5vw, 24px); white-space: nowrap; }
 }
 
 @media (max-width: 600px) {
@@ -100,7 +117,7 @@ dialog h2 { outline: none; }
 
 @media (max-height: 520px) {
   h1 { top: 8px; font-size: 18px; text-align: left; }
-  .advice { top: 32px; max-width: 55vw; font-size: 13px; text-align: left; }
-  .score { inset: 8px 16px auto auto; gap: 16px; }
+  .advice { top: 32px; max-width: min(55vw, 100vw - 310px); font-size: 13px; text-align: left; }
+  .score { inset: 8px 16px auto auto; gap: 0 12px; }
   .score dd { font-size: 20px; }
 }

@@ -178,7 +178,7 @@ test "tapping by the island shows the tempo, and wins its tag" {
   }
 
   expect tab.texts(css(".score dd")) == ["50", "1 of 9", "5"]
-  expect tab.texts(css(".following")) == ["49 , following"]
+  expect tab.texts(css(".following")) == ["49 , following , in step"]
   expect tab.attribute(css(".following [role=meter]"), "aria-valuenow") == "74"
 
   // The tag is on the island's trunk.
@@ -302,7 +302,7 @@ test "winning all nine trees is announced, and sends up sky lanterns" {
   win_the_first_night(tab)
   wait(5s)
   expect tab.is_visible("The whole river keeps your beat.") and tab.is_visible("Night 1 won")
-  expect tab.texts(css(".score dd")) == ["63", "9 of 9", "5", "1:39"]
+  expect tab.texts(css(".score dd")) == ["63", "9 of 9", "5", "7 of 9", "1:39"]
 
   // The page counts its followers four times a second, so it was won at one of these ticks.
   draw(tab)
@@ -503,4 +503,45 @@ test "joined lamps are lit and have threads, and those that are cut off look unl
   }
 
   expect red_near(tab, 560, 562) < threads[0] - 30 and red_near(tab, 534, 455) < threads[1] - 30
+}
+
+// It hangs a lamp in five of the big trees on its way, and ends between them.
+fn earn_the_great_flash(tab: BrowserTab) {
+  tab.press("h")
+  for (tree, steps) in [(2, 0), (3, 1), (7, 1), (0, 3), (8, 3), (4, 1), (5, 2), (1, 3)] {
+    crown = banks.to_point(banks.trees[tree].crown)
+    touch(tab, crown.x, crown.y + 45)
+    for _ in 0..steps {
+      wait(2s)
+      tab.press("up")
+    }
+
+    wait(6s)
+    if tree is 2 | 3 | 5 | 7 | 8 { tab.press("l") }
+  }
+
+  tab.press("l")
+  wait(100ms)
+  expect tab.is_visible("No lamps are left. Take one back from another tree.")
+  touch(tab, 668, 350)
+  wait(13s)
+}
+
+test "the great flash puts a star on every tag, and its time stays until the next night" {
+  set_time_limit(15m)
+  tab = open_river()
+  earn_the_great_flash(tab)
+  expect tab.texts(css(".score dt"))[2..] == ["Lamps left", "In step", "Night 1 won", "Great flash"]
+  expect tab.texts(css(".score dd")) == ["63", "9 of 9", "0", "9 of 9", "1:10", "1:28"]
+  expect tab.count(css(".tags svg")) == 9
+  expect tab.texts(css(".tags li")).all(tag => tag.ends_with(", in step"))
+
+  tab.press("h")
+  wait(3s)
+  expect tab.texts(css(".score dd"))[3..] == ["0 of 9", "1:10", "1:28"]
+  expect tab.count(css(".tags svg")) == 0
+
+  tab.click("Next night")
+  wait(200ms)
+  expect tab.texts(css(".score dd")) == ["–", "0 of 9", "5"]
 }

@@ -1,6 +1,7 @@
 // A night as the player knows it: what they can do, and how far they've got.
 import shading { Vec2, vec2 }
 import ./judge { Judge }
+import ./lamps
 import ./lantern
 import ./river/banks { TreeId }
 import ./rules/clock
@@ -26,6 +27,14 @@ pub type Command =
 // What the command `:lamp` does.
 pub type LampMove = hang(TreeId) | take_back(TreeId) | refuse(Refusal)
 pub type Refusal = no_tree | not_gold | none_left
+
+// How far the player has got. `stars` are the trees that were in step on the latest beat.
+pub data Progress {
+  lamps_left: Int = lamps.lamps_a_night,
+  stars: List<TreeId> = [],
+  won_at: Int? = none,
+  great_flash_at: Int? = none,
+}
 
 pub type Voice = lantern | tree(TreeId)
 
@@ -150,6 +159,15 @@ fn Game.is_missing_the_beat(self) -> Bool {
   report = Survey.of(@world)
   pupil = report.trees[report.pupil() else return false]
   @world.lantern.can_teach(pupil.next_lesson) and not pupil.is_too_dark and not pupil.is_hearing
+}
+
+pub fn Game.progress(self) -> Progress {
+  Progress {
+    lamps_left: @world.lamps.in_hand(),
+    stars: @judge.stars(@world.now),
+    won_at: @won_at,
+    great_flash_at: @judge.great_flash_at,
+  }
 }
 
 // What sounds on this tick. Only the trees that follow the lantern sing.

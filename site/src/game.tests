@@ -417,3 +417,55 @@ test "a lamp that's hung in flight never goes to a tree that the lantern has lef
   game.step()
   expect game.survey.pupil() == banks.island and game.lamp_move() == :refuse(:no_tree)
 }
+
+// The big trees get lamps as they turn gold. Otherwise it goes to the slowest tree that isn't gold,
+// and eases toward that tree's tempo, or else to a tree that has no star.
+fn take_a_turn(edit game: Game) {
+  (tags, stars) = (copy game.survey.trees, game.progress().stars)
+  all = List.filled_by(banks.tree_count, id => TreeId(id))
+  bare =
+    [2, 7, 3, 8, 5].first_where(id => tags[id].is_following and not game.world.lamps.has_one_in(id))
+  if bare is some(tree) {
+    walk_to(edit game, tree)
+    game.obey(:lamp)
+  } else if all.filter(id => not tags[id].is_following).min_by(id => tags[id].tempo) is some(tree) {
+    walk_to(edit game, tree)
+    is_behind = game.world.lantern.metronome.tempo < tags[tree].tempo + 20
+    game.obey(if is_behind { :faster } else { :slower })
+  } else {
+    walk_to(edit game, all.first_where(id => not stars.has(id)) else 0)
+  }
+}
+
+// It goes by the arrows, and takes two seconds, or as long as the lantern needs.
+fn walk_to(edit game: Game, tree: TreeId) {
+  x = banks.trees[tree].crown.x
+  while game.world.lantern.goal.x != x {
+    game.obey(if game.world.lantern.goal.x < x { :to_right } else { :to_left })
+  }
+
+  play_for(edit game, 2)
+  while (game.world.lantern.at.x - x).abs() > 2 { game.step() }
+}
+
+test "with the keys alone, the great flash can be earned in two and a half minutes" {
+  set_time_limit(8m)
+  var game = Game(each(1..=4))
+  game.obey(:hold)
+  while game.judge.great_flash_at is none and game.world.now < 150 * 60 { take_a_turn(edit game) }
+  expect game.judge.great_flash_at is some(0..=9000)
+}
+
+test "with no lamps and a lantern that never moves, night 4 is won at 2:14, but that's all" {
+  set_time_limit(8m)
+  var game = Game(4)
+  game.obey(:hold)
+  play_for(edit game, 40)
+  for _ in 0..14 {
+    game.obey(:faster)
+    play_for(edit game, 5)
+  }
+
+  play_for(edit game, 90)
+  expect game.won_at.map(tick => tick / 60) == 134 and game.judge.great_flash_at is none
+}

@@ -3,7 +3,7 @@ import ./river/banks { TreeId }
 import ./rules/flash { Flash }
 import ./rules/sight { Point, Thicket }
 
-const lamps_a_night = 5
+pub const lamps_a_night = 5
 const sight_range = 500
 
 // `age` counts the ticks since its latest flash.

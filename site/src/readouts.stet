@@ -1,4 +1,5 @@
 // The words and figures that lie over the picture.
+import icons { Icon }
 import shading { Camera2d }
 import ./coach { beats_a_minute }
 import ./paint/camera
@@ -17,28 +18,42 @@ pub view Readouts(status: Status) {
       </dd>
     </div>
     <div><dt>"Following"</dt><dd>"{status.survey.followers()} of {banks.tree_count}"</dd></div>
-    <div><dt>"Lamps left"</dt><dd>"{status.lamps_left}"</dd></div>
-    if status.won_at is some(tick) {
-      seconds = tick / ticks_per_second
-      <div>
-        <dt>"Night {status.night} won"</dt><dd>"{seconds / 60}:{(seconds % 60).zero_pad(2)}"</dd>
-      </div>
+    <div><dt>"Lamps left"</dt><dd>"{status.progress.lamps_left}"</dd></div>
+    if status.progress.won_at is some(tick) {
+      <div><dt>"In step"</dt><dd>"{status.progress.stars.size} of {banks.tree_count}"</dd></div>
+      <div><dt>"Night {status.night} won"</dt><dd>{time_of(tick)}</dd></div>
+    }
+    if status.progress.great_flash_at is some(tick) {
+      <div><dt>"Great flash"</dt><dd>{time_of(tick)}</dd></div>
     }
   </dl>
   <ul class="tags" aria-label="Each tree's beats a minute, and its energy">
     for id, report in status.survey.trees key id {
-      <Tag id={id} report={report} framing={status.view}/>
+      <Tag
+        id={id}
+        report={report}
+        is_in_step={status.progress.stars.has(id)}
+        framing={status.view}
+      />
     }
   </ul>
 }
 
+fn time_of(tick: Int) -> Text {
+  seconds = tick / ticks_per_second
+  "{seconds / 60}:{(seconds % 60).zero_pad(2)}"
+}
+
 // A tag hangs on each trunk, with the tree's tempo and how much energy it has left.
-view Tag(id: TreeId, report: TreeReport, framing: Camera2d) {
+view Tag(id: TreeId, report: TreeReport, is_in_step: Bool, framing: Camera2d) {
   live uv = camera.uv_of(framing, banks.trees[id].foot.mix(banks.trees[id].crown, 0.1))
 
   <li class.following={report.is_following} style.left="{@uv.x * 100}%" style.top="{@uv.y * 100}%">
     "{beats_a_minute(report.tempo)}"
     if report.is_following { <span class="sr-only">", following"</span> }
+    if is_in_step {
+      <Icon name={icons.star}/><span class="sr-only">", in step"</span>
+    }
     <div
       role="meter"
       aria-label="Energy"

@@ -6,7 +6,7 @@ import shading { Camera2d }
 import widgets/toasts
 import ./chimes
 import ./coach
-import ./game { Command, Game }
+import ./game { Command, Game, Progress }
 import ./paint/camera
 import ./paint/picture { Painter }
 import ./rules/clock
@@ -18,10 +18,9 @@ const tick_ms = 1000.0 / F64(clock.ticks_per_second)
 pub data Status {
   night: Int,
   survey: Survey,
+  progress: Progress,
   is_holding: Bool,
-  lamps_left: Int,
   is_by_a_lamp: Bool,
-  won_at: Int?,
   view: Camera2d,
 }
 
@@ -84,14 +83,13 @@ fn carry_out(command: Command, edit tonight: Game) {
 }
 
 fn status_of(tonight: Game, view: Camera2d) -> Status {
-  lamps = tonight.world.lamps
+  has_hung_any = not tonight.world.lamps.hung.is_empty()
   Status {
     night: tonight.night,
     survey: tonight.survey,
+    progress: tonight.progress(),
     is_holding: tonight.world.lantern.is_holding,
-    lamps_left: lamps.in_hand(),
-    is_by_a_lamp: not lamps.hung.is_empty() and tonight.lamp_move() is :take_back(_),
-    won_at: tonight.won_at,
+    is_by_a_lamp: has_hung_any and tonight.lamp_move() is :take_back(_),
     view,
   }
 }
