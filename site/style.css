@@ -30,6 +30,9 @@ h1, .advice, .score, .tags {
   user-select: none;
 }
 
+/* They have to be read against the great flash too. */
+h1, .advice, .score { text-shadow: 0 0 2px #0b1026, 0 0 5px #0b1026, 0 0 10px #0b1026; }
+
 h1 { top: 20px; left: 28px; font: italic 400 26px/1.2 var(--font-heading); color: var(--candle); }
 
 .advice { top: 58px; left: 28px; max-width: min(34rem, 55vw, 100vw - 370px); font-size: 15px; color: var(--moonlit); }

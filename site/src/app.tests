@@ -506,7 +506,7 @@ test "joined lamps are lit and have threads, and those that are cut off look unl
 }
 
 // It hangs a lamp in five of the big trees on its way, and ends between them.
-fn earn_the_great_flash(tab: BrowserTab) {
+fn play_up_to_the_great_flash(tab: BrowserTab) {
   tab.press("h")
   for (tree, steps) in [(2, 0), (3, 1), (7, 1), (0, 3), (8, 3), (4, 1), (5, 2), (1, 3)] {
     crown = banks.to_point(banks.trees[tree].crown)
@@ -524,13 +524,22 @@ fn earn_the_great_flash(tab: BrowserTab) {
   wait(100ms)
   expect tab.is_visible("No lamps are left. Take one back from another tree.")
   touch(tab, 668, 350)
-  wait(13s)
+  wait(11900ms)
 }
 
-test "the great flash puts a star on every tag, and its time stays until the next night" {
+// The average green across the middle of the picture, at this height. Dusk has little of it.
+fn glow_along(tab: BrowserTab, y: Int) -> Int {
+  List.filled_by(8, k => color_at(tab, 590 + k * 60, y).green).sum() / 8
+}
+
+test "the great flash lights the sky and the water, and its time stays until the next night" {
   set_time_limit(15m)
   tab = open_river()
-  earn_the_great_flash(tab)
+  play_up_to_the_great_flash(tab)
+  draw(tab)
+  (sky, water) = (glow_along(tab, 170), glow_along(tab, 740))
+  expect not tab.is_visible("Great flash")
+  wait(1s)
   expect tab.texts(css(".score dt"))[2..] == ["Lamps left", "In step", "Night 1 won", "Great flash"]
   expect tab.texts(css(".score dd")) == ["63", "9 of 9", "0", "9 of 9", "1:10", "1:28"]
   expect tab.count(css(".tags svg")) == 9
@@ -538,6 +547,8 @@ test "the great flash puts a star on every tag, and its time stays until the nex
 
   tab.press("h")
   wait(3s)
+  draw(tab)
+  expect glow_along(tab, 170) > sky + 40 and glow_along(tab, 740) > water + 20
   expect tab.texts(css(".score dd"))[3..] == ["0 of 9", "1:10", "1:28"]
   expect tab.count(css(".tags svg")) == 0
 

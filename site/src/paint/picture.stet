@@ -4,6 +4,7 @@ import gpu
 import graphics { Frame, RenderPass, Texture }
 import shading { Camera2d, Rgb, Vec2, black, exp, smoothstep, transparent, vec2 }
 import ../game { Game }
+import ./aurora { Aurora }
 import ./camera { uv_of }
 import ./finale { SkyLantern }
 import ./lamp { Lamp }
@@ -46,13 +47,14 @@ pub fn Painter.new() -> Painter { Painter { plants: gpu.Buffer.of(plants.grow())
 pub fn Painter.draw(self, canvas: HTMLCanvasElement, game: Game, view: Camera2d) {
   var frame = Frame.new(canvas)
   (shot, time) = (Shot(game, view), game.world.seconds())
+  glory = Aurora.at(game.world.now, game.judge.great_flash_at)
   light = layer(edit frame, shot, 6, (edit pass) => draw_light(edit pass, shot))
   mirror = layer(edit frame, shot, 2, (edit pass) => {
     @draw_figures(edit pass, shot, Stage { time, light, is_mirrored: true })
   })
 
   scene = layer(edit frame, shot, 1, (edit pass) => {
-    pass.fill(pixel => backdrop(pixel.position_2d(), time, view, mirror))
+    pass.fill(pixel => backdrop(pixel.position_2d(), time, view, mirror, glory))
     @draw_figures(edit pass, shot, Stage { time, light, is_mirrored: false })
   })
 
@@ -96,15 +98,16 @@ fn Painter.draw_figures(self, edit pass: RenderPass, shot: Shot, stage: Stage) {
   quads.draw_figures(edit pass, shot.lamps, stage)
 }
 
-fn backdrop(at: Vec2, time: F32, view: Camera2d, mirror: Texture) -> Rgb {
-  if at.y < sky.shore_at(at.x) { return sky.color_at(at, time) }
+fn backdrop(at: Vec2, time: F32, view: Camera2d, mirror: Texture, glory: Aurora) -> Rgb {
+  if at.y < sky.shore_at(at.x) { return sky.color_at(at, time) + glory.in_sky(at) }
   bend = water.ripple(at, time)
   var mirrored = transparent
   for k in -1..=1 {
     mirrored += mirror.sample(uv_of(view, at + bend + vec2(F32(k) * 2.5, 0))) / 3
   }
 
-  water.color_at(at, bend, time) * (1 - min(mirrored.a, 1) * 0.72) + mirrored.rgb() * 0.36
+  surface = water.color_at(at, bend, time) + glory.on_water(at, bend)
+  surface * (1 - min(mirrored.a, 1) * 0.72) + mirrored.rgb() * 0.36
 }
 
 // As on film, the corners are darker, and bright light fades gently to white.
