@@ -272,6 +272,8 @@ test "the buttons open the help, and start a night with other tempos" {
   tab.click("How to play")
   expect tab.is_visible("Bring all nine trees to one beat") and tab.is_visible("Tap the lantern")
   expect tab.has_text(css("dialog"), "tap an even beat of your own that's slightly quicker")
+  expect tab.has_text(css("dialog"), "You have five lamps")
+  expect tab.has_text(css("dialog"), "three beats running to earn the great flash")
   tab.click("Back to the river")
 
   first_night = tab.texts(css(".tags li"))
@@ -301,7 +303,10 @@ test "winning all nine trees is announced, and sends up sky lanterns" {
   tab = open_river()
   win_the_first_night(tab)
   wait(5s)
-  expect tab.is_visible("The whole river keeps your beat.") and tab.is_visible("Night 1 won")
+  expect tab.is_visible("Night 1 won")
+    and tab.texts(css(".advice")) == [
+      "The whole river keeps your beat. For the great flash, go to the big tree at the top left, which is out of step.",
+    ]
   expect tab.texts(css(".score dd")) == ["63", "9 of 9", "5", "7 of 9", "1:39"]
 
   // The page counts its followers four times a second, so it was won at one of these ticks.
@@ -542,6 +547,7 @@ test "the great flash lights the sky and the water, and its time stays until the
   wait(1s)
   expect tab.texts(css(".score dt"))[2..] == ["Lamps left", "In step", "Night 1 won", "Great flash"]
   expect tab.texts(css(".score dd")) == ["63", "9 of 9", "0", "9 of 9", "1:10", "1:28"]
+  expect tab.is_visible("You've earned the great flash! The whole river keeps your beat.")
   expect tab.count(css(".tags svg")) == 9
   expect tab.texts(css(".tags li")).all(tag => tag.ends_with(", in step"))
 

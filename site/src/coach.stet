@@ -1,6 +1,8 @@
 // The one line of advice that suits this moment.
-import ./game { Refusal }
+import ./game { Progress, Refusal }
+import ./lamps
 import ./lantern
+import ./river/banks { TreeId }
 import ./rules/clock { Tempo }
 import ./survey { Survey }
 
@@ -14,17 +16,31 @@ pub table excuse(refusal: Refusal) -> Str {
   :none_left => "No lamps are left. Take one back from another tree."
 }
 
-pub fn advice(report: Survey) -> Text {
-  if report.is_unison() and not must_tap_early(report) { return "The whole river keeps your beat." }
+// A warning stands alone. Otherwise any news comes first, and then what to do next.
+pub fn advice(report: Survey, progress: Progress) -> Text {
+  if warning(report) is some(text) { return text }
+  var said = List<Text>()
+  if progress.great_flash_at is not none { said.push("You've earned the great flash!") }
+  if report.is_unison() { said.push("The whole river keeps your beat.") }
+  if progress.is_cut_off {
+    said.push("A lamp is cut off, since it can't see your other lights.")
+  }
+
+  if progress.won_at is not none and progress.great_flash_at is none {
+    said.push(toward_the_great_flash(report, progress))
+  } else if not report.is_unison() {
+    said.push(toward_the_win(report, progress))
+  }
+
+  said.join(" ")
+}
+
+fn warning(report: Survey) -> Text? {
   if report.trees.any(tree => tree.energy < 12 or tree.is_too_dark) {
     return "They're going dark. Stop tapping or holding the beat, and in a minute they'll go to feed."
   }
 
-  id = report.pupil()
-    else return "No firefly can see the lantern. Touch a tree, clear of its ferns."
-  pupil = report.trees[id]
-  if not report.has_beat { return invitation }
-  tempo = report.tempo.map(lantern.taught) else return invitation
+  (pupil, tempo) = (report.trees[try report.pupil()], try tempo_being_taught(report))
   if not clock.can_learn(pupil.tempo, tempo) {
     if clock.can_learn(pupil.next_lesson, tempo) and not report.is_holding {
       return "This tree has split between two tempos. Tap as the ring closes, to draw them together."
@@ -38,8 +54,44 @@ pub fn advice(report: Survey) -> Text {
     return "Your taps aren't getting through to this tree. Tap once a fifth of a second early, as the ring closes, and carry on evenly."
   }
 
-  if not pupil.is_following { return "Keep it steady. This tree is learning your tempo." }
+  none
+}
+
+fn tempo_being_taught(report: Survey) -> Tempo? {
+  if report.has_beat { report.tempo.map(lantern.taught) } else { none }
+}
+
+fn toward_the_win(report: Survey, progress: Progress) -> Text {
+  id = report.pupil()
+    else return "No firefly can see the lantern. Touch a tree, clear of its ferns."
+  tempo = tempo_being_taught(report) else return invitation
+  if not report.trees[id].is_following {
+    return "Keep it steady. This tree is learning your tempo."
+  }
+
+  if progress.first_gold == id and progress.lamps_left == lamps.lamps_a_night {
+    return "This tree is gold, so hang a lamp here (L) to keep it on your beat. {next_step(report, tempo)}"
+  }
+
   next_step(report, tempo)
+}
+
+// The tree by the lantern comes first, and then the slowest that's no longer gold.
+fn toward_the_great_flash(report: Survey, progress: Progress) -> Text {
+  if not report.has_beat { return invitation }
+  astray =
+    List.filled_by(banks.tree_count, id => TreeId(id)).filter(id => not progress.stars.has(id))
+  if report.pupil() is some(id) and astray.has(id) {
+    return "This tree is out of step. For the great flash, keep the beat on it, with the lantern or a lamp."
+  }
+
+  next = astray.min_by(id => if report.trees[id].is_following {
+    clock.fastest
+  } else {
+    report.trees[id].tempo
+  }) else return "All nine are in step. Keep it steady for the great flash."
+
+  "For the great flash, go to {banks.names[next]}, which is out of step."
 }
 
 // A held beat comes early by itself, and the tap that stalled may have got through since.

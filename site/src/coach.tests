@@ -16,8 +16,11 @@ fn wild(tempo: Tempo) -> TreeReport {
   TreeReport { ..pupil, tempo, next_lesson: tempo, is_following: false, audience: 0 }
 }
 
+// What's said before the win, with no lamp to speak of.
+fn plain_advice(report: Survey) -> Text { advice(report, Progress {}) }
+
 fn at(tempo: Tempo?, take trees: List<TreeReport>) -> Text {
-  advice(Survey { trees, tempo, has_beat: true })
+  plain_advice(Survey { trees, tempo, has_beat: true })
 }
 
 test "the advice suits the tree that sees the lantern" {
@@ -42,18 +45,18 @@ test "once that tree follows, the advice is about the rest of the river" {
 test "taps that aren't getting through are told so, even on a won river, but a held beat isn't" {
   trees = each([TreeReport { ..pupil, is_following: false }][..], [pupil], List.filled(9, pupil))
   report = Survey { trees, tempo: 500, has_beat: true, is_stalled: true }
-  expect advice(report).starts_with("Your taps aren't getting through")
-  expect advice(Survey { ..report, is_holding: true }) == at(500, trees)
+  expect plain_advice(report).starts_with("Your taps aren't getting through")
+  expect plain_advice(Survey { ..report, is_holding: true }) == at(500, trees)
 
   hearing = trees.map(tree => TreeReport { ..tree, is_hearing: true })
-  expect advice(Survey { ..report, trees: hearing }) == at(500, trees)
+  expect plain_advice(Survey { ..report, trees: hearing }) == at(500, trees)
 }
 
 test "a split tree is left to the ring, but a held beat is told which way to go" {
   split = TreeReport { ..pupil, tempo: 700, next_lesson: 530, is_following: false }
   expect at(500, [split]).starts_with("This tree has split")
   expect at(400, [split]).starts_with("That's too slow")
-  expect advice(Survey { trees: [split], tempo: 500, has_beat: true, is_holding: true })
+  expect plain_advice(Survey { trees: [split], tempo: 500, has_beat: true, is_holding: true })
     .starts_with("That's too slow")
 }
 
@@ -72,7 +75,7 @@ fn tap(edit river: World, ticks_to_wait: Int) {
 test "a tree isn't said to be learning from taps that are too quick to teach anything" {
   var river = river_by([world.resident(50, tempo: 540)])
   for ticks in [60, 20, 20, 20] { tap(edit river, ticks) }
-  expect advice(Survey.of(river)) == invitation
+  expect plain_advice(Survey.of(river)) == invitation
 }
 
 // There are too few of these to tire a tree, which would change the advice.
@@ -85,7 +88,7 @@ test "the advice judges the player's tempo just while their taps are making one"
     river.lantern.tap()
     for age in 0..=gap {
       river.step()
-      expect (advice(Survey.of(river)) != invitation) == (has_tempo and age <= 120)
+      expect (plain_advice(Survey.of(river)) != invitation) == (has_tempo and age <= 120)
     }
 
     has_tempo = Int(gap) + 1 is 24..=120
@@ -101,7 +104,7 @@ fn after_teaching(energies: [Energy]) -> Survey {
 }
 
 test "a tree that's half fed and half empty is said to need a rest, even from a held beat" {
-  said = advice(after_teaching([240, 0]))
+  said = plain_advice(after_teaching([240, 0]))
   expect said.starts_with("They're going dark") and said.contains("holding")
 }
 
@@ -112,5 +115,69 @@ test "the advice is to rest just when a tree is nearly spent, or is too dark to 
 ) {
   report = after_teaching([first][..] + others.map(energy => energy else 0))
   needs_rest = report.trees[0].energy < 12 or not report.trees[0].is_following
-  expect advice(report).starts_with("They're going dark") == needs_rest
+  expect plain_advice(report).starts_with("They're going dark") == needs_rest
+}
+
+fn beating(take trees: List<TreeReport>) -> Survey { Survey { trees, tempo: 500, has_beat: true } }
+
+test "a lamp is suggested at the first gold tree until one is hung, and hides no other advice" {
+  trees: List<TreeReport> = [pupil, wild(700)]
+  expect advice(beating(trees), Progress { first_gold: 0 })
+    == "This tree is gold, so hang a lamp here (L) to keep it on your beat. {at(500, trees)}"
+  expect advice(beating(trees), Progress { first_gold: 0, lamps_left: 4 }) == at(500, trees)
+  expect advice(beating(trees), Progress { first_gold: 1 }) == at(500, trees)
+}
+
+const gold = TreeReport { ..pupil, audience: 0 }
+
+// The lantern is by the island.
+fn won_river(island: TreeReport = pupil) -> List<TreeReport> {
+  List.filled_by(9, id => if id == banks.island { island } else { gold })
+}
+
+fn won_but_for(astray: [Int]) -> Progress {
+  Progress {
+    won_at: 15,
+    stars: List.filled_by(9, id => TreeId(id)).filter(id => not astray.has(id)),
+  }
+}
+
+test "after the win, the advice sends the player to a tree that's out of step" {
+  var river = beating(won_river())
+  expect advice(river, won_but_for([4, 8]))
+    == "The whole river keeps your beat. For the great flash, go to the big tree at the top left, which is out of step."
+  expect advice(river, won_but_for([4, 6])).contains("This tree is out of step")
+  expect advice(river, won_but_for([])).contains("All nine are in step")
+  expect advice(Survey { ..river, has_beat: false }, won_but_for([4])).ends_with(invitation)
+
+  (river.trees[7], river.trees[8]) = (wild(600), wild(440))
+  expect advice(river, won_but_for([4, 7, 8]))
+    == "For the great flash, go to the tree at the bottom right, which is out of step."
+}
+
+test "the great flash is announced, and a cut-off lamp is mentioned whatever else is said" {
+  earned = Progress { ..won_but_for([4]), great_flash_at: 200 }
+  expect advice(beating(won_river()), earned)
+    == "You've earned the great flash! The whole river keeps your beat."
+
+  progress = each(Progress {}, won_but_for([4]), earned)
+  report = each(beating(won_river()), beating(won_river(wild(500))), Survey { trees: won_river() })
+  expect advice(report, Progress { ..progress, is_cut_off: true }).contains("A lamp is cut off")
+  expect not advice(report, progress).contains("cut off")
+}
+
+test "darkness, a wrong tempo and missed taps come before any of that" {
+  (report, warned) = each(
+    (beating(won_river(TreeReport { ..pupil, energy: 11 })), "They're going dark"),
+    (beating(won_river(TreeReport { ..wild(700), audience: 9 })), "That's too slow"),
+    (Survey { ..beating(won_river()), is_stalled: true }, "Your taps aren't getting through"),
+  )
+  progress = each(
+    Progress { first_gold: banks.island },
+    Progress { is_cut_off: true },
+    won_but_for([4]),
+    Progress { won_at: 15, great_flash_at: 200 },
+  )
+  expect advice(report, progress).starts_with(warned)
+  expect advice(report, progress) == plain_advice(report)
 }

@@ -76,6 +76,15 @@ view Help(on.close) {
         "Ferns and palms block the light, but the winged wanderers carry your beat across the gaps. "
         "Don't take too long: fireflies that follow you forget to feed, and go dark."
       </p>
+      <p>
+        "You have five lamps. Hang one in a gold tree, and it flashes with your lantern for as long "
+        "as it can see the lantern or another lit lamp. It sees about a third of the way across the "
+        "river. Threads show which are joined. Go back to its tree to take a lamp back."
+      </p>
+      <p>
+        "A gold tree that flashes right on your beat is in step, and its tag gets a star. Keep all "
+        "nine in step for three beats running to earn the great flash. Lamps in the big trees help most."
+      </p>
       <shortcuts.Sheet commands={keys}/>
       <button class="primary" on.click={on.close()}>"Back to the river"</button>
     </div>

@@ -28,9 +28,12 @@ pub type Command =
 pub type LampMove = hang(TreeId) | take_back(TreeId) | refuse(Refusal)
 pub type Refusal = no_tree | not_gold | none_left
 
-// How far the player has got. `stars` are the trees that were in step on the latest beat.
+// How far the player has got. `is_cut_off` if any lamp is, and `stars` are the trees that were in
+// step on the latest beat.
 pub data Progress {
   lamps_left: Int = lamps.lamps_a_night,
+  is_cut_off: Bool = false,
+  first_gold: TreeId? = none,
   stars: List<TreeId> = [],
   won_at: Int? = none,
   great_flash_at: Int? = none,
@@ -39,7 +42,7 @@ pub data Progress {
 pub type Voice = lantern | tree(TreeId)
 
 // `won_at` is the tick at which every tree first followed. `soloists` has a firefly from each tree,
-// on whose flash that tree sings.
+// on whose flash that tree sings. `first_gold` is the first tree that was gold by the lantern.
 pub type Game {
   pub readonly night: Int,
   pub readonly world: World,
@@ -47,6 +50,7 @@ pub type Game {
   pub readonly won_at: Int? = none,
   pub readonly judge: Judge = Judge(),
   soloists: List<Size>,
+  first_gold: TreeId? = none,
 }
   claim step_rules.no_lesson_outlasts_the_taps(@world)
   // Only a step changes a night's fireflies, so the player can reach them only by their lights.
@@ -164,6 +168,8 @@ fn Game.is_missing_the_beat(self) -> Bool {
 pub fn Game.progress(self) -> Progress {
   Progress {
     lamps_left: @world.lamps.in_hand(),
+    is_cut_off: @world.lamp_leaders().has(none),
+    first_gold: @first_gold,
     stars: @judge.stars(@world.now),
     won_at: @won_at,
     great_flash_at: @judge.great_flash_at,
@@ -197,7 +203,11 @@ fn Game.take_stock(edit self) {
   claim is_judged(old @won_at, self)
 
   @survey = Survey.of(@world)
-  if @survey.pupil() is some(tree) { @cue_the_ring(@survey.trees[tree]) }
+  if @survey.pupil() is some(tree) {
+    @cue_the_ring(@survey.trees[tree])
+    if @first_gold is none and @survey.trees[tree].is_following { @first_gold = tree }
+  }
+
   if @won_at is none and @survey.is_unison() { @won_at = @world.now }
 }
 

@@ -419,9 +419,9 @@ test "a lamp that's hung in flight never goes to a tree that the lantern has lef
 }
 
 // The big trees get lamps as they turn gold. Otherwise it goes to the slowest tree that isn't gold,
-// and eases toward that tree's tempo, or else to a tree that has no star.
+// and eases toward that tree's tempo, or else where the advice says.
 fn take_a_turn(edit game: Game) {
-  (tags, stars) = (copy game.survey.trees, game.progress().stars)
+  tags = copy game.survey.trees
   all = List.filled_by(banks.tree_count, id => TreeId(id))
   bare =
     [2, 7, 3, 8, 5].first_where(id => tags[id].is_following and not game.world.lamps.has_one_in(id))
@@ -433,7 +433,8 @@ fn take_a_turn(edit game: Game) {
     is_behind = game.world.lantern.metronome.tempo < tags[tree].tempo + 20
     game.obey(if is_behind { :faster } else { :slower })
   } else {
-    walk_to(edit game, all.first_where(id => not stars.has(id)) else 0)
+    named = all.first_where(id => is_told(game, banks.names[id]))
+    if named is some(tree) { walk_to(edit game, tree) } else { play_for(edit game, 1) }
   }
 }
 
@@ -468,4 +469,58 @@ test "with no lamps and a lantern that never moves, night 4 is won at 2:14, but 
 
   play_for(edit game, 90)
   expect game.won_at.map(tick => tick / 60) == 134 and game.judge.great_flash_at is none
+}
+
+// How often each lamp flashes in ten beats. None may flash without the lantern.
+fn flashes_in_ten_beats(edit game: Game) -> List<Int> {
+  var counts = game.world.lamps.hung.map(_ => 0), beats = 0
+  while beats < 10 {
+    game.step()
+    if game.world.lantern.age == 0 { beats += 1 }
+    for k, lamp in game.world.lamps.hung {
+      if lamp.age > 0 { continue }
+      expect game.world.lantern.age == 0
+      counts[k] += 1
+    }
+  }
+
+  counts
+}
+
+test "lamps flash while they're joined, the advice says when they aren't, and their lessons end" {
+  set_time_limit(8m)
+  var game = Game(1)
+  game.obey(:hold)
+  for _ in 0..2 { go_to(edit game, 770, 565) }
+  expect is_told(game, "hang a lamp here") and press_l(edit game) == 4
+  expect not is_told(game, "lamp")
+  for (x, y, flashes) in [(270, 565, 10), (269, 565, 0), (935, 345, 0)] {
+    go_to(edit game, F32(x), F32(y))
+    expect flashes_in_ten_beats(edit game) == [flashes]
+    expect game.progress().is_cut_off == (flashes == 0)
+  }
+
+  for _ in 0..5 {
+    go_to(edit game, 668, 350)
+    game.obey(:faster)
+  }
+
+  expect press_l(edit game) == 3
+  go_to(edit game, 935, 345)
+  expect flashes_in_ten_beats(edit game) == [10, 10]
+
+  go_to(edit game, 1432, 325)
+  expect flashes_in_ten_beats(edit game) == [0, 0] and is_told(game, "That's too slow")
+  for _ in 0..5 { game.obey(:faster) }
+  play_for(edit game, 1)
+  expect is_told(game, "A lamp is cut off")
+
+  go_to(edit game, 935, 345)
+  game.obey(:hold)
+  while game.world.lantern.age < 60 * 60 {
+    game.step()
+    expect game.world.lamps.hung.all(lamp => lamp.age == game.world.lantern.age)
+  }
+
+  expect game.world.swarm.flies.all(fly => fly.spell == 0)
 }

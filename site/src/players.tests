@@ -64,4 +64,6 @@ pub fn tap(edit tonight: Game, ticks: Int) {
 // What "Your tempo" reads.
 pub fn reading(tonight: Game) -> Int? { tonight.survey.tempo.map(coach.beats_a_minute) }
 
-pub fn is_told(tonight: Game, words: Str) -> Bool { coach.advice(tonight.survey).contains(words) }
+pub fn is_told(tonight: Game, words: Str) -> Bool {
+  coach.advice(tonight.survey, tonight.progress()).contains(words)
+}

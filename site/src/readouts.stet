@@ -9,7 +9,7 @@ import ./session { Status }
 import ./survey { TreeReport }
 
 pub view Readouts(status: Status) {
-  <p class="advice" role="status">{coach.advice(status.survey)}</p>
+  <p class="advice" role="status">{coach.advice(status.survey, status.progress)}</p>
   <dl class="score">
     <div>
       <dt>"Your tempo"</dt>

@@ -21,6 +21,19 @@ pub const trees: [Tree; tree_count] = [
   Tree { crown: vec2(1385, 672), spread: vec2(184, 110), foot: vec2(1430, 856) },
 ]
 
+// What the advice calls each of them.
+pub const names: List<Text> = [
+  "the small tree on the left",
+  "the small tree on the right",
+  "the middle tree at the top left",
+  "the middle tree at the top right",
+  "the big tree at the top left",
+  "the big tree at the top right",
+  "the island",
+  "the tree at the bottom left",
+  "the tree at the bottom right",
+]
+
 // The tree that stands alone in midstream.
 pub const island = 6
 
