@@ -69,6 +69,21 @@ h1 { top: 20px; left: 28px; font: italic 400 26px/1.2 var(--font-heading); color
 }
 
 .tags li.following { color: #3a2000; background: var(--candle); box-shadow: 0 0 18px #ffb34799; }
+
+/* The tag of a tree that's off the screen points its way. */
+.tags li[data-points]::before {
+  content: "";
+  position: absolute;
+  top: calc(50% - 7px);
+  width: 7px;
+  height: 14px;
+  background: var(--moonlit);
+}
+
+.tags li[data-points=left]::before { right: 100%; clip-path: polygon(0 50%, 100% 0, 100% 100%); }
+.tags li[data-points=right]::before { left: 100%; clip-path: polygon(100% 50%, 0 0, 0 100%); }
+.tags li.following[data-points]::before { background: var(--candle); }
+
 .tags svg { display: inline; width: 12px; height: 12px; margin-left: 2px; vertical-align: -1px; fill: currentColor; }
 .tags [role=meter] { height: 2px; background: rgb(128 128 128 / 35%); }
 .tags [role=meter] div { height: 100%; background: currentColor; }
@@ -102,7 +117,7 @@ dialog h2 { outline: none; }
 
 @media (max-width: 760px) {
   h1, .advice, .score { left: 16px; right: 16px; max-width: none; text-align: center; }
-  .score { top: auto; bottom: 72px; justify-content: center; }
+  .score { top: auto; bottom: 72px; justify-content: center; gap: 0 5vw; white-space: nowrap; }
   .toasts { --toasts-inset: 150px 16px auto auto; }
 }
 
@@ -110,7 +125,7 @@ dialog h2 { outline: none; }
 @media (max-width: 760px) and (min-height: 521px) {
   .score:has(> :nth-child(4)) { display: flex; align-items: end; gap: 2vw; inset-inline: 4px; }
   .score:has(> :nth-child(4)) dt { font-size: 10px; line-height: 1.2; letter-spacing: 0; text-transform: none; }
-  .score:has(> :nth-child(4)) dd { font-size: min(5vw, 24px); white-space: nowrap; }
+  .score:has(> :nth-child(4)) dd { font-size: min(5vw, 24px); }
 }
 
 @media (max-width: 600px) {

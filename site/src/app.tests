@@ -332,6 +332,34 @@ test "on a phone, the view pans after the lantern, and the buttons fit" {
   expect tab.bounding_box(css(".controls")).width < 360.0
 }
 
+test "on a phone, all nine tags show, and are clear of each other, the score and the controls" {
+  set_time_limit(8m)
+  tab = open_river()
+
+  // The smaller phone shows more of the river, so it never loses sight of the island.
+  (width, height, left_behind) = each((375, 750, 5), (320, 568, 4))
+  tab.resize(width, height)
+  tab.press("h")
+  for (presses, lefts, rights) in [(0, 2, 2), (6, left_behind, 0)] {
+    for _ in 0..presses { tab.press("right") }
+    wait(5s)
+    expect tab.count(css("[data-points=left]")) == lefts
+    expect tab.count(css("[data-points=right]")) == rights
+
+    parts = List.filled_by(9, k => ".tags li:nth-child({k + 1})") + [".score", ".controls"]
+    boxes = parts.map(part => tab.bounding_box(css(part)))
+    for k, box in boxes {
+      expect 0.0 <= box.x and box.x + box.width <= F64(width)
+      expect boxes[..k].all(
+        other => other.x + other.width <= box.x
+          or box.x + box.width <= other.x
+          or other.y + other.height <= box.y
+          or box.y + box.height <= other.y
+      )
+    }
+  }
+}
+
 // A phone's view pans after the lantern, so this is how far right the lantern has gone, if it has
 // gone far. It's 0 at the start, and is much quicker to read than a pixel.
 fn pan_of(tab: BrowserTab) -> Int {

@@ -1,12 +1,11 @@
 // The words and figures that lie over the picture.
 import icons { Icon }
-import shading { Camera2d }
 import ./coach { beats_a_minute }
-import ./paint/camera
 import ./river/banks { TreeId }
 import ./rules/clock { ticks_per_second }
 import ./session { Status }
 import ./survey { TreeReport }
+import ./tags { Placement }
 
 pub view Readouts(status: Status) {
   <p class="advice" role="status">{coach.advice(status.survey, status.progress)}</p>
@@ -29,12 +28,7 @@ pub view Readouts(status: Status) {
   </dl>
   <ul class="tags" aria-label="Each tree's beats a minute, and its energy">
     for id, report in status.survey.trees key id {
-      <Tag
-        id={id}
-        report={report}
-        is_in_step={status.progress.stars.has(id)}
-        framing={status.view}
-      />
+      <Tag report={report} is_in_step={status.progress.stars.has(TreeId(id))} at={status.tags[id]}/>
     }
   </ul>
 }
@@ -44,11 +38,14 @@ fn time_of(tick: Int) -> Text {
   "{seconds / 60}:{(seconds % 60).zero_pad(2)}"
 }
 
-// A tag hangs on each trunk, with the tree's tempo and how much energy it has left.
-view Tag(id: TreeId, report: TreeReport, is_in_step: Bool, framing: Camera2d) {
-  live uv = camera.uv_of(framing, banks.trees[id].foot.mix(banks.trees[id].crown, 0.1))
-
-  <li class.following={report.is_following} style.left="{@uv.x * 100}%" style.top="{@uv.y * 100}%">
+// A tag shows a tree's tempo, and how much energy it has left.
+view Tag(report: TreeReport, is_in_step: Bool, at: Placement) {
+  <li
+    class.following={report.is_following}
+    data-points={at.points?.name}
+    style.left="{at.x}px"
+    style.top="{at.y}px"
+  >
     "{beats_a_minute(report.tempo)}"
     if report.is_following { <span class="sr-only">", following"</span> }
     if is_in_step {

@@ -2,7 +2,7 @@
 import browser
 import gpu
 import graphics
-import shading { Camera2d }
+import shading { Camera2d, Vec2, vec2 }
 import widgets/toasts
 import ./chimes
 import ./coach
@@ -11,6 +11,7 @@ import ./paint/camera
 import ./paint/picture { Painter }
 import ./rules/clock
 import ./survey { Survey }
+import ./tags { Placement }
 
 const tick_ms = 1000.0 / F64(clock.ticks_per_second)
 
@@ -22,6 +23,7 @@ pub data Status {
   is_holding: Bool,
   is_by_a_lamp: Bool,
   view: Camera2d,
+  tags: List<Placement>,
 }
 
 pub var status: Status? = none
@@ -70,7 +72,7 @@ pub fn play(canvas: HTMLCanvasElement) {
     aspect = F32(max(canvas.width, 1)) / F32(max(canvas.height, 1))
     view = camera.follow(view, aspect, tonight.world.lantern.at)
     brush.draw(canvas, tonight, view)
-    @status = status_of(tonight, view)
+    @status = status_of(tonight, view, vec2(F32(canvas.client_width), F32(canvas.client_height)))
   }
 }
 
@@ -82,7 +84,7 @@ fn carry_out(command: Command, edit tonight: Game) {
   tonight.obey(command)
 }
 
-fn status_of(tonight: Game, view: Camera2d) -> Status {
+fn status_of(tonight: Game, view: Camera2d, window_size: Vec2) -> Status {
   has_hung_any = not tonight.world.lamps.hung.is_empty()
   Status {
     night: tonight.night,
@@ -91,5 +93,6 @@ fn status_of(tonight: Game, view: Camera2d) -> Status {
     is_holding: tonight.world.lantern.is_holding,
     is_by_a_lamp: has_hung_any and tonight.lamp_move() is :take_back(_),
     view,
+    tags: tags.place(view, window_size),
   }
 }
