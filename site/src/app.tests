@@ -81,6 +81,17 @@ test "trees and palms stand dark against the dusk, and are mirrored in the water
   }
 }
 
+test "every fern is green, where the crown's leaves are dark" {
+  set_time_limit(8m)
+  tab = open_river()
+  draw(tab)
+  for fern in banks.ferns {
+    spots = List.filled_by(9, k => (fern.center.x + k * 3 - 12, fern.center.y - fern.radius / 2))
+    colors = spots.map(((x, y)) => color_at(tab, x, y))
+    expect colors.any(color => color.green > 80 and color.green > color.blue + 25)
+  }
+}
+
 // The sum of the colors along a line through a tree's crown.
 fn tint_of(tab: BrowserTab, tree: banks.TreeId) -> Color {
   crown = banks.to_point(banks.trees[tree].crown)

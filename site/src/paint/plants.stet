@@ -10,7 +10,11 @@ import ./sky
 import ./strokes { Stroke }
 
 const shadow = rgb(0.0012, 0.0022, 0.0045)
+const fern_green = rgb(0.055, 0.2, 0.035)
 const moonlit_leaf = rgb(0.005, 0.012, 0.02)
+
+// How far each of a fern's fronds is from upright, in radians.
+const frond_leans: List<F32> = [-2.35, 2.3, -1.35, 1.3, -0.45, 0.4]
 
 // `waterline` is that of the plant that's being grown.
 type Garden { strokes: List<Stroke> = [], rng: Rng, waterline: F32 = 0 }
@@ -44,7 +48,7 @@ fn Garden.add_mangrove(edit self, mangrove: Tree) {
 
   for bough in boughs { @add_leaves(bough) }
 
-  for fern in banks.ferns_in(mangrove) { @add_rosette(fern, 30) }
+  for fern in banks.ferns_in(mangrove) { @add_fern(fern) }
 }
 
 // A mangrove stands on stilts, which arch out from its trunk.
@@ -82,6 +86,35 @@ fn Garden.add_rosette(edit self, thicket: Thicket, blades: u8) {
     drooping = span + vec2(0, span.x.abs() * 0.2)
     color = shadow + rgb(0.001, 0.006, 0.005) * @between(0, 1)
     @add_leaf(center, drooping, 5 / F32(blades), color, @between(0, 0.12))
+  }
+}
+
+// Green fronds arch out from a dark heart, which fills the thicket.
+fn Garden.add_fern(edit self, fern: Thicket) {
+  @add_rosette(fern, 30)
+  radius = F32(fern.radius)
+  root = banks.to_place(fern.center) + vec2(0, radius * 0.2)
+  for lean in frond_leans {
+    span = direction(lean - pi / 2) * (radius * (2 - lean.abs() * 0.25))
+    droop = vec2(span.x * 0.12, span.x.abs() * 0.22)
+    @add_frond(root, root + span * 0.55 - droop * 1.4, root + span + droop)
+  }
+}
+
+// A frond has pairs of leaflets along its stem, which get shorter toward both ends.
+fn Garden.add_frond(edit self, start: Vec2, pull: Vec2, end: Vec2) {
+  length = (end - start).length()
+  for k in 1..10 {
+    along = F32(k) / 10
+    joint = on_curve(start, pull, end, along)
+    stem = on_curve(start, pull, end, along + 0.1) - joint
+    color = fern_green * (0.4 + along)
+    leaflet = stem.normalize_or_zero() * (length * 0.8 * along * (1.06 - along))
+    for side in [-1, 1] {
+      @add_leaf(joint, leaflet.rotate(direction(F32(side) * 1.05)), 0.25, color, 0.15)
+    }
+
+    @add_leaf(joint - stem * 0.6, stem * 2.2, 0.13, color * 1.6, 0.15)
   }
 }
 
