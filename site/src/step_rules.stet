@@ -1,5 +1,6 @@
 // The rules of the world, as they hold across one whole step. Only proofs use this file. Its
 // times are written out again, so that a change to the code's can't pass unnoticed.
+import ./lamps { Lamps }
 import ./river/banks
 import ./rules/clock
 import ./rules/firefly { Firefly, full_energy }
@@ -44,12 +45,11 @@ spec fn follows_for_a_minute(was: Firefly, fly: Firefly, world: World) -> Bool {
   fly.spell == left or (fly.spell > left and is_shown_a_lesson(world, fly.at, fly.spell))
 }
 
-// The lantern gives a whole minute, and a firefly gives what it has left.
+// The lantern and the lamps give a whole minute, and a firefly gives what it has left.
 pub spec fn is_shown_a_lesson(world: World, eye: Point, ticks: Int) -> Bool {
-  (sees_the_lantern(world, eye) and ticks == one_minute)
-    or any other, teacher in world.swarm.flies {
-      sees_flash_of(world, eye, other) and ticks == teacher.spell
-    }
+  (sees_the_beat(world, eye) and ticks == one_minute) or any other, teacher in world.swarm.flies {
+    sees_flash_of(world, eye, other) and ticks == teacher.spell
+  }
 }
 
 // However the fireflies pass a lesson around, they can't keep it alive once the taps have stopped.
@@ -74,8 +74,21 @@ pub spec fn is_flashing(world: World, id: Int) -> Bool {
 }
 
 pub spec fn sees_a_flash(world: World, eye: Point) -> Bool {
-  sees_the_lantern(world, eye)
+  sees_the_beat(world, eye)
     or any other in 0..world.swarm.flies.size { sees_flash_of(world, eye, other) }
+}
+
+// A lamp's flash reaches as far as the lantern's.
+pub spec fn sees_the_beat(world: World, eye: Point) -> Bool {
+  sees_the_lantern(world, eye) or any lamp in world.lamps.hung {
+    lamp.age == 0 and is_in_sight(eye, lamp.at, Source.lantern.reach, world.swarm.foliage)
+  }
+}
+
+// The lamps have flashed just as the lantern and their chains of sight say.
+pub spec fn lamps_follow_the_lantern(was: Lamps, world: World) -> Bool {
+  beat = if world.lantern.age == 0 { some(banks.to_point(world.lantern.at)) } else { none }
+  lamps.have_relayed(was, world.lamps, beat, world.swarm.foliage)
 }
 
 // Like any flash, the lantern's acts on the tick when it's made, and on no other.

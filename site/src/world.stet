@@ -8,6 +8,7 @@ import ./river/crossings
 import ./river/dusk
 import ./river/haunt { Haunt }
 import ./river/meals { Meal }
+import ./rules/chains
 import ./rules/clock { ticks_per_second }
 import ./rules/firefly { full_energy }
 import ./rules/flash { Flash }
@@ -49,9 +50,10 @@ pub spec fn is_same_river(before: World, after: World) -> Bool {
   identical(after, World { ..before, lantern: after.lantern, lamps: after.lamps })
 }
 
-// One tick has passed, and every firefly has kept the rules.
+// One tick has passed, and every firefly and lamp has kept the rules.
 pub spec fn is_one_step(before: World, after: World) -> Bool {
   after.now == before.now + 1
+    and step_rules.lamps_follow_the_lantern(before.lamps, after)
     and after.swarm.flies.size == before.swarm.flies.size
     and every id, was in before.swarm.flies {
       step_rules.are_kept(was, before.has_meal_at(id, after.now), after, id)
@@ -97,6 +99,7 @@ spec fn World.has_meal_at(self, id: Size, tick: Int) -> Bool {
 spec fn is_same_moment(before: World, after: World) -> Bool {
   after.now == before.now
     and identical(after.lantern, before.lantern)
+    and identical(after.lamps, before.lamps)
     and after.swarm.flies.size == before.swarm.flies.size
     and every id, fly in before.swarm.flies {
       swarm.keeps_time(fly, after.swarm.flies[id])
@@ -166,6 +169,7 @@ fn World.exchange_flashes(edit self) {
   proved require every mark in @film.latest { mark.made_at < @now }
   claim @now == old @now and @swarm.flies.size == old @swarm.flies.size
   claim every id, was in old @swarm.flies { step_rules.are_kept(was, false, self, id) }
+  claim step_rules.lamps_follow_the_lantern(old @lamps, self)
   claim if step_rules.no_lesson_outlasts_the_taps(old self) {
     step_rules.no_lesson_outlasts_the_taps(self)
   }
@@ -173,9 +177,7 @@ fn World.exchange_flashes(edit self) {
   flashed = @swarm.tick()
   @record(flashed)
   var lights = flashed.map(id => @swarm.flies[id].own_flash())
-  beat = @lantern.tick()
-  if beat is some(light) { lights.push(light) }
-  lights.append(@lamps.tick(beat, @swarm.foliage))
+  lights.append(@tick_the_lights())
   @swarm.show(lights)
 
   // These two say that `lights` has just the flashes that the rules speak of.
@@ -193,6 +195,22 @@ fn World.exchange_flashes(edit self) {
   }
 }
 
+// Returns the flashes of the lantern and the lamps.
+fn World.tick_the_lights(edit self) -> List<Flash> {
+  claim is_same_river(old self, self) and lantern.has_only_obeyed(old @lantern, @lantern)
+  claim step_rules.lamps_follow_the_lantern(old @lamps, self)
+  claim every light in result { light.spell == flash.full_spell and @lantern.age == 0 }
+  claim every eye: Point {
+    step_rules.sees_the_beat(self, eye)
+      == any light in result { light.is_seen_from(eye, @swarm.foliage) }
+  }
+
+  beat = @lantern.tick()
+  var lights = @lamps.tick(beat, @swarm.foliage)
+  if beat is some(light) { lights.insert(0, light) }
+  lights
+}
+
 fn World.record(edit self, flashed: [Size]) {
   claim identical(self, World { ..old self, film: @film })
   claim every id, mark in old @film.latest {
@@ -206,7 +224,7 @@ fn World.record(edit self, flashed: [Size]) {
 
 // For each lamp, where the beat would come to it from now, or none if it's cut off.
 pub fn World.lamp_leaders(self) -> List<Point?> {
-  @lamps.leaders(banks.to_point(@lantern.at), @swarm.foliage)
+  chains.leaders(@lamps.places(), banks.to_point(@lantern.at), @swarm.foliage)
 }
 
 pub fn World.seconds(self) -> F32 { F32(@now) / ticks_per_second }
