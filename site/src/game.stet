@@ -53,14 +53,27 @@ pub type Game {
   first_gold: TreeId? = none,
 }
   claim step_rules.no_lesson_outlasts_the_taps(@world)
+  // The great flash never comes before the win.
+  claim @won_at is not none or @judge.great_flash_at is none
+  claim @won_at is not none
+    or @survey.trees.size < 9
+    or any tree in 0..9 { not @survey.trees[tree].is_following }
   // Only a step changes a night's fireflies, so the player can reach them only by their lights.
   claim every method except [step] {
     @night != old @night or world.is_same_river(old @world, @world)
   }
 
+// No lamp is hung, and no beat has been judged or is waiting to be.
+spec fn is_fresh(game: Game) -> Bool {
+  game.world.lamps.hung.is_empty()
+    and game.judge.waiting.is_empty()
+    and game.judge.history.is_empty()
+}
+
 pub fn Game.new(night: Int) -> Game {
   claim result.night == night and result.world.now == 0 and result.won_at is none
   claim not result.world.lantern.is_tapped and not result.world.lantern.is_holding
+  claim is_fresh(result)
 
   dusk = World(night)
   soloists: List<Size> = List.filled_by(banks.tree_count, tree => {
@@ -75,7 +88,7 @@ pub fn Game.new(night: Int) -> Game {
 
 pub fn Game.obey(edit self, command: Command) {
   claim if command == :next_night {
-    @night == old @night + 1 and @world.now == 0 and @won_at is none
+    @night == old @night + 1 and @world.now == 0 and @won_at is none and is_fresh(self)
   } else {
     @night == old @night
       and @world.lantern.age == old @world.lantern.age
@@ -83,6 +96,7 @@ pub fn Game.obey(edit self, command: Command) {
       and @world.lantern.misses == old @world.lantern.misses
       and @won_at == old @won_at
       and identical(@survey, old @survey)
+      and identical(@judge, old @judge)
   }
 
   // Only the player taps, or holds the beat.
@@ -102,6 +116,13 @@ pub fn Game.obey(edit self, command: Command) {
 
   claim if was.is_holding and command is not :faster | :slower | :next_night {
     @world.lantern.metronome.tempo == was.metronome.tempo
+  }
+
+  // Only the player moves a lamp, and that leaves the lantern and its beat alone.
+  claim if command == :lamp {
+    identical(@world.lantern, was)
+  } else {
+    command == :next_night or identical(@world.lamps, old @world.lamps)
   }
 
   match command {
@@ -144,6 +165,7 @@ fn Game.visit_next_tree(edit self, side: F32) {
 
 pub fn Game.step(edit self) {
   claim world.is_one_step(old @world, @world) and @night == old @night
+  claim judge.has_watched(old @judge, @judge, @world, @survey)
   claim lantern.has_only_obeyed(old @world.lantern, @world.lantern)
   claim lantern.has_held_the_beat(old @world.lantern, @world.lantern)
   claim if @world.now % (clock.ticks_per_second / 4) == 0 {
@@ -155,6 +177,13 @@ pub fn Game.step(edit self) {
   @world.step()
   if @world.lantern.age == 0 { @world.lantern.take_note(@is_missing_the_beat()) }
   if @world.now % ticks_per_survey == 0 { @take_stock() }
+  @show_the_judge()
+}
+
+fn Game.show_the_judge(edit self) {
+  claim identical(self, Game { ..old self, judge: @judge })
+  claim judge.has_watched(old @judge, @judge, @world, @survey)
+
   @judge.watch(@world, @survey)
 }
 
@@ -203,12 +232,11 @@ fn Game.take_stock(edit self) {
   claim is_judged(old @won_at, self)
 
   @survey = Survey.of(@world)
+  if @won_at is none and @survey.is_unison() { @won_at = @world.now }
   if @survey.pupil() is some(tree) {
     @cue_the_ring(@survey.trees[tree])
     if @first_gold is none and @survey.trees[tree].is_following { @first_gold = tree }
   }
-
-  if @won_at is none and @survey.is_unison() { @won_at = @world.now }
 }
 
 // The ring only takes a tree's tempo when its own won't do, or the two would chase each other.

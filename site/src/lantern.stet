@@ -107,6 +107,16 @@ pub spec fn has_held_the_beat(before: Lantern, after: Lantern) -> Bool {
   }
 }
 
+// What a tick does to it, before it's told how its flash went.
+pub spec fn has_ticked(before: Lantern, after: Lantern) -> Bool {
+  ring = before.metronome
+  has_only_obeyed(before, after)
+    and if before.is_holding and not before.is_tapped {
+      after.metronome == Clock { ..ring, hand: (ring.hand + ring.tempo) % clock.dial }
+        and after.misses == (if after.age == 0 and before.misses >= 3 { 0 } else { before.misses })
+    }
+}
+
 // The next tick has a tap within 50 ms of the ring, with no pause or skipped ring before it.
 pub spec fn keeps_to_the_ring(lantern: Lantern) -> Bool {
   ring = lantern.metronome
@@ -120,7 +130,7 @@ pub spec fn keeps_to_the_ring(lantern: Lantern) -> Bool {
 
 // Lets one tick pass, and returns the flash if there is one.
 pub fn Lantern.tick(edit self) -> Flash? {
-  claim has_only_obeyed(old self, self)
+  claim has_ticked(old self, self)
   claim (result is not none) == (@age == 0)
   claim if result is some(light) {
     light.at == banks.to_point(@at) and light.source == :lantern and light.spell == flash.full_spell

@@ -63,12 +63,12 @@ spec fn is_in_time(fly: Firefly, tempo: Tempo?) -> Bool {
     and 9 * beat <= 10 * fly.clock.tempo <= 11 * beat
 }
 
-spec fn lives_in(haunts: [Haunt], id: Int, tree: Int) -> Bool {
+pub spec fn lives_in(haunts: [Haunt], id: Int, tree: Int) -> Bool {
   0 <= id < haunts.size and haunts[id] is :perch(home, _) and home == tree
 }
 
 // These two count among the ids below `end`.
-spec fn residents(haunts: [Haunt], tree: Int, end: Int) -> Int {
+pub spec fn residents(haunts: [Haunt], tree: Int, end: Int) -> Int {
   range_list(0, end).count(id => lives_in(haunts, id, tree))
 }
 

@@ -67,7 +67,7 @@ spec fn no_follower_has_left(before: World, after: World) -> Bool {
 }
 
 pub fn World.step(edit self) {
-  claim is_one_step(old self, self)
+  claim is_one_step(old self, self) and lantern.has_ticked(old @lantern, @lantern)
   claim no_follower_has_left(old self, self)
   claim if step_rules.no_lesson_outlasts_the_taps(old self) {
     step_rules.no_lesson_outlasts_the_taps(self)
@@ -169,6 +169,7 @@ fn World.exchange_flashes(edit self) {
   proved require every mark in @film.latest { mark.made_at < @now }
   claim @now == old @now and @swarm.flies.size == old @swarm.flies.size
   claim every id, was in old @swarm.flies { step_rules.are_kept(was, false, self, id) }
+  claim lantern.has_ticked(old @lantern, @lantern)
   claim step_rules.lamps_follow_the_lantern(old @lamps, self)
   claim if step_rules.no_lesson_outlasts_the_taps(old self) {
     step_rules.no_lesson_outlasts_the_taps(self)
@@ -197,7 +198,7 @@ fn World.exchange_flashes(edit self) {
 
 // Returns the flashes of the lantern and the lamps.
 fn World.tick_the_lights(edit self) -> List<Flash> {
-  claim is_same_river(old self, self) and lantern.has_only_obeyed(old @lantern, @lantern)
+  claim is_same_river(old self, self) and lantern.has_ticked(old @lantern, @lantern)
   claim step_rules.lamps_follow_the_lantern(old @lamps, self)
   claim every light in result { light.spell == flash.full_spell and @lantern.age == 0 }
   claim every eye: Point {
