@@ -133,7 +133,6 @@ fn trees_in_step(world: World, tags: Survey, beat: Int) -> List<Bool> {
 
   var counted = List.filled(banks.tree_count, 0), flashed = List.filled(banks.tree_count, 0)
   for id, mark in world.film.latest {
-    invariant counted.size == 9 and flashed.size == 9
     invariant every k in 0..9 {
       counted[k] == survey.residents(world.haunts, k, id)
         and flashed[k] == flashed_near(world, beat, k, id)

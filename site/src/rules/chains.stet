@@ -36,7 +36,8 @@ pub fn leaders(lamps: [Point], lantern: Point, foliage: [Thicket]) -> List<Point
   var found = lamps.map(at => if sees(at, lantern, foliage) { some(lantern) } else { none })
   spec var links = 1
   loop {
-    invariant has_first_links(found, lamps, lantern, foliage) and links > 0
+    // Those that see the lantern stay found, and nothing is found without a chain.
+    invariant has_first_links(found, lamps, lantern, foliage)
     invariant every k, leader in found {
       if leader is not none { has_chain(links, k, lamps, lantern, foliage) }
     }
@@ -47,8 +48,6 @@ pub fn leaders(lamps: [Point], lantern: Point, foliage: [Thicket]) -> List<Point
       if has_chain(links, k, lamps, lantern, foliage) {
         has_chain(links + 1, k, lamps, lantern, foliage)
       }
-    } by {
-      a_spare_link_does_no_harm(links, k, lamps, lantern, foliage)
     }
 
     spec links += 1
@@ -61,8 +60,6 @@ pub fn leaders(lamps: [Point], lantern: Point, foliage: [Thicket]) -> List<Point
       prove every length: Length { not has_chain(length.links, k, lamps, lantern, foliage) } by {
         none_is_missed(length.links, k, found, lamps, lantern, foliage)
       }
-    } else {
-      any_chain_joins(Length { links }, k, lamps, lantern, foliage)
     }
   }
 
@@ -132,36 +129,4 @@ proof fn none_is_missed(
   } by {
     none_is_missed(links - 1, other, found, lamps, lantern, foliage)
   }
-}
-
-proof fn a_spare_link_does_no_harm(
-  links: Int,
-  k: Int,
-  lamps: [Point],
-  lantern: Point,
-  foliage: [Thicket],
-) {
-  claim if has_chain(links, k, lamps, lantern, foliage) {
-    has_chain(links + 1, k, lamps, lantern, foliage)
-  }
-
-  if links <= 0 { return }
-  prove every other in 0..lamps.size {
-    if has_chain(links - 1, other, lamps, lantern, foliage) {
-      has_chain(links, other, lamps, lantern, foliage)
-    }
-  } by {
-    a_spare_link_does_no_harm(links - 1, other, lamps, lantern, foliage)
-  }
-}
-
-proof fn any_chain_joins(
-  length: Length,
-  k: Int,
-  lamps: [Point],
-  lantern: Point,
-  foliage: [Thicket],
-) {
-  require has_chain(length.links, k, lamps, lantern, foliage)
-  claim is_joined(k, lamps, lantern, foliage)
 }
