@@ -311,15 +311,16 @@ fn lead_away(edit fly: Firefly, goal: Lesson) {
   }
 }
 
-// Those to the left of the cut have been led away. The other trees have one firefly each.
-test "the ring wins a tree however it's split, and the advice never says otherwise" (
+// Those to the left of the cut have been led away. The other trees have one firefly each. Returns
+// the tick at which the tree turns gold, if it does by the deadline.
+fn win_split_tree(
   tree: TreeId,
   cut: i8,
   wild: WildTempo,
   lesson: Lesson,
   wobble: Wobble,
-) {
-  set_time_limit(8m)
+  deadline: Int,
+) -> Int? {
   var game = Game(1), hand = Hand { wobble }
   var trees = List.filled(9, List.filled(1, world.resident(255)))
   trees[tree] = []
@@ -335,12 +336,30 @@ test "the ring wins a tree however it's split, and the advice never says otherwi
   game.world = world.river_of(trees)
   game.obey(:carry_to(crown + vec2(0, 45)))
   play_for(edit game, 4)
-  while game.world.now < 64 * 60 and not game.survey.trees[tree].is_following {
+  while game.world.now < deadline and not game.survey.trees[tree].is_following {
     hand.follow_the_ring(edit game)
     expect not is_told(game, "That's too")
   }
 
-  expect game.survey.trees[tree].is_following
+  if game.survey.trees[tree].is_following { game.world.now } else { none }
+}
+
+test "the ring wins a tree however it's split, and the advice never says otherwise" (
+  tree: TreeId,
+  cut: i8,
+  wild: WildTempo,
+  lesson: Lesson,
+  wobble: Wobble,
+) {
+  set_time_limit(8m)
+  expect win_split_tree(tree, cut, wild, lesson, wobble, 64 * 60) is not none
+}
+
+// This is a known fault, which the test above finds in about one draw of 3,000. The ring leaves
+// stragglers on both sides, whose average is its own tempo, so it stays put until their lesson
+// ends.
+test "a tree that's left in three parts is won too, but only after more than a minute" {
+  expect win_split_tree(2, 34, 440, 727, [0, -3], 71 * 60) is some(3841..=4260)
 }
 
 fn go_to(edit game: Game, x: F32, y: F32) {
