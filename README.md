@@ -37,14 +37,21 @@ The ticket for the lamps left these open, and the owner hasn't seen the answers 
 
 ### Proved
 
-The page changes a night only by `Game.step` and `Game.obey`. No command changes a firefly, except by starting the next night. Every step keeps these rules for every firefly (site/src/step_rules.stet):
+The page changes a night only by `Game.step` and `Game.obey`. No command changes a firefly, except by starting the next night. Every step keeps these rules for every firefly, with or without lamps (site/src/step_rules.stet):
 
 - Every flash costs exactly one unit of energy, and only a meal gives any back.
 - An empty firefly doesn't flash until it has fed. Any other flashes each time that its clock comes round, and the long exposure records just those flashes.
 - A firefly's clock runs on at its own tempo unless it sees a flash. It sees one exactly when it's within that light's reach, and no spot on the line between them is in one of the river's ferns or palms.
-- A flash begins a rest of a fifth of a second, during which no signal changes the firefly at all. Every flash, including the lantern's, acts only at the moment when it's made, so one that's missed never arrives later.
+- A flash begins a rest of a fifth of a second, during which no signal changes the firefly at all. Every flash, including the lantern's and a lamp's, acts only at the moment when it's made, so one that's missed never arrives later.
 - A firefly that's awake and sees a flash has its hand moved toward the top of its dial, by the shorter way. If it's already within 3% of the top, the proof only says that it gets no farther away.
 - A lesson ends a minute after the tap that it came from, however it was passed on, unless the firefly sees a fresher one. A held beat counts as a tap. So nobody follows a minute after the last tap, and nobody sets off to feed while following.
+
+So are the rules of the lamps (site/src/lamps.stet) and of the great flash (site/src/judge.stet):
+
+- A lamp flashes exactly when the lantern does and an unbroken chain of sight joins the two, with no link over 500 units. The lamps give one flash for each of those, which is the lantern's own, from the lamp's place.
+- At most five are hung, and no tree has two. They stay as they are until you press L or the button, which leaves the lantern and its beat alone. A night starts with none hung. Which lamp a press hangs or takes back, or why it's refused, is only tested.
+- Every flash of the lantern is judged once, 0.15 seconds later. A tree is in step exactly when its tag is gold then, and four in five of its own fireflies last flashed within 0.15 seconds of the beat.
+- The great flash is awarded exactly when all nine have first been in step on three beats running, each 0.4 to 2 seconds after the one before. It's kept for the rest of the night, and never comes before the win.
 
 These are proved too:
 
@@ -58,26 +65,28 @@ These are proved too:
 
 They cover the calls that return, and don't rule out a panic. Where the compiler can't prove them, these are checked at run time: indexes, ranges, that every tree has fireflies, and that none begins the night with a lesson.
 
-They take as given where each firefly and the lantern have flown to, who has set off for a meal, each light's reach, and the tempo that the lantern makes of taps that are off the ring. They don't say how far a nudge goes, or that a lesson is ever learned. They end at the long exposure's marks and the count of followers, and say nothing of how those are drawn.
+They take as given where each firefly and the lantern have flown to, who has set off for a meal, each light's reach, and the tempo that the lantern makes of taps that are off the ring. They don't say how far a nudge goes, or that a lesson is ever learned. They end at the long exposure's marks, the lamps' flashes, the count of followers and the verdict on each beat, and say nothing of how those are shown.
 
 ### Only tested
 
 - A firefly has its meal at a flower, and a hungry one sets off once its lesson has ended.
-- A step shows each flash just once, with its own tempo, as a plain model does. A near tempo is learned.
+- A step shows each flash just once, with its own tempo, as a plain model does. A firefly answers a lamp as it would the lantern in that place. A near tempo is learned.
 - Taps make the tempo that they should, and start afresh after a pause of over two seconds. The ring follows an even beat that's slightly quicker or slower.
-- Tapping within 50 ms of the ring, or holding the beat, turns a fresh tree gold within ten seconds. That hand's tempo holds, and it also wins a tree that has split.
+- Tapping within 50 ms of the ring, or holding the beat, turns a fresh tree gold within ten seconds. That hand's tempo holds, and it also wins a tree that has split. That takes under a minute, except for a known fault: about one split in 3,000 leaves stragglers on both sides of the ring, and takes some 70 seconds.
 - Even taps near a tree's tempo reach it within four beats, or the advice says to tap early, and doing so wins the tree. Someone who then taps more slowly than the ring may be told a second time.
 - The advice only judges your tempo while your taps are making one. It calls for a rest when a tree is nearly spent, or is too dark to follow.
 - A tree follows a gentle rise in tempo, and not a sudden one. The beat needs wanderers to cross open water.
-- The first four nights can be won. Conducting for too long darkens the river, and it recovers.
+- The first four nights can be won, and their great flash earned with the keys alone in two and a half minutes. Conducting for too long darkens the river, and it recovers.
 - Left alone for five minutes, the first night keeps its colors, its energy and at least five spirals. The spirals are seeded at dusk, and after that only the nudges hold them together.
 - An empty firefly is drawn dark, on its perch and in flight, from when its last flash has faded until it has fed.
-- The page draws the fireflies, trees, reflections, wanderers, flowers and lanterns where they belong, and its words, buttons, keys and dragging work.
+- A star stays until the next beat is judged, or for two seconds. The advice gives its warnings first, and otherwise speaks of lamps and the great flash when it should.
+- On a phone, the tags of trees that are off the screen stay at the edge, point their way, and are clear of each other, the score and the controls.
+- The page draws the fireflies, trees, ferns, reflections, wanderers, flowers, lanterns, lamps, threads and aurora where they belong, and its words, buttons, keys and dragging work.
 
 When each note sounds is tested, but nobody has listened to them. The page has only been run on Chromium's software GPU.
 
 ## The code
 
-It's all in site/src. rules/ has the whole-number rules and their proofs, and river/ has the map and the flights. world.stet steps them, step_rules.stet says what a step has to do, survey.stet counts the followers, game.stet keeps the score, paint/ draws, and app.stet is the page.
+It's all in site/src. rules/ has the whole-number rules and their proofs, and river/ has the map and the flights. world.stet steps them, step_rules.stet says what a step has to do, lamps.stet relays the beat, survey.stet counts the followers, judge.stet judges each beat, game.stet keeps the score, paint/ draws, tags.stet places the tags, and app.stet is the page.
 
-The page uses Stet's look, icons, dialog, tooltips and shortcuts. It leaves out toasts, since the advice has to stay for as long as it applies. It leaves out zoomable and gestures too, since a press has to flash the lantern at once and a drag has to carry it.
+The page uses Stet's look, icons, dialog, tooltips, shortcuts and toasts. A toast says why a lamp was refused, but the advice isn't one, since it has to stay for as long as it applies. It leaves out zoomable and gestures, since a press has to flash the lantern at once and a drag has to carry it.
