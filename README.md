@@ -10,7 +10,7 @@ Nine mangroves stand in a river at dusk, with some 4,600 fireflies in them. Each
 
 - **Tap,** or press Space, as the ring closes on the lantern. Within a fifteenth of a second either way, you're keeping the beat, and your tempo is the ring's. The ring holds that tempo for as long as the tree can learn it, and otherwise takes the tree's. Touch a tree, or press ← or →, to send the lantern there.
 - **Watch for an early ring.** A tree rests just after it flashes, so one that's a little ahead of you misses tap after tap. When three in a row haven't got through, the ring closes a fifth of a second early, and takes the tree's tempo unless the tree is gold. The advice says to tap that much early once, and carry on evenly. That tap doesn't count as a quicker one, even if it misses the ring.
-- **Speed up gently.** Tap an even beat of your own that's slightly quicker, or slower to ease off. Once your taps have drifted off the ring, it takes your tempo, and you can keep to it again. A firefly only learns a tempo that's within an eighth of its own, so win the slow trees first. If a rush splits a tree between two tempos, the ring leads one part back to the other. A tree's tag shows its tempo and energy, and turns gold when four in five of its fireflies are keeping to within a tenth of your tempo.
+- **Speed up gently.** Tap an even beat of your own that's slightly quicker, or slower to ease off. Once your taps have drifted off the ring, it takes your tempo, and you can keep to it again. A firefly only learns a tempo that's within an eighth of its own, so win the slow trees first. If a rush splits a tree between two tempos, the ring leads one part back to the other. If there are stragglers on both sides, it goes for the larger group. A tree's tag shows its tempo and energy, and turns gold when four in five of its fireflies are keeping to within a tenth of your tempo.
 - **Use the wanderers.** Ferns and palms block the light, but eleven winged wanderers carry your beat across the gaps.
 - **Hang lamps.** L, or the button, hangs one of your five where the lantern is, for the tree that sees the lantern best. That tree has to be gold. If it has a lamp already, you take that back instead, gold or not. A lamp flashes when the lantern does, if it sees the lantern or another lamp that's flashing. It sees 500 units, on a map that's 1,600 wide, but not through ferns or palms. Threads show which lamps are joined, and one that's cut off looks unlit. To a firefly, a lamp's flash is the lantern's own, so its tree keeps learning, and doesn't feed.
 - **Earn the great flash.** Each flash of the lantern is a beat, and is judged 0.15 seconds later. A tree is in step if it's gold then, and four in five of its own fireflies flashed within 0.15 seconds of the beat, before or after. Its tag gets a star. The great flash takes all nine in step on three beats running, each 0.4 to 2 seconds after the one before.
@@ -76,7 +76,7 @@ They take as given where each firefly and the lantern have flown to, who has set
 - A firefly has its meal at a flower, and a hungry one sets off once its lesson has ended.
 - A step shows each flash just once, with its own tempo, as a plain model does. A firefly answers a lamp as it would the lantern in that place. A near tempo is learned.
 - Taps make the tempo that they should, and start afresh after a pause of over two seconds. The ring follows an even beat that's slightly quicker or slower.
-- Tapping within 50 ms of the ring, or holding the beat, turns a fresh tree gold within ten seconds. That hand's tempo holds, and it also wins a tree that has split. That takes under a minute, except for a known fault: about one split in 3,000 leaves stragglers on both sides of the ring, and takes some 70 seconds.
+- Tapping within 50 ms of the ring, or holding the beat, turns a fresh tree gold within ten seconds. That hand's tempo holds, and it also wins a tree that has split. That takes under a minute, even with stragglers on both sides of the ring.
 - Even taps near a tree's tempo reach it within four beats, or the advice says to tap early, and doing so wins the tree. Someone who then taps more slowly than the ring may be told a second time.
 - The advice only judges your tempo while your taps are making one. It calls for a rest when a tree is nearly spent, or is too dark to follow.
 - A tree follows a gentle rise in tempo, and not a sudden one. The beat needs wanderers to cross open water.

@@ -311,24 +311,9 @@ fn lead_away(edit fly: Firefly, goal: Lesson) {
   }
 }
 
-// This is a known fault, in about one split of 3,000. The ring has left stragglers on both sides,
-// whose average is near its own tempo, so it stays put until their lesson has ended.
-fn is_in_three_parts(game: Game, tree: TreeId) -> Bool {
-  ring = game.world.lantern.metronome.tempo
-  var too_slow = 0, too_quick = 0
-  for id, fly in game.world.swarm.flies {
-    if game.world.haunts[id] is :perch(home, _) and home == tree {
-      if fly.clock.tempo * 10 < ring * 9 { too_slow += 1 }
-      if fly.clock.tempo * 10 > ring * 11 { too_quick += 1 }
-    }
-  }
-
-  too_slow > 0 and too_quick > 0
-}
-
-// Those to the left of the cut have been led away. The other trees have one firefly each. Returns
-// the tick at which the tree turns gold, if it does in time.
-fn win_split_tree(tree: TreeId, cut: i8, wild: WildTempo, lesson: Lesson, wobble: Wobble) -> Int? {
+// Those to the left of the cut have been led away. The other trees have one firefly each. The
+// lantern has arrived after four seconds, and then the hand has a minute.
+fn wins_split_tree(tree: TreeId, cut: i8, wild: WildTempo, lesson: Lesson, wobble: Wobble) -> Bool {
   var game = Game(1), hand = Hand { wobble }
   var trees = List.filled(9, List.filled(1, world.resident(255)))
   trees[tree] = []
@@ -344,14 +329,12 @@ fn win_split_tree(tree: TreeId, cut: i8, wild: WildTempo, lesson: Lesson, wobble
   game.world = world.river_of(trees)
   game.obey(:carry_to(crown + vec2(0, 45)))
   play_for(edit game, 4)
-  var deadline = 64 * 60
-  while game.world.now < deadline and not game.survey.trees[tree].is_following {
+  while game.world.now < 64 * 60 and not game.survey.trees[tree].is_following {
     hand.follow_the_ring(edit game)
     expect not is_told(game, "That's too")
-    if game.world.now == 60 * 60 and is_in_three_parts(game, tree) { deadline = 80 * 60 }
   }
 
-  if game.survey.trees[tree].is_following { game.world.now } else { none }
+  game.survey.trees[tree].is_following
 }
 
 test "the ring wins a tree however it's split, and the advice never says otherwise" (
@@ -362,11 +345,12 @@ test "the ring wins a tree however it's split, and the advice never says otherwi
   wobble: Wobble,
 ) {
   set_time_limit(8m)
-  expect win_split_tree(tree, cut, wild, lesson, wobble) is not none
+  expect wins_split_tree(tree, cut, wild, lesson, wobble)
 }
 
-test "a tree that's left in three parts is won too, but only after more than a minute" {
-  expect win_split_tree(2, 34, 440, 727, [0, -3]) == 70 * 60
+// On its way down to 44, the ring leaves some behind at 72.7. The two groups average 50.5.
+test "a tree that's left with stragglers on both sides of the ring is won within the minute too" {
+  expect wins_split_tree(2, 34, 440, 727, [0, -3])
 }
 
 fn go_to(edit game: Game, x: F32, y: F32) {

@@ -14,7 +14,8 @@ pub type Percent = Int where 0 <= it <= 100
 
 // `tempo` is that of its followers if the tree follows, and otherwise that of those still to be
 // won. `audience` is how many of the tree's fireflies can see the lantern. `next_lesson` is `tempo`
-// too, unless the tree has split, and then it's a gentle step that way from the audience's.
+// too, unless the tree has split, and then it's a gentle step from the audience's toward the
+// stragglers'.
 //
 // A tree `is_too_dark` if too few have any energy for it to follow. It `is_hearing` if enough for
 // that, in sight of the lantern or not, have a lesson from the last beat and a half.
@@ -46,7 +47,12 @@ data Tally {
   in_time: Size = 0,
   freshly_taught: Size = 0,
   audience: List<Tempo> = [],
+  too_slow: Stragglers = Stragglers {},
+  too_quick: Stragglers = Stragglers {},
 }
+
+// Those on one side of the player's tempo, and over a tenth from it.
+data Stragglers { count: Size = 0, total_tempo: Size = 0 }
 
 // At least four in five of the tree's own fireflies are in time. Wanderers belong to no tree.
 pub spec fn follows(world: World, tree: Int) -> Bool {
@@ -118,6 +124,11 @@ pub fn Survey.of(world: World) -> Survey {
       tally.tempo_in_time += fly.clock.tempo
     } else {
       tally.tempo_of_rest += fly.clock.tempo
+      if world.lantern.tempo is some(beat) and not is_near(fly.clock.tempo, beat) {
+        edit side = if fly.clock.tempo < beat { tally.too_slow } else { tally.too_quick }
+        side.count += 1
+        side.total_tempo += fly.clock.tempo
+      }
     }
 
     if sight.can_see(fly.at, lantern_at, Source.lantern.reach, world.swarm.foliage) {
@@ -136,11 +147,21 @@ pub fn Survey.of(world: World) -> Survey {
 
 // A firefly that only happens to have the lantern's tempo doesn't count, and nor does a dark one.
 fn keeps_time(fly: Firefly, tempo: Tempo) -> Bool {
-  fly.spell > 0 and fly.energy > 0 and (fly.clock.tempo - tempo).abs() * 10 <= tempo
+  fly.spell > 0 and fly.energy > 0 and is_near(fly.clock.tempo, tempo)
 }
+
+fn is_near(own: Tempo, beat: Tempo) -> Bool { (own - beat).abs() * 10 <= beat }
 
 // A tree follows when four in five of its fireflies keep time.
 fn Tally.is_enough(self, flies: Size) -> Bool { flies * 5 >= @count * 4 }
+
+// If there are stragglers on both sides, their average may be the tempo that the ring has already.
+// So it goes for the larger group, and this is that group's tempo.
+fn Tally.tempo_of_larger_side(self) -> Int? {
+  if @too_slow.count == 0 or @too_quick.count == 0 { return none }
+  side = if @too_slow.count >= @too_quick.count { @too_slow } else { @too_quick }
+  side.total_tempo / side.count
+}
 
 fn report(tally: Tally) -> TreeReport {
   is_following = tally.is_enough(tally.in_time)
@@ -153,9 +174,10 @@ fn report(tally: Tally) -> TreeReport {
 
   // An average of two tempos might be too far from both for anyone to learn it.
   median = tally.audience.sorted().get(tally.audience.size / 2) else tempo
+  goal = if is_following { tempo } else { tally.tempo_of_larger_side() else tempo }
   TreeReport {
     tempo,
-    next_lesson: tempo.clamp(median - gentle_step, median + gentle_step),
+    next_lesson: goal.clamp(median - gentle_step, median + gentle_step),
     energy: tally.energy * 100 / (tally.count * full_energy),
     is_following,
     is_too_dark: not tally.is_enough(tally.alight),
