@@ -164,7 +164,7 @@ fn Game.visit_next_tree(edit self, side: F32) {
 }
 
 pub fn Game.step(edit self) {
-  claim world.is_one_step(old @world, @world) and @night == old @night
+  claim world.is_one_step(old @world, @world, false) and @night == old @night
   claim judge.has_watched(old @judge, @judge, @world, @survey)
   claim lantern.has_only_obeyed(old @world.lantern, @world.lantern)
   claim lantern.has_held_the_beat(old @world.lantern, @world.lantern)

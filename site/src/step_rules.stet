@@ -12,12 +12,12 @@ const one_minute = 60 * clock.ticks_per_second
 const fifth_of_a_second = clock.ticks_per_second / 5
 
 // `was` is the firefly `id` as the step found it, and `world` is what the step has left.
-pub spec fn are_kept(was: Firefly, has_fed: Bool, world: World, id: Size) -> Bool {
+pub spec fn are_kept(was: Firefly, has_fed: Bool, is_encore: Bool, world: World, id: Size) -> Bool {
   fly = world.swarm.flies.get(id) else return false
   energy = if has_fed { full_energy } else { was.energy }
   flashes = is_flashing(world, id)
   pays_for_its_flash(energy, fly, flashes)
-    and flashes_unless_empty(energy, was, flashes)
+    and flashes_unless_empty(energy, was, is_encore, flashes)
     and rests_after_its_flash(was, fly, flashes)
     and follows_for_a_minute(was, fly, world)
     and if fly.rest == 0 and sees_a_flash(world, fly.at) {
@@ -31,8 +31,11 @@ spec fn pays_for_its_flash(energy: Int, fly: Firefly, flashes: Bool) -> Bool {
   fly.energy == (if flashes { energy - 1 } else { energy })
 }
 
-spec fn flashes_unless_empty(energy: Int, was: Firefly, flashes: Bool) -> Bool {
-  flashes == (energy > 0 and was.clock.hand + was.clock.tempo >= clock.dial)
+// It flashes when its clock comes round, and for an encore unless this tick is part of its rest.
+spec fn flashes_unless_empty(energy: Int, was: Firefly, is_encore: Bool, flashes: Bool) -> Bool {
+  is_resting = was.rest - 1 > 0
+  is_due = was.clock.hand + was.clock.tempo >= clock.dial
+  flashes == (energy > 0 and (is_due or (is_encore and not is_resting)))
 }
 
 spec fn rests_after_its_flash(was: Firefly, fly: Firefly, flashes: Bool) -> Bool {

@@ -51,12 +51,12 @@ pub spec fn is_same_river(before: World, after: World) -> Bool {
 }
 
 // One tick has passed, and every firefly and lamp has kept the rules.
-pub spec fn is_one_step(before: World, after: World) -> Bool {
+pub spec fn is_one_step(before: World, after: World, is_encore: Bool) -> Bool {
   after.now == before.now + 1
     and step_rules.lamps_follow_the_lantern(before.lamps, after)
     and after.swarm.flies.size == before.swarm.flies.size
     and every id, was in before.swarm.flies {
-      step_rules.are_kept(was, before.has_meal_at(id, after.now), after, id)
+      step_rules.are_kept(was, before.has_meal_at(id, after.now), is_encore, after, id)
     }
 }
 
@@ -66,8 +66,9 @@ spec fn no_follower_has_left(before: World, after: World) -> Bool {
   }
 }
 
-pub fn World.step(edit self) {
-  claim is_one_step(old self, self) and lantern.has_ticked(old @lantern, @lantern)
+// An encore signals every firefly on this tick, wherever it is.
+pub fn World.step(edit self, is_encore: Bool = false) {
+  claim is_one_step(old self, self, is_encore) and lantern.has_ticked(old @lantern, @lantern)
   claim no_follower_has_left(old self, self)
   claim if step_rules.no_lesson_outlasts_the_taps(old self) {
     step_rules.no_lesson_outlasts_the_taps(self)
@@ -77,7 +78,7 @@ pub fn World.step(edit self) {
   @wander()
   @send_out_the_hungry()
   @forage()
-  @exchange_flashes()
+  @exchange_flashes(is_encore)
   if @now % ticks_per_second == 0 { @film.drop_faded(@now) }
 }
 
@@ -165,17 +166,17 @@ fn World.fly(edit self, id: Size) {
   @film.follow(id, place, @now)
 }
 
-fn World.exchange_flashes(edit self) {
+fn World.exchange_flashes(edit self, is_encore: Bool) {
   proved require every mark in @film.latest { mark.made_at < @now }
   claim @now == old @now and @swarm.flies.size == old @swarm.flies.size
-  claim every id, was in old @swarm.flies { step_rules.are_kept(was, false, self, id) }
+  claim every id, was in old @swarm.flies { step_rules.are_kept(was, false, is_encore, self, id) }
   claim lantern.has_ticked(old @lantern, @lantern)
   claim step_rules.lamps_follow_the_lantern(old @lamps, self)
   claim if step_rules.no_lesson_outlasts_the_taps(old self) {
     step_rules.no_lesson_outlasts_the_taps(self)
   }
 
-  flashed = @swarm.tick()
+  flashed = @swarm.tick(is_encore: is_encore)
   @record(flashed)
   var lights = flashed.map(id => @swarm.flies[id].own_flash())
   lights.append(@tick_the_lights())

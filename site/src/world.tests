@@ -56,7 +56,7 @@ test "the beat crosses open water with the wanderers, and not without them" {
     if tick % 69 == 0 { world.lantern.tap() }
     world.now += 1
     if has_wanderers { world.wander() }
-    world.exchange_flashes()
+    world.exchange_flashes(false)
   }
 
   expect tempo_of(world, banks.island) == 51
@@ -302,6 +302,7 @@ type Rhythm = List<u8> where it.size <= 6
 test "steps agree with a plain model that shows every flash to everyone" (
   perchers: List<Percher>,
   gaps: Rhythm,
+  encores: List<u8>,
 ) {
   var world =
     river_of([perchers.map(one => resident(one.distance, one.hand, 500 + one.tempo, one.energy))])
@@ -313,11 +314,12 @@ test "steps agree with a plain model that shows every flash to everyone" (
       lamp.tap()
     }
 
-    world.step()
+    is_encore = encores.any(called_at => called_at == tick)
+    world.step(is_encore: is_encore)
     var lights = List<Flash>()
     for id, edit fly in model {
       fly.move_to(world.swarm.flies[id].at)
-      if fly.tick() {
+      if fly.tick(is_encore: is_encore) {
         lights.push(Flash {
           at: fly.at,
           source: fly.source,
@@ -387,4 +389,59 @@ test "a firefly by a lamp doesn't feed while the beat reaches it, and does once 
   world.lantern.carry_to(shading.vec2(200, 565))
   tap(edit world, 80, 60)
   expect world.swarm.flies[0].energy > 200
+}
+
+// It has just fed, keeps 60 beats a minute, and is due on the first tick. No light is near it.
+fn loner(source: Source, energy: Energy = 240) -> World {
+  var world = river_of(if source == :wanderer { [] } else { [[resident(200)]] })
+  var flies = copy world.swarm.flies
+  flies[0] = Firefly(flies[0].at, source, Clock { hand: 35_400, tempo: 600 }, energy)
+  world.swarm = Swarm(flies, banks.foliage())
+  world
+}
+
+// The ticks of the first firefly's flashes over two seconds, counted from the first step.
+fn flashes_with(edit world: World, encores: [Int]) -> List<Int> {
+  var ticks = List<Int>()
+  for tick in 0..=120 {
+    world.step(is_encore: encores.has(tick))
+    if world.film.latest[0].made_at == world.now { ticks.push(tick) }
+  }
+
+  ticks
+}
+
+test "an encore is an extra flash, which costs a unit and doesn't restart the clock" {
+  var world = loner(each(Source.resident, Source.wanderer))
+  (encores, flashes) = each(
+    ([30][..], [0, 30, 60, 120][..]),
+    ([30, 90], [0, 30, 60, 90, 120]),
+    ([60], [0, 60, 120]),
+    ([59], [0, 59, 60, 120]),
+  )
+  expect flashes_with(edit world, encores) == flashes
+  expect world.swarm.flies[0].energy == 240 - flashes.size
+}
+
+test "a firefly ignores an encore while it rests, from either kind of flash, and never answers late" {
+  var world = loner(each(Source.resident, Source.wanderer))
+  (encores, flashes) = each(
+    ([1, 11][..], [0, 60, 120][..]),
+    ([12], [0, 12, 60, 120]),
+    ([30, 31, 41, 42], [0, 30, 42, 60, 120]),
+  )
+  expect flashes_with(edit world, encores) == flashes
+}
+
+test "an encore can take a firefly's last unit, and an empty one stays dark for it" {
+  var world = loner(each(Source.resident, Source.wanderer), energy: 2)
+  expect flashes_with(edit world, [30, 90]) == [0, 30]
+}
+
+test "an encore's flash is kept in the long exposure just as a usual one is" {
+  var called = river_of([[resident(200, tempo: 600)]])
+  var due = river_of([[resident(200, hand: 35_400, tempo: 600)]])
+  called.step(is_encore: true)
+  due.step()
+  expect called.film.latest[0].made_at == 1 and called.film == due.film
 }

@@ -43,8 +43,10 @@ pub fn Firefly.feed(edit self) {
 }
 
 // Lets one tick pass, and returns true if it flashes. An empty firefly's clock runs on in the dark.
-pub fn Firefly.tick(edit self) -> Bool {
-  claim result == (old @energy > 0 and old @clock.hand + old @clock.tempo >= clock.dial)
+// An encore is a signal, so it's ignored during a rest, as a flash on this tick would be.
+pub fn Firefly.tick(edit self, is_encore: Bool = false) -> Bool {
+  spec is_due = old @clock.hand + old @clock.tempo >= clock.dial
+  claim result == (old @energy > 0 and (is_due or (is_encore and old @rest <= 1)))
   claim @energy == old @energy - (if result { 1 } else { 0 })
   claim @rest == (if result { rest_ticks } else { max(old @rest - 1, 0) })
   claim @clock.hand == (old @clock.hand + old @clock.tempo) % clock.dial
@@ -55,7 +57,8 @@ pub fn Firefly.tick(edit self) -> Bool {
   @rest = max(@rest - 1, 0)
   @spell = max(@spell - 1, 0)
   is_beat = @clock.tick()
-  if not is_beat or @energy == 0 { return false }
+  is_answering = is_encore and @rest == 0
+  if not (is_beat or is_answering) or @energy == 0 { return false }
   @energy -= 1
   @rest = rest_ticks
   true

@@ -24,26 +24,27 @@ pub fn Swarm.new(take flies: List<Firefly>, take foliage: List<Thicket>) -> Swar
 pub fn total_energy(flies: [Firefly]) -> Int { flies.sum(fly => fly.energy) }
 
 // Lets one tick pass, and returns the fireflies that flash.
-pub fn Swarm.tick(edit self) -> List<Size> {
+pub fn Swarm.tick(edit self, is_encore: Bool = false) -> List<Size> {
   claim total_energy(@flies) == total_energy(old @flies) - result.size
   claim every id in result { id < @flies.size }
-  claim every id, before in old @flies { has_ticked(before, @flies[id], result.has(id)) }
+  claim every id, before in old @flies { has_ticked(before, @flies[id], is_encore, result.has(id)) }
 
   var flashed = List<Size>()
   for id in 0..@flies.size {
     invariant every done in flashed { done < id }
 
-    if @flies[id].tick() { flashed.push(id) }
+    if @flies[id].tick(is_encore: is_encore) { flashed.push(id) }
   }
 
   flashed
 }
 
-// A firefly flashes on its beat unless it's empty. That costs one unit and begins its rest. Its
-// clock just runs on at its own tempo, its spell wears off by a tick, and it stays where it is.
-spec fn has_ticked(before: Firefly, after: Firefly, has_flashed: Bool) -> Bool {
+// Unless it's empty, a firefly flashes on its beat, and for an encore if its rest is over. That
+// costs one unit and begins its rest. Its clock just runs on at its own tempo, its spell wears off
+// by a tick, and it stays where it is.
+spec fn has_ticked(before: Firefly, after: Firefly, is_encore: Bool, has_flashed: Bool) -> Bool {
   moved = before.clock.hand + before.clock.tempo
-  has_flashed == (moved >= clock.dial and before.energy > 0)
+  has_flashed == ((moved >= clock.dial or (is_encore and before.rest <= 1)) and before.energy > 0)
     and after.energy == before.energy - (if has_flashed { 1 } else { 0 })
     and after.rest == (if has_flashed { firefly.rest_ticks } else { max(before.rest - 1, 0) })
     and after.clock.hand == moved % clock.dial
