@@ -22,6 +22,7 @@ pub type Command =
   | faster
   | slower
   | lamp
+  | encore
   | next_night
 
 // What the command `:lamp` does.
@@ -43,6 +44,7 @@ pub type Voice = lantern | tree(TreeId)
 
 // `won_at` is the tick at which every tree first followed. `soloists` has a firefly from each tree,
 // on whose flash that tree sings. `first_gold` is the first tree that was gold by the lantern.
+// `is_encore_called` from the player's call until the next step, which gives the encore.
 pub type Game {
   pub readonly night: Int,
   pub readonly world: World,
@@ -51,10 +53,16 @@ pub type Game {
   pub readonly judge: Judge = Judge(),
   soloists: List<Size>,
   first_gold: TreeId? = none,
+  is_encore_called: Bool = false,
 }
   claim step_rules.no_lesson_outlasts_the_taps(@world)
   // The great flash never comes before the win.
   claim @won_at is not none or @judge.great_flash_at is none
+  // An encore has to be earned, and only the player calls for one.
+  claim if @is_encore_called { @judge.great_flash_at is not none }
+  claim every method except [obey] {
+    if @is_encore_called { old @is_encore_called }
+  }
   claim @won_at is not none
     or @survey.trees.size < 9
     or any tree in 0..9 { not @survey.trees[tree].is_following }
@@ -63,11 +71,12 @@ pub type Game {
     @night != old @night or world.is_same_river(old @world, @world)
   }
 
-// No lamp is hung, and no beat has been judged or is waiting to be.
+// No lamp is hung, no beat has been judged or is waiting to be, and no encore has been called for.
 spec fn is_fresh(game: Game) -> Bool {
   game.world.lamps.hung.is_empty()
     and game.judge.waiting.is_empty()
     and game.judge.history.is_empty()
+    and not game.is_encore_called
 }
 
 pub fn Game.new(night: Int) -> Game {
@@ -125,6 +134,14 @@ pub fn Game.obey(edit self, command: Command) {
     command == :next_night or identical(@world.lamps, old @world.lamps)
   }
 
+  // A call for an encore changes nothing else, and before the great flash it changes nothing at
+  // all.
+  claim if command == :encore {
+    identical(self, Game { ..old self, is_encore_called: old @judge.great_flash_at is not none })
+  } else {
+    command == :next_night or @is_encore_called == old @is_encore_called
+  }
+
   match command {
     :tap => @world.lantern.tap()
     :touch => if not @world.lantern.is_holding { @world.lantern.tap() }
@@ -135,9 +152,12 @@ pub fn Game.obey(edit self, command: Command) {
     :faster => @world.lantern.change_tempo(10)
     :slower => @world.lantern.change_tempo(-10)
     :lamp => @use_a_lamp()
+    :encore => if @has_earned_encores() { @is_encore_called = true }
     :next_night => self = Game(@night + 1)
   }
 }
+
+pub fn Game.has_earned_encores(self) -> Bool { @judge.great_flash_at is not none }
 
 fn Game.use_a_lamp(edit self) {
   match @lamp_move() {
@@ -164,17 +184,25 @@ fn Game.visit_next_tree(edit self, side: F32) {
 }
 
 pub fn Game.step(edit self) {
-  claim world.is_one_step(old @world, @world, false) and @night == old @night
+  claim world.is_one_step(old @world, @world, old @is_encore_called) and @night == old @night
+  claim not @is_encore_called
   claim judge.has_watched(old @judge, @judge, @world, @survey)
   claim lantern.has_only_obeyed(old @world.lantern, @world.lantern)
   claim lantern.has_held_the_beat(old @world.lantern, @world.lantern)
+
+  // Nothing moves the times of the win and the great flash once it's earned, and so no encore does.
+  claim if old @judge.great_flash_at is not none {
+    @won_at == old @won_at and @judge.great_flash_at == old @judge.great_flash_at
+  }
+
   claim if @world.now % (clock.ticks_per_second / 4) == 0 {
     is_judged(old @won_at, self)
   } else {
     @won_at == old @won_at and identical(@survey, old @survey)
   }
 
-  @world.step()
+  is_encore = replace(edit @is_encore_called, false)
+  @world.step(is_encore: is_encore)
   if @world.lantern.age == 0 { @world.lantern.take_note(@is_missing_the_beat()) }
   if @world.now % ticks_per_survey == 0 { @take_stock() }
   @show_the_judge()
@@ -183,6 +211,7 @@ pub fn Game.step(edit self) {
 fn Game.show_the_judge(edit self) {
   claim identical(self, Game { ..old self, judge: @judge })
   claim judge.has_watched(old @judge, @judge, @world, @survey)
+  claim old @judge.great_flash_at is none or @judge.great_flash_at == old @judge.great_flash_at
 
   @judge.watch(@world, @survey)
 }

@@ -387,7 +387,7 @@ fn golden_river() -> Game {
   game.world = world.river_of(banks.trees.map(tree => {
     at = banks.to_point(tree.crown + vec2(0, 45))
     var fly = Firefly(at, :resident, Clock { hand: 0, tempo: 590 }, 240)
-    fly.notice(Flash { at, source: :lantern, tempo: 590, spell: full_spell }, [])
+    fly.notice(Flash { at, source: :lantern, tempo: 590, spell: full_spell - 60 }, [])
     List.filled(1, fly)
   }))
 
@@ -461,9 +461,7 @@ fn walk_to(edit game: Game, tree: TreeId) {
 
 test "with the keys alone, the great flash can be earned in two and a half minutes" {
   set_time_limit(8m)
-  var game = Game(each(1..=4))
-  game.obey(:hold)
-  while game.judge.great_flash_at is none and game.world.now < 150 * 60 { take_a_turn(edit game) }
+  game = after_the_great_flash(night: each(1..=4))
   expect game.judge.great_flash_at is some(0..=9000)
 }
 
@@ -533,4 +531,66 @@ test "lamps flash while they're joined, the advice says when they aren't, and th
   }
 
   expect game.world.swarm.flies.all(fly => fly.spell == 0)
+}
+
+// A night with the beat held, just as its great flash is earned, or after two and a half minutes.
+fn after_the_great_flash(night: Int = 1) -> Game {
+  var game = Game(night)
+  game.obey(:hold)
+  while game.judge.great_flash_at is none and game.world.now < 150 * 60 { take_a_turn(edit game) }
+  game
+}
+
+fn flashing(game: Game) -> List<Size> {
+  game.world.film.latest.filter(mark => mark.made_at == game.world.now).map(mark => mark.id)
+}
+
+// Plays until the next step will be this many ticks after a beat.
+fn wait_until(edit game: Game, ticks_after_a_beat: Int) {
+  while game.world.lantern.age + 1 != ticks_after_a_beat { game.step() }
+}
+
+test "before the great flash, a call for an encore changes nothing, even on a won river" {
+  is_won = each(false, true)
+  var game = Game(1)
+  if is_won {
+    game.world = world.river_of(List.filled(9, List.filled(1, world.resident(50))))
+    world.give_one_lesson(edit game.world)
+  }
+
+  play_for(edit game, 1)
+  expect (game.won_at is not none) == is_won and not game.has_earned_encores()
+
+  var uncalled = copy game
+  game.obey(:encore)
+  for _ in 0..60 {
+    expect game.world == uncalled.world and game.progress() == uncalled.progress()
+    game.step()
+    uncalled.step()
+  }
+}
+
+test "an encore between two beats lights the whole river, and leaves the lights and the score alone" {
+  set_time_limit(8m)
+  var game = after_the_great_flash()
+  wait_until(edit game, 30)
+  var uncalled = copy game
+  game.obey(:encore)
+  for tick in 0..5 * 60 {
+    game.step()
+    uncalled.step()
+    if tick == 0 { expect flashing(game).size == game.world.swarm.flies.size }
+    if tick > 0 { expect flashing(game) == flashing(uncalled) }
+    expect game.world.lantern == uncalled.world.lantern and game.world.lamps == uncalled.world.lamps
+    expect game.progress() == uncalled.progress()
+  }
+
+  // One that's still to be given ends with the night.
+  game.obey(:encore)
+  game.obey(:next_night)
+  game.obey(:encore)
+  game.step()
+  var dusk = Game(2)
+  dusk.step()
+  expect game.world == dusk.world
 }
