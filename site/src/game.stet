@@ -5,6 +5,7 @@ import ./lamps
 import ./lantern
 import ./river/banks { TreeId }
 import ./rules/clock
+import ./rules/firefly { rest_ticks }
 import ./step_rules
 import ./survey { Survey, TreeReport }
 import ./world { World }
@@ -45,6 +46,8 @@ pub type Voice = lantern | tree(TreeId)
 // `won_at` is the tick at which every tree first followed. `soloists` has a firefly from each tree,
 // on whose flash that tree sings. `first_gold` is the first tree that was gold by the lantern.
 // `is_encore_called` from the player's call until the next step, which gives the encore.
+// `encore_at` is the tick of the latest one, and `drowned_beat` that of the latest beat that was
+// within a rest of one.
 pub type Game {
   pub readonly night: Int,
   pub readonly world: World,
@@ -54,6 +57,8 @@ pub type Game {
   soloists: List<Size>,
   first_gold: TreeId? = none,
   is_encore_called: Bool = false,
+  encore_at: Int? = none,
+  drowned_beat: Int? = none,
 }
   claim step_rules.no_lesson_outlasts_the_taps(@world)
   // The great flash never comes before the win.
@@ -195,6 +200,13 @@ pub fn Game.step(edit self) {
     @won_at == old @won_at and @judge.great_flash_at == old @judge.great_flash_at
   }
 
+  // A beat that falls in an encore's rest is never a miss, so it doesn't bring the next one
+  // forward.
+  claim @encore_at == (if old @is_encore_called { some(@world.now) } else { old @encore_at })
+  claim if @world.lantern.age == 0 and @encore_at is some(tick) and @world.now - tick < 12 {
+    @world.lantern.misses == 0
+  }
+
   claim if @world.now % (clock.ticks_per_second / 4) == 0 {
     is_judged(old @won_at, self)
   } else {
@@ -202,8 +214,16 @@ pub fn Game.step(edit self) {
   }
 
   is_encore = replace(edit @is_encore_called, false)
+  last_beat = @world.now - @world.lantern.age
   @world.step(is_encore: is_encore)
-  if @world.lantern.age == 0 { @world.lantern.take_note(@is_missing_the_beat()) }
+  if is_encore { @encore_at = @world.now }
+  if @is_drowning_a_beat() { @drowned_beat = @world.now - @world.lantern.age }
+  if @world.lantern.age == 0 {
+    // A miss is told from the lessons of this beat and the last, so either can excuse it.
+    is_excused = @drowned_beat is some(beat) and beat >= last_beat
+    @world.lantern.take_note(not is_excused and @is_missing_the_beat())
+  }
+
   if @world.now % ticks_per_survey == 0 { @take_stock() }
   @show_the_judge()
 }
@@ -214,6 +234,11 @@ fn Game.show_the_judge(edit self) {
   claim old @judge.great_flash_at is none or @judge.great_flash_at == old @judge.great_flash_at
 
   @judge.watch(@world, @survey)
+}
+
+// The river is resting from an encore while a beat's lesson should be crossing the crowns.
+fn Game.is_drowning_a_beat(self) -> Bool {
+  @encore_at is some(tick) and @world.now - tick < rest_ticks and @world.lantern.age < rest_ticks
 }
 
 // The tree by the lantern could be learning from it, but isn't.

@@ -594,3 +594,42 @@ test "an encore between two beats lights the whole river, and leaves the lights 
   dusk.step()
   expect game.world == dusk.world
 }
+
+// The river rests through a beat that comes just after an encore. One that comes just after a beat
+// stops its lesson halfway across the crown.
+test "a held beat stays even, whenever in it the encores come" {
+  set_time_limit(8m)
+  start = after_the_great_flash()
+  for ticks_after_a_beat in [1, 2, 11, 12, 30, 46, 47, 52, 58] {
+    var game = copy start, beats = 0
+    while beats < 8 {
+      if game.world.lantern.age + 1 == ticks_after_a_beat { game.obey(:encore) }
+      ring = game.world.lantern.metronome
+      game.step()
+      expect game.world.lantern.metronome
+        == Clock { ..ring, hand: (ring.hand + ring.tempo) % clock.dial }
+      if game.world.lantern.age == 0 { beats += 1 }
+    }
+  }
+}
+
+// Half of the tree by the lantern never gets a lesson, so every beat is a miss.
+test "encores between beats don't put off the early beats that would have come" {
+  set_time_limit(8m)
+  var game = after_the_great_flash()
+  var trees = List.filled(9, List.filled(1, world.resident(200)))
+  trees[0] = [world.resident(50), world.resident(250)]
+  game.world = world.river_of(trees)
+  game.obey(:hold)
+  for _ in 0..10 { game.obey(:faster) }
+  var uncalled = copy game, early_beats = 0
+  for _ in 0..10 * 60 {
+    if game.world.lantern.age == 25 { game.obey(:encore) }
+    game.step()
+    uncalled.step()
+    expect game.world.lantern == uncalled.world.lantern
+    if game.world.lantern.age == 0 and game.world.lantern.is_stalled() { early_beats += 1 }
+  }
+
+  expect early_beats == 3
+}
