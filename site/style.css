@@ -108,6 +108,8 @@ h1 { top: 20px; left: 28px; font: italic 400 26px/1.2 var(--font-heading); color
 /* It's as wide for either of its labels, so that the other buttons stay still. */
 .controls .lamp { width: 9.5em; padding-inline: 0; }
 
+.controls .encore { color: var(--candle); }
+
 /* A notice lies over the sky, and lets taps through. */
 .toasts { --toasts-inset: 130px 28px auto auto; }
 .toast { pointer-events: none; }
@@ -131,6 +133,13 @@ dialog h2 { outline: none; }
 @media (max-width: 600px) {
   .controls { gap: 0; }
   .controls button:not(.icon) { width: 5em; padding: 0; font-size: 12px; line-height: 1.1; white-space: normal; }
+  .controls button.encore { width: 3.8em; }
+}
+
+/* The icons close up to make room for the encore's button. */
+@media (max-width: 350px) {
+  .controls:has(.encore) { padding-inline: 2px; }
+  .controls:has(.encore) .icon { width: 28px; min-width: 0; padding-inline: 0; }
 }
 
 @media (max-height: 520px) {

@@ -14,7 +14,11 @@ view Page() {
       <p class="advice">"This page needs a browser that has WebGPU."</p>
     } else if session.status is some(status) {
       <Readouts status={status}/>
-      <Controls is_holding={status.is_holding} is_by_a_lamp={status.is_by_a_lamp}/>
+      <Controls
+        is_holding={status.is_holding}
+        is_by_a_lamp={status.is_by_a_lamp}
+        has_earned_encores={status.progress.great_flash_at is not none}
+      />
     }
   </main>
 }

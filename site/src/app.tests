@@ -285,6 +285,7 @@ test "the buttons open the help, and start a night with other tempos" {
   expect tab.has_text(css("dialog"), "tap an even beat of your own that's slightly quicker")
   expect tab.has_text(css("dialog"), "You have five lamps")
   expect tab.has_text(css("dialog"), "three beats running to earn the great flash")
+  expect tab.has_text(css("dialog"), "call for an encore") and tab.is_visible("Call for an encore")
   tab.click("Back to the river")
 
   first_night = tab.texts(css(".tags li"))
@@ -323,6 +324,7 @@ test "winning all nine trees is announced, and sends up sky lanterns" {
   // The page counts its followers four times a second, so it was won at one of these ticks.
   draw(tab)
   expect [5940, 5955, 5970, 5985].any(won_at => shows_sky_lanterns(tab, 111 * 60 + 24, won_at))
+  expect_no_encore(tab)
 }
 
 fn shows_sky_lanterns(tab: BrowserTab, now: Int, won_at: Int) -> Bool {
@@ -357,17 +359,23 @@ test "on a phone, all nine tags show, and are clear of each other, the score and
     expect tab.count(css("[data-points=left]")) == lefts
     expect tab.count(css("[data-points=right]")) == rights
 
-    parts = List.filled_by(9, k => ".tags li:nth-child({k + 1})") + [".score", ".controls"]
-    boxes = parts.map(part => tab.bounding_box(css(part)))
-    for k, box in boxes {
-      expect 0.0 <= box.x and box.x + box.width <= F64(width)
-      expect boxes[..k].all(
-        other => other.x + other.width <= box.x
-          or box.x + box.width <= other.x
-          or other.y + other.height <= box.y
-          or box.y + box.height <= other.y
-      )
-    }
+    expect_a_clear_layout(tab, width, height, [".controls"])
+  }
+}
+
+// The tags, the score and these are all wholly in the window, and none covers another.
+fn expect_a_clear_layout(tab: BrowserTab, width: Int, height: Int, others: [Text]) {
+  parts = List.filled_by(9, k => ".tags li:nth-child({k + 1})") + [".score"] + others
+  boxes = parts.map(part => tab.bounding_box(css(part)))
+  for k, box in boxes {
+    expect 0.0 <= box.x and box.x + box.width <= F64(width)
+    expect 0.0 <= box.y and box.y + box.height <= F64(height)
+    expect boxes[..k].all(
+      other => other.x + other.width <= box.x
+        or box.x + box.width <= other.x
+        or other.y + other.height <= box.y
+        or box.y + box.height <= other.y
+    )
   }
 }
 
@@ -586,7 +594,9 @@ test "the great flash lights the sky and the water, and its time stays until the
   wait(1s)
   expect tab.texts(css(".score dt"))[2..] == ["Lamps left", "In step", "Night 1 won", "Great flash"]
   expect tab.texts(css(".score dd")) == ["63", "9 of 9", "0", "9 of 9", "1:10", "1:28"]
-  expect tab.is_visible("You've earned the great flash! The whole river keeps your beat.")
+  expect tab.is_visible(
+    "You've earned the great flash! Call for an encore (E) between two beats. The whole river keeps your beat."
+  )
   expect tab.count(css(".tags svg")) == 9
   expect tab.texts(css(".tags li")).all(tag => tag.ends_with(", in step"))
 
@@ -600,4 +610,69 @@ test "the great flash lights the sky and the water, and its time stays until the
   tab.click("Next night")
   wait(200ms)
   expect tab.texts(css(".score dd")) == ["–", "0 of 9", "5"]
+}
+
+// There's no button, and E is refused.
+fn expect_no_encore(tab: BrowserTab) {
+  expect not tab.is_visible("Encore") and tab.count(css(".toast")) == 0
+  tab.press("e")
+  wait(100ms)
+  expect tab.is_visible("An encore has to be earned with the great flash.")
+}
+
+test "at dusk, an encore has to be earned" {
+  set_time_limit(8m)
+  expect_no_encore(open_river())
+}
+
+// How bright each crown is just now.
+fn crowns(tab: BrowserTab) -> List<Int> {
+  draw(tab)
+  List.filled_by(banks.tree_count, tree => tint_of(tab, tree).red)
+}
+
+test "the Encore button or a held E lights every tree once, and the buttons fit on a phone" {
+  set_time_limit(20m)
+  tab = open_river()
+  play_up_to_the_great_flash(tab)
+  wait(1s)
+  score = tab.texts(css(".score dd"))
+  expect score[4..] == ["1:10", "1:28"] and tab.has_text(css(".advice"), "encore")
+
+  // The held beat comes every 0.95 seconds, and each of these pictures is about midway between two.
+  wait(1200ms)
+  expect crowns(tab).all(light => light < 800)
+  wait(1800ms)
+  tab.click("Encore")
+  expect crowns(tab).all(light => light > 900)
+
+  wait(1800ms)
+  tab.key_down("e")
+  expect crowns(tab).all(light => light > 900)
+  for _ in 0..18 {
+    tab.key_repeat("e")
+    wait(100ms)
+  }
+
+  tab.key_repeat("e")
+  expect crowns(tab).all(light => light < 800)
+  tab.key_up("e")
+  expect tab.texts(css(".score dd"))[4..] == score[4..] and tab.count(css(".toast")) == 0
+  expect tab.attribute("Hold the beat", "aria-pressed") == "true"
+
+  for (width, height) in [(375, 750), (320, 568)] {
+    tab.resize(width, height)
+    wait(300ms)
+    expect tab.count(css(".controls button")) == 8
+    expect_a_clear_layout(
+      tab,
+      width,
+      height,
+      List.filled_by(8, k => ".controls > :nth-child({k + 1})"),
+    )
+  }
+
+  tab.click("Next night")
+  wait(200ms)
+  expect_no_encore(tab)
 }

@@ -7,6 +7,7 @@ import ./rules/clock { Tempo }
 import ./survey { Survey }
 
 const invitation = "Tap the lantern, or press Space, each time the ring closes on it."
+pub const no_encore_yet = "An encore has to be earned with the great flash."
 
 pub fn beats_a_minute(tempo: Tempo) -> Int { (tempo + 5) / 10 }
 
@@ -20,7 +21,10 @@ pub table excuse(refusal: Refusal) -> Str {
 pub fn advice(report: Survey, progress: Progress) -> Text {
   if warning(report) is some(text) { return text }
   var said = List<Text>()
-  if progress.great_flash_at is not none { said.push("You've earned the great flash!") }
+  if progress.great_flash_at is not none {
+    said.push("You've earned the great flash! Call for an encore (E) between two beats.")
+  }
+
   if report.is_unison() { said.push("The whole river keeps your beat.") }
   if progress.is_cut_off {
     said.push("A lamp is cut off, since it can't see your other lights.")

@@ -158,7 +158,7 @@ test "after the win, the advice sends the player to a tree that's out of step" {
 test "the great flash is announced, and a cut-off lamp is mentioned whatever else is said" {
   earned = Progress { ..won_but_for([4]), great_flash_at: 200 }
   expect advice(beating(won_river()), earned)
-    == "You've earned the great flash! The whole river keeps your beat."
+    == "You've earned the great flash! Call for an encore (E) between two beats. The whole river keeps your beat."
 
   progress = each(Progress {}, won_but_for([4]), earned)
   report = each(beating(won_river()), beating(won_river(wild(500))), Survey { trees: won_river() })

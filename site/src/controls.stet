@@ -16,19 +16,21 @@ const keys: List<shortcuts.Command<Command>> = [
   shortcuts.Command { id: Command.faster, label: "Hold a faster beat", keys: "up" },
   shortcuts.Command { id: Command.slower, label: "Hold a slower beat", keys: "down" },
   shortcuts.Command { id: Command.lamp, label: "Hang a lamp, or take it back", keys: "l" },
+  shortcuts.Command { id: Command.encore, label: "Call for an encore", keys: "e" },
 ]
 
 var listener = shortcuts.Listener()
 
-// A key that's kept down repeats far too quickly to be a rhythm, or to work a switch.
+// A key that's kept down repeats far too quickly to be a rhythm, to work a switch or to call
+// encores.
 pub fn press(event: KeyEvent) {
   command = @listener.press(event, keys) else return
-  if not (event.repeat and command is :tap | :hold | :lamp) { session.send(command) }
+  if not (event.repeat and command is :tap | :hold | :lamp | :encore) { session.send(command) }
 }
 
 // Space taps the lantern even while a button has the focus, and Enter presses the button. After a
 // click the focus goes back to the river, so that a stray Enter does nothing.
-pub view Controls(is_holding: Bool, is_by_a_lamp: Bool) {
+pub view Controls(is_holding: Bool, is_by_a_lamp: Bool, has_earned_encores: Bool) {
   var shows_help = false
 
   <div class="controls" role="group" aria-label="Controls" on.pointerup={Window.focus("river")}>
@@ -40,6 +42,9 @@ pub view Controls(is_holding: Bool, is_by_a_lamp: Bool) {
     <button class="ghost lamp" on.click={session.send(:lamp)}>
       if is_by_a_lamp { "Take lamp back" } else { "Hang a lamp" }
     </button>
+    if has_earned_encores {
+      <button class="ghost encore" on.click={session.send(:encore)}>"Encore"</button>
+    }
     <Button
       label="Sound"
       icon={if chimes.is_on { icons.volume_2 } else { icons.volume_x }}
@@ -84,6 +89,11 @@ view Help(on.close) {
       <p>
         "A gold tree that flashes right on your beat is in step, and its tag gets a star. Keep all "
         "nine in step for three beats running to earn the great flash. Lamps in the big trees help most."
+      </p>
+      <p>
+        "After the great flash, call for an encore as often as you like, and the whole river flashes "
+        "at once. It isn't a beat, but it costs energy as any flash does. Fireflies that are empty or "
+        "have only just flashed sit it out, so call midway between two beats."
       </p>
       <shortcuts.Sheet commands={keys}/>
       <button class="primary" on.click={on.close()}>"Back to the river"</button>

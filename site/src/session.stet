@@ -81,6 +81,10 @@ fn carry_out(command: Command, edit tonight: Game) {
     toasts.show(coach.excuse(why), duration: 3s)
   }
 
+  if command == :encore and not tonight.has_earned_encores() {
+    toasts.show(coach.no_encore_yet, duration: 3s)
+  }
+
   tonight.obey(command)
 }
 
