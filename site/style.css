@@ -133,10 +133,15 @@ dialog h2 { outline: none; }
 @media (max-width: 600px) {
   .controls { gap: 0; }
   .controls button:not(.icon) { width: 5em; padding: 0; font-size: 12px; line-height: 1.1; white-space: normal; }
-  .controls button.encore { width: 3.8em; }
 }
 
-/* The icons close up to make room for the encore's button. */
+/* The other buttons close up to make room for the encore's, on a phone that's held either way. */
+@media (max-width: 760px) {
+  .controls:has(.encore) { gap: 0; }
+  .controls:has(.encore) button:not(.icon) { width: 5em; padding: 0; font-size: 12px; line-height: 1.1; white-space: normal; }
+  .controls:has(.encore) button.encore { width: 3.8em; }
+}
+
 @media (max-width: 350px) {
   .controls:has(.encore) { padding-inline: 2px; }
   .controls:has(.encore) .icon { width: 28px; min-width: 0; padding-inline: 0; }

@@ -660,7 +660,7 @@ test "the Encore button or a held E lights every tree once, and the buttons fit 
   expect tab.texts(css(".score dd"))[4..] == score[4..] and tab.count(css(".toast")) == 0
   expect tab.attribute("Hold the beat", "aria-pressed") == "true"
 
-  for (width, height) in [(375, 750), (320, 568)] {
+  for (width, height) in [(375, 750), (320, 568), (640, 360)] {
     tab.resize(width, height)
     wait(300ms)
     expect tab.count(css(".controls button")) == 8
