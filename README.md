@@ -36,15 +36,15 @@ The spec leaves these open, and the owner has settled them:
 The ticket for the encore left these open, and the owner hasn't seen the answers yet:
 
 - It says that every firefly answers, but the spec says that an empty one stays dark, and that a resting one ignores all signals. The spec is kept, so those two miss the encore, and don't answer later.
-- Fireflies that are resting from an encore miss a beat that comes just after it. That isn't counted as a miss, so it doesn't bring the ring or a held beat early.
+- An encore that's within a fifth of a second of a beat keeps that beat's lesson from resting fireflies. So neither that beat nor the next counts as a miss, and the count starts again. Otherwise a few encores would bring the ring or a held beat early.
 - An encore's flashes count as any others do. They earn a star if they're near a beat, a gold tree sings, and an empty firefly that sees one is nudged.
 
 ### Proved
 
-The page changes a night only by `Game.step` and `Game.obey`. No command changes a firefly, except by starting the next night. Every step keeps these rules for every firefly, with or without lamps (site/src/step_rules.stet):
+The page changes a night only by `Game.step` and `Game.obey`. No command changes a firefly, except by starting the next night. Every step keeps these rules for every firefly, with or without lamps or an encore (site/src/step_rules.stet):
 
 - Every flash costs exactly one unit of energy, and only a meal gives any back.
-- An empty firefly doesn't flash until it has fed. Any other flashes each time that its clock comes round, and the long exposure records just those flashes.
+- An empty firefly doesn't flash until it has fed. Any other flashes each time that its clock comes round, and for an encore unless it's resting. The long exposure records just those flashes.
 - A firefly's clock runs on at its own tempo unless it sees a flash. It sees one exactly when it's within that light's reach, and no spot on the line between them is in one of the river's ferns or palms.
 - A flash begins a rest of a fifth of a second, during which no signal changes the firefly at all. Every flash, including the lantern's and a lamp's, acts only at the moment when it's made, so one that's missed never arrives later.
 - A firefly that's awake and sees a flash has its hand moved toward the top of its dial, by the shorter way. If it's already within 3% of the top, the proof only says that it gets no farther away.
@@ -56,6 +56,12 @@ So are the rules of the lamps (site/src/lamps.stet) and of the great flash (site
 - At most five are hung, and no tree has two. They stay as they are until you press L or the button, which leaves the lantern and its beat alone. A night starts with none hung. Which lamp a press hangs or takes back, or why it's refused, is only tested.
 - Every flash of the lantern is judged once, 0.15 seconds later. A tree is in step exactly when its tag is gold then, and four in five of its own fireflies last flashed within 0.15 seconds of the beat.
 - The great flash is awarded exactly when all nine have first been in step on three beats running, each 0.4 to 2 seconds after the one before. It's kept for the rest of the night, and never comes before the win.
+
+So are the rules of the encore (site/src/game.stet):
+
+- A step has an encore exactly when you've called for one since the last step, after that night's great flash. A call before that changes nothing, and none is carried into the next night.
+- A call changes nothing else. The rules here for the lantern, the lamps and a held beat all hold during an encore, and the times of the win and the great flash never change once it's earned.
+- A beat that falls in the rest after an encore isn't counted as a miss. That encores at other moments don't bring a held beat early is only tested.
 
 These are proved too:
 
@@ -84,6 +90,7 @@ They take as given where each firefly and the lantern have flown to, who has set
 - Left alone for five minutes, the first night keeps its colors, its energy and at least five spirals. The spirals are seeded at dusk, and after that only the nudges hold them together.
 - An empty firefly is drawn dark, on its perch and in flight, from when its last flash has faded until it has fed.
 - A star stays until the next beat is judged, or for two seconds. The advice gives its warnings first, and otherwise speaks of lamps and the great flash when it should.
+- An encore midway between two beats lights every tree, and the lantern and lamps go on just as they would have. Its button shows only after the great flash, and fits on a phone.
 - On a phone, the tags of trees that are off the screen stay at the edge, point their way, and are clear of each other, the score and the controls.
 - The page draws the fireflies, trees, ferns, reflections, wanderers, flowers, lanterns, lamps, threads and aurora where they belong, and its words, buttons, keys and dragging work.
 
@@ -93,4 +100,4 @@ When each note sounds is tested, but nobody has listened to them. The page has o
 
 It's all in site/src. rules/ has the whole-number rules and their proofs, and river/ has the map and the flights. world.stet steps them, step_rules.stet says what a step has to do, lamps.stet relays the beat, survey.stet counts the followers, judge.stet judges each beat, game.stet keeps the score, paint/ draws, tags.stet places the tags, and app.stet is the page.
 
-The page uses Stet's look, icons, dialog, tooltips, shortcuts and toasts. A toast says why a lamp was refused, but the advice isn't one, since it has to stay for as long as it applies. It leaves out zoomable and gestures, since a press has to flash the lantern at once and a drag has to carry it.
+The page uses Stet's look, icons, dialog, tooltips, shortcuts and toasts. A toast says why a lamp or an encore was refused, but the advice isn't one, since it has to stay for as long as it applies. It leaves out zoomable and gestures, since a press has to flash the lantern at once and a drag has to carry it.
