@@ -41,32 +41,32 @@ The ticket for the encore left these open, and the owner hasn't seen the answers
 
 ### Proved
 
-The page changes a night only by `Game.step` and `Game.obey`. No command changes a firefly, except by starting the next night. Every step keeps these rules for every firefly, with or without lamps or an encore (site/src/step_rules.stet):
+The page changes a night only by a step, which is a sixtieth of a second (`Game.step`), or by one of your commands (`Game.obey`). No command changes a firefly, except by starting the next night. Every step keeps these rules for every firefly, with or without lamps or an encore (site/src/step_rules.stet):
 
 - Every flash costs exactly one unit of energy, and only a meal gives any back.
 - An empty firefly doesn't flash until it has fed. Any other flashes each time that its clock comes round, and for an encore unless it's resting. The long exposure records just those flashes.
 - A firefly's clock runs on at its own tempo unless it sees a flash. It sees one exactly when it's within that light's reach, and no spot on the line between them is in one of the river's ferns or palms.
 - A flash begins a rest of a fifth of a second, during which no signal changes the firefly at all. Every flash, including the lantern's and a lamp's, acts only at the moment when it's made, so one that's missed never arrives later.
-- A firefly that's awake and sees a flash has its hand moved toward the top of its dial, by the shorter way. If it's already within 3% of the top, the proof only says that it gets no farther away.
-- A lesson ends a minute after the tap that it came from, however it was passed on, unless the firefly sees a fresher one. A held beat counts as a tap. So nobody follows a minute after the last tap, and nobody sets off to feed while following.
+- A firefly that's awake and sees a flash has its clock nudged toward the moment of its own flash, forward or back, whichever is nearer. If it's already within 3% of a beat of that moment, the proof only says that it gets no farther away.
+- A lesson, which is your tempo as a firefly has learned it, ends a minute after the tap that it came from, however it was passed on, unless the firefly sees a fresher one. A held beat counts as a tap. So nobody follows a minute after the last tap, and nobody sets off to feed while following.
 
-So are the rules of the lamps (site/src/lamps.stet) and of the great flash (site/src/judge.stet):
+These are proved of the lamps (site/src/lamps.stet) and of the great flash (site/src/judge.stet):
 
 - A lamp flashes exactly when the lantern does and an unbroken chain of sight joins the two, with no link over 500 units. The lamps give one flash for each of those, which is the lantern's own, from the lamp's place.
 - At most five are hung, and no tree has two. They stay as they are until you press L or the button, which leaves the lantern and its beat alone. A night starts with none hung. Which lamp a press hangs or takes back, or why it's refused, is only tested.
 - Every flash of the lantern is judged once, 0.15 seconds later. A tree is in step exactly when its tag is gold then, and four in five of its own fireflies last flashed within 0.15 seconds of the beat.
 - The great flash is awarded exactly when all nine have first been in step on three beats running, each 0.4 to 2 seconds after the one before. It's kept for the rest of the night, and never comes before the win.
 
-So are the rules of the encore (site/src/game.stet):
+These are proved of the encore (site/src/game.stet):
 
-- A step has an encore exactly when you've called for one since the last step, after that night's great flash. A call before that changes nothing, and none is carried into the next night.
-- A call changes nothing else. The rules here for the lantern, the lamps and a held beat all hold during an encore, and the times of the win and the great flash never change once it's earned.
-- A beat that falls in the rest after an encore isn't counted as a miss. That encores at other moments don't bring a held beat early is only tested.
+- There's an encore exactly when you've just called for one, after that night's great flash. A call before the great flash changes nothing, and none is carried into the next night.
+- An encore doesn't itself flash the lantern or a lamp, or change a held beat's tempo. The times of the win and the great flash never change once the great flash is earned.
+- An encore should leave a held beat's timing alone too, but all that's proved is that a beat less than a fifth of a second after one isn't counted as a miss. An encore can still change which other beats are misses, and so bring a held beat early, or cancel an early one. REVIEWS.md has a case of each.
 
 These are proved too:
 
 - The lantern flashes only for your taps, each at once, and on the beats that you've asked it to hold.
-- A held beat keeps its tempo and its time until you change it, except that one beat comes a fifth of a second early once three misses have been counted. So at most one in three does. What counts as a miss is only tested.
+- A held beat keeps its tempo and stays even until you change it, with one exception. After three misses in a row, the next beat comes a fifth of a second early, and the rest carry on from there. So at most one in three is early. A miss is a beat that didn't get through to the tree, and telling which beats those are is only tested.
 - A tap within 50 ms of the ring doesn't itself move the ring, and either gives you the ring's tempo or leaves yours as it was. That doesn't cover a tap after a pause or a skipped ring. When a tree brings that ring forward, or changes its tempo, is only tested.
 - A firefly's tempo only moves toward a lesson that's fresher than its own and within an eighth of it, or back toward the one that it was born with when it isn't following. That's proved of each flash that it's shown.
 - The followers are counted four times a second. A tree follows exactly when at least four in five of its own fireflies have energy, have a lesson, and are within a tenth of the lantern's tempo. The night is won at the first count that finds all nine following, and stays won.
@@ -75,7 +75,7 @@ These are proved too:
 
 They cover the calls that return, and don't rule out a panic. Where the compiler can't prove them, these are checked at run time: indexes, ranges, that every tree has fireflies, and that none begins the night with a lesson.
 
-They take as given where each firefly and the lantern have flown to, who has set off for a meal, each light's reach, and the tempo that the lantern makes of taps that are off the ring. They don't say how far a nudge goes, or that a lesson is ever learned. They end at the long exposure's marks, the lamps' flashes, the count of followers and the verdict on each beat, and say nothing of how those are shown.
+They take as given where each firefly and the lantern have flown to, who has set off for a meal, each light's reach, and the tempo that the lantern makes of taps that are off the ring. They don't say how far a nudge goes, or that a lesson is ever learned. They begin at your commands, so turning keys, buttons and touches into those is only tested. They end at the long exposure's marks, the lamps' flashes, the count of followers and the verdict on each beat, and say nothing of how those are shown, or of the advice.
 
 ### Only tested
 
@@ -90,7 +90,7 @@ They take as given where each firefly and the lantern have flown to, who has set
 - Left alone for five minutes, the first night keeps its colors, its energy and at least five spirals. The spirals are seeded at dusk, and after that only the nudges hold them together.
 - An empty firefly is drawn dark, on its perch and in flight, from when its last flash has faded until it has fed.
 - A star stays until the next beat is judged, or for two seconds. The advice gives its warnings first, and otherwise speaks of lamps and the great flash when it should.
-- An encore midway between two beats lights every tree, and the lantern and lamps go on just as they would have. Its button shows only after the great flash, and fits on a phone.
+- Just after night 1's great flash, an encore midway between two beats lights every tree, and the lantern and lamps go on just as they would have. Its button shows only after the great flash, and fits in windows of 375 by 750, 320 by 568 and 640 by 360.
 - On a phone, the tags of trees that are off the screen stay at the edge, point their way, and are clear of each other, the score and the controls.
 - The page draws the fireflies, trees, ferns, reflections, wanderers, flowers, lanterns, lamps, threads and aurora where they belong, and its words, buttons, keys and dragging work.
 
