@@ -14,7 +14,7 @@ Nine mangroves stand in a river at dusk, with some 4,600 fireflies in them. Each
 - **Use the wanderers.** Ferns and palms block the light, but eleven winged wanderers carry your beat across the gaps.
 - **Hang lamps.** L, or the button, hangs one of your five where the lantern is, for the tree that sees the lantern best. That tree has to be gold. If it has a lamp already, you take that back instead, gold or not. A lamp flashes when the lantern does, if it sees the lantern or another lamp that's flashing. It sees 500 units, on a map that's 1,600 wide, but not through ferns or palms. Threads show which lamps are joined, and one that's cut off looks unlit. To a firefly, a lamp's flash is the lantern's own, so its tree keeps learning, and doesn't feed.
 - **Earn the great flash.** Each flash of the lantern is a beat, and is judged 0.15 seconds later. A tree is in step if it's gold then, and four in five of its own fireflies flashed within 0.15 seconds of the beat, before or after. Its tag gets a star. The great flash takes all nine in step on three beats running, each 0.4 to 2 seconds after the one before.
-- **Call for an encore.** Once the night's great flash is earned, E or the Encore button signals the whole river, wherever the lantern is, and the fireflies and wanderers answer with a flash, all on the same sixtieth of a second. It's an extra one, and doesn't restart their clocks. One whose usual flash is due just then flashes once. Like any flash, it costs a unit of energy and begins a rest, so an empty firefly stays dark, and one that's resting ignores the call. For the fullest answer, call midway between two beats. Call as many as you like, though keeping E down calls one. An encore isn't a beat, so it leaves the lantern, the lamps and a held beat alone.
+- **Call for an encore.** Once the night's great flash is earned, E or the Encore button signals the whole river, wherever the lantern is, and the fireflies and wanderers answer with a flash, all on the same sixtieth of a second. It's an extra one, and doesn't restart their clocks. One whose usual flash is due just then flashes once. Like any flash, it costs a unit of energy and begins a rest, so an empty firefly stays dark, and one that's resting ignores the call. For the fullest answer, call midway between two beats. Call as many as you like, though keeping E down calls one. An encore isn't a beat, so it doesn't flash the lantern or the lamps. All that it can do to a held beat is bring on or put off an early one.
 - **Don't take too long.** A firefly follows you for a minute after the tap that its lesson came from, and won't leave to feed meanwhile. After two or three minutes the trees start to go dark. Stop tapping or holding the beat, and they feed at the lotus flowers and light up again.
 - **Hold the beat** (H) taps each ring for you, the early ones too, and ↑ and ↓ change its tempo. There are also buttons for sound, and for a new night with the tempos shuffled. Space taps even while one of them has the focus, so press it with Enter.
 
@@ -31,13 +31,14 @@ The spec leaves these open, and the owner has settled them:
 - A firefly that sees two lights, such as the lantern and a lamp, answers both.
 - A star goes two seconds after its beat was judged, unless another has been judged by then.
 - Warnings of darkness, a wrong tempo or missed taps replace any other advice, even the news of a win or of the great flash.
-- The advice suggests a lamp at the first tree that turns gold by the lantern, for as long as none is hung. It stops sending you to trees once the great flash is earned.
-
-The ticket for the encore left these open, and the owner hasn't seen the answers yet:
-
-- It says that every firefly answers, but the spec says that an empty one stays dark, and that a resting one ignores all signals. The spec is kept, so those two miss the encore, and don't answer later.
+- The advice suggests a lamp at the first tree that turns gold by the lantern, for as long as none is hung.
+- After the great flash, the advice stops sending you to trees that are only out of step. It still helps you to win back those that are no longer gold.
+- Next night acts at one press.
+- An empty firefly and a resting one miss an encore, and don't answer later. An encore never waits for the river to wake.
 - An encore that's within a fifth of a second of a beat keeps that beat's lesson from resting fireflies. So neither that beat nor the next counts as a miss, and the count starts again. Otherwise a few encores would bring the ring or a held beat early.
 - An encore's flashes count as any others do. They earn a star if they're near a beat, a gold tree sings, and an empty firefly that sees one is nudged.
+- An encore may change which beats get through, and so bring on or put off one of a held beat's early beats. It disturbs a held beat in no other way.
+- The warning of darkness keeps its words, even when it's encores that have spent the river.
 
 ### Proved
 
@@ -61,7 +62,7 @@ These are proved of the encore (site/src/game.stet):
 
 - There's an encore exactly when you've just called for one, after that night's great flash. A call before the great flash changes nothing, and none is carried into the next night.
 - An encore doesn't itself flash the lantern or a lamp, or change a held beat's tempo. The times of the win and the great flash never change once the great flash is earned.
-- An encore should leave a held beat's timing alone too, but all that's proved is that a beat less than a fifth of a second after one isn't counted as a miss. An encore can still change which other beats are misses, and so bring a held beat early, or cancel an early one. REVIEWS.md has a case of each.
+- A beat that's less than a fifth of a second after an encore isn't counted as a miss. With or without encores, only three misses in a row can move a held beat, as below.
 
 These are proved too:
 
