@@ -37,7 +37,7 @@ view River() {
       if event.button != 0 { return }
       _ = @pointers_down.add(event.id)
       carry(event)
-      session.send(:touch)
+      session.send(:touch, event.time_stamp)
     }
     on.pointermove={if @pointers_down.has(event.id) { carry(event) }}
     on.pointerup={_ = @pointers_down.swap_remove(event.id)}
@@ -49,5 +49,5 @@ fn carry(event: PointerEvent) {
   shown = session.status?.view else return
   size = vec2(F32(event.width), F32(event.height)).max(vec2(1, 1))
   uv = vec2(F32(event.x), F32(event.y)) / size
-  session.send(:carry_to(camera.place_at(shown, uv)))
+  session.send(:carry_to(camera.place_at(shown, uv)), event.time_stamp)
 }

@@ -25,7 +25,9 @@ var listener = shortcuts.Listener()
 // encores.
 pub fn press(event: KeyEvent) {
   command = @listener.press(event, keys) else return
-  if not (event.repeat and command is :tap | :hold | :lamp | :encore) { session.send(command) }
+  if not (event.repeat and command is :tap | :hold | :lamp | :encore) {
+    session.send(command, event.time_stamp)
+  }
 }
 
 // Space taps the lantern even while a button has the focus, and Enter presses the button. After a
@@ -34,16 +36,22 @@ pub view Controls(is_holding: Bool, is_by_a_lamp: Bool, has_earned_encores: Bool
   var shows_help = false
 
   <div class="controls" role="group" aria-label="Controls" on.pointerup={Window.focus("river")}>
-    <Button label="Slower" icon={icons.minus} on.click={session.send(:slower)}/>
-    <button class="ghost" aria-pressed={is_holding} on.click={session.send(:hold)}>
+    <Button label="Slower" icon={icons.minus} on.click={session.send(:slower, event.time_stamp)}/>
+    <button
+      class="ghost"
+      aria-pressed={is_holding}
+      on.click={session.send(:hold, event.time_stamp)}
+    >
       "Hold the beat"
     </button>
-    <Button label="Faster" icon={icons.plus} on.click={session.send(:faster)}/>
-    <button class="ghost lamp" on.click={session.send(:lamp)}>
+    <Button label="Faster" icon={icons.plus} on.click={session.send(:faster, event.time_stamp)}/>
+    <button class="ghost lamp" on.click={session.send(:lamp, event.time_stamp)}>
       if is_by_a_lamp { "Take lamp back" } else { "Hang a lamp" }
     </button>
     if has_earned_encores {
-      <button class="ghost encore" on.click={session.send(:encore)}>"Encore"</button>
+      <button class="ghost encore" on.click={session.send(:encore, event.time_stamp)}>
+        "Encore"
+      </button>
     }
     <Button
       label="Sound"
@@ -51,7 +59,11 @@ pub view Controls(is_holding: Bool, is_by_a_lamp: Bool, has_earned_encores: Bool
       aria-pressed={chimes.is_on}
       on.click={chimes.toggle()}
     />
-    <Button label="Next night" icon={icons.moon_star} on.click={session.send(:next_night)}/>
+    <Button
+      label="Next night"
+      icon={icons.moon_star}
+      on.click={session.send(:next_night, event.time_stamp)}
+    />
     <Button label="How to play" icon={icons.info} on.click={@shows_help = true}/>
   </div>
   <Tooltips/>

@@ -7,13 +7,11 @@ import widgets/toasts
 import ./chimes
 import ./coach
 import ./game { Command, Game, Progress }
+import ./pacing { Input, Pacer }
 import ./paint/camera
 import ./paint/picture { Painter }
-import ./rules/clock
 import ./survey { Survey }
 import ./tags { Placement }
-
-const tick_ms = 1000.0 / F64(clock.ticks_per_second)
 
 // The game itself is too large and busy to keep in a var, so the views get this much of it.
 pub data Status {
@@ -29,11 +27,11 @@ pub data Status {
 pub var status: Status? = none
 pub var has_gpu: Bool? = none
 var painter: Painter? = none
-var commands: List<Command> = []
+var inputs: List<Input> = []
 
-// The game obeys it on the next frame.
-pub fn send(command: Command) {
-  if @has_gpu == true { @commands.push(command) }
+// The game obeys it on the next frame. `given_at` is the time stamp of the player's event.
+pub fn send(command: Command, given_at: F64) {
+  if @has_gpu == true { @inputs.push(Input { command, given_at }) }
 }
 
 // A browser may take its GPU away, as after a long sleep, and then have none for a while.
@@ -53,19 +51,18 @@ task find_gpu {
 // The night pauses while there's no GPU, and then goes on from where it was.
 pub fn play(canvas: HTMLCanvasElement) {
   var tonight = Game(1), view = camera.whole_river
-  var last_frame = await Window.next_frame(), unspent = tick_ms / 4.0
+  var pacer = Pacer(await Window.next_frame())
   loop {
     now = await Window.next_frame()
-    elapsed = now - replace(edit last_frame, now)
     some(brush) = @painter else continue
-    for command in replace(edit @commands, []) { carry_out(command, edit tonight) }
-
-    // A hidden tab gets no frames, so the gap is limited.
-    unspent += min(elapsed, 100.0)
-    while unspent >= tick_ms {
-      tonight.step()
-      for voice in tonight.voices() { chimes.play(voice) }
-      unspent -= tick_ms
+    for move in pacer.plan(now, replace(edit @inputs, [])) {
+      match move {
+        :obey(command) => carry_out(command, edit tonight)
+        :step => {
+          tonight.step()
+          for voice in tonight.voices() { chimes.play(voice) }
+        }
+      }
     }
 
     graphics.resize_to_display(canvas)
