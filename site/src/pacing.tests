@@ -1,6 +1,7 @@
 import ./game { Game }
+import ./lantern { Lantern }
 import ./players { reading }
-import ./river/banks
+import ./river/banks { TreeId }
 
 test "the game takes 60 steps a second from 10 frames a second up, and pauses in a longer gap" {
   rate = each(10, 15, 24, 60, 144)
@@ -59,4 +60,61 @@ test "for 90 seconds, taps within 50 ms of the ring hold the tempo at 15 to 60 f
   }
 
   expect sitting.game.survey.trees[tree].is_following
+}
+
+// These are in milliseconds. A browser may date a frame a little before an event that it has heard.
+type FrameLength = Int where 4 <= it <= 67
+type Frames = List<FrameLength> where 1 <= it.size <= 20
+type Error = Int where -50 <= it <= 50
+type Errors = List<Error> where 1 <= it.size <= 20
+type Lag = Int where -17 <= it <= 67
+
+test "however frames fall and events lag, a hand within 50 ms of the ring wins at the tree's tempo" (
+  night: u8,
+  tree: TreeId,
+  frames: Frames,
+  errors: Errors,
+  lag: Lag,
+) {
+  set_time_limit(8m)
+  var sitting = Sitting {
+    game: players.arrive(night, tree),
+    errors: errors.map(error => F64(error)),
+    first_tap: 0.0,
+    lag: F64(lag),
+  }
+
+  wild = sitting.game.survey.trees[tree].tempo
+  while sitting.taps.size < 16 {
+    for length in frames { sitting.play_a_frame(F64(length)) }
+    if sitting.game.survey.tempo is some(tempo) { expect wild <= tempo <= wild + 20 }
+  }
+
+  expect sitting.game.survey.trees[tree].is_following
+}
+
+type TapGap = Int where 34 <= it <= 200
+
+test "taps that are a thirtieth of a second apart each flash, by the first frame that has a step" (
+  frames: Frames,
+  gaps: List<TapGap>,
+) {
+  var pacer = Pacer(0.0), lamp = Lantern(), now = 0, heard = 0, flashes = 0
+  taps = List.filled_by(gaps.size, k => gaps[..k + 1].sum(gap => Int(gap)))
+  while flashes < taps.size {
+    for length in frames {
+      now += length
+      fresh = taps[heard..].filter(tap => tap <= now)
+      heard += fresh.size
+      moves = pacer.plan(F64(now), fresh.map(tap => Input { command: :tap, given_at: F64(tap) }))
+      for move in moves {
+        match move {
+          :obey(_) => lamp.tap()
+          :step => if lamp.tick() is not none { flashes += 1 }
+        }
+      }
+
+      if moves.has(:step) { expect flashes == heard }
+    }
+  }
 }
