@@ -8,7 +8,7 @@ Nine mangroves stand in a river at dusk, with some 4,600 fireflies in them. Each
 
 ## Playing
 
-- **Tap,** or press Space, as the ring closes on the lantern. Within a fifteenth of a second either way, you're keeping the beat, and your tempo is the ring's. The ring holds that tempo for as long as the tree can learn it, and otherwise takes the tree's. Touch a tree, or press ← or →, to send the lantern there.
+- **Tap,** or press Space, as the ring closes on the lantern. Within 50 ms either way, you're keeping the beat, and your tempo is the ring's. That holds on any screen that draws at least 15 frames a second, since a tap is judged by when you made it. The ring holds that tempo for as long as the tree can learn it, and otherwise takes the tree's. Touch a tree, or press ← or →, to send the lantern there.
 - **Watch for an early ring.** A tree rests just after it flashes, so one that's a little ahead of you misses tap after tap. When three in a row haven't got through, the ring closes a fifth of a second early, and takes the tree's tempo unless the tree is gold. The advice says to tap that much early once, and carry on evenly. That tap doesn't count as a quicker one, even if it misses the ring.
 - **Speed up gently.** Tap an even beat of your own that's slightly quicker, or slower to ease off. Once your taps have drifted off the ring, it takes your tempo, and you can keep to it again. A firefly only learns a tempo that's within an eighth of its own, so win the slow trees first. If a rush splits a tree between two tempos, the ring leads one part back to the other. If there are stragglers on both sides, it goes for the larger group. A tree's tag shows its tempo and energy, and turns gold when four in five of its fireflies are keeping to within a tenth of your tempo.
 - **Use the wanderers.** Ferns and palms block the light, but eleven winged wanderers carry your beat across the gaps.
@@ -82,6 +82,7 @@ They take as given where each firefly and the lantern have flown to, who has set
 
 - A firefly has its meal at a flower, and a hungry one sets off once its lesson has ended.
 - A step shows each flash just once, with its own tempo, as a plain model does. A firefly answers a lamp as it would the lantern in that place. A near tempo is learned.
+- From 15 frames a second up, even uneven ones, taps within 50 ms of the ring hold the tempo, also when the page hears of them a frame late. Each tap flashes in the first frame that moves the game on, though two that are under a thirtieth of a second apart may share a flash.
 - Taps make the tempo that they should, and start afresh after a pause of over two seconds. The ring follows an even beat that's slightly quicker or slower.
 - Tapping within 50 ms of the ring, or holding the beat, turns a fresh tree gold within ten seconds. That hand's tempo holds, and it also wins a tree that has split. That takes under a minute, even with stragglers on both sides of the ring.
 - Even taps near a tree's tempo reach it within four beats, or the advice says to tap early, and doing so wins the tree. Someone who then taps more slowly than the ring may be told a second time.
@@ -99,6 +100,6 @@ When each note sounds is tested, but nobody has listened to them. The page has o
 
 ## The code
 
-It's all in site/src. rules/ has the whole-number rules and their proofs, and river/ has the map and the flights. world.stet steps them, step_rules.stet says what a step has to do, lamps.stet relays the beat, survey.stet counts the followers, judge.stet judges each beat, game.stet keeps the score, paint/ draws, tags.stet places the tags, and app.stet is the page.
+It's all in site/src. rules/ has the whole-number rules and their proofs, and river/ has the map and the flights. world.stet steps them, step_rules.stet says what a step has to do, lamps.stet relays the beat, survey.stet counts the followers, judge.stet judges each beat, game.stet keeps the score, pacing.stet fits its steps and your commands into the frames, paint/ draws, tags.stet places the tags, and app.stet is the page.
 
 The page uses Stet's look, icons, dialog, tooltips, shortcuts and toasts. A toast says why a lamp or an encore was refused, but the advice isn't one, since it has to stay for as long as it applies. It leaves out zoomable and gestures, since a press has to flash the lantern at once and a drag has to carry it.

@@ -3,6 +3,7 @@ import test_tabs { BrowserTab, css, open_blank_tab, wait }
 import ./game { Command, Game }
 import ./paint/finale
 import ./paint/wings
+import ./players { Hand }
 import ./river/banks
 import ./river/crossings
 import ./river/meals
@@ -220,6 +221,28 @@ test "taps that the island rests through are told to come early, and one that do
   wait(1200ms)
   expect tab.texts(css(".score dd")) == ["49", "1 of 9", "5"]
   expect not tab.has_text(css(".advice"), "getting through")
+}
+
+// A copy of the game is played alongside, to tell when each tap is due. A test's wait always ends
+// with a frame, so taps that fall between two frames are left to pacing.tests.
+test "at 15 frames a second, taps 50 ms to either side of the ring keep the beat, by key or by touch" {
+  set_time_limit(15m)
+  is_by_touch = each(false, true)
+  tab = open_river()
+  tab.set_frame_rate(15)
+  var twin = Game(1), hand = Hand { wobble: [3, -3] }, waited = 300ms
+  for _ in 0..4 * 60 { twin.step() }
+  while twin.world.now < 15 * 60 {
+    taps = hand.taps
+    hand.follow_the_ring(edit twin)
+    if hand.taps == taps { continue }
+    mid_tick = Duration.from_ms(twin.world.now * 1000 / 60 - 8)
+    wait(mid_tick - replace(edit waited, mid_tick))
+    if is_by_touch { touch(tab, 660, 490) } else { tab.press("space") }
+    if taps > 2 { expect tab.texts(css(".score dd"))[0] == "49" }
+  }
+
+  expect tab.has_text(css(".tags li:nth-child(7)"), "following")
 }
 
 test "without a GPU, the page says what it needs" {

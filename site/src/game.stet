@@ -2,7 +2,7 @@
 import shading { Vec2, vec2 }
 import ./judge { Judge }
 import ./lamps
-import ./lantern
+import ./lantern { Delay }
 import ./river/banks { TreeId }
 import ./rules/clock
 import ./rules/firefly { rest_ticks }
@@ -100,7 +100,8 @@ pub fn Game.new(night: Int) -> Game {
   game
 }
 
-pub fn Game.obey(edit self, command: Command) {
+// `delay` is how long after the command was given the next step comes.
+pub fn Game.obey(edit self, command: Command, delay: Delay = 0) {
   claim if command == :next_night {
     @night == old @night + 1 and @world.now == 0 and @won_at is none and is_fresh(self)
   } else {
@@ -122,10 +123,14 @@ pub fn Game.obey(edit self, command: Command) {
     else => old @world.lantern.is_holding
   }
 
-  // No tap is dropped, and only the player changes a held beat's tempo.
+  // No tap is dropped or loses its time, and only the player changes a held beat's tempo.
   spec was = old @world.lantern
   claim if was.is_tapped or command == :tap or (command == :touch and not was.is_holding) {
     @world.lantern.is_tapped or command == :next_night
+  }
+
+  claim if command == :tap or (command == :touch and not was.is_holding) {
+    @world.lantern.tap_delay == delay
   }
 
   claim if was.is_holding and command is not :faster | :slower | :next_night {
@@ -148,8 +153,8 @@ pub fn Game.obey(edit self, command: Command) {
   }
 
   match command {
-    :tap => @world.lantern.tap()
-    :touch => if not @world.lantern.is_holding { @world.lantern.tap() }
+    :tap => @world.lantern.tap(delay: delay)
+    :touch => if not @world.lantern.is_holding { @world.lantern.tap(delay: delay) }
     :carry_to(place) => @world.lantern.carry_to(place)
     :to_left => @visit_next_tree(-1)
     :to_right => @visit_next_tree(1)

@@ -13,8 +13,12 @@ const top_speed = 7.0
 // slightly ahead of the last, and a wanderer's flash comes just before the next tree's rest.
 const lead = 10
 
-// A tap that's within this many ticks of the ring is on it. That's 50 ms, and a frame to spare.
+// A tap that's within this many ticks of the ring is on it. That's 50 ms, and a tick to spare.
 const slack = 4
+
+// How many ticks after a tap was made its flash comes. The page may hear of a tap once the tick for
+// it has gone by, or draw it just before that tick is due.
+pub type Delay = Int where -6 <= it <= 6
 
 // The ring closes early once this many flashes in a row haven't got through. It takes more than
 // one, since a lesson needs time to cross a crown, and any hand is sometimes late.
@@ -33,6 +37,7 @@ pub type Lantern {
   pub readonly is_holding: Bool = false,
   pub readonly goal: Vec2 = start,
   pub readonly is_tapped: Bool = false,
+  pub readonly tap_delay: Delay = 0,
   pub readonly misses: Size = 0,
   is_in_rhythm: Bool = false,
   tempo_since_pause: Tempo? = none,
@@ -44,7 +49,9 @@ pub fn Lantern.new() -> Lantern { Lantern {} }
 pub fn Lantern.carry_to(edit self, goal: Vec2) { @goal = goal.max(margin).min(banks.size - margin) }
 
 // A tap also takes the beat back from the metronome.
-pub fn Lantern.tap(edit self) { (@is_tapped, @is_holding) = (true, false) }
+pub fn Lantern.tap(edit self, delay: Delay = 0) {
+  (@is_tapped, @tap_delay, @is_holding) = (true, delay, false)
+}
 
 // It has been dark for longer than the slowest beat.
 fn Lantern.is_idle(self) -> Bool { @age > clock.dial / clock.slowest }
@@ -117,10 +124,11 @@ pub spec fn has_ticked(before: Lantern, after: Lantern) -> Bool {
     }
 }
 
-// The next tick has a tap within 50 ms of the ring, with no pause or skipped ring before it.
+// The next tick has a tap that was made within 50 ms of the ring, with no pause or skipped ring
+// before it.
 pub spec fn keeps_to_the_ring(lantern: Lantern) -> Bool {
   ring = lantern.metronome
-  hand = (ring.hand + ring.tempo) % clock.dial
+  hand = (ring.hand + ring.tempo - lantern.tap_delay * ring.tempo).floor_mod(clock.dial)
   lantern.is_tapped
     and not lantern.is_holding
     and (hand / ring.tempo <= 3 or hand + 3 * ring.tempo >= clock.dial)
@@ -179,9 +187,10 @@ fn Lantern.beat(edit self) {
   (@tempo, @tempo_since_pause) = (@metronome.tempo, own)
 }
 
-// A tap after a pause starts the ring afresh, and taps on every other ring are a slower beat.
+// It goes by where the ring was when the tap was made. A tap after a pause starts the ring afresh, and taps on every other ring are a slower beat.
 fn Lantern.is_on_ring(self) -> Bool {
-  Clock { hand, tempo } = @metronome
+  tempo = @metronome.tempo
+  hand = (@metronome.hand - @tap_delay * tempo).floor_mod(clock.dial)
   is_near = hand / tempo <= slack or hand + slack * tempo >= clock.dial
   is_near and not @is_idle() and 2 * @age * tempo < 3 * clock.dial
 }

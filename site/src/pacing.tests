@@ -41,7 +41,7 @@ fn Sitting.play_a_frame(edit self, length: F64) {
   @taps.extend(due)
   for move in @pacer.plan(now, due.map(given_at => Input { command: @command, given_at })) {
     match move {
-      :obey(command) => @game.obey(command)
+      :obey(command, delay) => @game.obey(command, delay: delay)
       :step => @game.step()
     }
   }
@@ -109,7 +109,7 @@ test "taps that are a thirtieth of a second apart each flash, by the first frame
       moves = pacer.plan(F64(now), fresh.map(tap => Input { command: :tap, given_at: F64(tap) }))
       for move in moves {
         match move {
-          :obey(_) => lamp.tap()
+          :obey(_, delay) => lamp.tap(delay: delay)
           :step => if lamp.tick() is not none { flashes += 1 }
         }
       }

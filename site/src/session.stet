@@ -7,6 +7,7 @@ import widgets/toasts
 import ./chimes
 import ./coach
 import ./game { Command, Game, Progress }
+import ./lantern { Delay }
 import ./pacing { Input, Pacer }
 import ./paint/camera
 import ./paint/picture { Painter }
@@ -57,7 +58,7 @@ pub fn play(canvas: HTMLCanvasElement) {
     some(brush) = @painter else continue
     for move in pacer.plan(now, replace(edit @inputs, [])) {
       match move {
-        :obey(command) => carry_out(command, edit tonight)
+        :obey(command, delay) => carry_out(command, delay, edit tonight)
         :step => {
           tonight.step()
           for voice in tonight.voices() { chimes.play(voice) }
@@ -73,7 +74,7 @@ pub fn play(canvas: HTMLCanvasElement) {
   }
 }
 
-fn carry_out(command: Command, edit tonight: Game) {
+fn carry_out(command: Command, delay: Delay, edit tonight: Game) {
   if command == :lamp and tonight.lamp_move() is :refuse(why) {
     toasts.show(coach.excuse(why), duration: 3s)
   }
@@ -82,7 +83,7 @@ fn carry_out(command: Command, edit tonight: Game) {
     toasts.show(coach.no_encore_yet, duration: 3s)
   }
 
-  tonight.obey(command)
+  tonight.obey(command, delay: delay)
 }
 
 fn status_of(tonight: Game, view: Camera2d, window_size: Vec2) -> Status {
