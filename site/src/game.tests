@@ -1,4 +1,5 @@
 import random
+import ./coach
 import ./players { Hand, Lateness, Wobble, is_told, reading }
 import ./rules/clock { Clock }
 import ./rules/firefly { Firefly }
@@ -353,6 +354,39 @@ test "a tree that's left with stragglers on both sides of the ring is won within
   expect wins_split_tree(2, 34, 440, 727, [0, -3])
 }
 
+const wait_for_them = "Wait for them"
+
+// The tree that the advice names, if any.
+fn named_tree(game: Game) -> TreeId? { banks.names.find_where(name => is_told(game, name)) }
+
+test "once the wanderers have stopped winning trees, the advice names one, and a visit wins it" {
+  set_time_limit(8m)
+  (night, seconds, followers, name, tag) = each(
+    (2, 70, 4, "the big tree at the top left", 54),
+    (3, 30, 1, "the small tree on the right", 44),
+  )
+  var game = Game(night)
+  game.obey(:hold)
+  play_for(edit game, seconds)
+  expect game.survey.followers() == followers and game.survey.trees[banks.island].is_following
+  expect not is_told(game, wait_for_them) and is_told(game, name)
+
+  tree = named_tree(game) else panic("it's named")
+  expect coach.beats_a_minute(game.survey.trees[tree].tempo) == tag
+  players.send_to(edit game, tree)
+  expect players.wait_for(edit game, tree, 15)
+}
+
+test "ten seconds into night 1, the advice is still to wait for the wanderers" {
+  var game = Game(1)
+  game.obey(:hold)
+  play_for(edit game, 10)
+  expect is_told(
+    game,
+    "Wanderers are carrying your beat. Wait for them, or touch a tree that's near your tempo.",
+  )
+}
+
 fn go_to(edit game: Game, x: F32, y: F32) {
   game.obey(:carry_to(vec2(x, y)))
   play_for(edit game, 4)
@@ -443,8 +477,7 @@ fn take_a_turn(edit game: Game) {
     is_behind = game.world.lantern.metronome.tempo < tags[tree].tempo + 20
     game.obey(if is_behind { :faster } else { :slower })
   } else {
-    named = all.first_where(id => is_told(game, banks.names[id]))
-    if named is some(tree) { walk_to(edit game, tree) } else { play_for(edit game, 1) }
+    if named_tree(game) is some(tree) { walk_to(edit game, tree) } else { play_for(edit game, 1) }
   }
 }
 

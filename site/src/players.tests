@@ -47,10 +47,15 @@ pub fn wait_for(edit tonight: Game, tree: TreeId, seconds: Int) -> Bool {
   false
 }
 
-// A new night, four seconds after the lantern was sent to where the arrows would send it.
+// Sends the lantern to where the arrows would send it.
+pub fn send_to(edit tonight: Game, tree: TreeId) {
+  tonight.obey(:carry_to(banks.trees[tree].crown + vec2(0, 45)))
+}
+
+// A new night, four seconds after the lantern was sent to this tree.
 pub fn arrive(night: Int, tree: TreeId) -> Game {
   var tonight = Game(night)
-  tonight.obey(:carry_to(banks.trees[tree].crown + vec2(0, 45)))
+  send_to(edit tonight, tree)
   for _ in 0..4 * 60 { tonight.step() }
   tonight
 }
