@@ -387,6 +387,43 @@ test "ten seconds into night 1, the advice is still to wait for the wanderers" {
   )
 }
 
+type Presses = Int where -3 <= it <= 3
+
+// The player holds the beat, changes it a little, and goes wherever they're sent.
+test "20 seconds after the last new gold tree, and no sooner, waiting gives way to naming one" (
+  night: u8,
+  tree: TreeId,
+  presses: Presses,
+) {
+  set_time_limit(8m)
+  var game = players.arrive(night, tree), been_gold = Set<Int>(), last_gain = 0
+  game.obey(:hold)
+  for _ in 0..presses.abs() {
+    game.obey(if presses > 0 { :faster } else { :slower })
+  }
+
+  while game.world.now < 60 * 60 and game.won_at is none {
+    for _ in 0..15 { game.step() }
+    tags = copy game.survey.trees
+    for id, tag in tags {
+      if tag.is_following and been_gold.add(id) { last_gain = game.world.now }
+    }
+
+    if game.world.now - last_gain < 20 * 60 {
+      expect named_tree(game) is none
+      continue
+    }
+
+    expect not is_told(game, wait_for_them)
+    named = named_tree(game) else continue
+    lesson = game.world.lantern.metronome.tempo - 10
+    learners =
+      tags.filter(tag => not tag.is_following and 7 * tag.tempo <= 8 * lesson <= 9 * tag.tempo)
+    expect learners.has(tags[named]) and learners.all(tag => tag.tempo >= tags[named].tempo)
+    players.send_to(edit game, named)
+  }
+}
+
 fn go_to(edit game: Game, x: F32, y: F32) {
   game.obey(:carry_to(vec2(x, y)))
   play_for(edit game, 4)
