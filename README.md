@@ -11,7 +11,7 @@ Nine mangroves stand in a river at dusk, with some 4,600 fireflies in them. Each
 - **Tap,** or press Space, as the ring closes on the lantern. Within 50 ms either way, you're keeping the beat, and your tempo is the ring's. That holds on any screen that draws at least 15 frames a second, since a tap is judged by when you made it. The ring holds that tempo for as long as the tree can learn it, and otherwise takes the tree's. Touch a tree, or press ← or →, to send the lantern there.
 - **Watch for an early ring.** A tree rests just after it flashes, so one that's a little ahead of you misses tap after tap. When three in a row haven't got through, the ring closes a fifth of a second early, and takes the tree's tempo unless the tree is gold. The advice says to tap that much early once, and carry on evenly. That tap doesn't count as a quicker one, even if it misses the ring.
 - **Speed up gently.** Tap an even beat of your own that's slightly quicker, or slower to ease off. Once your taps have drifted off the ring, it takes your tempo, and you can keep to it again. A firefly only learns a tempo that's within an eighth of its own, so win the slow trees first. If a rush splits a tree between two tempos, the ring leads one part back to the other. If there are stragglers on both sides, it goes for the larger group. A tree's tag shows its tempo and energy, and turns gold when four in five of its fireflies are keeping to within a tenth of your tempo.
-- **Use the wanderers.** Ferns and palms block the light, but eleven winged wanderers carry your beat across the gaps.
+- **Use the wanderers.** Ferns and palms block the light, but eleven winged wanderers carry your beat across the gaps. Once 20 seconds have passed with no tree turning gold for the first time that night, the advice stops saying to wait for them, and names the slowest tree that isn't gold and can learn your tempo.
 - **Hang lamps.** L, or the button, hangs one of your five where the lantern is, for the tree that sees the lantern best. That tree has to be gold. If it has a lamp already, you take that back instead, gold or not. A lamp flashes when the lantern does, if it sees the lantern or another lamp that's flashing. It sees 500 units, on a map that's 1,600 wide, but not through ferns or palms. Threads show which lamps are joined, and one that's cut off looks unlit. To a firefly, a lamp's flash is the lantern's own, so its tree keeps learning, and doesn't feed.
 - **Earn the great flash.** Each flash of the lantern is a beat, and is judged 0.15 seconds later. A tree is in step if it's gold then, and four in five of its own fireflies flashed within 0.15 seconds of the beat, before or after. Its tag gets a star. The great flash takes all nine in step on three beats running, each 0.4 to 2 seconds after the one before.
 - **Call for an encore.** Once the night's great flash is earned, E or the Encore button signals the whole river, wherever the lantern is, and the fireflies and wanderers answer with a flash, all on the same sixtieth of a second. It's an extra one, and doesn't restart their clocks. One whose usual flash is due just then flashes once. Like any flash, it costs a unit of energy and begins a rest, so an empty firefly stays dark, and one that's resting ignores the call. For the fullest answer, call midway between two beats. Call as many as you like, though keeping E down calls one. An encore isn't a beat, so it doesn't flash the lantern or the lamps. All that it can do to a held beat is bring on or put off an early one.
@@ -86,6 +86,7 @@ They take as given where each firefly and the lantern have flown to, who has set
 - Taps make the tempo that they should, and start afresh after a pause of over two seconds. The ring follows an even beat that's slightly quicker or slower.
 - Tapping within 50 ms of the ring, or holding the beat, turns a fresh tree gold within ten seconds. That hand's tempo holds, and it also wins a tree that has split. That takes under a minute, even with stragglers on both sides of the ring.
 - Even taps near a tree's tempo reach it within four beats, or the advice says to tap early, and doing so wins the tree. Someone who then taps more slowly than the ring may be told a second time.
+- The advice stops saying to wait after those 20 seconds, and names the right tree.
 - The advice only judges your tempo while your taps are making one. It calls for a rest when a tree is nearly spent, or is too dark to follow.
 - A tree follows a gentle rise in tempo, and not a sudden one. The beat needs wanderers to cross open water.
 - The first four nights can be won, and their great flash earned with the keys alone in two and a half minutes. Conducting for too long darkens the river, and it recovers.
@@ -100,6 +101,6 @@ When each note sounds is tested, but nobody has listened to them. The page has o
 
 ## The code
 
-It's all in site/src. rules/ has the whole-number rules and their proofs, and river/ has the map and the flights. world.stet steps them, step_rules.stet says what a step has to do, lamps.stet relays the beat, survey.stet counts the followers, judge.stet judges each beat, game.stet keeps the score, pacing.stet fits its steps and your commands into the frames, paint/ draws, tags.stet places the tags, and app.stet is the page.
+It's all in site/src. rules/ has the whole-number rules and their proofs, and river/ has the map and the flights. world.stet steps them, step_rules.stet says what a step has to do, lamps.stet relays the beat, survey.stet counts the followers, headway.stet notices when you're getting nowhere, judge.stet judges each beat, game.stet keeps the score, pacing.stet fits its steps and your commands into the frames, paint/ draws, tags.stet places the tags, and app.stet is the page.
 
 The page uses Stet's look, icons, dialog, tooltips, shortcuts and toasts. A toast says why a lamp or an encore was refused, but the advice isn't one, since it has to stay for as long as it applies. It leaves out zoomable and gestures, since a press has to flash the lantern at once and a drag has to carry it.

@@ -74,10 +74,10 @@ fn toward_the_win(report: Survey, progress: Progress) -> Text {
   }
 
   if progress.first_gold == id and progress.lamps_left == lamps.lamps_a_night {
-    return "This tree is gold, so hang a lamp here (L) to keep it on your beat. {next_step(report, tempo)}"
+    return "This tree is gold, so hang a lamp here (L) to keep it on your beat. {next_step(report, progress, tempo)}"
   }
 
-  next_step(report, tempo)
+  next_step(report, progress, tempo)
 }
 
 // The tree by the lantern comes first, and then the slowest that's no longer gold.
@@ -105,13 +105,18 @@ fn must_tap_early(report: Survey) -> Bool {
 }
 
 // Slow trees come first, since they're out of reach once the river has sped up.
-fn next_step(report: Survey, tempo: Tempo) -> Str {
-  wild = report.trees.filter(tree => not tree.is_following)
-  if wild.any(tree => tree.tempo < tempo and not clock.can_learn(tree.tempo, tempo)) {
-    "A slow tree has been left behind. Tap a slightly slower beat of your own, and go back for it."
-  } else if wild.any(tree => clock.can_learn(tree.tempo, tempo)) {
-    "Wanderers are carrying your beat. Wait for them, or touch a tree that's near your tempo."
+fn next_step(report: Survey, progress: Progress, tempo: Tempo) -> Text {
+  trees = report.trees
+  wild = List.filled_by(trees.size, id => id).filter(id => not trees[id].is_following)
+  if wild.any(id => trees[id].tempo < tempo and not clock.can_learn(trees[id].tempo, tempo)) {
+    return "A slow tree has been left behind. Tap a slightly slower beat of your own, and go back for it."
+  }
+
+  next = wild.filter(id => clock.can_learn(trees[id].tempo, tempo)).min_by(id => trees[id].tempo)
+    else return "The other trees are quicker. Tap a slightly quicker beat of your own, and the ring will follow."
+  if progress.has_waited_in_vain {
+    "Go to {banks.names[next]}, which can learn your tempo."
   } else {
-    "The other trees are quicker. Tap a slightly quicker beat of your own, and the ring will follow."
+    "Wanderers are carrying your beat. Wait for them, or touch a tree that's near your tempo."
   }
 }

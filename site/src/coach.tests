@@ -166,6 +166,17 @@ test "the great flash is announced, and a cut-off lamp is mentioned whatever els
   expect not advice(report, progress).contains("cut off")
 }
 
+// The slowest tree of all is gold, and the quickest is out of reach.
+test "after a wait in vain, the advice names the slowest that can learn, even after the great flash" {
+  var river = beating(won_river())
+  river.trees[0] = TreeReport { ..gold, tempo: 455 }
+  (river.trees[2], river.trees[5], river.trees[7]) = (wild(520), wild(470), wild(700))
+  waited = Progress { has_waited_in_vain: true }
+  go = "Go to the big tree at the top right, which can learn your tempo."
+  expect advice(river, waited) == go
+  expect advice(river, Progress { ..waited, won_at: 15, great_flash_at: 200 }).ends_with(go)
+}
+
 test "darkness, a wrong tempo and missed taps come before any of that" {
   (report, warned) = each(
     (beating(won_river(TreeReport { ..pupil, energy: 11 })), "They're going dark"),
@@ -175,6 +186,7 @@ test "darkness, a wrong tempo and missed taps come before any of that" {
   progress = each(
     Progress { first_gold: banks.island },
     Progress { is_cut_off: true },
+    Progress { has_waited_in_vain: true },
     won_but_for([4]),
     Progress { won_at: 15, great_flash_at: 200 },
   )

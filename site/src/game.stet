@@ -1,5 +1,6 @@
 // A night as the player knows it: what they can do, and how far they've got.
 import shading { Vec2, vec2 }
+import ./headway { Headway }
 import ./judge { Judge }
 import ./lamps
 import ./lantern { Delay }
@@ -31,11 +32,13 @@ pub type LampMove = hang(TreeId) | take_back(TreeId) | refuse(Refusal)
 pub type Refusal = no_tree | not_gold | none_left
 
 // How far the player has got. `is_cut_off` if any lamp is, and `stars` are the trees that were in
-// step on the latest beat.
+// step on the latest beat. The player `has_waited_in_vain` if no tree has lately turned gold for
+// the first time.
 pub data Progress {
   lamps_left: Int = lamps.lamps_a_night,
   is_cut_off: Bool = false,
   first_gold: TreeId? = none,
+  has_waited_in_vain: Bool = false,
   stars: List<TreeId> = [],
   won_at: Int? = none,
   great_flash_at: Int? = none,
@@ -56,6 +59,7 @@ pub type Game {
   pub readonly judge: Judge = Judge(),
   soloists: List<Size>,
   first_gold: TreeId? = none,
+  headway: Headway = Headway(),
   is_encore_called: Bool = false,
   encore_at: Int? = none,
   drowned_beat: Int? = none,
@@ -258,6 +262,7 @@ pub fn Game.progress(self) -> Progress {
     lamps_left: @world.lamps.in_hand(),
     is_cut_off: @world.lamp_leaders().has(none),
     first_gold: @first_gold,
+    has_waited_in_vain: @headway.has_waited_in_vain(@world.now),
     stars: @judge.stars(@world.now),
     won_at: @won_at,
     great_flash_at: @judge.great_flash_at,
@@ -291,6 +296,7 @@ fn Game.take_stock(edit self) {
   claim is_judged(old @won_at, self)
 
   @survey = Survey.of(@world)
+  @headway.note(@survey, @world.now)
   if @won_at is none and @survey.is_unison() { @won_at = @world.now }
   if @survey.pupil() is some(tree) {
     @cue_the_ring(@survey.trees[tree])
