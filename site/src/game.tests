@@ -424,6 +424,35 @@ test "20 seconds after the last new gold tree, and no sooner, waiting gives way 
   }
 }
 
+const let_go = "Stop holding it (H), and tap as the ring closes."
+
+// Presses ↑ and then ↓, this many ticks apart.
+fn rush(edit game: Game, ups: Int, downs: Int, gap: Int) {
+  for press in 0..ups + downs {
+    game.obey(if press < ups { :faster } else { :slower })
+    for _ in 0..gap { game.step() }
+  }
+}
+
+test "a held beat that a rush has left teaching nothing is told what to change, and that wins" {
+  set_time_limit(8m)
+  (night, ups, downs, gap) = each((1, 25, 10, 15), (3, 35, 15, 14))
+  var game = Game(night), hand = Hand { wobble: [each(-3, 0, 3)] }
+  for _ in 0..2 { game.obey(:to_right) }
+  play_for(edit game, 4)
+  game.obey(:hold)
+  play_for(edit game, 6)
+  rush(edit game, ups, downs, gap)
+  for _ in gap..15 * 60 { game.step() }
+  expect not game.survey.trees[banks.island].is_following
+  expect not is_told(game, "Keep it steady") and is_told(game, let_go)
+
+  // The first tap lets go of the beat, even without H.
+  if each(true, false) { game.obey(:hold) }
+  told_at = game.world.now
+  expect hand.win(edit game, banks.island, 15) and game.world.now - told_at <= 15 * 60
+}
+
 fn go_to(edit game: Game, x: F32, y: F32) {
   game.obey(:carry_to(vec2(x, y)))
   play_for(edit game, 4)
