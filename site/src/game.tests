@@ -453,6 +453,44 @@ test "a held beat that a rush has left teaching nothing is told what to change, 
   expect hand.win(edit game, banks.island, 15) and game.world.now - told_at <= 15 * 60
 }
 
+type Rush = Int where 0 <= it <= 40
+type PressGap = Int where 2 <= it <= 30
+
+// After the rush, the player does as the advice says, four times a second. Returns whether the tree
+// is gold within 90 seconds.
+fn wins_after_a_rush(night: Int, tree: TreeId, ups: Rush, downs: Rush, gap: PressGap) -> Bool {
+  var game = players.arrive(night, tree), hand = Hand { wobble: [0] }, ticks_steady = 0
+  game.obey(:hold)
+  play_for(edit game, 6)
+  rush(edit game, ups, downs, gap)
+  for _ in 0..90 * 4 {
+    if is_told(game, let_go) {
+      game.obey(:hold)
+      return hand.win(edit game, tree, 60)
+    }
+
+    if is_told(game, "too slow") { game.obey(:faster) }
+    if is_told(game, "too fast") { game.obey(:slower) }
+    ticks_steady = if is_told(game, "Keep it steady") { ticks_steady + 15 } else { 0 }
+    expect ticks_steady <= 10 * 60
+    for _ in 0..15 { game.step() }
+    if game.survey.trees[tree].is_following { return true }
+  }
+
+  false
+}
+
+test "after any rush, a held beat is never kept steady in vain, and doing as it's told wins" (
+  night: u8,
+  tree: TreeId,
+  ups: Rush,
+  downs: Rush,
+  gap: PressGap,
+) {
+  set_time_limit(8m)
+  expect wins_after_a_rush(night, tree, ups, downs, gap)
+}
+
 fn go_to(edit game: Game, x: F32, y: F32) {
   game.obey(:carry_to(vec2(x, y)))
   play_for(edit game, 4)
