@@ -16,7 +16,7 @@ Nine mangroves stand in a river at dusk, with some 4,600 fireflies in them. Each
 - **Earn the great flash.** Each flash of the lantern is a beat, and is judged 0.15 seconds later. A tree is in step if it's gold then, and four in five of its own fireflies flashed within 0.15 seconds of the beat, before or after. Its tag gets a star. The great flash takes all nine in step on three beats running, each 0.4 to 2 seconds after the one before.
 - **Call for an encore.** Once the night's great flash is earned, E or the Encore button signals the whole river, wherever the lantern is, and the fireflies and wanderers answer with a flash, all on the same sixtieth of a second. It's an extra one, and doesn't restart their clocks. One whose usual flash is due just then flashes once. Like any flash, it costs a unit of energy and begins a rest, so an empty firefly stays dark, and one that's resting ignores the call. For the fullest answer, call midway between two beats. Call as many as you like, though keeping E down calls one. An encore isn't a beat, so it doesn't flash the lantern or the lamps. All that it can do to a held beat is bring on or put off an early one.
 - **Don't take too long.** A firefly follows you for a minute after the tap that its lesson came from, and won't leave to feed meanwhile. After two or three minutes the trees start to go dark. Stop tapping or holding the beat, and they feed at the lotus flowers and light up again.
-- **Hold the beat** (H) taps each ring for you, the early ones too, and ↑ and ↓ change its tempo. There are also buttons for sound, and for a new night with the tempos shuffled. Space taps even while one of them has the focus, so press it with Enter.
+- **Hold the beat** (H) taps each ring for you, the early ones too, and ↑ and ↓ change its tempo. If it has gone ten seconds without winning the tree that it's by, the advice says to stop holding it and tap the ring. Time for which you're told that it's too slow or too fast doesn't count, unless the tree has split. There are also buttons for sound, and for a new night with the tempos shuffled. Space taps even while one of them has the focus, so press it with Enter.
 
 ## The rules
 
@@ -30,7 +30,7 @@ The spec leaves these open, and the owner has settled them:
 - "Gold" is what the tag shows, which is counted four times a second. Which tree sees the lantern best is worked out at the very moment of the press.
 - A firefly that sees two lights, such as the lantern and a lamp, answers both.
 - A star goes two seconds after its beat was judged, unless another has been judged by then.
-- Warnings of darkness, a wrong tempo or missed taps replace any other advice, even the news of a win or of the great flash.
+- Warnings of darkness, a held beat that's getting nowhere, a wrong tempo or missed taps replace any other advice, even the news of a win or of the great flash.
 - The advice suggests a lamp at the first tree that turns gold by the lantern, for as long as none is hung.
 - After the great flash, the advice stops sending you to trees that are only out of step. It still helps you to win back those that are no longer gold.
 - Next night acts at one press.
@@ -86,6 +86,7 @@ They take as given where each firefly and the lantern have flown to, who has set
 - Taps make the tempo that they should, and start afresh after a pause of over two seconds. The ring follows an even beat that's slightly quicker or slower.
 - Tapping within 50 ms of the ring, or holding the beat, turns a fresh tree gold within ten seconds. That hand's tempo holds, and it also wins a tree that has split. That takes under a minute, even with stragglers on both sides of the ring.
 - Even taps near a tree's tempo reach it within four beats, or the advice says to tap early, and doing so wins the tree. Someone who then taps more slowly than the ring may be told a second time.
+- After any rush with ↑ and ↓, a held beat isn't told to keep it steady for over ten seconds, and doing as the advice says wins the tree. The ring may take most of a minute over a tree that's badly split.
 - The advice stops saying to wait after those 20 seconds, and names the right tree.
 - The advice only judges your tempo while your taps are making one. It calls for a rest when a tree is nearly spent, or is too dark to follow.
 - A tree follows a gentle rise in tempo, and not a sudden one. The beat needs wanderers to cross open water.

@@ -291,6 +291,32 @@ test "the buttons and keys hold a beat and change it, and Space takes it back" {
   expect shown_tempo(tab) == "120" and tab.attribute("Hold the beat", "aria-pressed") == "false"
 }
 
+test "the advice gives up on a held beat that teaches nothing, and on waiting for the wanderers" {
+  set_time_limit(8m)
+  tab = open_river()
+  for _ in 0..2 { tab.press("right") }
+  wait(3700ms)
+  tab.press("h")
+  wait(6s)
+  for press in 0..35 {
+    tab.press(if press < 25 { "up" } else { "down" })
+    wait(250ms)
+  }
+
+  wait(10s)
+  expect tab.texts(css(".advice")) == [
+    "The held beat is getting nowhere with this tree. Stop holding it (H), and tap as the ring closes.",
+  ]
+
+  for _ in 0..2 { tab.click("Next night") }
+  tab.press("h")
+  wait(30s)
+  expect tab.has_text(
+    css(".advice"),
+    "Go to the small tree on the right, which can learn your tempo.",
+  )
+}
+
 test "an H that's kept down holds the beat, and doesn't let it go again" {
   set_time_limit(8m)
   tab = open_river()

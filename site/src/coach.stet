@@ -19,7 +19,7 @@ pub table excuse(refusal: Refusal) -> Str {
 
 // A warning stands alone. Otherwise any news comes first, and then what to do next.
 pub fn advice(report: Survey, progress: Progress) -> Text {
-  if warning(report) is some(text) { return text }
+  if warning(report, progress) is some(text) { return text }
   var said = List<Text>()
   if progress.great_flash_at is not none {
     said.push("You've earned the great flash! Call for an encore (E) between two beats.")
@@ -39,9 +39,14 @@ pub fn advice(report: Survey, progress: Progress) -> Text {
   said.join(" ")
 }
 
-fn warning(report: Survey) -> Text? {
+fn warning(report: Survey, progress: Progress) -> Text? {
   if report.trees.any(tree => tree.energy < 12 or tree.is_too_dark) {
     return "They're going dark. Stop tapping or holding the beat, and in a minute they'll go to feed."
+  }
+
+  // The ring can win any tree, since it takes whatever tempo the tree needs next.
+  if progress.has_held_in_vain {
+    return "The held beat is getting nowhere with this tree. Stop holding it (H), and tap as the ring closes."
   }
 
   (pupil, tempo) = (report.trees[try report.pupil()], try tempo_being_taught(report))

@@ -177,6 +177,17 @@ test "after a wait in vain, the advice names the slowest that can learn, even af
   expect advice(river, Progress { ..waited, won_at: 15, great_flash_at: 200 }).ends_with(go)
 }
 
+test "a beat that's held in vain is told to give way to the ring, and only darkness comes first" {
+  progress = Progress { ..each(Progress {}, won_but_for([6])), has_held_in_vain: true }
+  island = TreeReport { ..wild(each(500, 700)), audience: 9 }
+  report = Survey { ..beating(won_river(island)), is_holding: true }
+  expect advice(report, progress)
+    == "The held beat is getting nowhere with this tree. Stop holding it (H), and tap as the ring closes."
+
+  spent = Survey { ..report, trees: won_river(TreeReport { ..island, energy: 11 }) }
+  expect advice(spent, progress).starts_with("They're going dark")
+}
+
 test "darkness, a wrong tempo and missed taps come before any of that" {
   (report, warned) = each(
     (beating(won_river(TreeReport { ..pupil, energy: 11 })), "They're going dark"),

@@ -33,12 +33,13 @@ pub type Refusal = no_tree | not_gold | none_left
 
 // How far the player has got. `is_cut_off` if any lamp is, and `stars` are the trees that were in
 // step on the latest beat. The player `has_waited_in_vain` if no tree has lately turned gold for
-// the first time.
+// the first time, and `has_held_in_vain` if their held beat isn't winning the tree that it's by.
 pub data Progress {
   lamps_left: Int = lamps.lamps_a_night,
   is_cut_off: Bool = false,
   first_gold: TreeId? = none,
   has_waited_in_vain: Bool = false,
+  has_held_in_vain: Bool = false,
   stars: List<TreeId> = [],
   won_at: Int? = none,
   great_flash_at: Int? = none,
@@ -263,6 +264,7 @@ pub fn Game.progress(self) -> Progress {
     is_cut_off: @world.lamp_leaders().has(none),
     first_gold: @first_gold,
     has_waited_in_vain: @headway.has_waited_in_vain(@world.now),
+    has_held_in_vain: @headway.has_held_in_vain(),
     stars: @judge.stars(@world.now),
     won_at: @won_at,
     great_flash_at: @judge.great_flash_at,

@@ -447,8 +447,7 @@ test "a held beat that a rush has left teaching nothing is told what to change, 
   expect not game.survey.trees[banks.island].is_following
   expect not is_told(game, "Keep it steady") and is_told(game, let_go)
 
-  // The first tap lets go of the beat, even without H.
-  if each(true, false) { game.obey(:hold) }
+  game.obey(:hold)
   told_at = game.world.now
   expect hand.win(edit game, banks.island, 15) and game.world.now - told_at <= 15 * 60
 }

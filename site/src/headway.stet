@@ -1,11 +1,21 @@
 // Whether the player is getting anywhere, which no single count of the followers can show.
+import ./lantern
+import ./river/banks { TreeId }
 import ./rules/clock { ticks_per_second }
-import ./survey { Survey }
+import ./survey { Survey, TreeReport }
 
 const longest_wait = 20 * ticks_per_second
+const longest_hold = 10 * ticks_per_second
 
 // `last_gain` is the latest tick at which a tree turned gold for the first time that night.
-pub type Headway { been_gold: Set<Size> = Set(), last_gain: Int = 0 }
+// `held_for` is how long a held beat has been trying to win the tree `held_at`.
+pub type Headway {
+  been_gold: Set<Size> = Set(),
+  last_gain: Int = 0,
+  held_at: TreeId? = none,
+  held_for: Int = 0,
+  last_count: Int = 0,
+}
 
 pub fn Headway.new() -> Headway { Headway {} }
 
@@ -14,6 +24,27 @@ pub fn Headway.note(edit self, report: Survey, now: Int) {
   for id, tree in report.trees {
     if tree.is_following and @been_gold.add(id) { @last_gain = now }
   }
+
+  ticks = now - replace(edit @last_count, now)
+  held_at = tree_being_held(report)
+  if held_at != @held_at { (@held_at, @held_for) = (held_at, 0) }
+  if held_at is some(id) and not needs_another_tempo(report.trees[id], report) {
+    @held_for += ticks
+  }
+}
+
+fn tree_being_held(report: Survey) -> TreeId? {
+  id = try report.pupil()
+  if report.is_holding and not report.trees[id].is_following { id } else { none }
+}
+
+// The advice already says what to change for such a tree, so that time doesn't count. A split one
+// isn't excused, since the player could chase each of its parts in turn for ever.
+fn needs_another_tempo(tree: TreeReport, report: Survey) -> Bool {
+  tempo = report.tempo else return false
+  tree.next_lesson == tree.tempo and not clock.can_learn(tree.tempo, lantern.taught(tempo))
 }
 
 pub fn Headway.has_waited_in_vain(self, now: Int) -> Bool { now - @last_gain >= longest_wait }
+
+pub fn Headway.has_held_in_vain(self) -> Bool { @held_for >= longest_hold }
