@@ -408,23 +408,43 @@ test "on a phone, all nine tags show, and are clear of each other, the score and
     expect tab.count(css("[data-points=left]")) == lefts
     expect tab.count(css("[data-points=right]")) == rights
 
-    expect_a_clear_layout(tab, width, height, [".controls"])
+    expect_a_clear_layout(tab, width, height)
   }
 }
 
-// The tags, the score and these are all wholly in the window, and none covers another.
-fn expect_a_clear_layout(tab: BrowserTab, width: Int, height: Int, others: [Text]) {
-  parts = List.filled_by(9, k => ".tags li:nth-child({k + 1})") + [".score"] + others
-  boxes = parts.map(part => tab.bounding_box(css(part)))
-  for k, box in boxes {
-    expect 0.0 <= box.x and box.x + box.width <= F64(width)
-    expect 0.0 <= box.y and box.y + box.height <= F64(height)
-    expect boxes[..k].all(
-      other => other.x + other.width <= box.x
-        or box.x + box.width <= other.x
-        or other.y + other.height <= box.y
-        or box.y + box.height <= other.y
-    )
+// The words, the tags and the buttons are all wholly in the window, and none covers another.
+fn expect_a_clear_layout(tab: BrowserTab, width: Int, height: Int) {
+  for parts in [".score, .controls", ".score > div, .controls > button"] {
+    boxes = tab.bounding_boxes(css("h1, .advice, .tags li, {parts}"))
+    expect boxes.size >= 13
+    for k, box in boxes {
+      expect 0.0 <= box.x and box.x + box.width <= F64(width)
+      expect 0.0 <= box.y and box.y + box.height <= F64(height)
+      expect (width, height, boxes[..k].filter(other => other.overlaps(box))) == (width, height, [])
+    }
+  }
+
+  expect not tab.overflows_horizontally(css("h1, .advice, .score > div, .controls > button"))
+}
+
+fn expect_clear_windows(tab: BrowserTab, windows: [(Int, Int)]) {
+  for (width, height) in windows {
+    tab.resize(width, height)
+    wait(100ms)
+    expect_a_clear_layout(tab, width, height)
+  }
+}
+
+const roomy = [(375, 750), (320, 568), (640, 360), (768, 1024), (1280, 720)]
+const short_and_narrow = [(360, 512), (320, 454)]
+
+test "at dusk in a short, narrow window, the advice takes two lines at most, and all is clear" {
+  set_time_limit(8m)
+  tab = open_river()
+  for window in short_and_narrow {
+    expect_clear_windows(tab, [window])
+    expect tab.has_text(css(".advice"), "each time the ring closes on it")
+    expect tab.bounding_box(css(".advice")).height < 46.0
   }
 }
 
@@ -709,17 +729,8 @@ test "the Encore button or a held E lights every tree once, and the buttons fit 
   expect tab.texts(css(".score dd"))[4..] == score[4..] and tab.count(css(".toast")) == 0
   expect tab.attribute("Hold the beat", "aria-pressed") == "true"
 
-  for (width, height) in [(375, 750), (320, 568), (640, 360)] {
-    tab.resize(width, height)
-    wait(300ms)
-    expect tab.count(css(".controls button")) == 8
-    expect_a_clear_layout(
-      tab,
-      width,
-      height,
-      List.filled_by(8, k => ".controls > :nth-child({k + 1})"),
-    )
-  }
+  expect tab.count(css(".controls button")) == 8
+  expect_clear_windows(tab, roomy[..] + short_and_narrow)
 
   tab.click("Next night")
   wait(200ms)
