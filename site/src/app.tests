@@ -436,6 +436,7 @@ fn expect_clear_windows(tab: BrowserTab, windows: [(Int, Int)]) {
 }
 
 const roomy = [(375, 750), (320, 568), (640, 360), (768, 1024), (1280, 720)]
+const sideways = [(844, 340), (915, 360), (800, 360), (780, 310), (667, 325)]
 const short_and_narrow = [(360, 512), (320, 454)]
 
 test "at dusk in a short, narrow window, the advice takes two lines at most, and all is clear" {
@@ -446,6 +447,11 @@ test "at dusk in a short, narrow window, the advice takes two lines at most, and
     expect tab.has_text(css(".advice"), "each time the ring closes on it")
     expect tab.bounding_box(css(".advice")).height < 46.0
   }
+}
+
+test "at dusk, all is clear on a phone that's held sideways, and in roomier windows" {
+  set_time_limit(8m)
+  expect_clear_windows(open_river(), sideways[..] + roomy)
 }
 
 // A phone's view pans after the lantern, so this is how far right the lantern has gone, if it has
@@ -730,7 +736,7 @@ test "the Encore button or a held E lights every tree once, and the buttons fit 
   expect tab.attribute("Hold the beat", "aria-pressed") == "true"
 
   expect tab.count(css(".controls button")) == 8
-  expect_clear_windows(tab, roomy[..] + short_and_narrow)
+  expect_clear_windows(tab, roomy[..] + sideways + short_and_narrow)
 
   tab.click("Next night")
   wait(200ms)
