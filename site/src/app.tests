@@ -1,3 +1,4 @@
+import random
 import shading { Vec2 }
 import test_tabs { BrowserTab, css, open_blank_tab, wait }
 import ./game { Command, Game }
@@ -16,8 +17,9 @@ with test_tabs
 data Color { red: Int, green: Int, blue: Int }
 
 // The window is half the size of the map. Drawing is slow, so it's off until a test calls `draw`.
-pub fn open_river() -> BrowserTab {
+pub fn open_river(has_touch_screen: Bool = false) -> BrowserTab {
   tab = open_blank_tab()
+  if has_touch_screen { tab.add_touch_screen() }
   tab.add_gpu()
   tab.resize(800, 450)
   tab.set_frame_rate(10)
@@ -741,4 +743,43 @@ test "the Encore button or a held E lights every tree once, and the buttons fit 
   tab.click("Next night")
   wait(200ms)
   expect_no_encore(tab)
+}
+
+// The smallest windows of each width and height, where room is scarcest, and some at random.
+fn allowed_windows() -> List<(Int, Int)> {
+  var windows: List<(Int, Int)> = [(3000, 310), (320, 2000)], rng = random.new(1)
+  for width in 320..=1000 by 20 {
+    windows.push((width, if width < 640 { 454 } else { 310 }))
+    windows.push((width + 1, rng.between(if width < 640 { 454 } else { 310 }, 800)))
+  }
+
+  for height in 460..=800 by 20 { windows.push((320, height + 1)) }
+  windows
+}
+
+test "any window that's allowed is clear, from dusk to the longest advice and the fullest score" {
+  set_time_limit(20m)
+  tab = open_river(has_touch_screen: each(false, true))
+  expect_clear_windows(tab, allowed_windows())
+
+  tab.resize(800, 450)
+  tab.reload()
+  wait(300ms)
+  play_up_to_the_great_flash(tab)
+  wait(1s)
+
+  // From the far left, some lamps are cut off, and a quicker beat leaves their trees behind.
+  touch(tab, 165, 345)
+  for _ in 0..10 {
+    wait(1s)
+    tab.press("up")
+  }
+
+  wait(3s)
+  expect tab.texts(css(".advice")) == [
+    "You've earned the great flash! Call for an encore (E) between two beats. A lamp is cut off, since it can't see your other lights. A slow tree has been left behind. Tap a slightly slower beat of your own, and go back for it.",
+  ]
+
+  expect_clear_windows(tab, allowed_windows())
+  expect tab.has_text(css(".advice"), "left behind") and tab.count(css(".score > div")) == 6
 }
