@@ -94,8 +94,9 @@ They take as given where each firefly and the lantern have flown to, who has set
 - Left alone for five minutes, the first night keeps its colors, its energy and at least five spirals. The spirals are seeded at dusk, and after that only the nudges hold them together.
 - An empty firefly is drawn dark, on its perch and in flight, from when its last flash has faded until it has fed.
 - A star stays until the next beat is judged, or for two seconds. The advice gives its warnings first, and otherwise speaks of lamps and the great flash when it should.
-- Just after night 1's great flash, an encore midway between two beats lights every tree, and the lantern and lamps go on just as they would have. Its button shows only after the great flash, and fits in windows of 375 by 750, 320 by 568 and 640 by 360.
-- On a phone, the tags of trees that are off the screen stay at the edge, point their way, and are clear of each other, the score and the controls.
+- Just after night 1's great flash, an encore midway between two beats lights every tree, and the lantern and lamps go on just as they would have. Its button shows only after the great flash.
+- In any window of at least 320 by 454, or 640 by 310, the title, advice, score, tags and buttons are on screen, and none covers another. That's tried in about 100 windows, with a mouse and with a touch screen, at dusk and with long advice after the great flash. A toast or a tooltip may cover them for a moment.
+- A tag leaves its trunk only to keep clear. On a phone, the tags of trees that are off the screen stay at the edge, and point their way.
 - The page draws the fireflies, trees, ferns, reflections, wanderers, flowers, lanterns, lamps, threads and aurora where they belong, and its words, buttons, keys and dragging work.
 
 When each note sounds is tested, but nobody has listened to them. The page has only been run on Chromium's software GPU.

@@ -22,9 +22,21 @@ canvas {
   -webkit-tap-highlight-color: transparent;
 }
 
+/* The words and the buttons each have a cell of their own, and tags.stet keeps the tags off them. */
+main {
+  position: fixed;
+  inset: 0;
+  display: grid;
+  grid-template: "title score" auto "advice score" 1fr "controls controls" auto / minmax(0, 1fr) auto;
+  column-gap: 16px;
+  place-items: start;
+  padding: 20px 28px 14px;
+  background: none;
+}
+
 /* Taps go through the words, to the river behind them. */
 h1, .advice, .score, .tags {
-  position: fixed;
+  position: relative;
   margin: 0;
   pointer-events: none;
   user-select: none;
@@ -33,13 +45,13 @@ h1, .advice, .score, .tags {
 /* They have to be read against the great flash too. */
 h1, .advice, .score { text-shadow: 0 0 2px #0b1026, 0 0 5px #0b1026, 0 0 10px #0b1026; }
 
-h1 { top: 20px; left: 28px; font: italic 400 26px/1.2 var(--font-heading); color: var(--candle); }
+h1 { grid-area: title; font: italic 400 26px/1.2 var(--font-heading); color: var(--candle); }
 
-.advice { top: 58px; left: 28px; max-width: min(34rem, 55vw, 100vw - 370px); font-size: 15px; color: var(--moonlit); }
+.advice { grid-area: advice; margin-top: 7px; max-width: min(34rem, 55vw); font-size: 15px; color: var(--moonlit); }
 
 .score {
-  top: 22px;
-  right: 28px;
+  grid-area: score;
+  margin-top: 2px;
   display: grid;
   grid-template-columns: repeat(3, auto);
   gap: 6px 28px;
@@ -50,7 +62,7 @@ h1 { top: 20px; left: 28px; font: italic 400 26px/1.2 var(--font-heading); color
 .score dt { font-size: 11px; letter-spacing: 0.12em; text-transform: uppercase; color: var(--moonlit); }
 .score dd { margin: 0; font: 28px/1.2 var(--font-heading); color: var(--candle); }
 
-.tags { inset: 0; padding: 0; list-style: none; }
+.tags { position: fixed; inset: 0; padding: 0; list-style: none; }
 
 .tags li {
   position: absolute;
@@ -90,20 +102,24 @@ h1 { top: 20px; left: 28px; font: italic 400 26px/1.2 var(--font-heading); color
 .tags .low { color: #f0344a; }
 
 .controls {
-  position: fixed;
-  bottom: 14px;
-  left: 50%;
+  position: relative;
+  grid-area: controls;
+  justify-self: center;
+  width: max-content;
+  max-width: calc(100vw - 4px);
   display: flex;
   gap: 2px;
   padding: 4px;
-  translate: -50%;
   border: 1px solid rgb(255 255 255 / 10%);
   border-radius: 99px;
   background: var(--shade);
 }
 
-.controls button { border-radius: 99px; white-space: nowrap; color: var(--moonlit); }
+.controls button { flex: none; border-radius: 99px; white-space: nowrap; color: var(--moonlit); }
 .controls button[aria-pressed=true] { color: #3a2000; background: var(--candle); }
+
+/* A touch screen's buttons are larger, so these give up some width where the row wouldn't fit. */
+.controls button.icon { flex-shrink: 1; min-width: 28px; padding-inline: 0; }
 
 /* It's as wide for either of its labels, so that the other buttons stay still. */
 .controls .lamp { width: 9.5em; padding-inline: 0; }
@@ -118,14 +134,26 @@ h1 { top: 20px; left: 28px; font: italic 400 26px/1.2 var(--font-heading); color
 dialog h2 { outline: none; }
 
 @media (max-width: 760px) {
-  h1, .advice, .score { left: 16px; right: 16px; max-width: none; text-align: center; }
-  .score { top: auto; bottom: 72px; justify-content: center; gap: 0 5vw; white-space: nowrap; }
+  main { padding-inline: 16px; }
   .toasts { --toasts-inset: 150px 16px auto auto; }
 }
 
-/* A second row would cover the nearest trees' tags, so after the win all six figures share one. */
-@media (max-width: 760px) and (min-height: 521px) {
-  .score:has(> :nth-child(4)) { display: flex; align-items: end; gap: 2vw; inset-inline: 4px; }
+@media (max-height: 520px) {
+  main { padding: 8px 16px 14px; }
+  h1 { font-size: 18px; }
+  .advice { margin-top: 2px; max-width: 55vw; font-size: 13px; }
+  .score { margin-top: 0; gap: 0 12px; }
+  .score dd { font-size: 20px; }
+}
+
+/* A narrow window gives its whole width to the advice, and has the score over the buttons. */
+@media (max-width: 760px) and (min-height: 521px), (max-width: 600px) {
+  main { grid-template: "title" auto "advice" 1fr "score" auto "controls" auto / minmax(0, 1fr); }
+  h1, .advice, .score { justify-self: stretch; max-width: none; text-align: center; }
+  .score { margin-bottom: 16px; justify-content: center; gap: 0 5vw; white-space: nowrap; }
+
+  /* A second row would crowd the nearest trees, so after the win all six figures share one if they can. */
+  .score:has(> :nth-child(4)) { display: flex; flex-wrap: wrap; align-items: end; gap: 0 2vw; margin-inline: -12px; }
   .score:has(> :nth-child(4)) dt { font-size: 10px; line-height: 1.2; letter-spacing: 0; text-transform: none; }
   .score:has(> :nth-child(4)) dd { font-size: min(5vw, 24px); }
 }
@@ -140,16 +168,4 @@ dialog h2 { outline: none; }
   .controls:has(.encore) { gap: 0; }
   .controls:has(.encore) button:not(.icon) { width: 5em; padding: 0; font-size: 12px; line-height: 1.1; white-space: normal; }
   .controls:has(.encore) button.encore { width: 3.8em; }
-}
-
-@media (max-width: 350px) {
-  .controls:has(.encore) { padding-inline: 2px; }
-  .controls:has(.encore) .icon { width: 28px; min-width: 0; padding-inline: 0; }
-}
-
-@media (max-height: 520px) {
-  h1 { top: 8px; font-size: 18px; text-align: left; }
-  .advice { top: 32px; max-width: min(55vw, 100vw - 310px); font-size: 13px; text-align: left; }
-  .score { inset: 8px 16px auto auto; gap: 0 12px; }
-  .score dd { font-size: 20px; }
 }

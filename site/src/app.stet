@@ -13,7 +13,7 @@ view Page() {
     if session.has_gpu == false {
       <p class="advice">"This page needs a browser that has WebGPU."</p>
     } else if session.status is some(status) {
-      <Readouts status={status}/>
+      <Readouts status={status} placements={session.placements}/>
       <Controls
         is_holding={status.is_holding}
         is_by_a_lamp={status.is_by_a_lamp}

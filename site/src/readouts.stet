@@ -7,7 +7,7 @@ import ./session { Status }
 import ./survey { TreeReport }
 import ./tags { Placement }
 
-pub view Readouts(status: Status) {
+pub view Readouts(status: Status, placements: List<Placement>) {
   <p class="advice" role="status">{coach.advice(status.survey, status.progress)}</p>
   <dl class="score">
     <div>
@@ -27,8 +27,8 @@ pub view Readouts(status: Status) {
     }
   </dl>
   <ul class="tags" aria-label="Each tree's beats a minute, and its energy">
-    for id, report in status.survey.trees key id {
-      <Tag report={report} is_in_step={status.progress.stars.has(TreeId(id))} at={status.tags[id]}/>
+    for id, at in placements key id {
+      <Tag report={status.survey.trees[id]} is_in_step={status.progress.stars.has(TreeId(id))} at={at}/>
     }
   </ul>
 }

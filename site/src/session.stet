@@ -2,7 +2,8 @@
 import browser
 import gpu
 import graphics
-import shading { Camera2d, Vec2, vec2 }
+import page
+import shading { Camera2d, vec2 }
 import widgets/toasts
 import ./chimes
 import ./coach
@@ -12,7 +13,7 @@ import ./pacing { Input, Pacer }
 import ./paint/camera
 import ./paint/picture { Painter }
 import ./survey { Survey }
-import ./tags { Placement }
+import ./tags { Area, Placement }
 
 // The game itself is too large and busy to keep in a var, so the views get this much of it.
 pub data Status {
@@ -22,10 +23,10 @@ pub data Status {
   is_holding: Bool,
   is_by_a_lamp: Bool,
   view: Camera2d,
-  tags: List<Placement>,
 }
 
 pub var status: Status? = none
+pub var placements: List<Placement> = []
 pub var has_gpu: Bool? = none
 var painter: Painter? = none
 var inputs: List<Input> = []
@@ -70,7 +71,22 @@ pub fn play(canvas: HTMLCanvasElement) {
     aspect = F32(max(canvas.width, 1)) / F32(max(canvas.height, 1))
     view = camera.follow(view, aspect, tonight.world.lantern.at)
     brush.draw(canvas, tonight, view)
-    @status = status_of(tonight, view, vec2(F32(canvas.client_width), F32(canvas.client_height)))
+    @status = status_of(tonight, view)
+
+    // The tags make way for the words as they are now, before the browser shows either.
+    await next_draw()
+    window_size = vec2(F32(canvas.client_width), F32(canvas.client_height))
+    @placements = tags.place(view, window_size, ["h1", ".advice", ".score", ".controls"].filter_map(area_of))
+  }
+}
+
+fn area_of(selector: Str) -> Area? {
+  box = try page.rect(selector)
+  Area {
+    left: try box.x.floor().to_int(),
+    top: try box.y.floor().to_int(),
+    right: try (box.x + box.width).ceil().to_int(),
+    bottom: try (box.y + box.height).ceil().to_int(),
   }
 }
 
@@ -86,7 +102,7 @@ fn carry_out(command: Command, delay: Delay, edit tonight: Game) {
   tonight.obey(command, delay: delay)
 }
 
-fn status_of(tonight: Game, view: Camera2d, window_size: Vec2) -> Status {
+fn status_of(tonight: Game, view: Camera2d) -> Status {
   has_hung_any = not tonight.world.lamps.hung.is_empty()
   Status {
     night: tonight.night,
@@ -95,6 +111,5 @@ fn status_of(tonight: Game, view: Camera2d, window_size: Vec2) -> Status {
     is_holding: tonight.world.lantern.is_holding,
     is_by_a_lamp: has_hung_any and tonight.lamp_move() is :take_back(_),
     view,
-    tags: tags.place(view, window_size),
   }
 }

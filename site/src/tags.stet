@@ -3,22 +3,21 @@ import shading { Camera2d, Vec2 }
 import ./paint/camera
 import ./river/banks
 
-// The room that the widest tag needs, with its pointer.
-const width = 60
-const height = 28
-
-// On a phone, the score and the controls take this much of the bottom of the window.
-const footer = 130
+// Half of the room that the widest tag needs, with its pointer.
+const half_width = 30
+const half_height = 14
 
 pub type Side = left | right
 
 // This is the tag's middle. It `points` off the window if that's where its tree's trunk is.
 pub data Placement { x: Int, y: Int, points: Side? }
 
-// A tag hangs on its tree's trunk. If the edge of the window would cut it off there, it stays at
-// that edge, as nearly level with the trunk as the other tags allow.
-pub fn place(view: Camera2d, window: Vec2) -> List<Placement> {
-  (right, bottom) = (pixels(window.x), pixels(window.y))
+pub data Area { left: Int, top: Int, right: Int, bottom: Int }
+
+// A tag hangs on its tree's trunk. If it would be cut off there, or meet another tag or an area
+// that's `taken`, it goes to the nearest clear place. A window that's too small may have none.
+pub fn place(view: Camera2d, window: Vec2, taken: [Area]) -> List<Placement> {
+  whole = Area { left: 0, top: 0, right: pixels(window.x), bottom: pixels(window.y) }
   var tags = banks.trees.map(tree => {
     trunk = camera.uv_of(view, tree.foot.mix(tree.crown, 0.1)) * window
     points: Side? = if trunk.x < 0 { :left } else if trunk.x > window.x { :right } else { none }
@@ -26,16 +25,14 @@ pub fn place(view: Camera2d, window: Vec2) -> List<Placement> {
   })
 
   // Those nearest the middle of the window have first choice.
-  var settled = List<Placement>()
-  for id in List.filled_by(tags.size, id => id).sorted_by(id => (tags[id].x - right / 2).abs()) {
+  var settled: List<Area> = taken
+  for id in List
+      .filled_by(tags.size, id => id)
+      .sorted_by(id => (tags[id].x - whole.right / 2).abs()) {
     edit tag = tags[id]
-    x = max(min(tag.x, right - width / 2), width / 2)
-    if x != tag.x {
-      neighbors = settled.filter(other => (other.x - x).abs() < width).map(other => other.y)
-      (tag.x, tag.y) = (x, free_level(tag.y, bottom - footer - height / 2, neighbors))
-    }
-
-    settled.push(tag)
+    tag.x = max(min(tag.x, whole.right - half_width), half_width)
+    if nearest_clear_place(tag, whole, settled) is some(clear) { tag = clear }
+    settled.push(tag.area())
   }
 
   tags
@@ -43,8 +40,42 @@ pub fn place(view: Camera2d, window: Vec2) -> List<Placement> {
 
 fn pixels(length: F32) -> Int { length.round().to_int_clamped(-99_999, 99_999) }
 
-fn free_level(wanted: Int, lowest: Int, taken: [Int]) -> Int {
-  levels = [wanted, lowest][..] + taken.flat_map(y => [y - height, y + height])
-  free = levels.filter(y => y <= lowest and taken.all(other => (other - y).abs() >= height))
-  free.min_by(y => (y - wanted).abs()) else panic("there's always room above the others")
+fn Placement.area(self) -> Area {
+  Area {
+    left: @x - half_width,
+    top: @y - half_height,
+    right: @x + half_width,
+    bottom: @y + half_height,
+  }
+}
+
+fn Area.holds(self, other: Area) -> Bool {
+  @left <= other.left and other.right <= @right and @top <= other.top and other.bottom <= @bottom
+}
+
+fn Area.is_over_or_under(self, other: Area) -> Bool { @left < other.right and other.left < @right }
+
+fn Area.is_level_with(self, other: Area) -> Bool { @top < other.bottom and other.top < @bottom }
+
+// Each way, that place is either in line with the wanted one or up against something. A tag that
+// points off the window keeps to the edge if it can.
+fn nearest_clear_place(wanted: Placement, whole: Area, taken: [Area]) -> Placement? {
+  var clear = List<Placement>()
+  for x in [wanted.x][..]
+      + taken.flat_map(area => [area.left - half_width, area.right + half_width]) {
+    column = taken.filter(area => area.is_over_or_under(Placement { ..wanted, x }.area()))
+    for y in [wanted.y][..]
+        + column.flat_map(area => [area.top - half_height, area.bottom + half_height]) {
+      tag = Placement { ..wanted, x, y }
+      if whole.holds(tag.area()) and not column.any(area => area.is_level_with(tag.area())) {
+        if tag == wanted { return tag }
+        clear.push(tag)
+      }
+    }
+  }
+
+  clear.min_by(tag => {
+    (across, down) = ((tag.x - wanted.x).abs(), (tag.y - wanted.y).abs())
+    (if wanted.points is none { 0 } else { across }, across * across + down * down)
+  })
 }
