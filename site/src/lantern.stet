@@ -187,7 +187,8 @@ fn Lantern.beat(edit self) {
   (@tempo, @tempo_since_pause) = (@metronome.tempo, own)
 }
 
-// It goes by where the ring was when the tap was made. A tap after a pause starts the ring afresh, and taps on every other ring are a slower beat.
+// It goes by where the ring was when the tap was made. A tap after a pause starts the ring afresh,
+// and taps on every other ring are a slower beat.
 fn Lantern.is_on_ring(self) -> Bool {
   tempo = @metronome.tempo
   hand = (@metronome.hand - @tap_delay * tempo).floor_mod(clock.dial)

@@ -25,6 +25,7 @@ pub fn Pacer.plan(edit self, now: F64, inputs: [Input]) -> List<Move> {
   claim identical(result.filter_map(command_of), inputs.map(input => input.command))
   claim if result.any(move => move is :step) { result.last() is some(:step) }
 
+  // A longer frame plays slowly, and its commands keep their places in it.
   Pacer { last_frame, unspent } = copy self
   speed = longest_frame / max(now - last_frame, longest_frame)
   length = (now - last_frame) * speed
@@ -38,9 +39,11 @@ pub fn Pacer.plan(edit self, now: F64, inputs: [Input]) -> List<Move> {
   var moves = List<Move>(), next_step = 1
   for input in inputs {
     invariant next_step <= steps or not moves.any(move => move is :step)
+
     into_frame = (input.given_at - last_frame) * speed
     while next_step < steps and F64(next_step) * length <= F64(steps) * into_frame {
       invariant next_step <= steps or not moves.any(move => move is :step)
+
       moves.push(:step)
       next_step += 1
     }

@@ -28,7 +28,11 @@ pub view Readouts(status: Status, placements: List<Placement>) {
   </dl>
   <ul class="tags" aria-label="Each tree's beats a minute, and its energy">
     for id, at in placements key id {
-      <Tag report={status.survey.trees[id]} is_in_step={status.progress.stars.has(TreeId(id))} at={at}/>
+      <Tag
+        report={status.survey.trees[id]}
+        is_in_step={status.progress.stars.has(TreeId(id))}
+        at={at}
+      />
     }
   </ul>
 }

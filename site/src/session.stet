@@ -76,7 +76,8 @@ pub fn play(canvas: HTMLCanvasElement) {
     // The tags make way for the words as they are now, before the browser shows either.
     await next_draw()
     window_size = vec2(F32(canvas.client_width), F32(canvas.client_height))
-    @placements = tags.place(view, window_size, ["h1", ".advice", ".score", ".controls"].filter_map(area_of))
+    taken = ["h1", ".advice", ".score", ".controls"].filter_map(area_of)
+    @placements = tags.place(view, window_size, taken)
   }
 }
 
