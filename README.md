@@ -67,7 +67,7 @@ These are proved of the encore (site/src/game.stet):
 These are proved too:
 
 - The lantern flashes only for your taps, each at once, and on the beats that you've asked it to hold.
-- Each frame obeys all the commands that it's handed, once and in order, before its last step (site/src/pacing.stet).
+- The plan for a frame has each of your commands once, in order, and before its last step (site/src/pacing.stet). That the page carries it out is only tested.
 - A held beat keeps its tempo and stays even until you change it, with one exception. After three misses in a row, the next beat comes a fifth of a second early, and the rest carry on from there. So at most one in three is early. A miss is a beat that didn't get through to the tree, and telling which beats those are is only tested.
 - A tap that was made within 50 ms of the ring doesn't itself move the ring, and either gives you the ring's tempo or leaves yours as it was. That doesn't cover a tap after a pause or a skipped ring. Working out when it was made, from its time stamp, is only tested, and so is when a tree brings that ring forward, or changes its tempo.
 - A firefly's tempo only moves toward a lesson that's fresher than its own and within an eighth of it, or back toward the one that it was born with when it isn't following. That's proved of each flash that it's shown.
