@@ -4,7 +4,7 @@ import test_tabs { BrowserTab, css, open_blank_tab, wait }
 import ./game { Command, Game }
 import ./paint/finale
 import ./paint/wings
-import ./players { Hand }
+import ./tests/helpers/players { Hand }
 import ./river/banks
 import ./river/crossings
 import ./river/meals

@@ -1,20 +1,9 @@
-import ./rules/firefly { Energy, Firefly }
+import ./rules/firefly { Energy }
 import ./survey { TreeReport }
-import ./world { World }
+import ./tests/helpers/reports { beating, by_the_lantern, gold, holding, wild }
+import ./tests/helpers/rivers { conduct, give_one_lesson, resident, river_by }
 
-const pupil = TreeReport {
-  tempo: 500,
-  next_lesson: 500,
-  energy: 50,
-  is_following: true,
-  is_too_dark: false,
-  is_hearing: false,
-  audience: 9,
-}
-
-fn wild(tempo: Tempo) -> TreeReport {
-  TreeReport { ..pupil, tempo, next_lesson: tempo, is_following: false, audience: 0 }
-}
+const pupil = by_the_lantern(gold)
 
 // What's said before the win, with no lamp to speak of.
 fn plain_advice(report: Survey) -> Text { advice(report, Progress {}) }
@@ -29,7 +18,7 @@ test "the advice suits the tree that sees the lantern" {
   expect at(600, [wild(600), pupil])
     == "That's too fast for this tree, which keeps 50 beats a minute."
   expect at(400, [pupil]).starts_with("That's too slow")
-  expect at(500, [TreeReport { ..pupil, is_following: false }]).starts_with("Keep it steady")
+  expect at(500, [by_the_lantern(wild())]).starts_with("Keep it steady")
 }
 
 test "once that tree follows, the advice is about the rest of the river" {
@@ -43,8 +32,8 @@ test "once that tree follows, the advice is about the rest of the river" {
 }
 
 test "taps that aren't getting through are told so, even on a won river, but a held beat isn't" {
-  trees = each([TreeReport { ..pupil, is_following: false }][..], [pupil], List.filled(9, pupil))
-  report = Survey { trees, tempo: 500, has_beat: true, is_stalled: true }
+  trees = each([by_the_lantern(wild())][..], [pupil], List.filled(9, pupil))
+  report = Survey { ..beating(trees), is_stalled: true }
   expect plain_advice(report).starts_with("Your taps aren't getting through")
   expect plain_advice(Survey { ..report, is_holding: true }) == at(500, trees)
 
@@ -56,25 +45,12 @@ test "a split tree is left to the ring, but a held beat is told which way to go"
   split = TreeReport { ..pupil, tempo: 700, next_lesson: 530, is_following: false }
   expect at(500, [split]).starts_with("This tree has split")
   expect at(400, [split]).starts_with("That's too slow")
-  expect plain_advice(Survey { trees: [split], tempo: 500, has_beat: true, is_holding: true })
-    .starts_with("That's too slow")
-}
-
-// The lantern is by the first tree, which has these fireflies. It can't reach the other eight.
-fn river_by(take flies: List<Firefly>) -> World {
-  var trees = List.filled(9, List.filled(1, world.resident(200)))
-  trees[0] = flies
-  world.river_of(trees)
-}
-
-fn tap(edit river: World, ticks_to_wait: Int) {
-  river.lantern.tap()
-  for _ in 0..ticks_to_wait { river.step() }
+  expect plain_advice(holding([split])).starts_with("That's too slow")
 }
 
 test "a tree isn't said to be learning from taps that are too quick to teach anything" {
-  var river = river_by([world.resident(50, tempo: 540)])
-  for ticks in [60, 20, 20, 20] { tap(edit river, ticks) }
+  var river = river_by([resident(50, tempo: 540)])
+  for ticks in [60, 20, 20, 20] { conduct(edit river, ticks) }
   expect plain_advice(Survey.of(river)) == invitation
 }
 
@@ -83,7 +59,7 @@ type Gaps = List<u8> where it.size <= 8
 
 // Taps make a tempo when they're from 24 to 120 ticks apart.
 test "the advice judges the player's tempo just while their taps are making one" (gaps: Gaps) {
-  var river = river_by([world.resident(50)]), has_tempo = false
+  var river = river_by([resident(50)]), has_tempo = false
   for gap in gaps {
     river.lantern.tap()
     for age in 0..=gap {
@@ -97,8 +73,8 @@ test "the advice judges the player's tempo just while their taps are making one"
 
 // Each of the tree's fireflies has one of these energies, and has learned the lesson.
 fn after_teaching(energies: [Energy]) -> Survey {
-  var river = river_by(energies.map(energy => world.resident(50, energy: energy)))
-  world.give_one_lesson(edit river)
+  var river = river_by(energies.map(energy => resident(50, energy: energy)))
+  give_one_lesson(edit river)
   river.step()
   Survey.of(river)
 }
@@ -118,8 +94,6 @@ test "the advice is to rest just when a tree is nearly spent, or is too dark to 
   expect plain_advice(report).starts_with("They're going dark") == needs_rest
 }
 
-fn beating(take trees: List<TreeReport>) -> Survey { Survey { trees, tempo: 500, has_beat: true } }
-
 test "a lamp is suggested at the first gold tree until one is hung, and hides no other advice" {
   trees: List<TreeReport> = [pupil, wild(700)]
   expect advice(beating(trees), Progress { first_gold: 0 })
@@ -127,8 +101,6 @@ test "a lamp is suggested at the first gold tree until one is hung, and hides no
   expect advice(beating(trees), Progress { first_gold: 0, lamps_left: 4 }) == at(500, trees)
   expect advice(beating(trees), Progress { first_gold: 1 }) == at(500, trees)
 }
-
-const gold = TreeReport { ..pupil, audience: 0 }
 
 // The lantern is by the island.
 fn won_river(island: TreeReport = pupil) -> List<TreeReport> {
@@ -179,8 +151,8 @@ test "after a wait in vain, the advice names the slowest that can learn, even af
 
 test "a beat that's held in vain is told to give way to the ring, and only darkness comes first" {
   progress = Progress { ..each(Progress {}, won_but_for([6])), has_held_in_vain: true }
-  island = TreeReport { ..wild(each(500, 700)), audience: 9 }
-  report = Survey { ..beating(won_river(island)), is_holding: true }
+  island = by_the_lantern(wild(each(500, 700)))
+  report = holding(won_river(island))
   expect advice(report, progress)
     == "The held beat is getting nowhere with this tree. Stop holding it (H), and tap as the ring closes."
 
@@ -191,7 +163,7 @@ test "a beat that's held in vain is told to give way to the ring, and only darkn
 test "darkness, a wrong tempo and missed taps come before any of that" {
   (report, warned) = each(
     (beating(won_river(TreeReport { ..pupil, energy: 11 })), "They're going dark"),
-    (beating(won_river(TreeReport { ..wild(700), audience: 9 })), "That's too slow"),
+    (beating(won_river(by_the_lantern(wild(700)))), "That's too slow"),
     (Survey { ..beating(won_river()), is_stalled: true }, "Your taps aren't getting through"),
   )
   progress = each(

@@ -1,9 +1,12 @@
 import random
 import ./coach
-import ./players { Hand, Lateness, Wobble, is_told, reading }
 import ./rules/clock { Clock }
 import ./rules/firefly { Firefly }
-import ./rules/flash { Flash, full_spell }
+import ./rules/flash { full_spell }
+import ./tests/helpers/players { Hand, Lateness, Wobble, is_told, reading }
+import ./tests/helpers/rivers {
+  flashing, give_one_lesson, resident, river_by, river_of, spot_by, teach, willing_river,
+}
 
 // The first night, on another river.
 pub fn on(take river: World) -> Game { Game { ..Game(1), world: river } }
@@ -31,7 +34,7 @@ test "the first night can be won with the beat held, and the next one starts afr
     trees = copy game.survey.trees
     wild = List.filled_by(banks.tree_count, id => id).filter(id => not trees[id].is_following)
     tree = wild.min_by(id => trees[id].tempo) else panic("the night would be won")
-    game.obey(:carry_to(banks.trees[tree].crown + vec2(0, 45)))
+    game.obey(:carry_to(spot_by(tree)))
     play_for(edit game, 3)
     is_behind = game.world.lantern.metronome.tempo < trees[tree].tempo + 20
     game.obey(if is_behind { :faster } else { :slower })
@@ -72,8 +75,7 @@ test "the lantern and a tree that follows it each sound once a beat, and wild tr
 
 test "a night is won at the first count that finds all nine, and stays won when the lesson is over" {
   var game = Game(1)
-  game.world = world.river_of(List.filled(9, List.filled(1, world.resident(50))))
-  world.give_one_lesson(edit game.world)
+  game.world = willing_river()
   for _ in 0..14 { game.step() }
   expect game.won_at is none
   game.step()
@@ -183,9 +185,7 @@ test "a held beat comes early once for a tree that rests through it, and is even
 test "a held beat stays even where an early one wouldn't help" {
   (distance, tempo, energy) = each((u8(200), 490, 240), (50, 600, 240), (50, 490, 0))
   var game = Game(1)
-  var trees = List.filled(9, List.filled(1, world.resident(200)))
-  trees[0] = [distance, 250].map(away => world.resident(away, tempo: tempo, energy: energy))
-  game.world = world.river_of(trees)
+  game.world = river_by([distance, 250].map(away => resident(away, tempo: tempo, energy: energy)))
   game.obey(:hold)
   expect gaps_in(edit game, 10) == List.filled(7, 72)
 }
@@ -307,8 +307,7 @@ type Lesson = Int where 400 <= it <= 900
 
 fn lead_away(edit fly: Firefly, goal: Lesson) {
   for spell in full_spell - 20..=full_spell {
-    tempo = goal.clamp(fly.clock.tempo - 30, fly.clock.tempo + 30)
-    fly.notice(Flash { at: fly.at, source: :lantern, tempo, spell }, [])
+    teach(edit fly, goal.clamp(fly.clock.tempo - 30, fly.clock.tempo + 30), spell)
   }
 }
 
@@ -316,7 +315,7 @@ fn lead_away(edit fly: Firefly, goal: Lesson) {
 // lantern has arrived after four seconds, and then the hand has a minute.
 fn wins_split_tree(tree: TreeId, cut: i8, wild: WildTempo, lesson: Lesson, wobble: Wobble) -> Bool {
   var game = Game(1), hand = Hand { wobble }
-  var trees = List.filled(9, List.filled(1, world.resident(255)))
+  var trees = List.filled(9, List.filled(1, resident(255)))
   trees[tree] = []
   crown = banks.trees[tree].crown
   for id, fly in game.world.swarm.flies {
@@ -327,8 +326,8 @@ fn wins_split_tree(tree: TreeId, cut: i8, wild: WildTempo, lesson: Lesson, wobbl
     }
   }
 
-  game.world = world.river_of(trees)
-  game.obey(:carry_to(crown + vec2(0, 45)))
+  game.world = river_of(trees)
+  game.obey(:carry_to(spot_by(tree)))
   play_for(edit game, 4)
   while game.world.now < 64 * 60 and not game.survey.trees[tree].is_following {
     hand.follow_the_ring(edit game)
@@ -521,14 +520,14 @@ test "a lamp is hung at a gold tree and taken back, and anywhere else it's refus
 // Every tree is gold. Each has one firefly, which is where the arrows send the lantern.
 fn golden_river() -> Game {
   var game = Game(1)
-  game.world = world.river_of(banks.trees.map(tree => {
-    at = banks.to_point(tree.crown + vec2(0, 45))
+  game.world = river_of(List.filled_by(banks.tree_count, tree => {
+    at = banks.to_point(spot_by(tree))
     var fly = Firefly(at, :resident, Clock { hand: 0, tempo: 590 }, 240)
-    fly.notice(Flash { at, source: :lantern, tempo: 590, spell: full_spell - 60 }, [])
+    teach(edit fly, 590, full_spell - 60)
     List.filled(1, fly)
   }))
 
-  world.give_one_lesson(edit game.world)
+  give_one_lesson(edit game.world)
   game
 }
 
@@ -677,10 +676,6 @@ fn after_the_great_flash(night: Int = 1) -> Game {
   game
 }
 
-fn flashing(game: Game) -> List<Size> {
-  game.world.film.latest.filter(mark => mark.made_at == game.world.now).map(mark => mark.id)
-}
-
 // Plays until the next step will be this many ticks after a beat.
 fn wait_until(edit game: Game, ticks_after_a_beat: Int) {
   while game.world.lantern.age + 1 != ticks_after_a_beat { game.step() }
@@ -689,10 +684,7 @@ fn wait_until(edit game: Game, ticks_after_a_beat: Int) {
 test "before the great flash, a call for an encore changes nothing, even on a won river" {
   is_won = each(false, true)
   var game = Game(1)
-  if is_won {
-    game.world = world.river_of(List.filled(9, List.filled(1, world.resident(50))))
-    world.give_one_lesson(edit game.world)
-  }
+  if is_won { game.world = willing_river() }
 
   play_for(edit game, 1)
   expect (game.won_at is not none) == is_won and not game.has_earned_encores()
@@ -715,8 +707,11 @@ test "an encore between two beats lights the whole river, and leaves the lights 
   for tick in 0..5 * 60 {
     game.step()
     uncalled.step()
-    if tick == 0 { expect flashing(game).size == game.world.swarm.flies.size }
-    if tick > 0 { expect flashing(game) == flashing(uncalled) }
+    if tick == 0 {
+      expect flashing(game.world).size == game.world.swarm.flies.size
+    }
+
+    if tick > 0 { expect flashing(game.world) == flashing(uncalled.world) }
     expect game.world.lantern == uncalled.world.lantern and game.world.lamps == uncalled.world.lamps
     expect game.progress() == uncalled.progress()
   }
@@ -753,9 +748,7 @@ test "a held beat stays even, whenever in it the encores come" {
 test "encores between beats don't put off the early beats that would have come" {
   set_time_limit(8m)
   var game = after_the_great_flash()
-  var trees = List.filled(9, List.filled(1, world.resident(200)))
-  trees[0] = [world.resident(50), world.resident(250)]
-  game.world = world.river_of(trees)
+  game.world = river_by([resident(50), resident(250)])
   game.obey(:hold)
   for _ in 0..10 { game.obey(:faster) }
   var uncalled = copy game, early_beats = 0

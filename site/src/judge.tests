@@ -1,8 +1,9 @@
 import ./game { Game }
 import ./rules/clock { Clock }
 import ./rules/firefly { Energy, Firefly }
-import ./rules/flash { Flash, full_spell }
+import ./rules/flash { full_spell }
 import ./rules/sight { Point }
+import ./tests/helpers/rivers { give_one_lesson, resident, river_of, teach }
 
 // The first beat is at this tick.
 const first = 20
@@ -12,7 +13,7 @@ const first = 20
 fn follower(number: Size, lateness: Int, energy: Energy = 240) -> Firefly {
   at = Point { x: 30 * (number % 50), y: 30 * (number / 50) }
   var fly = Firefly(at, :resident, Clock { hand: 0, tempo: 600 }, energy)
-  fly.notice(Flash { at, source: :lantern, tempo: 600, spell: full_spell }, [])
+  teach(edit fly, 600, full_spell)
   for _ in 0..60 - first - lateness { _ = fly.tick() }
   fly
 }
@@ -22,8 +23,8 @@ fn follower(number: Size, lateness: Int, energy: Energy = 240) -> Firefly {
 fn night_with(take flies: List<Firefly>) -> Game {
   var trees = List.filled_by(9, tree => List.filled(1, follower(200 + tree, 0)))
   trees[0] = flies
-  var river = world.river_of(trees)
-  world.give_one_lesson(edit river)
+  var river = river_of(trees)
+  give_one_lesson(edit river)
   for _ in 0..60 - first + 1 { _ = river.lantern.tick() }
   game.on(river)
 }
@@ -68,7 +69,7 @@ test "an empty firefly whose clock comes round on the beat doesn't count as flas
 }
 
 test "a tree that flashes on the beat isn't in step unless it's gold" {
-  untaught = world.resident(200, hand: clock.dial - first * 600, tempo: 600)
+  untaught = resident(200, hand: clock.dial - first * 600, tempo: 600)
   var tonight = night_with([untaught])
   play_to(edit tonight, first + 9, [first])
   expect tonight.world.film.latest[0].made_at == first and not stars_of(tonight).has(0)

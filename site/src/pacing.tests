@@ -1,6 +1,6 @@
 import ./game { Game }
 import ./lantern { Lantern }
-import ./players { reading }
+import ./tests/helpers/players { reading }
 import ./river/banks { TreeId }
 
 test "the game takes 60 steps a second from 10 frames a second up, and pauses in a longer gap" {

@@ -1,4 +1,5 @@
-import shading { vec2 }
+import shading
+import ./tests/helpers/rivers { conduct, give_one_lesson, resident, river_of, run, spot_by, teach }
 
 // Plays as a careful person would: it takes the lantern to the slowest tree that doesn't follow,
 // and eases toward that tree's tempo. Its taps are up to a twentieth of a second out.
@@ -10,13 +11,12 @@ fn conduct_until(edit world: World, seconds: Int, is_done: fn(Survey) -> Bool) -
     if is_done(report) { return true }
     slowest = report.trees.filter(tree => not tree.is_following).min_by(tree => tree.tempo)
     if slowest is some(tree) and report.trees.find(tree) is some(id) {
-      world.lantern.carry_to(banks.trees[id].crown + vec2(0, 45))
+      world.lantern.carry_to(spot_by(id))
       tempo = (tree.tempo + 20).clamp(tempo - 4, tempo + 4)
     }
 
-    world.lantern.tap()
     wobble = (shading.random(world.now) * 7).to_int_clamped(0, 6) - 3
-    for _ in 0..clock.dial / tempo + wobble { world.step() }
+    conduct(edit world, clock.dial / tempo + wobble)
   }
 
   false
@@ -30,9 +30,8 @@ fn do_the_rounds_until(edit world: World, seconds: Int, is_done: fn(Survey) -> B
   for beat in 0..seconds * 60 / ticks_apart {
     if is_done(Survey.of(world)) { return true }
     tree = [6, 7, 4, 2, 0, 1, 3, 5, 8][beat / 3 % 9]
-    world.lantern.carry_to(banks.trees[tree].crown + vec2(0, 45))
-    world.lantern.tap()
-    for _ in 0..ticks_apart { world.step() }
+    world.lantern.carry_to(spot_by(tree))
+    conduct(edit world, ticks_apart)
   }
 
   false
@@ -63,7 +62,7 @@ test "conducting for too long wears the river out, and it recovers when it's lef
   expect Survey.of(world).followers() <= 2
   expect world.swarm.flies.count(fly => fly.energy == 0) > world.swarm.flies.size / 2
 
-  for _ in 0..85 * 60 { world.step() }
+  run(edit world, 85 * 60)
   expect world.swarm.flies.all(fly => fly.energy > 50)
 }
 
@@ -72,9 +71,9 @@ type Pupil = willing | dark | out_of_reach
 
 fn pupil(kind: Pupil) -> Firefly {
   match kind {
-    :willing => world.resident(50)
-    :dark => world.resident(50, energy: 0)
-    :out_of_reach => world.resident(200)
+    :willing => resident(50)
+    :dark => resident(50, energy: 0)
+    :out_of_reach => resident(200)
   }
 }
 
@@ -83,8 +82,8 @@ fn tree_of(willing: Size, others: Size, kind: Pupil) -> List<Firefly> {
 }
 
 fn after_one_lesson(trees: [List<Firefly>]) -> Survey {
-  var river = world.river_of(trees)
-  world.give_one_lesson(edit river)
+  var river = river_of(trees)
+  give_one_lesson(edit river)
   river.step()
   Survey.of(river)
 }
@@ -101,8 +100,8 @@ test "a tree follows at four in five, with no dark or untaught one counted, and 
 }
 
 fn taught(tempo: Tempo) -> Firefly {
-  var fly = world.resident(0, tempo: tempo, energy: 1)
-  fly.notice(flash.Flash { at: fly.at, source: :lantern, tempo, spell: 1 }, [])
+  var fly = resident(0, tempo: tempo, energy: 1)
+  teach(edit fly, tempo, 1)
   fly
 }
 

@@ -4,6 +4,16 @@ import ./rules/firefly { Energy, Firefly }
 import ./rules/flash { Source, full_spell }
 import ./rules/sight
 import ./survey { Survey }
+import ./tests/helpers/rivers { conduct, flashing, give_one_lesson, resident, river_of, run }
+
+// Only this module may build a World, so the helpers' rivers are put together here.
+pub fn settled_by(take flies: List<Firefly>, take haunts: List<Haunt>) -> World {
+  World {
+    swarm: Swarm(flies, banks.foliage()),
+    film: Exposure(haunts.map(home => home.place_at(0))),
+    haunts,
+  }
+}
 
 test "every tree is full of fireflies, and each of them can see another" {
   world = World(each(1, 2))
@@ -14,13 +24,6 @@ test "every tree is full of fireflies, and each of them can see another" {
 
   for fly in flies {
     expect flies.count(other => sight.can_see(fly.at, other.at, Source.resident.reach, foliage)) > 1
-  }
-}
-
-fn tap(edit world: World, times: Int, ticks_apart: Int) {
-  for _ in 0..times {
-    world.lantern.tap()
-    for _ in 0..ticks_apart { world.step() }
   }
 }
 
@@ -36,16 +39,16 @@ fn tempo_of(world: World, tree: banks.TreeId) -> Int {
 
 test "a tree follows taps that speed up gently" {
   var world = World(1)
-  tap(edit world, 6, 72)
-  for ticks_apart in reverse 50..72 { tap(edit world, 1, ticks_apart) }
-  tap(edit world, 16, 50)
+  conduct(edit world, 72, beats: 6)
+  for ticks_apart in reverse 50..72 { conduct(edit world, ticks_apart) }
+  conduct(edit world, 50, beats: 16)
   expect tempo_of(world, banks.island) == 71
 }
 
 test "a tree is left behind by taps that speed up all at once" {
   var world = World(1)
-  tap(edit world, 10, 72)
-  tap(edit world, 20, 50)
+  conduct(edit world, 72, beats: 10)
+  conduct(edit world, 50, beats: 20)
   expect tempo_of(world, banks.island) == 49
 }
 
@@ -102,7 +105,7 @@ test "left alone for five minutes, the river keeps its spirals, its colors and i
   set_time_limit(8m)
   var world = World(1)
   tempos = List.filled_by(9, tree => tempo_of(world, tree))
-  for _ in 0..5 * 3600 { world.step() }
+  run(edit world, 5 * 3600)
 
   expect banks.ferns.count(fern => turns_around(world, banks.to_place(fern.center)) != 0) >= 5
   expect List.filled_by(9, tree => tempo_of(world, tree)) == tempos
@@ -113,11 +116,11 @@ test "left alone for five minutes, the river keeps its spirals, its colors and i
 // The early tap puts the whole tree ahead, so that the next ones land in its rest.
 test "a tree that gets a little ahead of the taps stays under the spell, and drifts back to them" {
   var world = World(1)
-  tap(edit world, 10, 72)
-  tap(edit world, 1, 66)
-  tap(edit world, 1, 76)
+  conduct(edit world, 72, beats: 10)
+  conduct(edit world, 66)
+  conduct(edit world, 76)
   for _ in 0..20 {
-    tap(edit world, 1, 72)
+    conduct(edit world, 72)
     expect Survey.of(world).trees[banks.island].is_following
   }
 
@@ -128,7 +131,7 @@ test "a wanderer that leaves its route to feed is drawn where the rules have it"
   var world = World(1)
   id = world.wanderers()[3]
   world.outings[id] = Meal(id, world.haunts[id], 0)
-  for _ in 0..330 { world.step() }
+  run(edit world, 330)
   expect banks.to_point(world.place_of(id, world.now)) == world.swarm.flies[id].at
   expect (world.place_of(id, world.now) - world.outings[id].flower).length() < 8
 }
@@ -140,7 +143,7 @@ test "in whole steps, only a flash costs energy, and only one that's in sight sh
   set_time_limit(8m)
   var world = World(1)
   world.lantern.carry_to(shading.vec2(334, 250))
-  tap(edit world, 5, 75)
+  conduct(edit world, 75, beats: 5)
   world.lantern.tap()
   expect watch_steps(edit world, 150).shifts > 10_000
 }
@@ -154,7 +157,7 @@ test "whole steps keep the rules on a river whose fireflies are running out and 
   })
 
   world.swarm = Swarm(tired, banks.foliage())
-  tap(edit world, 5, 75)
+  conduct(edit world, 75, beats: 5)
   world.lantern.tap()
   seen = watch_steps(edit world, 150)
   expect seen.shifts > 10_000 and seen.dark_beats > 1000 and seen.revivals > 100
@@ -165,7 +168,7 @@ fn watch_steps(edit world: World, steps: Int) -> Sightings {
   for _ in 0..steps {
     before = copy world.swarm.flies
     world.step()
-    flashed = world.film.latest.filter(mark => mark.made_at == world.now).map(mark => mark.id)
+    flashed = flashing(world)
     for id, fly in world.swarm.flies {
       was_fed = world.outings.get(id) is some(meal) and meal.eaten_at() == world.now
       had = if was_fed { 240 } else { before[id].energy }
@@ -194,44 +197,6 @@ fn sees_a_light(world: World, eye: sight.Point, flashed: [Size]) -> Bool {
     or flashed.any(id => sight.can_see(eye, flies[id].at, flies[id].source.reach, foliage))
 }
 
-// A firefly that perches this far to the right of where the lantern starts.
-pub fn resident(
-  distance: u8,
-  hand: clock.Hand = 0,
-  tempo: Tempo = 590,
-  energy: Energy = 240,
-) -> Firefly {
-  Firefly(sight.Point { x: 660 + distance, y: 490 }, :resident, Clock { hand, tempo }, energy)
-}
-
-// A river that has just these fireflies in each tree. Its wanderers are all empty.
-pub fn river_of(trees: [List<Firefly>]) -> World {
-  var all = List<Firefly>(), haunts = List<Haunt>()
-  for tree, flies in trees {
-    all.extend(flies)
-    haunts.append(flies.map(fly => Haunt.perch(tree, banks.to_place(fly.at))))
-  }
-
-  for crossing in crossings.all {
-    at = banks.to_point(crossing.place_at(0))
-    all.push(Firefly(at, :wanderer, Clock { hand: 0, tempo: 300 }, 0))
-    haunts.push(:wandering(crossing))
-  }
-
-  World {
-    swarm: Swarm(all, banks.foliage()),
-    film: Exposure(haunts.map(home => home.place_at(0))),
-    haunts,
-  }
-}
-
-// The next step is the second of two taps at sixty a minute. No firefly has seen the first.
-pub fn give_one_lesson(edit world: World) {
-  world.lantern.tap()
-  for _ in 0..60 { _ = world.lantern.tick() }
-  world.lantern.tap()
-}
-
 // It flashes at tick 1, so its rest lasts until tick 12.
 test "a tap that falls in a firefly's rest doesn't shift its clock, then or later" {
   tapped_at = each(1..=13)
@@ -248,7 +213,7 @@ test "a tap that falls in a firefly's rest doesn't shift its clock, then or late
 test "a tap that's out of a firefly's sight doesn't shift its clock when the lantern floats nearer" {
   var world = river_of([[resident(125)]])
   world.lantern.carry_to(shading.vec2(680, 490))
-  tap(edit world, 1, 30)
+  conduct(edit world, 30)
   expect world.swarm.flies[0].clock.hand == 30 * 590
 }
 
@@ -258,7 +223,7 @@ test "a lesson lasts until exactly a minute after its tap, however it was passed
   hand = each(3000, 30_000, 35_409)
   var world = river_of([[resident(115, hand: hand), resident(135, hand: 18_000)]])
   give_one_lesson(edit world)
-  while world.now < 1 + 3599 { world.step() }
+  run(edit world, 1 + 3599)
   expect world.swarm.flies[..2].map(fly => fly.spell) == [1, 1]
   world.step()
   expect world.swarm.flies.all(fly => fly.spell == 0)
@@ -273,7 +238,7 @@ test "a follower that has run out waits for its lesson to end, and then feeds" {
     expect not world.outings.has(0)
   }
 
-  for _ in 0..6 * 60 { world.step() }
+  run(edit world, 6 * 60)
   expect world.swarm.flies[0].energy == 0
   world.step()
   expect world.swarm.flies[0].energy == 240
@@ -346,7 +311,7 @@ fn lone_firefly(x: sight.Coordinate, y: sight.Coordinate, hand: clock.Hand) -> W
 fn after_a_lesson_from(take world: World, place: Vec2) -> Firefly {
   world.lantern.carry_to(place)
   for _ in 0..240 { _ = world.lantern.tick() }
-  for _ in 0..6 { world.step() }
+  run(edit world, 6)
   give_one_lesson(edit world)
   world.step()
   world.swarm.flies[0]
@@ -380,14 +345,14 @@ test "a firefly by a lamp doesn't feed while the beat reaches it, and does once 
   var world = river_of([[resident(100, energy: 80)]])
   world.lamps.hang(0, on_island)
   world.lantern.carry_to(far_off)
-  for _ in 0..60 { world.step() }
+  run(edit world, 60)
   for _ in 0..90 {
-    tap(edit world, 1, 60)
+    conduct(edit world, 60)
     expect not world.outings.has(0)
   }
 
   world.lantern.carry_to(shading.vec2(200, 565))
-  tap(edit world, 80, 60)
+  conduct(edit world, 60, beats: 80)
   expect world.swarm.flies[0].energy > 200
 }
 

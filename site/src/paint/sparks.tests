@@ -1,7 +1,9 @@
+import ../tests/helpers/rivers { resident, river_of }
+
 // It flashes at the ticks 60 and 120, sets off at 720, and feeds at 1080. A flash has faded to
 // nothing by its thirtieth tick.
 test "an empty firefly gives no light from when its last flash fades until it has fed" {
-  var river = world.river_of([[world.resident(0, tempo: 600, energy: 2)]])
+  var river = river_of([[resident(0, tempo: 600, energy: 2)]])
   var lit_at = List<Int>()
   for _ in 0..1130 {
     river.step()
@@ -14,7 +16,7 @@ test "an empty firefly gives no light from when its last flash fades until it ha
 }
 
 test "an empty wanderer has no spark" {
-  var river = world.river_of([])
+  var river = river_of([])
   for _ in 0..360 {
     river.step()
     sparks = gather(river)

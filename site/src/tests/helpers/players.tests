@@ -1,9 +1,9 @@
 // Players for the tests, who know only what the page shows them.
-import shading { vec2 }
-import ./coach
-import ./game { Game }
-import ./river/banks { TreeId }
-import ./rules/clock
+import ../../coach
+import ../../game { Game }
+import ../../river/banks { TreeId }
+import ../../rules/clock
+import ./rivers { spot_by }
 
 // How many ticks after the ring a tap comes. Three ticks are 50 ms.
 pub type Lateness = Int where -3 <= it <= 3
@@ -48,9 +48,7 @@ pub fn wait_for(edit tonight: Game, tree: TreeId, seconds: Int) -> Bool {
 }
 
 // Sends the lantern to where the arrows would send it.
-pub fn send_to(edit tonight: Game, tree: TreeId) {
-  tonight.obey(:carry_to(banks.trees[tree].crown + vec2(0, 45)))
-}
+pub fn send_to(edit tonight: Game, tree: TreeId) { tonight.obey(:carry_to(spot_by(tree))) }
 
 // A new night, four seconds after the lantern was sent to this tree.
 pub fn arrive(night: Int, tree: TreeId) -> Game {
