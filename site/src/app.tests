@@ -4,7 +4,8 @@ import test_tabs { BrowserTab, css, open_blank_tab, wait }
 import ./game { Command, Game }
 import ./paint/finale
 import ./paint/wings
-import ./tests/helpers/players { Hand }
+import ./tests/helpers/players { Hand, play_seconds, play_ticks }
+import ./tests/helpers/rivers { run }
 import ./river/banks
 import ./river/crossings
 import ./river/meals
@@ -140,7 +141,7 @@ test "the lantern floats to a touch and flashes, and a palm casts a shadow in it
 // The world that a tab is showing, if nobody has touched it, after this wait and a `draw`.
 fn world_after(time: Duration) -> World {
   var world = World(1)
-  for _ in 0..(time + 400ms).ms() * 60 / 1000 { world.step() }
+  run(edit world, (time + 400ms).ms() * 60 / 1000)
   world
 }
 
@@ -233,7 +234,7 @@ test "at 15 frames a second, taps 50 ms to either side of the ring keep the beat
   tab = open_river()
   tab.set_frame_rate(15)
   var twin = Game(1), hand = Hand { wobble: [3, -3] }, waited = 300ms
-  for _ in 0..4 * 60 { twin.step() }
+  play_seconds(edit twin, 4)
   while twin.world.now < 15 * 60 {
     taps = hand.taps
     hand.follow_the_ring(edit twin)
@@ -534,9 +535,7 @@ fn Twins.new() -> Twins {
   twins
 }
 
-fn Twins.step_a_frame(edit self) {
-  for _ in 0..6 { @game.step() }
-}
+fn Twins.step_a_frame(edit self) { play_ticks(edit @game, 6) }
 
 fn Twins.play(edit self, frames: Int) {
   for _ in 0..frames { @step_a_frame() }

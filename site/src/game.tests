@@ -3,22 +3,21 @@ import ./coach
 import ./rules/clock { Clock }
 import ./rules/firefly { Firefly }
 import ./rules/flash { full_spell }
-import ./tests/helpers/players { Hand, Lateness, Wobble, is_told, reading }
+import ./tests/helpers/players {
+  Hand, Lateness, Wobble, after_the_great_flash, arrive, ease_toward_the_slowest, go_to, is_told,
+  named_tree, night_on, play_seconds, play_ticks, reading, tap, wait_for,
+}
 import ./tests/helpers/rivers {
   flashing, give_one_lesson, resident, river_by, river_of, spot_by, teach, willing_river,
 }
 
-// The first night, on another river.
-pub fn on(take river: World) -> Game { Game { ..Game(1), world: river } }
-
-fn play_for(edit game: Game, seconds: Int) {
-  for _ in 0..seconds * 60 { game.step() }
-}
+// Only this module may change a game's river, so it does that for the other files' tests.
+pub fn swap_river(edit game: Game, take river: World) { game.world = river }
 
 test "holding the beat starts at the nearest tree's tempo, and wins that tree" {
   var game = Game(1)
   game.obey(:hold)
-  play_for(edit game, 8)
+  play_seconds(edit game, 8)
   expect game.survey.tempo is some(488..=492)
   expect game.survey.trees[banks.island].is_following and game.won_at is none
 }
@@ -28,18 +27,7 @@ test "the first night can be won with the beat held, and the next one starts afr
   var game = Game(1)
   first_tempos = game.survey.trees.map(tree => tree.tempo / 30)
   game.obey(:hold)
-
-  // It goes to the slowest tree that doesn't follow, and eases toward that tree's tempo.
-  while game.won_at is none and game.world.now < 9000 {
-    trees = copy game.survey.trees
-    wild = List.filled_by(banks.tree_count, id => id).filter(id => not trees[id].is_following)
-    tree = wild.min_by(id => trees[id].tempo) else panic("the night would be won")
-    game.obey(:carry_to(spot_by(tree)))
-    play_for(edit game, 3)
-    is_behind = game.world.lantern.metronome.tempo < trees[tree].tempo + 20
-    game.obey(if is_behind { :faster } else { :slower })
-  }
-
+  while game.won_at is none and game.world.now < 9000 { ease_toward_the_slowest(edit game) }
   expect game.won_at is not none
 
   game.obey(:next_night)
@@ -51,7 +39,7 @@ test "the arrows visit every tree in turn, and each of them can see the lantern"
   var game = Game(1), visited = List<banks.TreeId>()
   for _ in 0..9 { game.obey(:to_left) }
   for _ in 0..9 {
-    play_for(edit game, 2)
+    play_seconds(edit game, 2)
     if game.survey.pupil() is some(tree) { visited.push(tree) }
     game.obey(:to_right)
   }
@@ -62,7 +50,7 @@ test "the arrows visit every tree in turn, and each of them can see the lantern"
 test "the lantern and a tree that follows it each sound once a beat, and wild trees are silent" {
   var game = Game(1), heard = List<Voice>()
   game.obey(:hold)
-  play_for(edit game, 8)
+  play_seconds(edit game, 8)
   for _ in 0..5 * 73 {
     game.step()
     heard.append(game.voices())
@@ -74,16 +62,15 @@ test "the lantern and a tree that follows it each sound once a beat, and wild tr
 }
 
 test "a night is won at the first count that finds all nine, and stays won when the lesson is over" {
-  var game = Game(1)
-  game.world = willing_river()
-  for _ in 0..14 { game.step() }
+  var game = night_on(willing_river())
+  play_ticks(edit game, 14)
   expect game.won_at is none
   game.step()
   expect game.won_at == 15
 
-  while game.world.now < 3600 { game.step() }
+  play_ticks(edit game, 3600 - 15)
   expect game.survey.followers() == 9 and game.won_at == 15
-  for _ in 0..15 { game.step() }
+  play_ticks(edit game, 15)
   expect game.survey.followers() == 0 and game.won_at == 15
 }
 
@@ -110,7 +97,7 @@ test "at any tree, any hand that's within 50 ms of the ring stays at that tree's
   wobble: Wobble,
 ) {
   set_time_limit(8m)
-  var game = players.arrive(night, tree), hand = Hand { wobble }
+  var game = arrive(night, tree), hand = Hand { wobble }
   wild = game.survey.trees[tree].tempo
   while hand.taps < 12 {
     hand.follow_the_ring(edit game)
@@ -125,7 +112,7 @@ test "a player who means to change their tempo can, whatever the ring does" {
   (way, last) = each((1, 60), (-1, 40))
   var game = Game(1)
   tempos = List.filled(12, 50) + List.filled_by(30, k => 50 + way * (k / 3 + 1))
-  for tempo in tempos + List.filled(6, last) { players.tap(edit game, (3600 + tempo / 2) / tempo) }
+  for tempo in tempos + List.filled(6, last) { tap(edit game, (3600 + tempo / 2) / tempo) }
   expect reading(game) == last and game.survey.trees[banks.island].is_following
 }
 
@@ -137,9 +124,9 @@ test "tapping just as each ring closes wins the island within ten seconds" {
 test "holding the beat wins any tree of the first four nights within ten seconds" {
   set_time_limit(8m)
   (night, tree) = (each(1..=4), each(0..banks.tree_count))
-  var game = players.arrive(night, tree)
+  var game = arrive(night, tree)
   game.obey(:hold)
-  expect players.wait_for(edit game, tree, 10)
+  expect wait_for(edit game, tree, 10)
 }
 
 // With no wobble, the player holds the beat.
@@ -150,14 +137,14 @@ test "whenever a player starts, the ring or a held beat wins any fresh tree with
   wobble: Wobble?,
 ) {
   set_time_limit(8m)
-  var game = players.arrive(night, tree)
-  for _ in 0..delay { game.step() }
+  var game = arrive(night, tree)
+  play_ticks(edit game, delay)
   if wobble is some(errors) {
     var hand = Hand { wobble: errors }
     expect hand.win(edit game, tree, 10)
   } else {
     game.obey(:hold)
-    expect players.wait_for(edit game, tree, 10)
+    expect wait_for(edit game, tree, 10)
   }
 }
 
@@ -174,7 +161,7 @@ fn gaps_in(edit game: Game, seconds: Int) -> List<Int> {
 }
 
 test "a held beat comes early once for a tree that rests through it, and is even again after" {
-  var game = players.arrive(1, 1)
+  var game = arrive(1, 1)
   game.obey(:hold)
   gaps = gaps_in(edit game, 20)
   expect gaps[2] is 39 | 40 and gaps.count(gap => gap is not 51 | 52) == 1
@@ -184,8 +171,8 @@ test "a held beat comes early once for a tree that rests through it, and is even
 // The tree is out of sight, too quick or too dark. Half of it never gets a lesson.
 test "a held beat stays even where an early one wouldn't help" {
   (distance, tempo, energy) = each((u8(200), 490, 240), (50, 600, 240), (50, 490, 0))
-  var game = Game(1)
-  game.world = river_by([distance, 250].map(away => resident(away, tempo: tempo, energy: energy)))
+  var game =
+    night_on(river_by([distance, 250].map(away => resident(away, tempo: tempo, energy: energy))))
   game.obey(:hold)
   expect gaps_in(edit game, 10) == List.filled(7, 72)
 }
@@ -206,7 +193,7 @@ fn take_the_advice(edit game: Game, gap: Int, short_by: Int?, seconds: Int) -> I
     if short_by is none {
       hand.follow_the_ring(edit game)
     } else if since_tap == wait {
-      players.tap(edit game, 1)
+      tap(edit game, 1)
       wait = gap
     } else {
       game.step()
@@ -221,9 +208,9 @@ test "even taps that are getting nowhere are told to tap early, and that wins th
   (first_wait, gap) = (each(9, 18, 27), each(74, 75))
   short_by = each(none, some(12), some(18))
   var game = Game(1)
-  for _ in 0..first_wait { game.step() }
-  for _ in 0..(15 * 60 - first_wait) / gap - 1 { players.tap(edit game, gap) }
-  players.tap(edit game, 15)
+  play_ticks(edit game, first_wait)
+  for _ in 0..(15 * 60 - first_wait) / gap - 1 { tap(edit game, gap) }
+  tap(edit game, 15)
   if game.survey.trees[banks.island].is_following { return }
 
   expect is_told(game, tap_early) and not is_told(game, "Keep it steady")
@@ -245,9 +232,9 @@ fn taught_within(game: Game, tree: TreeId, ticks: Int) -> Int {
 // The early tap puts the whole tree ahead, so that the next ones land in its rest.
 test "within four beats, a gold tree that's ahead of the taps gets the advice that mends that" {
   var game = Game(1)
-  for gap in List.filled(each(9, 10), 72) + [66, 76] { players.tap(edit game, gap) }
+  for gap in List.filled(each(9, 10), 72) + [66, 76] { tap(edit game, gap) }
   for gap in [72, 72, 72, 15] {
-    players.tap(edit game, gap)
+    tap(edit game, gap)
     expect game.survey.trees[banks.island].is_following
   }
 
@@ -268,11 +255,11 @@ test "even taps near any tree's tempo get through, or are soon told what will wi
   goes_by_the_ring: Bool,
 ) {
   set_time_limit(8m)
-  var game = players.arrive(night, tree)
+  var game = arrive(night, tree)
   gap = clock.dial / game.survey.trees[tree].tempo + offset
   var steady_beats = 0, unheard_beats = 0
   for beat in 0..14 {
-    players.tap(edit game, 15)
+    tap(edit game, 15)
     if is_told(game, tap_early) {
       _ = take_the_advice(edit game, gap, if goes_by_the_ring { none } else { some(12) }, 10)
       break
@@ -281,7 +268,7 @@ test "even taps near any tree's tempo get through, or are soon told what will wi
     steady_beats = if is_told(game, "Keep it steady") { steady_beats + 1 } else { 0 }
     unheard_beats = if taught_within(game, tree, gap) > 100 { 0 } else { unheard_beats + 1 }
     expect steady_beats <= 4 and unheard_beats <= 4
-    for _ in 15..gap + (if beat == 6 { slip } else { 0 }) { game.step() }
+    play_ticks(edit game, gap - 15 + (if beat == 6 { slip } else { 0 }))
   }
 
   expect game.survey.trees[tree].is_following
@@ -289,15 +276,15 @@ test "even taps near any tree's tempo get through, or are soon told what will wi
 
 // The early ring has the tree's tempo, so the tree gets ahead again of taps that don't keep to it.
 test "a player who goes back to a slower beat than the ring's is told again, and wins" {
-  var game = players.arrive(13, 5)
-  for gap in [58, 58, 58, 15] { players.tap(edit game, gap) }
+  var game = arrive(13, 5)
+  for gap in [58, 58, 58, 15] { tap(edit game, gap) }
   expect take_the_advice(edit game, 58, 12, 5) == 2 and game.survey.trees[5].is_following
 }
 
 // The tree starts at 64, and part of it is left behind on the way to 100.
 test "the ring wins a tree that a rush has split between two tempos" {
-  var game = players.arrive(1, 5), hand = Hand { wobble: [0] }
-  for beat in 0..8 { players.tap(edit game, clock.dial / (650 + beat * 50)) }
+  var game = arrive(1, 5), hand = Hand { wobble: [0] }
+  for beat in 0..8 { tap(edit game, clock.dial / (650 + beat * 50)) }
   expect not game.survey.trees[5].is_following
   expect hand.win(edit game, 5, 15)
 }
@@ -314,21 +301,20 @@ fn lead_away(edit fly: Firefly, goal: Lesson) {
 // Those to the left of the cut have been led away. The other trees have one firefly each. The
 // lantern has arrived after four seconds, and then the hand has a minute.
 fn wins_split_tree(tree: TreeId, cut: i8, wild: WildTempo, lesson: Lesson, wobble: Wobble) -> Bool {
-  var game = Game(1), hand = Hand { wobble }
+  dusk = World(1)
   var trees = List.filled(9, List.filled(1, resident(255)))
   trees[tree] = []
   crown = banks.trees[tree].crown
-  for id, fly in game.world.swarm.flies {
-    if game.world.haunts[id] is :perch(home, at) and home == tree {
+  for id, fly in dusk.swarm.flies {
+    if dusk.haunts[id] is :perch(home, at) and home == tree {
       var one = Firefly(fly.at, fly.source, Clock { ..fly.clock, tempo: wild }, 240)
       if at.x < crown.x + F32(cut) { lead_away(edit one, lesson) }
       trees[tree].push(one)
     }
   }
 
-  game.world = river_of(trees)
-  game.obey(:carry_to(spot_by(tree)))
-  play_for(edit game, 4)
+  var game = night_on(river_of(trees)), hand = Hand { wobble }
+  go_to(edit game, spot_by(tree))
   while game.world.now < 64 * 60 and not game.survey.trees[tree].is_following {
     hand.follow_the_ring(edit game)
     expect not is_told(game, "That's too")
@@ -355,9 +341,6 @@ test "a tree that's left with stragglers on both sides of the ring is won within
 
 const wait_for_them = "Wait for them"
 
-// The tree that the advice names, if any.
-fn named_tree(game: Game) -> TreeId? { banks.names.find_where(name => is_told(game, name)) }
-
 test "once the wanderers have stopped winning trees, the advice names one, and a visit wins it" {
   set_time_limit(8m)
   (night, seconds, followers, name, tag) = each(
@@ -366,20 +349,20 @@ test "once the wanderers have stopped winning trees, the advice names one, and a
   )
   var game = Game(night)
   game.obey(:hold)
-  play_for(edit game, seconds)
+  play_seconds(edit game, seconds)
   expect game.survey.followers() == followers and game.survey.trees[banks.island].is_following
   expect not is_told(game, wait_for_them) and is_told(game, name)
 
   tree = named_tree(game) else panic("it's named")
   expect coach.beats_a_minute(game.survey.trees[tree].tempo) == tag
-  players.send_to(edit game, tree)
-  expect players.wait_for(edit game, tree, 15)
+  go_to(edit game, spot_by(tree), seconds: 0)
+  expect wait_for(edit game, tree, 15)
 }
 
 test "ten seconds into night 1, the advice is still to wait for the wanderers" {
   var game = Game(1)
   game.obey(:hold)
-  play_for(edit game, 10)
+  play_seconds(edit game, 10)
   expect is_told(
     game,
     "Wanderers are carrying your beat. Wait for them, or touch a tree that's near your tempo.",
@@ -395,14 +378,14 @@ test "20 seconds after the last new gold tree, and no sooner, waiting gives way 
   presses: Presses,
 ) {
   set_time_limit(8m)
-  var game = players.arrive(night, tree), been_gold = Set<Int>(), last_gain = 0
+  var game = arrive(night, tree), been_gold = Set<Int>(), last_gain = 0
   game.obey(:hold)
   for _ in 0..presses.abs() {
     game.obey(if presses > 0 { :faster } else { :slower })
   }
 
   while game.world.now < 60 * 60 and game.won_at is none {
-    for _ in 0..15 { game.step() }
+    play_ticks(edit game, 15)
     tags = copy game.survey.trees
     for id, tag in tags {
       if tag.is_following and been_gold.add(id) { last_gain = game.world.now }
@@ -419,7 +402,7 @@ test "20 seconds after the last new gold tree, and no sooner, waiting gives way 
     learners =
       tags.filter(tag => not tag.is_following and 7 * tag.tempo <= 8 * lesson <= 9 * tag.tempo)
     expect learners.has(tags[named]) and learners.all(tag => tag.tempo >= tags[named].tempo)
-    players.send_to(edit game, named)
+    go_to(edit game, spot_by(named), seconds: 0)
   }
 }
 
@@ -429,7 +412,7 @@ const let_go = "Stop holding it (H), and tap as the ring closes."
 fn rush(edit game: Game, ups: Int, downs: Int, gap: Int) {
   for press in 0..ups + downs {
     game.obey(if press < ups { :faster } else { :slower })
-    for _ in 0..gap { game.step() }
+    play_ticks(edit game, gap)
   }
 }
 
@@ -438,11 +421,11 @@ test "a held beat that a rush has left teaching nothing is told what to change, 
   (night, ups, downs, gap) = each((1, 25, 10, 15), (3, 35, 15, 14))
   var game = Game(night), hand = Hand { wobble: [each(-3, 0, 3)] }
   for _ in 0..2 { game.obey(:to_right) }
-  play_for(edit game, 4)
+  play_seconds(edit game, 4)
   game.obey(:hold)
-  play_for(edit game, 6)
+  play_seconds(edit game, 6)
   rush(edit game, ups, downs, gap)
-  for _ in gap..15 * 60 { game.step() }
+  play_ticks(edit game, 15 * 60 - gap)
   expect not game.survey.trees[banks.island].is_following
   expect not is_told(game, "Keep it steady") and is_told(game, let_go)
 
@@ -457,9 +440,9 @@ type PressGap = Int where 2 <= it <= 30
 // After the rush, the player does as the advice says, four times a second. Returns whether the tree
 // is gold within 90 seconds.
 fn wins_after_a_rush(night: Int, tree: TreeId, ups: Rush, downs: Rush, gap: PressGap) -> Bool {
-  var game = players.arrive(night, tree), hand = Hand { wobble: [0] }, ticks_steady = 0
+  var game = arrive(night, tree), hand = Hand { wobble: [0] }, ticks_steady = 0
   game.obey(:hold)
-  play_for(edit game, 6)
+  play_seconds(edit game, 6)
   rush(edit game, ups, downs, gap)
   for _ in 0..90 * 4 {
     if is_told(game, let_go) {
@@ -471,7 +454,7 @@ fn wins_after_a_rush(night: Int, tree: TreeId, ups: Rush, downs: Rush, gap: Pres
     if is_told(game, "too fast") { game.obey(:slower) }
     ticks_steady = if is_told(game, "Keep it steady") { ticks_steady + 15 } else { 0 }
     expect ticks_steady <= 10 * 60
-    for _ in 0..15 { game.step() }
+    play_ticks(edit game, 15)
     if game.survey.trees[tree].is_following { return true }
   }
 
@@ -489,11 +472,6 @@ test "after any rush, a held beat is never kept steady in vain, and doing as it'
   expect wins_after_a_rush(night, tree, ups, downs, gap)
 }
 
-fn go_to(edit game: Game, x: F32, y: F32) {
-  game.obey(:carry_to(vec2(x, y)))
-  play_for(edit game, 4)
-}
-
 // Checks that the press leaves the lantern and its beat alone, and returns how many lamps are left.
 fn press_l(edit game: Game) -> Int {
   before = copy game.world.lantern
@@ -504,49 +482,44 @@ fn press_l(edit game: Game) -> Int {
 
 test "a lamp is hung at a gold tree and taken back, and anywhere else it's refused" {
   var game = Game(1)
-  go_to(edit game, 770, 565)
+  go_to(edit game, vec2(770, 565))
   expect game.lamp_move() == :refuse(:not_gold) and press_l(edit game) == 5
 
   game.obey(:hold)
-  play_for(edit game, 10)
+  play_seconds(edit game, 10)
   expect press_l(edit game) == 4
   expect game.world.lamps.hung.map(lamp => (lamp.tree, lamp.at.x, lamp.at.y)) == [(6, 770, 565)]
   expect press_l(edit game) == 5
 
-  go_to(edit game, 800, 60)
+  go_to(edit game, vec2(800, 60))
   expect game.lamp_move() == :refuse(:no_tree) and press_l(edit game) == 5
 }
 
 // Every tree is gold. Each has one firefly, which is where the arrows send the lantern.
 fn golden_river() -> Game {
-  var game = Game(1)
-  game.world = river_of(List.filled_by(banks.tree_count, tree => {
+  var river = river_of(List.filled_by(banks.tree_count, tree => {
     at = banks.to_point(spot_by(tree))
     var fly = Firefly(at, :resident, Clock { hand: 0, tempo: 590 }, 240)
     teach(edit fly, 590, full_spell - 60)
     List.filled(1, fly)
   }))
 
-  give_one_lesson(edit game.world)
-  game
-}
-
-fn visit(edit game: Game, tree: TreeId) {
-  go_to(edit game, banks.trees[tree].crown.x, banks.trees[tree].crown.y + 45)
+  give_one_lesson(edit river)
+  night_on(river)
 }
 
 test "a sixth lamp is refused, any can be taken back, gold or not, and the next night has five" {
   var game = golden_river()
   for tree in 0..5 {
-    visit(edit game, tree)
+    go_to(edit game, spot_by(tree))
     expect press_l(edit game) == 4 - tree
   }
 
-  visit(edit game, 5)
+  go_to(edit game, spot_by(5))
   expect game.lamp_move() == :refuse(:none_left) and press_l(edit game) == 0
 
-  play_for(edit game, 60)
-  visit(edit game, 2)
+  play_seconds(edit game, 60)
+  go_to(edit game, spot_by(2))
   expect game.survey.followers() == 0 and press_l(edit game) == 1
   expect game.world.lamps.hung.map(lamp => lamp.tree) == [0, 1, 3, 4]
 
@@ -556,42 +529,12 @@ test "a sixth lamp is refused, any can be taken back, gold or not, and the next 
 
 test "a lamp that's hung in flight never goes to a tree that the lantern has left behind" {
   var game = golden_river()
-  visit(edit game, banks.island)
+  go_to(edit game, spot_by(banks.island))
   game.obey(:carry_to(vec2(1000, 565)))
-  for _ in 0..17 { game.step() }
+  play_ticks(edit game, 17)
   expect game.lamp_move() == :hang(banks.island)
   game.step()
   expect game.survey.pupil() == banks.island and game.lamp_move() == :refuse(:no_tree)
-}
-
-// The big trees get lamps as they turn gold. Otherwise it goes to the slowest tree that isn't gold,
-// and eases toward that tree's tempo, or else where the advice says.
-fn take_a_turn(edit game: Game) {
-  tags = copy game.survey.trees
-  all = List.filled_by(banks.tree_count, id => TreeId(id))
-  bare =
-    [2, 7, 3, 8, 5].first_where(id => tags[id].is_following and not game.world.lamps.has_one_in(id))
-  if bare is some(tree) {
-    walk_to(edit game, tree)
-    game.obey(:lamp)
-  } else if all.filter(id => not tags[id].is_following).min_by(id => tags[id].tempo) is some(tree) {
-    walk_to(edit game, tree)
-    is_behind = game.world.lantern.metronome.tempo < tags[tree].tempo + 20
-    game.obey(if is_behind { :faster } else { :slower })
-  } else {
-    if named_tree(game) is some(tree) { walk_to(edit game, tree) } else { play_for(edit game, 1) }
-  }
-}
-
-// It goes by the arrows, and takes two seconds, or as long as the lantern needs.
-fn walk_to(edit game: Game, tree: TreeId) {
-  x = banks.trees[tree].crown.x
-  while game.world.lantern.goal.x != x {
-    game.obey(if game.world.lantern.goal.x < x { :to_right } else { :to_left })
-  }
-
-  play_for(edit game, 2)
-  while (game.world.lantern.at.x - x).abs() > 2 { game.step() }
 }
 
 test "with the keys alone, the great flash can be earned in two and a half minutes" {
@@ -604,13 +547,13 @@ test "with no lamps and a lantern that never moves, night 4 is won at 2:14, but 
   set_time_limit(8m)
   var game = Game(4)
   game.obey(:hold)
-  play_for(edit game, 40)
+  play_seconds(edit game, 40)
   for _ in 0..14 {
     game.obey(:faster)
-    play_for(edit game, 5)
+    play_seconds(edit game, 5)
   }
 
-  play_for(edit game, 90)
+  play_seconds(edit game, 90)
   expect game.won_at.map(tick => tick / 60) == 134 and game.judge.great_flash_at is none
 }
 
@@ -634,31 +577,31 @@ test "lamps flash while they're joined, the advice says when they aren't, and th
   set_time_limit(8m)
   var game = Game(1)
   game.obey(:hold)
-  for _ in 0..2 { go_to(edit game, 770, 565) }
+  go_to(edit game, vec2(770, 565), seconds: 8)
   expect is_told(game, "hang a lamp here") and press_l(edit game) == 4
   expect not is_told(game, "lamp")
   for (x, y, flashes) in [(270, 565, 10), (269, 565, 0), (935, 345, 0)] {
-    go_to(edit game, F32(x), F32(y))
+    go_to(edit game, vec2(F32(x), F32(y)))
     expect flashes_in_ten_beats(edit game) == [flashes]
     expect game.progress().is_cut_off == (flashes == 0)
   }
 
   for _ in 0..5 {
-    go_to(edit game, 668, 350)
+    go_to(edit game, vec2(668, 350))
     game.obey(:faster)
   }
 
   expect press_l(edit game) == 3
-  go_to(edit game, 935, 345)
+  go_to(edit game, vec2(935, 345))
   expect flashes_in_ten_beats(edit game) == [10, 10]
 
-  go_to(edit game, 1432, 325)
+  go_to(edit game, vec2(1432, 325))
   expect flashes_in_ten_beats(edit game) == [0, 0] and is_told(game, "That's too slow")
   for _ in 0..5 { game.obey(:faster) }
-  play_for(edit game, 1)
+  play_seconds(edit game, 1)
   expect is_told(game, "A lamp is cut off")
 
-  go_to(edit game, 935, 345)
+  go_to(edit game, vec2(935, 345))
   game.obey(:hold)
   while game.world.lantern.age < 60 * 60 {
     game.step()
@@ -668,14 +611,6 @@ test "lamps flash while they're joined, the advice says when they aren't, and th
   expect game.world.swarm.flies.all(fly => fly.spell == 0)
 }
 
-// A night with the beat held, just as its great flash is earned, or after two and a half minutes.
-fn after_the_great_flash(night: Int = 1) -> Game {
-  var game = Game(night)
-  game.obey(:hold)
-  while game.judge.great_flash_at is none and game.world.now < 150 * 60 { take_a_turn(edit game) }
-  game
-}
-
 // Plays until the next step will be this many ticks after a beat.
 fn wait_until(edit game: Game, ticks_after_a_beat: Int) {
   while game.world.lantern.age + 1 != ticks_after_a_beat { game.step() }
@@ -683,10 +618,8 @@ fn wait_until(edit game: Game, ticks_after_a_beat: Int) {
 
 test "before the great flash, a call for an encore changes nothing, even on a won river" {
   is_won = each(false, true)
-  var game = Game(1)
-  if is_won { game.world = willing_river() }
-
-  play_for(edit game, 1)
+  var game = if is_won { night_on(willing_river()) } else { Game(1) }
+  play_seconds(edit game, 1)
   expect (game.won_at is not none) == is_won and not game.has_earned_encores()
 
   var uncalled = copy game
@@ -748,7 +681,7 @@ test "a held beat stays even, whenever in it the encores come" {
 test "encores between beats don't put off the early beats that would have come" {
   set_time_limit(8m)
   var game = after_the_great_flash()
-  game.world = river_by([resident(50), resident(250)])
+  swap_river(edit game, river_by([resident(50), resident(250)]))
   game.obey(:hold)
   for _ in 0..10 { game.obey(:faster) }
   var uncalled = copy game, early_beats = 0

@@ -3,6 +3,7 @@ import ./rules/clock { Clock }
 import ./rules/firefly { Energy, Firefly }
 import ./rules/flash { full_spell }
 import ./rules/sight { Point }
+import ./tests/helpers/players { night_on }
 import ./tests/helpers/rivers { give_one_lesson, resident, river_of, teach }
 
 // The first beat is at this tick.
@@ -26,7 +27,7 @@ fn night_with(take flies: List<Firefly>) -> Game {
   var river = river_of(trees)
   give_one_lesson(edit river)
   for _ in 0..60 - first + 1 { _ = river.lantern.tick() }
-  game.on(river)
+  night_on(river)
 }
 
 fn play_to(edit tonight: Game, end: Int, beats: [Int]) {
