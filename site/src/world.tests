@@ -1,5 +1,5 @@
 import math { tau }
-import ./rules/clock { Clock, Tempo }
+import ./rules/clock { Clock }
 import ./rules/firefly { Energy, Firefly }
 import ./rules/flash { Source, full_spell }
 import ./rules/sight
