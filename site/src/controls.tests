@@ -1,11 +1,48 @@
 import test_tabs { BrowserTab, css, wait }
-import ./app
+import ./tests/helpers/tabs { open_river, score, shown_tempo, touch }
 
 with test_tabs
 
+fn lamps_left(tab: BrowserTab) -> Text {
+  wait(200ms)
+  score(tab)[2]
+}
+
+test "the buttons and keys hold a beat and change it, and Space takes it back" {
+  set_time_limit(8m)
+  tab = open_river()
+  tab.click("Sound")
+  expect tab.attribute("Sound", "aria-pressed") == "true"
+  tab.click("Hold the beat")
+  expect shown_tempo(tab) == "49"
+  tab.click("Faster")
+  tab.press("up")
+  expect shown_tempo(tab) == "51"
+  tab.press("down")
+  touch(tab, 770, 560)
+  tab.click("Slower")
+  expect shown_tempo(tab) == "49" and tab.attribute("Hold the beat", "aria-pressed") == "true"
+
+  for _ in 0..3 {
+    tab.press("space")
+    wait(500ms)
+  }
+
+  expect shown_tempo(tab) == "120" and tab.attribute("Hold the beat", "aria-pressed") == "false"
+}
+
+test "an H that's kept down holds the beat, and doesn't let it go again" {
+  set_time_limit(8m)
+  tab = open_river()
+  tab.key_down("h")
+  tab.key_repeat("h")
+  wait(100ms)
+  expect tab.attribute("Hold the beat", "aria-pressed") == "true"
+}
+
 test "a key's repeats never undo what its press did to the beat" {
   set_time_limit(8m)
-  tab = app.open_river()
+  tab = open_river()
   for command in keys {
     tab.key_down(command.keys)
     wait(100ms)
@@ -22,35 +59,48 @@ test "a key's repeats never undo what its press did to the beat" {
 
 test "on a button, Enter presses it and Space still taps, so a tap can't end the night" {
   set_time_limit(8m)
-  tab = app.open_river()
+  tab = open_river()
   tab.press_in("Next night", "space")
   wait(1s)
   tab.press("space")
-  expect app.shown_tempo(tab) == "60"
+  expect shown_tempo(tab) == "60"
   tab.press("enter")
-  expect app.shown_tempo(tab) == "–"
+  expect shown_tempo(tab) == "–"
+}
+
+test "the buttons open the help, and start a night with other tempos" {
+  set_time_limit(8m)
+  tab = open_river()
+  tab.click("How to play")
+  expect tab.is_visible("Bring all nine trees to one beat") and tab.is_visible("Tap the lantern")
+  expect tab.has_text(css("dialog"), "tap an even beat of your own that's slightly quicker")
+  expect tab.has_text(css("dialog"), "You have five lamps")
+  expect tab.has_text(css("dialog"), "three beats running to earn the great flash")
+  expect tab.has_text(css("dialog"), "call for an encore") and tab.is_visible("Call for an encore")
+  tab.click("Back to the river")
+
+  first_night = tab.texts(css(".tags li"))
+  tab.click("Next night")
+  wait(200ms)
+  expect tab.texts(css(".tags li")) != first_night
+  expect tab.texts(css(".tags li")).sorted() == first_night.sorted()
 }
 
 test "in a short window, the help opens at its beginning" {
   set_time_limit(8m)
-  tab = app.open_river()
+  tab = open_river()
   tab.click("How to play")
   expect tab.bounding_box(css("dialog h2")).y > tab.bounding_box(css("dialog")).y
 }
 
-fn lamps_left(tab: BrowserTab) -> Text {
-  wait(200ms)
-  tab.texts(css(".score dd"))[2]
-}
-
 test "L or the button hangs a lamp and takes it back, or the page says why not" {
   set_time_limit(8m)
-  tab = app.open_river()
+  tab = open_river()
   tab.press("right")
   tab.press("right")
   wait(4s)
   tab.press("l")
-  expect lamps_left(tab) == "5" and app.shown_tempo(tab) == "–"
+  expect lamps_left(tab) == "5" and shown_tempo(tab) == "–"
   expect tab.is_visible("This tree isn't gold, so it can't take a lamp.")
 
   tab.press("h")
@@ -66,7 +116,7 @@ test "L or the button hangs a lamp and takes it back, or the page says why not" 
   tab.press("l")
   expect lamps_left(tab) == "5"
 
-  app.touch(tab, 800, 60)
+  touch(tab, 800, 60)
   wait(4s)
   tab.press("l")
   expect lamps_left(tab) == "5" and tab.is_visible("There's no tree here to hang a lamp in.")
