@@ -1,5 +1,5 @@
 import test_tabs { BrowserTab, css, wait }
-import ./tests/helpers/tabs { open_river, score, shown_tempo, touch }
+import ./tests/helpers/tabs { advice, is_held, open_river, score, shown_tempo, touch }
 
 with test_tabs
 
@@ -21,7 +21,7 @@ test "the buttons and keys hold a beat and change it, and Space takes it back" {
   tab.press("down")
   touch(tab, 770, 560)
   tab.click("Slower")
-  expect shown_tempo(tab) == "49" and tab.attribute("Hold the beat", "aria-pressed") == "true"
+  expect shown_tempo(tab) == "49" and is_held(tab)
 
   for _ in 0..3 {
     tab.press("space")
@@ -31,13 +31,32 @@ test "the buttons and keys hold a beat and change it, and Space takes it back" {
   expect shown_tempo(tab) == "120" and tab.attribute("Hold the beat", "aria-pressed") == "false"
 }
 
+test "↑ holds the beat as well as raising it, and a held tempo stops at 150 and at 30" {
+  set_time_limit(8m)
+  tab = open_river()
+  wait(3700ms)
+  tab.press("up")
+  wait(500ms)
+  expect is_held(tab) and score(tab)[0] == "50"
+
+  for (key, presses, pause, tempo, fault) in [
+    ("up", 120, 2s, "150", "fast"),
+    ("down", 140, 3s, "30", "slow"),
+  ] {
+    for _ in 0..presses { tab.press(key) }
+    wait(pause)
+    expect score(tab)[0] == tempo
+    expect advice(tab) == "That's too {fault} for this tree, which keeps 48 beats a minute."
+  }
+}
+
 test "an H that's kept down holds the beat, and doesn't let it go again" {
   set_time_limit(8m)
   tab = open_river()
   tab.key_down("h")
   tab.key_repeat("h")
   wait(100ms)
-  expect tab.attribute("Hold the beat", "aria-pressed") == "true"
+  expect is_held(tab)
 }
 
 test "a key's repeats never undo what its press did to the beat" {
@@ -46,11 +65,11 @@ test "a key's repeats never undo what its press did to the beat" {
   for command in keys {
     tab.key_down(command.keys)
     wait(100ms)
-    is_held = tab.attribute("Hold the beat", "aria-pressed")
+    pressed = tab.attribute("Hold the beat", "aria-pressed")
     for _ in 0..2 {
       tab.key_repeat(command.keys)
       wait(500ms)
-      expect tab.attribute("Hold the beat", "aria-pressed") == is_held
+      expect tab.attribute("Hold the beat", "aria-pressed") == pressed
     }
 
     tab.key_up(command.keys)
@@ -84,6 +103,18 @@ test "the buttons open the help, and start a night with other tempos" {
   wait(200ms)
   expect tab.texts(css(".tags li")) != first_night
   expect tab.texts(css(".tags li")).sorted() == first_night.sorted()
+}
+
+test "the night goes on behind the help, and the beat stays held" {
+  set_time_limit(8m)
+  tab = open_river()
+  tab.press("h")
+  tab.click("How to play")
+  wait(10s)
+  expect tab.is_visible("Bring all nine trees to one beat") and score(tab) == ["49", "1 of 9", "5"]
+  tab.click("Back to the river")
+  wait(100ms)
+  expect is_held(tab)
 }
 
 test "in a short window, the help opens at its beginning" {
@@ -120,5 +151,5 @@ test "L or the button hangs a lamp and takes it back, or the page says why not" 
   wait(4s)
   tab.press("l")
   expect lamps_left(tab) == "5" and tab.is_visible("There's no tree here to hang a lamp in.")
-  expect tab.attribute("Hold the beat", "aria-pressed") == "true"
+  expect is_held(tab)
 }

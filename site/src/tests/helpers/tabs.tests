@@ -16,6 +16,13 @@ pub fn open_river(has_touch_screen: Bool = false) -> BrowserTab {
   tab
 }
 
+// This night is about to begin, on the next frame.
+pub fn open_night(night: Int) -> BrowserTab {
+  tab = open_river()
+  for _ in 1..night { tab.click("Next night") }
+  tab
+}
+
 pub fn open_on_a_phone() -> BrowserTab {
   tab = open_river()
   tab.resize(375, 750)
@@ -40,6 +47,8 @@ pub fn advice(tab: BrowserTab) -> Text {
   [said] = tab.texts(css(".advice")) else panic("the page has one line of advice")
   said
 }
+
+pub fn is_held(tab: BrowserTab) -> Bool { tab.attribute("Hold the beat", "aria-pressed") == "true" }
 
 // Wins the first night with a held beat. It goes from the slowest tree to the quickest, and calls
 // on the far end so as not to lose it. It presses L as it leaves each tree of `lamps_in`.

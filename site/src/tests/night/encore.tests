@@ -52,6 +52,21 @@ test "an encore between two beats lights the whole river, and leaves the lights 
   expect game.world == dusk.world
 }
 
+test "two calls before the same step make one encore" {
+  set_time_limit(8m)
+  var once = after_the_great_flash()
+  wait_until(edit once, 30)
+  once.obey(:encore)
+  var twice = copy once
+  twice.obey(:encore)
+  for _ in 0..5 * 60 {
+    once.step()
+    twice.step()
+    expect flashing(twice.world) == flashing(once.world)
+    expect twice.world.swarm.flies == once.world.swarm.flies
+  }
+}
+
 // The river rests through a beat that comes just after an encore. One that comes just after a beat
 // stops its lesson halfway across the crown.
 test "a held beat stays even, whenever in it the encores come" {

@@ -1,6 +1,6 @@
 // The page shows the fireflies running out of energy.
 import shading { vec2 }
-import test_tabs { BrowserTab, wait }
+import test_tabs { BrowserTab, css, wait }
 import ../../game { Command, Game }
 import ../../river/banks
 import ../../rules/firefly { Firefly }
@@ -48,6 +48,20 @@ fn Twins.light_on_beat(edit self, id: Size, is_ready: fn(Firefly) -> Bool) -> In
   }
 
   panic("the firefly was never ready")
+}
+
+test "a held beat wears the island down, and its tag's bar turns red" {
+  set_time_limit(15m)
+  island = ".tags li:nth-child(7) [role=meter]"
+  tab = open_river()
+  tab.press("h")
+  wait(130s - 300ms)
+  expect tab.attribute(css(island), "aria-valuenow") is some("32" | "33" | "34")
+  expect tab.count(css(".tags .low")) == 0
+
+  wait(20s)
+  expect tab.attribute(css(island), "aria-valuenow") is some("25" | "26" | "27")
+  expect tab.count(css("{island}.low")) == 1
 }
 
 test "an empty firefly is drawn dark on its beat, on its perch and in flight, until it has fed" {

@@ -3,7 +3,9 @@ import test_tabs { BrowserTab, css, wait }
 import ../../paint/finale
 import ../../river/banks
 import ../helpers/pixels { color_at, draw, tint_of }
-import ../helpers/tabs { advice, open_river, play_up_to_the_great_flash, score, tour }
+import ../helpers/tabs {
+  advice, is_held, open_night, open_river, play_up_to_the_great_flash, score, tour,
+}
 import ../helpers/windows { expect_clear_windows, roomy, short_and_narrow, sideways }
 
 with test_tabs
@@ -47,6 +49,21 @@ test "winning all nine trees is announced, and sends up sky lanterns" {
   draw(tab)
   expect [5940, 5955, 5970, 5985].any(won_at => shows_sky_lanterns(tab, 111 * 60 + 24, won_at))
   expect_no_encore(tab)
+}
+
+test "with no lamps and a lantern that never moves, night 6 is won at 2:03, with no great flash" {
+  set_time_limit(15m)
+  tab = open_night(6)
+  tab.press("h")
+  wait(40s)
+  for _ in 0..14 {
+    tab.press("up")
+    wait(5s)
+  }
+
+  wait(20s)
+  expect tab.texts(css(".score dt"))[4..] == ["Night 6 won"]
+  expect score(tab)[..2] == ["63", "9 of 9"] and score(tab)[4..] == ["2:03"]
 }
 
 test "the great flash lights the sky and the water, and its time stays until the next night" {
@@ -109,7 +126,7 @@ test "the Encore button or a held E lights every tree once, and the buttons fit 
   expect crowns(tab).all(light => light < 800)
   tab.key_up("e")
   expect score(tab)[4..] == before[4..] and tab.count(css(".toast")) == 0
-  expect tab.attribute("Hold the beat", "aria-pressed") == "true"
+  expect is_held(tab)
 
   expect tab.count(css(".controls button")) == 8
   expect_clear_windows(tab, roomy[..] + sideways + short_and_narrow)
