@@ -66,14 +66,14 @@ test "at dusk, all is clear on a phone that's held sideways, and in roomier wind
   expect_clear_windows(open_river(), sideways[..] + roomy)
 }
 
-test "any window that's allowed is clear, from dusk to the longest advice and the fullest score" {
+test "any window that's allowed is clear at dusk" {
   set_time_limit(20m)
-  tab = open_river(has_touch_screen: each(false, true))
-  expect_clear_windows(tab, allowed_windows())
+  expect_clear_windows(open_river(has_touch_screen: each(false, true)), allowed_windows())
+}
 
-  tab.resize(800, 450)
-  tab.reload()
-  wait(300ms)
+test "any window that's allowed is clear with the longest advice and the fullest score" {
+  set_time_limit(30m)
+  tab = open_river(has_touch_screen: each(false, true))
   play_up_to_the_great_flash(tab)
   wait(1s)
 
