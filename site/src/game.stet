@@ -6,9 +6,9 @@ import ./lamps
 import ./lantern { Delay }
 import ./river/banks { TreeId }
 import ./rules/clock
-import ./rules/firefly { rest_ticks }
+import ./steering { Misses }
 import ./step_rules
-import ./survey { Survey, TreeReport }
+import ./survey { Survey }
 import ./world { World }
 
 const ticks_per_survey = 15
@@ -50,20 +50,17 @@ pub type Voice = lantern | tree(TreeId)
 // `won_at` is the tick at which every tree first followed. `soloists` has a firefly from each tree,
 // on whose flash that tree sings. `first_gold` is the first tree that was gold by the lantern.
 // `is_encore_called` from the player's call until the next step, which gives the encore.
-// `encore_at` is the tick of the latest one, and `drowned_beat` that of the latest beat that was
-// within a rest of one.
 pub type Game {
   pub readonly night: Int,
   pub readonly world: World,
   pub readonly survey: Survey,
   pub readonly won_at: Int? = none,
   pub readonly judge: Judge = Judge(),
+  pub readonly misses: Misses = Misses(),
   soloists: List<Size>,
   first_gold: TreeId? = none,
   headway: Headway = Headway(),
   is_encore_called: Bool = false,
-  encore_at: Int? = none,
-  drowned_beat: Int? = none,
 }
   claim step_rules.no_lesson_outlasts_the_taps(@world)
   // The great flash never comes before the win.
@@ -113,7 +110,8 @@ pub fn Game.obey(edit self, command: Command, delay: Delay = 0) {
     @night == old @night
       and @world.lantern.age == old @world.lantern.age
       and @world.lantern.metronome.hand == old @world.lantern.metronome.hand
-      and @world.lantern.misses == old @world.lantern.misses
+      and @world.lantern.is_stalled == old @world.lantern.is_stalled
+      and identical(@misses, old @misses)
       and @won_at == old @won_at
       and identical(@survey, old @survey)
       and identical(@judge, old @judge)
@@ -198,23 +196,20 @@ fn Game.visit_next_tree(edit self, side: F32) {
   @world.lantern.carry_to(next.crown + vec2(0, 45))
 }
 
+// The river moves on, and then the ring is brought forward if that was one miss too many. Four
+// times a second the followers are counted, which may win the night and change the ring's tempo.
+// The judge comes last, so that it sees the tags as they now stand.
 pub fn Game.step(edit self) {
   claim world.is_one_step(old @world, @world, old @is_encore_called) and @night == old @night
   claim not @is_encore_called
   claim judge.has_watched(old @judge, @judge, @world, @survey)
   claim lantern.has_only_obeyed(old @world.lantern, @world.lantern)
-  claim lantern.has_held_the_beat(old @world.lantern, @world.lantern)
+  claim steering.has_held_the_beat(old @world.lantern, @world.lantern, old @misses, @misses)
+  claim steering.has_excused_the_encore(old @misses, @misses, old @is_encore_called, @world)
 
   // Nothing moves the times of the win and the great flash once it's earned, and so no encore does.
   claim if old @judge.great_flash_at is not none {
     @won_at == old @won_at and @judge.great_flash_at == old @judge.great_flash_at
-  }
-
-  // A beat that falls in an encore's rest is never a miss, so it doesn't bring the next one
-  // forward.
-  claim @encore_at == (if old @is_encore_called { some(@world.now) } else { old @encore_at })
-  claim if @world.lantern.age == 0 and @encore_at is some(tick) and @world.now - tick < 12 {
-    @world.lantern.misses == 0
   }
 
   claim if @world.now % (clock.ticks_per_second / 4) == 0 {
@@ -224,16 +219,8 @@ pub fn Game.step(edit self) {
   }
 
   is_encore = replace(edit @is_encore_called, false)
-  last_beat = @world.now - @world.lantern.age
   @world.step(is_encore: is_encore)
-  if is_encore { @encore_at = @world.now }
-  if @is_drowning_a_beat() { @drowned_beat = @world.now - @world.lantern.age }
-  if @world.lantern.age == 0 {
-    // A miss is told from the lessons of this beat and the last, so either can excuse it.
-    is_excused = @drowned_beat is some(beat) and beat >= last_beat
-    @world.lantern.take_note(not is_excused and @is_missing_the_beat())
-  }
-
+  @misses.watch(edit @world, is_encore)
   if @world.now % ticks_per_survey == 0 { @take_stock() }
   @show_the_judge()
 }
@@ -244,18 +231,6 @@ fn Game.show_the_judge(edit self) {
   claim old @judge.great_flash_at is none or @judge.great_flash_at == old @judge.great_flash_at
 
   @judge.watch(@world, @survey)
-}
-
-// The river is resting from an encore while a beat's lesson should be crossing the crowns.
-fn Game.is_drowning_a_beat(self) -> Bool {
-  @encore_at is some(tick) and @world.now - tick < rest_ticks and @world.lantern.age < rest_ticks
-}
-
-// The tree by the lantern could be learning from it, but isn't.
-fn Game.is_missing_the_beat(self) -> Bool {
-  report = Survey.of(@world)
-  pupil = report.trees[report.pupil() else return false]
-  @world.lantern.can_teach(pupil.next_lesson) and not pupil.is_too_dark and not pupil.is_hearing
 }
 
 pub fn Game.progress(self) -> Progress {
@@ -301,14 +276,7 @@ fn Game.take_stock(edit self) {
   @headway.note(@survey, @world.now)
   if @won_at is none and @survey.is_unison() { @won_at = @world.now }
   if @survey.pupil() is some(tree) {
-    @cue_the_ring(@survey.trees[tree])
+    steering.cue_the_ring(edit @world.lantern, @survey.trees[tree])
     if @first_gold is none and @survey.trees[tree].is_following { @first_gold = tree }
   }
-}
-
-// The ring only takes a tree's tempo when its own won't do, or the two would chase each other.
-fn Game.cue_the_ring(edit self, pupil: TreeReport) {
-  edit lamp = @world.lantern
-  is_stuck = lamp.is_stalled() and not pupil.is_following
-  if is_stuck or not lamp.can_teach(pupil.next_lesson) { lamp.cue(pupil.next_lesson) }
 }

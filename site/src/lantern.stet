@@ -20,15 +20,11 @@ const slack = 4
 // it has gone by, or draw it just before that tick is due.
 pub type Delay = Int where -6 <= it <= 6
 
-// The ring closes early once this many flashes in a row haven't got through. It takes more than
-// one, since a lesson needs time to cross a crown, and any hand is sometimes late.
-const patience = 3
-
 // `tempo` is that of the latest run of taps, and `age` counts the ticks since the latest flash.
 // `metronome` is the ring. It counts down to the next beat, which the lantern taps by itself while
 // it `is_holding`. `tempo_since_pause` is what the gaps between the flashes make, whatever the ring
-// says, and is forgotten whenever the lantern is idle. `misses` counts the flashes in a row that
-// haven't got through to the tree, and starts again at the early beat that they call for.
+// says, and is forgotten whenever the lantern is idle. It `is_stalled` from when the ring is
+// brought forward until the early beat that this calls for.
 pub type Lantern {
   pub readonly at: Vec2 = start,
   pub readonly tempo: Tempo? = none,
@@ -38,7 +34,7 @@ pub type Lantern {
   pub readonly goal: Vec2 = start,
   pub readonly is_tapped: Bool = false,
   pub readonly tap_delay: Delay = 0,
-  pub readonly misses: Size = 0,
+  pub readonly is_stalled: Bool = false,
   is_in_rhythm: Bool = false,
   tempo_since_pause: Tempo? = none,
 }
@@ -69,17 +65,14 @@ pub fn Lantern.cue(edit self, tempo: Tempo) {
   if not @is_holding { @metronome.tempo = min(tempo + lead, clock.fastest) }
 }
 
-// Its flashes are getting nowhere, so the next ring closes early.
-pub fn Lantern.is_stalled(self) -> Bool { @misses >= patience }
-
-// Is told, after each flash, how that went. A tree that flashes just before each beat rests through
-// it, so a beat that's earlier by the length of a rest finds it awake.
-pub fn Lantern.take_note(edit self, is_missed: Bool) {
-  @misses = if is_missed { @misses + 1 } else { 0 }
-  if @is_stalled() {
-    @metronome.hand = (@metronome.hand + rest_ticks * @metronome.tempo) % clock.dial
-  }
+// Brings the ring forward. A tree that flashes just before each beat rests through it, so a beat
+// that's earlier by the length of a rest finds it awake.
+pub fn Lantern.stall(edit self) {
+  @is_stalled = true
+  @metronome.hand = (@metronome.hand + rest_ticks * @metronome.tempo) % clock.dial
 }
+
+pub fn Lantern.end_stall(edit self) { @is_stalled = false }
 
 // It holds the player's tempo if they're tapping, and otherwise the one that it was cued with.
 pub fn Lantern.toggle_hold(edit self) {
@@ -100,27 +93,13 @@ pub spec fn has_only_obeyed(before: Lantern, after: Lantern) -> Bool {
     and after.is_holding == before.is_holding
 }
 
-// Over one tick, a held beat keeps its tempo and its time, except that the third miss in a row
-// brings the next beat forward by a fifth of a second. Then the count starts again.
-pub spec fn has_held_the_beat(before: Lantern, after: Lantern) -> Bool {
-  ring = before.metronome
-  is_early = after.age == 0 and after.misses == 3
-  hand = (ring.hand + ring.tempo) % clock.dial + (if is_early { 12 * ring.tempo } else { 0 })
-  most_misses = if after.age > 0 { before.misses } else { min(before.misses, 3) % 3 + 1 }
-  if before.is_holding and not before.is_tapped {
-    after.metronome.tempo == ring.tempo
-      and after.metronome.hand == hand
-      and after.misses <= most_misses
-  }
-}
-
-// What a tick does to it, before it's told how its flash went.
+// What a tick does to it, before the ring is steered.
 pub spec fn has_ticked(before: Lantern, after: Lantern) -> Bool {
   ring = before.metronome
   has_only_obeyed(before, after)
     and if before.is_holding and not before.is_tapped {
       after.metronome == Clock { ..ring, hand: (ring.hand + ring.tempo) % clock.dial }
-        and after.misses == (if after.age == 0 and before.misses >= 3 { 0 } else { before.misses })
+        and after.is_stalled == (before.is_stalled and after.age > 0)
     }
 }
 
@@ -161,11 +140,7 @@ pub fn Lantern.tick(edit self) -> Flash? {
     (@tempo, @tempo_since_pause) = (@metronome.tempo, @metronome.tempo)
   }
 
-  if @is_holding and is_due {
-    (@age, @is_in_rhythm) = (0, true)
-    if @is_stalled() { @misses = 0 }
-  }
-
+  if @is_holding and is_due { (@age, @is_in_rhythm, @is_stalled) = (0, true, false) }
   if @age == 0 { @light() } else { none }
 }
 
@@ -176,8 +151,8 @@ fn Lantern.beat(edit self) {
   if not is_on_ring { @metronome.hand = 0 }
 
   // The early tap that a stall calls for isn't a quicker one, even if it misses the ring.
-  ends_stall = @is_stalled() and (is_on_ring or @is_early())
-  if ends_stall { @misses = 0 }
+  ends_stall = @is_stalled and (is_on_ring or @is_early())
+  if ends_stall { @is_stalled = false }
   gap = replace(edit @age, 0)
   tapped = if ends_stall { @tempo } else { Tempo.of(clock.dial / gap) }
   @is_in_rhythm = tapped is not none

@@ -62,19 +62,15 @@ test "the ring follows an even beat that's slightly quicker or slower, and doesn
   }
 }
 
-test "after three misses the ring closes a fifth of a second early, and an early tap isn't quicker" {
+test "a stalled ring closes a fifth of a second early, and an early tap isn't quicker" {
   (beat, short_by) = each((30, 12), (60, 12), (60, 5), (60, 29))
   var lantern = Lantern()
   _ = tap_after(edit lantern, 1)
-  for is_missed in [true, true, false, true, true, true] {
-    expect not lantern.is_stalled()
-    _ = tap_after(edit lantern, beat)
-    lantern.take_note(is_missed)
-  }
-
-  expect lantern.is_stalled() and lantern.metronome.hand == 12 * clock.dial / beat
+  for _ in 0..6 { _ = tap_after(edit lantern, beat) }
+  lantern.stall()
+  expect lantern.is_stalled and lantern.metronome.hand == 12 * clock.dial / beat
   expect tap_after(edit lantern, beat - short_by).tempo == clock.dial / beat - 10
-  expect not lantern.is_stalled() and lantern.tempo_since_pause == clock.dial / beat
+  expect not lantern.is_stalled and lantern.tempo_since_pause == clock.dial / beat
 }
 
 test "taps on every other ring make half its tempo" {

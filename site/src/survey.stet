@@ -140,7 +140,7 @@ pub fn Survey.of(world: World) -> Survey {
     trees: tallies.map(report),
     tempo: world.lantern.tempo,
     has_beat: world.lantern.has_beat(),
-    is_stalled: world.lantern.is_stalled(),
+    is_stalled: world.lantern.is_stalled,
     is_holding: world.lantern.is_holding,
   }
 }

@@ -19,6 +19,7 @@ test "before the great flash, a call for an encore changes nothing, even on a wo
   game.obey(:encore)
   for _ in 0..60 {
     expect game.world == uncalled.world and game.progress() == uncalled.progress()
+    expect game.misses == uncalled.misses
     game.step()
     uncalled.step()
   }
@@ -39,6 +40,7 @@ test "an encore between two beats lights the whole river, and leaves the lights 
 
     if tick > 0 { expect flashing(game.world) == flashing(uncalled.world) }
     expect game.world.lantern == uncalled.world.lantern and game.world.lamps == uncalled.world.lamps
+    expect game.misses.in_a_row == uncalled.misses.in_a_row
     expect game.progress() == uncalled.progress()
   }
 
@@ -49,7 +51,7 @@ test "an encore between two beats lights the whole river, and leaves the lights 
   game.step()
   var dusk = Game(2)
   dusk.step()
-  expect game.world == dusk.world
+  expect game.world == dusk.world and game.misses == dusk.misses
 }
 
 test "two calls before the same step make one encore" {
@@ -98,7 +100,8 @@ test "encores between beats don't put off the early beats that would have come" 
     game.step()
     uncalled.step()
     expect game.world.lantern == uncalled.world.lantern
-    if game.world.lantern.age == 0 and game.world.lantern.is_stalled() { early_beats += 1 }
+    expect game.misses.in_a_row == uncalled.misses.in_a_row
+    if game.world.lantern.age == 0 and game.world.lantern.is_stalled { early_beats += 1 }
   }
 
   expect early_beats == 3

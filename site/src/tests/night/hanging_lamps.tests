@@ -10,9 +10,9 @@ import ../helpers/rivers { give_one_lesson, river_of, spot_by, teach }
 
 // Checks that the press leaves the lantern and its beat alone, and returns how many lamps are left.
 fn press_l(edit game: Game) -> Int {
-  before = copy game.world.lantern
+  before = copy (game.world.lantern, game.misses)
   game.obey(:lamp)
-  expect game.world.lantern == before
+  expect (game.world.lantern, game.misses) == before
   game.world.lamps.in_hand()
 }
 
