@@ -4,7 +4,7 @@ import ./lamps
 import ./lantern
 import ./river/banks { TreeId }
 import ./rules/clock { Tempo }
-import ./survey { Survey }
+import ./survey { Mismatch, Survey, TreeReport }
 
 const invitation = "Tap the lantern, or press Space, each time the ring closes on it."
 pub const no_encore_yet = "An encore has to be earned with the great flash."
@@ -49,14 +49,8 @@ fn warning(report: Survey, progress: Progress) -> Text? {
     return "The held beat is getting nowhere with this tree. Stop holding it (H), and tap as the ring closes."
   }
 
-  (pupil, tempo) = (report.trees[try report.pupil()], try tempo_being_taught(report))
-  if not clock.can_learn(pupil.tempo, tempo) {
-    if clock.can_learn(pupil.next_lesson, tempo) and not report.is_holding {
-      return "This tree has split between two tempos. Tap as the ring closes, to draw them together."
-    }
-
-    fault = if tempo > pupil.tempo { "fast" } else { "slow" }
-    return "That's too {fault} for this tree, which keeps {beats_a_minute(pupil.tempo)} beats a minute."
+  if report.has_beat and report.mismatch() is some(mismatch) {
+    return warning_of(mismatch, report.trees[try report.pupil()])
   }
 
   if must_tap_early(report) {
@@ -64,6 +58,16 @@ fn warning(report: Survey, progress: Progress) -> Text? {
   }
 
   none
+}
+
+fn warning_of(mismatch: Mismatch, pupil: TreeReport) -> Text {
+  own = beats_a_minute(pupil.tempo)
+  match mismatch {
+    :too_slow => "That's too slow for this tree, which keeps {own} beats a minute."
+    :too_fast => "That's too fast for this tree, which keeps {own} beats a minute."
+    :split =>
+      "This tree has split between two tempos. Tap as the ring closes, to draw them together."
+  }
 }
 
 fn tempo_being_taught(report: Survey) -> Tempo? {

@@ -1,5 +1,4 @@
 import ./rules/firefly { Energy }
-import ./survey { TreeReport }
 import ./tests/helpers/reports { beating, by_the_lantern, gold, holding, wild }
 import ./tests/helpers/rivers { conduct, give_one_lesson, resident, river_by }
 

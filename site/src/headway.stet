@@ -1,8 +1,7 @@
 // Whether the player is getting anywhere, which no single count of the followers can show.
-import ./lantern
 import ./river/banks { TreeId }
 import ./rules/clock { ticks_per_second }
-import ./survey { Survey, TreeReport }
+import ./survey { Survey }
 
 const longest_wait = 20 * ticks_per_second
 const longest_hold = 10 * ticks_per_second
@@ -28,7 +27,10 @@ pub fn Headway.note(edit self, report: Survey, now: Int) {
   ticks = now - replace(edit @last_count, now)
   held_at = tree_being_held(report)
   if held_at != @held_at { (@held_at, @held_for) = (held_at, 0) }
-  if held_at is some(id) and not needs_another_tempo(report.trees[id], report) {
+
+  // The advice already says what to change for a wrong tempo, so that time doesn't count. A split
+  // tree isn't excused, since the player could chase each of its parts in turn for ever.
+  if held_at is some(id) and (report.mismatch() is none or report.trees[id].has_split()) {
     @held_for += ticks
   }
 }
@@ -36,13 +38,6 @@ pub fn Headway.note(edit self, report: Survey, now: Int) {
 fn tree_being_held(report: Survey) -> TreeId? {
   id = try report.pupil()
   if report.is_holding and not report.trees[id].is_following { id } else { none }
-}
-
-// The advice already says what to change for such a tree, so that time doesn't count. A split one
-// isn't excused, since the player could chase each of its parts in turn for ever.
-fn needs_another_tempo(tree: TreeReport, report: Survey) -> Bool {
-  tempo = report.tempo else return false
-  tree.next_lesson == tree.tempo and not clock.can_learn(tree.tempo, lantern.taught(tempo))
 }
 
 pub fn Headway.has_waited_in_vain(self, now: Int) -> Bool { now - @last_gain >= longest_wait }

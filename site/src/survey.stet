@@ -1,4 +1,5 @@
 // How the night is going, tree by tree.
+import ./lantern
 import ./river/banks { TreeId }
 import ./river/haunt { Haunt }
 import ./rules/clock { Tempo }
@@ -29,7 +30,7 @@ pub data TreeReport {
   audience: Size,
 }
 
-// All but `trees` are the lantern's.
+// All but `trees` are the lantern's, as they were when the count was made.
 pub data Survey {
   trees: List<TreeReport> = [],
   tempo: Tempo? = none,
@@ -37,6 +38,9 @@ pub data Survey {
   is_stalled: Bool = false,
   is_holding: Bool = false,
 }
+
+// Why a tree can't learn the player's tempo. It's `split` if the ring can lead its parts together.
+pub type Mismatch = too_slow | too_fast | split
 
 data Tally {
   count: Size = 0,
@@ -201,3 +205,14 @@ pub fn Survey.pupil(self) -> TreeId? {
   most = try @trees.map(tree => tree.audience).max()
   @trees.find_where(tree => tree.audience == most and most > 0)
 }
+
+// What keeps the tree by the lantern from learning the player's tempo, if anything does. A held
+// beat doesn't follow the ring, so it's only ever too slow or too fast.
+pub fn Survey.mismatch(self) -> Mismatch? {
+  (pupil, taught) = (@trees[try @pupil()], lantern.taught(try @tempo))
+  if clock.can_learn(pupil.tempo, taught) { return none }
+  if clock.can_learn(pupil.next_lesson, taught) and not @is_holding { return :split }
+  if taught > pupil.tempo { :too_fast } else { :too_slow }
+}
+
+pub fn TreeReport.has_split(self) -> Bool { @next_lesson != @tempo }
