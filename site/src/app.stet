@@ -15,9 +15,9 @@ view Page() {
     } else if session.status is some(status) {
       <Readouts status={status} placements={session.placements}/>
       <Controls
-        is_holding={status.is_holding}
+        is_holding={status.is_holding_now}
         is_by_a_lamp={status.is_by_a_lamp}
-        has_earned_encores={status.progress.great_flash_at is not none}
+        has_earned_encores={status.has_earned_encores}
       />
     }
   </main>

@@ -7,14 +7,14 @@ import ./rules/clock { Tempo }
 import ./survey { Mismatch, Survey, TreeReport }
 
 const invitation = "Tap the lantern, or press Space, each time the ring closes on it."
-pub const no_encore_yet = "An encore has to be earned with the great flash."
 
 pub fn beats_a_minute(tempo: Tempo) -> Int { (tempo + 5) / 10 }
 
 pub table excuse(refusal: Refusal) -> Str {
-  :no_tree   => "There's no tree here to hang a lamp in."
-  :not_gold  => "This tree isn't gold, so it can't take a lamp."
-  :none_left => "No lamps are left. Take one back from another tree."
+  :no_tree    => "There's no tree here to hang a lamp in."
+  :not_gold   => "This tree isn't gold, so it can't take a lamp."
+  :none_left  => "No lamps are left. Take one back from another tree."
+  :not_earned => "An encore has to be earned with the great flash."
 }
 
 // A warning stands alone. Otherwise any news comes first, and then what to do next.

@@ -29,7 +29,9 @@ pub type Command =
 
 // What the command `:lamp` does.
 pub type LampMove = hang(TreeId) | take_back(TreeId) | refuse(Refusal)
-pub type Refusal = no_tree | not_gold | none_left
+
+// Why a lamp or an encore is refused.
+pub type Refusal = no_tree | not_gold | none_left | not_earned
 
 // How far the player has got. `is_cut_off` if any lamp is, and `stars` are the trees that were in
 // step on the latest beat. The player `has_waited_in_vain` if no tree has lately turned gold for
@@ -167,6 +169,15 @@ pub fn Game.obey(edit self, command: Command, delay: Delay = 0) {
     :lamp => @use_a_lamp()
     :encore => if @has_earned_encores() { @is_encore_called = true }
     :next_night => self = Game(@night + 1)
+  }
+}
+
+// Why obeying this command would do nothing, if the player should be told.
+pub fn Game.refusal_of(self, command: Command) -> Refusal? {
+  match command {
+    :lamp if @lamp_move() is :refuse(why) => why
+    :encore if not @has_earned_encores() => :not_earned
+    else => none
   }
 }
 

@@ -16,12 +16,15 @@ import ./survey { Survey }
 import ./tags { Area, Placement }
 
 // The game itself is too large and busy to keep in a var, so the views get this much of it.
+// `survey` is up to a quarter of a second old, and its `is_holding` is as old, so that the advice
+// is all about one moment. The button can't lag behind a press, so it goes by `is_holding_now`.
 pub data Status {
   night: Int,
   survey: Survey,
   progress: Progress,
-  is_holding: Bool,
+  is_holding_now: Bool,
   is_by_a_lamp: Bool,
+  has_earned_encores: Bool,
   view: Camera2d,
 }
 
@@ -92,14 +95,7 @@ fn area_of(selector: Str) -> Area? {
 }
 
 fn carry_out(command: Command, delay: Delay, edit tonight: Game) {
-  if command == :lamp and tonight.lamp_move() is :refuse(why) {
-    toasts.show(coach.excuse(why), duration: 3s)
-  }
-
-  if command == :encore and not tonight.has_earned_encores() {
-    toasts.show(coach.no_encore_yet, duration: 3s)
-  }
-
+  if tonight.refusal_of(command) is some(why) { toasts.show(coach.excuse(why), duration: 3s) }
   tonight.obey(command, delay: delay)
 }
 
@@ -109,8 +105,9 @@ fn status_of(tonight: Game, view: Camera2d) -> Status {
     night: tonight.night,
     survey: tonight.survey,
     progress: tonight.progress(),
-    is_holding: tonight.world.lantern.is_holding,
+    is_holding_now: tonight.world.lantern.is_holding,
     is_by_a_lamp: has_hung_any and tonight.lamp_move() is :take_back(_),
+    has_earned_encores: tonight.has_earned_encores(),
     view,
   }
 }

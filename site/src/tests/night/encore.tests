@@ -14,6 +14,7 @@ test "before the great flash, a call for an encore changes nothing, even on a wo
   var game = if is_won { night_on(willing_river()) } else { Game(1) }
   play_seconds(edit game, 1)
   expect (game.won_at is not none) == is_won and not game.has_earned_encores()
+  expect game.refusal_of(:encore) == :not_earned
 
   var uncalled = copy game
   game.obey(:encore)
@@ -29,6 +30,7 @@ test "an encore between two beats lights the whole river, and leaves the lights 
   set_time_limit(8m)
   var game = after_the_great_flash()
   wait_until(edit game, 30)
+  expect game.refusal_of(:encore) is none
   var uncalled = copy game
   game.obey(:encore)
   for tick in 0..5 * 60 {
