@@ -41,7 +41,7 @@ test "taps that aren't getting through are told so, even on a won river, but a h
 }
 
 test "a split tree is left to the ring, but a held beat is told which way to go" {
-  split = TreeReport { ..pupil, tempo: 700, next_lesson: 530, is_following: false }
+  split = TreeReport { ..pupil, tempo: 700, next_tempo: 530, is_following: false }
   expect at(500, [split]).starts_with("This tree has split")
   expect at(400, [split]).starts_with("That's too slow")
   expect plain_advice(holding([split])).starts_with("That's too slow")

@@ -20,7 +20,7 @@ const too_quick = by_the_lantern(wild(700))
 test "a beat is held in vain after ten seconds by one tree, not counting those at a wrong tempo" {
   (midway, given_up_at) = each(
     (holding([pupil, wild()]), 10),
-    (holding([TreeReport { ..too_quick, next_lesson: 520 }, wild()]), 10),
+    (holding([TreeReport { ..too_quick, next_tempo: 520 }, wild()]), 10),
     (holding([too_quick, wild()]), 11),
     (Survey { ..holding([too_quick, wild()]), has_beat: false }, 11),
     (holding([by_the_lantern(gold), wild()]), 15),

@@ -1,7 +1,7 @@
 import ./game { Game }
 import ./rules/clock { Clock }
 import ./rules/firefly { Energy, Firefly }
-import ./rules/flash { full_spell }
+import ./rules/flash { full_lesson }
 import ./rules/sight { Point }
 import ./tests/helpers/players { night_on }
 import ./tests/helpers/rivers { give_one_lesson, resident, river_of, teach }
@@ -14,7 +14,7 @@ const first = 20
 fn follower(number: Size, lateness: Int, energy: Energy = 240) -> Firefly {
   at = Point { x: 30 * (number % 50), y: 30 * (number / 50) }
   var fly = Firefly(at, :resident, Clock { hand: 0, tempo: 600 }, energy)
-  teach(edit fly, 600, full_spell)
+  teach(edit fly, 600, full_lesson)
   for _ in 0..60 - first - lateness { _ = fly.tick() }
   fly
 }

@@ -1,4 +1,4 @@
-import ./rules/flash { full_spell }
+import ./rules/flash { full_lesson }
 
 fn point(x: sight.Coordinate, y: sight.Coordinate) -> Point { Point { x, y } }
 
@@ -9,7 +9,7 @@ fn hung_at(places: [Point]) -> Lamps {
 }
 
 fn flash_at(at: Point) -> Flash {
-  Flash { at, source: :lantern, tempo: 500, spell: full_spell }
+  Flash { at, source: :lantern, tempo: 500, lesson: full_lesson }
 }
 
 // Where the lamps flash, when the lantern flashes here.

@@ -120,7 +120,9 @@ pub fn Lantern.tick(edit self) -> Flash? {
   claim has_ticked(old self, self)
   claim (result is not none) == (@age == 0)
   claim if result is some(light) {
-    light.at == banks.to_point(@at) and light.source == :lantern and light.spell == flash.full_spell
+    light.at == banks.to_point(@at)
+      and light.source == :lantern
+      and light.lesson == flash.full_lesson
   }
 
   // However a tap that keeps to the ring errs, that changes neither the ring nor the tempo.
@@ -186,5 +188,5 @@ pub fn taught(tempo: Tempo) -> Tempo { max(tempo - lead, clock.slowest) }
 
 fn Lantern.light(self) -> Flash {
   tempo = if @is_in_rhythm { @tempo.map(taught) } else { none }
-  Flash { at: banks.to_point(@at), source: :lantern, tempo, spell: flash.full_spell }
+  Flash { at: banks.to_point(@at), source: :lantern, tempo, lesson: flash.full_lesson }
 }

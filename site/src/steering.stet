@@ -42,7 +42,7 @@ pub fn Misses.watch(edit self, edit river: World, is_encore: Bool) {
 fn is_not_getting_through(river: World) -> Bool {
   report = Survey.of(river)
   pupil = report.trees[report.pupil() else return false]
-  river.lantern.can_teach(pupil.next_lesson) and not pupil.is_too_dark and not pupil.is_hearing
+  river.lantern.can_teach(pupil.next_tempo) and not pupil.is_too_dark and not pupil.is_hearing
 }
 
 // A lantern that's still stalled has let its early ring go by, so one more miss brings another.
@@ -61,7 +61,7 @@ fn Misses.count(edit self, is_missed: Bool, edit lantern: Lantern) {
 // The ring only takes a tree's tempo when its own won't do, or the two would chase each other.
 pub fn cue_the_ring(edit lantern: Lantern, pupil: TreeReport) {
   is_stuck = lantern.is_stalled and not pupil.is_following
-  if is_stuck or not lantern.can_teach(pupil.next_lesson) { lantern.cue(pupil.next_lesson) }
+  if is_stuck or not lantern.can_teach(pupil.next_tempo) { lantern.cue(pupil.next_tempo) }
 }
 
 // The claims have their own numbers, so that a change to the code's can't pass unnoticed.

@@ -44,20 +44,20 @@ spec fn rests_after_its_flash(was: Firefly, fly: Firefly, flashes: Bool) -> Bool
 
 // A lesson wears off by a tick, unless the firefly is shown a fresher one.
 spec fn follows_for_a_minute(was: Firefly, fly: Firefly, world: World) -> Bool {
-  left = max(was.spell - 1, 0)
-  fly.spell == left or (fly.spell > left and is_shown_a_lesson(world, fly.at, fly.spell))
+  left = max(was.lesson - 1, 0)
+  fly.lesson == left or (fly.lesson > left and is_shown_a_lesson(world, fly.at, fly.lesson))
 }
 
 // The lantern and the lamps give a whole minute, and a firefly gives what it has left.
 pub spec fn is_shown_a_lesson(world: World, eye: Point, ticks: Int) -> Bool {
   (sees_the_beat(world, eye) and ticks == one_minute) or any other, teacher in world.swarm.flies {
-    sees_flash_of(world, eye, other) and ticks == teacher.spell
+    sees_flash_of(world, eye, other) and ticks == teacher.lesson
   }
 }
 
 // However the fireflies pass a lesson around, they can't keep it alive once the taps have stopped.
 pub spec fn no_lesson_outlasts_the_taps(world: World) -> Bool {
-  every fly in world.swarm.flies { fly.spell <= max(one_minute - world.lantern.age, 0) }
+  every fly in world.swarm.flies { fly.lesson <= max(one_minute - world.lantern.age, 0) }
 }
 
 spec fn is_nudged(was: Firefly, fly: Firefly) -> Bool {
@@ -68,7 +68,7 @@ spec fn is_nudged(was: Firefly, fly: Firefly) -> Bool {
 spec fn runs_on(was: Firefly, fly: Firefly) -> Bool {
   fly.clock.hand == (was.clock.hand + was.clock.tempo) % clock.dial
     and fly.clock.tempo == was.clock.tempo
-    and fly.spell == max(was.spell - 1, 0)
+    and fly.lesson == max(was.lesson - 1, 0)
 }
 
 // A flash is what the film records, since that's what the page draws.

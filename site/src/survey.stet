@@ -4,7 +4,7 @@ import ./river/banks { TreeId }
 import ./river/haunt { Haunt }
 import ./rules/clock { Tempo }
 import ./rules/firefly { Firefly, full_energy }
-import ./rules/flash { Source, full_spell }
+import ./rules/flash { Source, full_lesson }
 import ./rules/sight
 import ./world { World }
 
@@ -14,7 +14,7 @@ const gentle_step = 20
 pub type Percent = Int where 0 <= it <= 100
 
 // `tempo` is that of its followers if the tree follows, and otherwise that of those still to be
-// won. `audience` is how many of the tree's fireflies can see the lantern. `next_lesson` is `tempo`
+// won. `audience` is how many of the tree's fireflies can see the lantern. `next_tempo` is `tempo`
 // too, unless the tree has split, and then it's a gentle step from the audience's toward the
 // stragglers'.
 //
@@ -22,7 +22,7 @@ pub type Percent = Int where 0 <= it <= 100
 // that, in sight of the lantern or not, have a lesson from the last beat and a half.
 pub data TreeReport {
   tempo: Tempo,
-  next_lesson: Tempo,
+  next_tempo: Tempo,
   energy: Percent,
   is_following: Bool,
   is_too_dark: Bool,
@@ -69,7 +69,7 @@ pub spec fn follows(world: World, tree: Int) -> Bool {
 spec fn is_in_time(fly: Firefly, tempo: Tempo?) -> Bool {
   tempo is some(beat)
     and fly.energy > 0
-    and fly.spell > 0
+    and fly.lesson > 0
     and 9 * beat <= 10 * fly.clock.tempo <= 11 * beat
 }
 
@@ -97,18 +97,18 @@ pub fn Survey.of(world: World) -> Survey {
   claim result.trees.size == banks.tree_count and result.tempo == world.lantern.tempo
   claim every tree, found in result.trees { found.is_following == follows(world, tree) }
 
-  // A tree can't turn gold unless someone in it is both alight and under the spell.
+  // A tree can't turn gold unless someone in it is alight and has a lesson.
   claim every tree, found in result.trees {
     if found.is_following {
       any id, fly in world.swarm.flies {
-        lives_in(world.haunts, id, tree) and fly.energy > 0 and fly.spell > 0
+        lives_in(world.haunts, id, tree) and fly.energy > 0 and fly.lesson > 0
       }
     }
   }
 
   var tallies = List.filled(banks.tree_count, Tally {})
   lantern_at = banks.to_point(world.lantern.at)
-  fresh_spell = full_spell - clock.dial / world.lantern.metronome.tempo * 3 / 2
+  fresh_lesson = full_lesson - clock.dial / world.lantern.metronome.tempo * 3 / 2
   for id, fly in world.swarm.flies {
     invariant tallies.size == banks.tree_count
     invariant every k, so_far in tallies {
@@ -122,7 +122,7 @@ pub fn Survey.of(world: World) -> Survey {
     tally.count += 1
     tally.energy += fly.energy
     if fly.energy > 0 { tally.alight += 1 }
-    if fly.spell >= fresh_spell { tally.freshly_taught += 1 }
+    if fly.lesson >= fresh_lesson { tally.freshly_taught += 1 }
     if world.lantern.tempo is some(tempo) and keeps_time(fly, tempo) {
       tally.in_time += 1
       tally.tempo_in_time += fly.clock.tempo
@@ -151,7 +151,7 @@ pub fn Survey.of(world: World) -> Survey {
 
 // A firefly that only happens to have the lantern's tempo doesn't count, and nor does a dark one.
 fn keeps_time(fly: Firefly, tempo: Tempo) -> Bool {
-  fly.spell > 0 and fly.energy > 0 and is_near(fly.clock.tempo, tempo)
+  fly.lesson > 0 and fly.energy > 0 and is_near(fly.clock.tempo, tempo)
 }
 
 fn is_near(own: Tempo, beat: Tempo) -> Bool { (own - beat).abs() * 10 <= beat }
@@ -181,7 +181,7 @@ fn report(tally: Tally) -> TreeReport {
   goal = if is_following { tempo } else { tally.tempo_of_larger_side() else tempo }
   TreeReport {
     tempo,
-    next_lesson: goal.clamp(median - gentle_step, median + gentle_step),
+    next_tempo: goal.clamp(median - gentle_step, median + gentle_step),
     energy: tally.energy * 100 / (tally.count * full_energy),
     is_following,
     is_too_dark: not tally.is_enough(tally.alight),
@@ -211,8 +211,8 @@ pub fn Survey.pupil(self) -> TreeId? {
 pub fn Survey.mismatch(self) -> Mismatch? {
   (pupil, taught) = (@trees[try @pupil()], lantern.taught(try @tempo))
   if clock.can_learn(pupil.tempo, taught) { return none }
-  if clock.can_learn(pupil.next_lesson, taught) and not @is_holding { return :split }
+  if clock.can_learn(pupil.next_tempo, taught) and not @is_holding { return :split }
   if taught > pupil.tempo { :too_fast } else { :too_slow }
 }
 
-pub fn TreeReport.has_split(self) -> Bool { @next_lesson != @tempo }
+pub fn TreeReport.has_split(self) -> Bool { @next_tempo != @tempo }

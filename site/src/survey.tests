@@ -105,7 +105,7 @@ fn taught(tempo: Tempo) -> Firefly {
   fly
 }
 
-// The tenth is of the player's tempo. One unit of energy and one tick of the spell are enough.
+// The tenth is of the player's tempo. One unit of energy and one tick of the lesson are enough.
 test keeps_time {
   taught(539), 600 => false
   taught(540), 600 => true

@@ -34,7 +34,7 @@ pub type World {
   claim every mark in @film.latest { mark.made_at <= @now }
 
 pub fn World.new(seed: Int) -> World {
-  claim result.now == 0 and every fly in result.swarm.flies { fly.spell == 0 }
+  claim result.now == 0 and every fly in result.swarm.flies { fly.lesson == 0 }
 
   settlers = dusk.settlers(seed)
   places = settlers.map(settler => settler.haunt.place_at(0))
@@ -62,7 +62,7 @@ pub spec fn is_one_step(before: World, after: World, is_encore: Bool) -> Bool {
 
 spec fn no_follower_has_left(before: World, after: World) -> Bool {
   every id, fly in before.swarm.flies {
-    if fly.spell > 0 and after.outings.has(id) { before.outings.has(id) }
+    if fly.lesson > 0 and after.outings.has(id) { before.outings.has(id) }
   }
 }
 
@@ -186,7 +186,7 @@ fn World.exchange_flashes(edit self, is_encore: Bool) {
   prove every fly in @swarm.flies {
     every light in lights {
       if light.is_seen_from(fly.at, @swarm.foliage) {
-        step_rules.is_shown_a_lesson(self, fly.at, light.spell)
+        step_rules.is_shown_a_lesson(self, fly.at, light.lesson)
       }
     }
   }
@@ -201,7 +201,7 @@ fn World.exchange_flashes(edit self, is_encore: Bool) {
 fn World.tick_the_lights(edit self) -> List<Flash> {
   claim is_same_river(old self, self) and lantern.has_ticked(old @lantern, @lantern)
   claim step_rules.lamps_follow_the_lantern(old @lamps, self)
-  claim every light in result { light.spell == flash.full_spell and @lantern.age == 0 }
+  claim every light in result { light.lesson == flash.full_lesson and @lantern.age == 0 }
   claim every eye: Point {
     step_rules.sees_the_beat(self, eye)
       == any light in result { light.is_seen_from(eye, @swarm.foliage) }

@@ -1,7 +1,7 @@
 import math { tau }
 import ./rules/clock { Clock }
 import ./rules/firefly { Energy, Firefly }
-import ./rules/flash { Source, full_spell }
+import ./rules/flash { Source, full_lesson }
 import ./rules/sight
 import ./survey { Survey }
 import ./tests/helpers/rivers { conduct, flashing, give_one_lesson, resident, river_of, run }
@@ -114,7 +114,7 @@ test "left alone for five minutes, the river keeps its spirals, its colors and i
 }
 
 // The early tap puts the whole tree ahead, so that the next ones land in its rest.
-test "a tree that gets a little ahead of the taps stays under the spell, and drifts back to them" {
+test "a tree that gets a little ahead of the taps keeps its lesson, and drifts back to them" {
   var world = World(1)
   conduct(edit world, 72, beats: 10)
   conduct(edit world, 66)
@@ -124,7 +124,7 @@ test "a tree that gets a little ahead of the taps stays under the spell, and dri
     expect Survey.of(world).trees[banks.island].is_following
   }
 
-  expect world.swarm.flies.count(fly => fly.spell > full_spell - 144) > 100
+  expect world.swarm.flies.count(fly => fly.lesson > full_lesson - 144) > 100
 }
 
 test "a wanderer that leaves its route to feed is drawn where the rules have it" {
@@ -224,9 +224,9 @@ test "a lesson lasts until exactly a minute after its tap, however it was passed
   var world = river_of([[resident(115, hand: hand), resident(135, hand: 18_000)]])
   give_one_lesson(edit world)
   run(edit world, 1 + 3599)
-  expect world.swarm.flies[..2].map(fly => fly.spell) == [1, 1]
+  expect world.swarm.flies[..2].map(fly => fly.lesson) == [1, 1]
   world.step()
-  expect world.swarm.flies.all(fly => fly.spell == 0)
+  expect world.swarm.flies.all(fly => fly.lesson == 0)
 }
 
 // It thinks of food at every 720th tick, and the last tick of its lesson is the 3600th.
@@ -289,7 +289,7 @@ test "steps agree with a plain model that shows every flash to everyone" (
           at: fly.at,
           source: fly.source,
           tempo: fly.clock.tempo,
-          spell: fly.spell,
+          lesson: fly.lesson,
         })
       }
     }
@@ -328,7 +328,7 @@ test "a firefly answers a lamp just as it would the lantern in the lamp's place"
   lit.lamps.hang(banks.island, on_island)
   answer = after_a_lesson_from(lit, far_off)
   expect answer == after_a_lesson_from(bare, banks.to_place(on_island))
-  expect answer.rest > 0 or (answer.clock.tempo, answer.spell) == (590, full_spell)
+  expect answer.rest > 0 or (answer.clock.tempo, answer.lesson) == (590, full_lesson)
 }
 
 // The last of these flashes on the first tick, a tenth of a second before the lamp.

@@ -13,7 +13,7 @@ import ./tree { Tree }
 
 const perch_spacing = 8.0
 
-pub data Settler { haunt: Haunt, firefly: Firefly } where firefly.spell == 0
+pub data Settler { haunt: Haunt, firefly: Firefly } where firefly.lesson == 0
 
 // The same seed always gives the same night.
 pub fn settlers(seed: Int) -> List<Settler> {

@@ -22,9 +22,9 @@ pub fn flower(tree: TreeId, number: Int) -> Vec2 {
 // Each firefly gets hungry at its own level, so that a tree doesn't leave all at once.
 pub fn hunger_level(id: Size) -> Energy { 90 + id * 37 % 70 }
 
-// This is what the player races against: a firefly under the spell forgets to eat.
+// This is what the player races against: a firefly that has a lesson forgets to eat.
 pub fn wants_one(fly: Firefly, id: Size) -> Bool {
-  fly.spell == 0 and fly.energy < hunger_level(id)
+  fly.lesson == 0 and fly.energy < hunger_level(id)
 }
 
 pub data Meal { flower: Vec2, began_at: Int }

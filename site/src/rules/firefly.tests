@@ -3,7 +3,7 @@ fn firefly(hand: clock.Hand, energy: Energy = 9) -> Firefly {
 }
 
 fn lantern(tempo: Tempo?) -> Flash {
-  Flash { at: Point { x: 100, y: 0 }, source: :lantern, tempo, spell: flash.full_spell }
+  Flash { at: Point { x: 100, y: 0 }, source: :lantern, tempo, lesson: flash.full_lesson }
 }
 
 fn neighbor() -> Flash { firefly(0).own_flash() }
@@ -46,21 +46,21 @@ test "it ignores the lantern for a fifth of a second after its own flash" {
   expect fly.clock.tempo == 610
 }
 
-test "it learns a near tempo over a few flashes, and only then falls under the spell" {
+test "it learns a near tempo over a few flashes, and only then has the lesson" {
   var fly = firefly(0)
   fly.notice(lantern(650), [])
-  expect (fly.clock.tempo, fly.spell) == (640, 0)
+  expect (fly.clock.tempo, fly.lesson) == (640, 0)
   fly.notice(lantern(650), [])
-  expect (fly.clock.tempo, fly.spell) == (650, flash.full_spell)
+  expect (fly.clock.tempo, fly.lesson) == (650, flash.full_lesson)
 }
 
 test "a single tap, or a tempo that's far from its own, nudges it but teaches nothing" {
   var fly = firefly(30_000)
   fly.notice(lantern(each(none, some(676), some(524))), [])
-  expect fly.clock.hand > 35_000 and (fly.clock.tempo, fly.spell) == (600, 0)
+  expect fly.clock.hand > 35_000 and (fly.clock.tempo, fly.lesson) == (600, 0)
 }
 
-test "wild neighbors bring it back to its own tempo, but only when the spell has worn off" {
+test "wild neighbors bring it back to its own tempo, but only when the lesson has worn off" {
   var fly = firefly(0)
   fly.notice(lantern(620), [])
   for _ in 0..30 { fly.notice(neighbor(), []) }
@@ -75,5 +75,5 @@ test "a tempo that's just an eighth from its own is learned" {
   tempo = each(525, 675)
   var fly = firefly(0)
   for _ in 0..4 { fly.notice(lantern(tempo), []) }
-  expect (fly.clock.tempo, fly.spell) == (tempo, flash.full_spell)
+  expect (fly.clock.tempo, fly.lesson) == (tempo, flash.full_lesson)
 }

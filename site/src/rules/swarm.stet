@@ -40,7 +40,7 @@ pub fn Swarm.tick(edit self, is_encore: Bool = false) -> List<Size> {
 }
 
 // Unless it's empty, a firefly flashes on its beat, and for an encore if its rest is over. That
-// costs one unit and begins its rest. Its clock just runs on at its own tempo, its spell wears off
+// costs one unit and begins its rest. Its clock just runs on at its own tempo, its lesson wears off
 // by a tick, and it stays where it is.
 spec fn has_ticked(before: Firefly, after: Firefly, is_encore: Bool, has_flashed: Bool) -> Bool {
   moved = before.clock.hand + before.clock.tempo
@@ -49,7 +49,7 @@ spec fn has_ticked(before: Firefly, after: Firefly, is_encore: Bool, has_flashed
     and after.rest == (if has_flashed { firefly.rest_ticks } else { max(before.rest - 1, 0) })
     and after.clock.hand == moved % clock.dial
     and after.clock.tempo == before.clock.tempo
-    and after.spell == max(before.spell - 1, 0)
+    and after.lesson == max(before.lesson - 1, 0)
     and after.at == before.at
 }
 
@@ -100,8 +100,8 @@ spec fn has_watched(before: Firefly, after: Firefly, lights: [Flash], foliage: [
   if before.rest == 0 and sees_one {
     (after.at, after.energy, after.rest) == (before.at, before.energy, before.rest)
       and clock.is_no_farther(before.clock.hand, after.clock.hand)
-      and (after.spell == before.spell or any light in lights {
-        light.is_seen_from(before.at, foliage) and before.spell < after.spell == light.spell
+      and (after.lesson == before.lesson or any light in lights {
+        light.is_seen_from(before.at, foliage) and before.lesson < after.lesson == light.lesson
       })
   } else {
     identical(after, before)
@@ -129,5 +129,5 @@ pub fn Swarm.feed(edit self, id: Size) {
 }
 
 pub spec fn keeps_time(before: Firefly, after: Firefly) -> Bool {
-  after.clock == before.clock and after.rest == before.rest and after.spell == before.spell
+  after.clock == before.clock and after.rest == before.rest and after.lesson == before.lesson
 }

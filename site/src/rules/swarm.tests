@@ -30,7 +30,7 @@ test "the grid shows a flash once to everyone who can see it" (
   corner = each(0, 2047 - 255)
   var flies = places.map(((x, y)) => firefly_at(corner + x, corner + y, 30_000))
   at = Point { x: corner + from.0, y: corner + from.1 }
-  light = Flash { at, source, tempo: 620, spell: 9 }
+  light = Flash { at, source, tempo: 620, lesson: 9 }
 
   var swarm = Swarm(flies, [])
   swarm.show([light])

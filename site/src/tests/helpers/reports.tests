@@ -6,7 +6,7 @@ import ../../survey { Survey, TreeReport }
 pub fn wild(tempo: Tempo = 500) -> TreeReport {
   TreeReport {
     tempo,
-    next_lesson: tempo,
+    next_tempo: tempo,
     energy: 50,
     is_following: false,
     is_too_dark: false,

@@ -5,7 +5,7 @@ import ../../river/crossings
 import ../../river/haunt { Haunt }
 import ../../rules/clock { Clock, Hand, Tempo }
 import ../../rules/firefly { Energy, Firefly }
-import ../../rules/flash { Flash, Spell }
+import ../../rules/flash { Flash, Lesson }
 import ../../rules/sight { Point }
 import ../../world { World }
 
@@ -18,8 +18,8 @@ pub fn resident(distance: u8, hand: Hand = 0, tempo: Tempo = 590, energy: Energy
 }
 
 // Shows it the lantern's flash, from its own perch.
-pub fn teach(edit fly: Firefly, tempo: Tempo, spell: Spell) {
-  fly.notice(Flash { at: fly.at, source: :lantern, tempo, spell }, [])
+pub fn teach(edit fly: Firefly, tempo: Tempo, lesson: Lesson) {
+  fly.notice(Flash { at: fly.at, source: :lantern, tempo, lesson }, [])
 }
 
 // A river that has just these fireflies in each tree. Its wanderers are all empty.

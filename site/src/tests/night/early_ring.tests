@@ -2,7 +2,7 @@
 import ../../game { Game }
 import ../../river/banks { TreeId }
 import ../../rules/clock
-import ../../rules/flash { full_spell }
+import ../../rules/flash { full_lesson }
 import ../helpers/players { Hand, Lateness, arrive, is_told, night_on, play_ticks, reading, tap }
 import ../helpers/rivers { resident, river_by }
 
@@ -50,7 +50,7 @@ fn taught_within(game: Game, tree: TreeId, ticks: Int) -> Int {
   var count = 0
   for id, fly in game.world.swarm.flies {
     is_home = game.world.haunts[id] is :perch(home, _) and home == tree
-    if is_home and fly.spell >= full_spell - ticks { count += 1 }
+    if is_home and fly.lesson >= full_lesson - ticks { count += 1 }
   }
 
   count

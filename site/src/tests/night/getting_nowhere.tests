@@ -100,9 +100,9 @@ test "20 seconds after the last new gold tree, and no sooner, waiting gives way 
 
     expect not is_told(game, wait_for_them)
     named = named_tree(game) else continue
-    lesson = game.world.lantern.metronome.tempo - 10
+    taught = game.world.lantern.metronome.tempo - 10
     learners =
-      tags.filter(tag => not tag.is_following and 7 * tag.tempo <= 8 * lesson <= 9 * tag.tempo)
+      tags.filter(tag => not tag.is_following and 7 * tag.tempo <= 8 * taught <= 9 * tag.tempo)
     expect learners.has(tags[named]) and learners.all(tag => tag.tempo >= tags[named].tempo)
     go_to(edit game, spot_by(named), seconds: 0)
   }

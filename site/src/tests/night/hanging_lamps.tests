@@ -4,7 +4,7 @@ import ../../game { Game }
 import ../../river/banks
 import ../../rules/clock { Clock }
 import ../../rules/firefly { Firefly }
-import ../../rules/flash { full_spell }
+import ../../rules/flash { full_lesson }
 import ../helpers/players { go_to, is_told, night_on, play_seconds, play_ticks }
 import ../helpers/rivers { give_one_lesson, river_of, spot_by, teach }
 
@@ -21,7 +21,7 @@ fn golden_river() -> Game {
   var river = river_of(List.filled_by(banks.tree_count, tree => {
     at = banks.to_point(spot_by(tree))
     var fly = Firefly(at, :resident, Clock { hand: 0, tempo: 590 }, 240)
-    teach(edit fly, 590, full_spell - 60)
+    teach(edit fly, 590, full_lesson - 60)
     List.filled(1, fly)
   }))
 
@@ -124,5 +124,5 @@ test "lamps flash while they're joined, the advice says when they aren't, and th
     expect game.world.lamps.hung.all(lamp => lamp.age == game.world.lantern.age)
   }
 
-  expect game.world.swarm.flies.all(fly => fly.spell == 0)
+  expect game.world.swarm.flies.all(fly => fly.lesson == 0)
 }

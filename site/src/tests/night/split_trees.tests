@@ -2,23 +2,29 @@
 import ../../river/banks { TreeId }
 import ../../rules/clock { Clock }
 import ../../rules/firefly { Firefly }
-import ../../rules/flash { full_spell }
+import ../../rules/flash { full_lesson }
 import ../../world { World }
 import ../helpers/players { Hand, Wobble, arrive, go_to, is_told, night_on, tap }
 import ../helpers/rivers { resident, river_of, spot_by, teach }
 
 type WildTempo = Int where 440 <= it <= 690
-type Lesson = Int where 400 <= it <= 900
+type RushedTempo = Int where 400 <= it <= 900
 
-fn lead_away(edit fly: Firefly, goal: Lesson) {
-  for spell in full_spell - 20..=full_spell {
-    teach(edit fly, goal.clamp(fly.clock.tempo - 30, fly.clock.tempo + 30), spell)
+fn lead_away(edit fly: Firefly, goal: RushedTempo) {
+  for lesson in full_lesson - 20..=full_lesson {
+    teach(edit fly, goal.clamp(fly.clock.tempo - 30, fly.clock.tempo + 30), lesson)
   }
 }
 
 // Those to the left of the cut have been led away. The other trees have one firefly each. The
 // lantern has arrived after four seconds, and then the hand has a minute.
-fn wins_split_tree(tree: TreeId, cut: i8, wild: WildTempo, lesson: Lesson, wobble: Wobble) -> Bool {
+fn wins_split_tree(
+  tree: TreeId,
+  cut: i8,
+  wild: WildTempo,
+  rushed: RushedTempo,
+  wobble: Wobble,
+) -> Bool {
   dusk = World(1)
   var trees = List.filled(9, List.filled(1, resident(255)))
   trees[tree] = []
@@ -26,7 +32,7 @@ fn wins_split_tree(tree: TreeId, cut: i8, wild: WildTempo, lesson: Lesson, wobbl
   for id, fly in dusk.swarm.flies {
     if dusk.haunts[id] is :perch(home, at) and home == tree {
       var one = Firefly(fly.at, fly.source, Clock { ..fly.clock, tempo: wild }, 240)
-      if at.x < crown.x + F32(cut) { lead_away(edit one, lesson) }
+      if at.x < crown.x + F32(cut) { lead_away(edit one, rushed) }
       trees[tree].push(one)
     }
   }
@@ -53,11 +59,11 @@ test "the ring wins a tree however it's split, and the advice never says otherwi
   tree: TreeId,
   cut: i8,
   wild: WildTempo,
-  lesson: Lesson,
+  rushed: RushedTempo,
   wobble: Wobble,
 ) {
   set_time_limit(8m)
-  expect wins_split_tree(tree, cut, wild, lesson, wobble)
+  expect wins_split_tree(tree, cut, wild, rushed, wobble)
 }
 
 // On its way down to 44, the ring leaves some behind at 72.7. The two groups average 50.5.
