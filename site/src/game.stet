@@ -111,7 +111,7 @@ pub fn Game.obey(edit self, command: Command, delay: Delay = 0) {
   } else {
     @night == old @night
       and @world.lantern.age == old @world.lantern.age
-      and @world.lantern.metronome.hand == old @world.lantern.metronome.hand
+      and @world.lantern.ring.hand == old @world.lantern.ring.hand
       and @world.lantern.is_stalled == old @world.lantern.is_stalled
       and identical(@misses, old @misses)
       and @won_at == old @won_at
@@ -139,7 +139,7 @@ pub fn Game.obey(edit self, command: Command, delay: Delay = 0) {
   }
 
   claim if was.is_holding and command is not :faster | :slower | :next_night {
-    @world.lantern.metronome.tempo == was.metronome.tempo
+    @world.lantern.ring.tempo == was.ring.tempo
   }
 
   // Only the player moves a lamp, and that leaves the lantern and its beat alone.

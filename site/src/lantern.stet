@@ -21,15 +21,15 @@ const slack = 4
 pub type Delay = Int where -6 <= it <= 6
 
 // `tempo` is that of the latest run of taps, and `age` counts the ticks since the latest flash.
-// `metronome` is the ring. It counts down to the next beat, which the lantern taps by itself while
-// it `is_holding`. `tempo_since_pause` is what the gaps between the flashes make, whatever the ring
-// says, and is forgotten whenever the lantern is idle. It `is_stalled` from when the ring is
-// brought forward until the early beat that this calls for.
+// `ring` counts down to the next beat, which the lantern taps by itself while it `is_holding`.
+// `tempo_since_pause` is what the gaps between the flashes make, whatever the ring says, and is
+// forgotten whenever the lantern is idle. It `is_stalled` from when the ring is brought forward
+// until the early beat that this calls for.
 pub type Lantern {
   pub readonly at: Vec2 = start,
   pub readonly tempo: Tempo? = none,
   pub readonly age: Size = 100_000,
-  pub readonly metronome: Clock = Clock { hand: 0, tempo: 500 },
+  pub readonly ring: Clock = Clock { hand: 0, tempo: 500 },
   pub readonly is_holding: Bool = false,
   pub readonly goal: Vec2 = start,
   pub readonly is_tapped: Bool = false,
@@ -44,7 +44,7 @@ pub fn Lantern.new() -> Lantern { Lantern {} }
 // The lantern floats toward this place, but stays on the map.
 pub fn Lantern.carry_to(edit self, goal: Vec2) { @goal = goal.max(margin).min(banks.size - margin) }
 
-// A tap also takes the beat back from the metronome.
+// A tap also takes back a beat that was being held.
 pub fn Lantern.tap(edit self, delay: Delay = 0) {
   (@is_tapped, @tap_delay, @is_holding) = (true, delay, false)
 }
@@ -57,19 +57,19 @@ pub fn Lantern.has_beat(self) -> Bool { @is_in_rhythm and not @is_idle() }
 
 // It has a beat, and a tree with this tempo can learn from the taps that keep to the ring.
 pub fn Lantern.can_teach(self, tempo: Tempo) -> Bool {
-  @has_beat() and clock.can_learn(tempo, taught(@metronome.tempo))
+  @has_beat() and clock.can_learn(tempo, taught(@ring.tempo))
 }
 
-// Sets the metronome to the beat that would suit a tree with this tempo, unless it's being held.
+// Sets the ring to the beat that would suit a tree with this tempo, unless it's being held.
 pub fn Lantern.cue(edit self, tempo: Tempo) {
-  if not @is_holding { @metronome.tempo = min(tempo + lead, clock.fastest) }
+  if not @is_holding { @ring.tempo = min(tempo + lead, clock.fastest) }
 }
 
 // Brings the ring forward. A tree that flashes just before each beat rests through it, so a beat
 // that's earlier by the length of a rest finds it awake.
 pub fn Lantern.stall(edit self) {
   @is_stalled = true
-  @metronome.hand = (@metronome.hand + rest_ticks * @metronome.tempo) % clock.dial
+  @ring.hand = (@ring.hand + rest_ticks * @ring.tempo) % clock.dial
 }
 
 pub fn Lantern.end_stall(edit self) { @is_stalled = false }
@@ -77,17 +77,17 @@ pub fn Lantern.end_stall(edit self) { @is_stalled = false }
 // It holds the player's tempo if they're tapping, and otherwise the one that it was cued with.
 pub fn Lantern.toggle_hold(edit self) {
   @is_holding = not @is_holding
-  if @is_holding and @has_beat() and @tempo is some(tapped) { @metronome.tempo = tapped }
+  if @is_holding and @has_beat() and @tempo is some(tapped) { @ring.tempo = tapped }
 }
 
 pub fn Lantern.change_tempo(edit self, change: i8) {
   if not @is_holding { @toggle_hold() }
-  @metronome.tempo = (@metronome.tempo + change).clamp(clock.slowest, clock.fastest)
+  @ring.tempo = (@ring.tempo + change).clamp(clock.slowest, clock.fastest)
 }
 
 // Over one tick, it flashes only for a tap or a held beat, and it makes up neither.
 pub spec fn has_only_obeyed(before: Lantern, after: Lantern) -> Bool {
-  is_held_beat = before.is_holding and before.metronome.hand + before.metronome.tempo >= clock.dial
+  is_held_beat = before.is_holding and before.ring.hand + before.ring.tempo >= clock.dial
   after.age == (if before.is_tapped or is_held_beat { 0 } else { before.age + 1 })
     and not after.is_tapped
     and after.is_holding == before.is_holding
@@ -95,10 +95,10 @@ pub spec fn has_only_obeyed(before: Lantern, after: Lantern) -> Bool {
 
 // What a tick does to it, before the ring is steered.
 pub spec fn has_ticked(before: Lantern, after: Lantern) -> Bool {
-  ring = before.metronome
+  ring = before.ring
   has_only_obeyed(before, after)
     and if before.is_holding and not before.is_tapped {
-      after.metronome == Clock { ..ring, hand: (ring.hand + ring.tempo) % clock.dial }
+      after.ring == Clock { ..ring, hand: (ring.hand + ring.tempo) % clock.dial }
         and after.is_stalled == (before.is_stalled and after.age > 0)
     }
 }
@@ -106,7 +106,7 @@ pub spec fn has_ticked(before: Lantern, after: Lantern) -> Bool {
 // The next tick has a tap that was made within 50 ms of the ring, with no pause or skipped ring
 // before it.
 pub spec fn keeps_to_the_ring(lantern: Lantern) -> Bool {
-  ring = lantern.metronome
+  ring = lantern.ring
   hand = (ring.hand + ring.tempo - lantern.tap_delay * ring.tempo).floor_mod(clock.dial)
   lantern.is_tapped
     and not lantern.is_holding
@@ -127,21 +127,18 @@ pub fn Lantern.tick(edit self) -> Flash? {
 
   // However a tap that keeps to the ring errs, that changes neither the ring nor the tempo.
   claim if keeps_to_the_ring(old self) {
-    ring = old @metronome
-    @metronome == Clock { ..ring, hand: (ring.hand + ring.tempo) % clock.dial }
+    ring = old @ring
+    @ring == Clock { ..ring, hand: (ring.hand + ring.tempo) % clock.dial }
       and @tempo == (if @has_beat() { some(ring.tempo) } else { old @tempo })
   }
 
   @age += 1
   way = @goal - @at
   @at += way.normalize_or_zero() * min(way.length() * 0.14, top_speed)
-  is_due = @metronome.tick()
+  is_due = @ring.tick()
   if @is_idle() { @tempo_since_pause = none }
   if replace(edit @is_tapped, false) { @beat() }
-  if @is_holding {
-    (@tempo, @tempo_since_pause) = (@metronome.tempo, @metronome.tempo)
-  }
-
+  if @is_holding { (@tempo, @tempo_since_pause) = (@ring.tempo, @ring.tempo) }
   if @is_holding and is_due { (@age, @is_in_rhythm, @is_stalled) = (0, true, false) }
   if @age == 0 { @light() } else { none }
 }
@@ -150,7 +147,7 @@ pub fn Lantern.tick(edit self) -> Flash? {
 // Those of a player who keeps another beat do, until a tap is off the ring and sets it to theirs.
 fn Lantern.beat(edit self) {
   is_on_ring = @is_on_ring()
-  if not is_on_ring { @metronome.hand = 0 }
+  if not is_on_ring { @ring.hand = 0 }
 
   // The early tap that a stall calls for isn't a quicker one, even if it misses the ring.
   ends_stall = @is_stalled and (is_on_ring or @is_early())
@@ -160,15 +157,15 @@ fn Lantern.beat(edit self) {
   @is_in_rhythm = tapped is not none
   tempo = tapped else return
   own = steadied(tempo, @tempo_since_pause else tempo)
-  if not is_on_ring { @metronome.tempo = own }
-  (@tempo, @tempo_since_pause) = (@metronome.tempo, own)
+  if not is_on_ring { @ring.tempo = own }
+  (@tempo, @tempo_since_pause) = (@ring.tempo, own)
 }
 
 // It goes by where the ring was when the tap was made. A tap after a pause starts the ring afresh,
 // and taps on every other ring are a slower beat.
 fn Lantern.is_on_ring(self) -> Bool {
-  tempo = @metronome.tempo
-  hand = (@metronome.hand - @tap_delay * tempo).floor_mod(clock.dial)
+  tempo = @ring.tempo
+  hand = (@ring.hand - @tap_delay * tempo).floor_mod(clock.dial)
   is_near = hand / tempo <= slack or hand + slack * tempo >= clock.dial
   is_near and not @is_idle() and 2 * @age * tempo < 3 * clock.dial
 }

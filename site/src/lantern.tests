@@ -37,7 +37,7 @@ test "an even beat that's near the ring's takes over once its taps have drifted 
   _ = tap_after(edit lantern, 1)
   for tempo in [500, 500, 514, 514] {
     _ = tap_after(edit lantern, 70)
-    expect lantern.tempo == tempo and lantern.metronome.tempo == tempo
+    expect lantern.tempo == tempo and lantern.ring.tempo == tempo
   }
 }
 
@@ -52,7 +52,7 @@ test "the ring follows an even beat that's slightly quicker or slower, and doesn
   (was, meant) = (clock.dial / before, clock.dial / (before + change))
   for taps in 1..=30 {
     _ = tap_after(edit lantern, before + change)
-    tempo = lantern.metronome.tempo
+    tempo = lantern.ring.tempo
     expect lantern.tempo == tempo and min(was, meant - 2) <= tempo <= max(was, meant)
 
     // By now even a tick a beat has crossed the slack, from one side of the ring to the other.
@@ -68,7 +68,7 @@ test "a stalled ring closes a fifth of a second early, and an early tap isn't qu
   _ = tap_after(edit lantern, 1)
   for _ in 0..6 { _ = tap_after(edit lantern, beat) }
   lantern.stall()
-  expect lantern.is_stalled and lantern.metronome.hand == 12 * clock.dial / beat
+  expect lantern.is_stalled and lantern.ring.hand == 12 * clock.dial / beat
   expect tap_after(edit lantern, beat - short_by).tempo == clock.dial / beat - 10
   expect not lantern.is_stalled and lantern.tempo_since_pause == clock.dial / beat
 }
@@ -83,7 +83,7 @@ test "a tap after a pause starts the ring afresh, even if a slow one was just cl
   var lantern = Lantern()
   lantern.cue(300)
   for ticks in [1, 121] { _ = tap_after(edit lantern, ticks) }
-  expect lantern.metronome.hand == 0
+  expect lantern.ring.hand == 0
 }
 
 test "it floats to where it's sent, and stops at the edge of the map" {

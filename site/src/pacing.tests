@@ -27,7 +27,7 @@ data Sitting {
 
 // When the ring last closed, and when it will next.
 fn Sitting.closings(self) -> [F64; 2] {
-  ring = @game.world.lantern.metronome
+  ring = @game.world.lantern.ring
   last = @pacer.last_frame - @pacer.unspent - F64(ring.hand) / F64(ring.tempo) * tick_ms
   [last, last + F64(clock.dial) / F64(ring.tempo) * tick_ms]
 }
@@ -99,7 +99,7 @@ test "taps that are a thirtieth of a second apart each flash, by the first frame
   frames: Frames,
   gaps: List<TapGap>,
 ) {
-  var pacer = Pacer(0.0), lamp = Lantern(), now = 0, heard = 0, flashes = 0
+  var pacer = Pacer(0.0), lantern = Lantern(), now = 0, heard = 0, flashes = 0
   taps = List.filled_by(gaps.size, k => gaps[..k + 1].sum(gap => Int(gap)))
   while flashes < taps.size {
     for length in frames {
@@ -109,8 +109,8 @@ test "taps that are a thirtieth of a second apart each flash, by the first frame
       moves = pacer.plan(F64(now), fresh.map(tap => Input { command: :tap, given_at: F64(tap) }))
       for move in moves {
         match move {
-          :obey(_, delay) => lamp.tap(delay: delay)
-          :step => if lamp.tick() is not none { flashes += 1 }
+          :obey(_, delay) => lantern.tap(delay: delay)
+          :step => if lantern.tick() is not none { flashes += 1 }
         }
       }
 

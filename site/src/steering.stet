@@ -76,12 +76,12 @@ pub spec fn has_held_the_beat(
   was: Misses,
   misses: Misses,
 ) -> Bool {
-  ring = before.metronome
+  ring = before.ring
   is_early = after.age == 0 and after.is_stalled
   jump = if is_early { fifth_of_a_second * ring.tempo } else { 0 }
   if before.is_holding and not before.is_tapped {
-    after.metronome.tempo == ring.tempo
-      and after.metronome.hand == (ring.hand + ring.tempo) % clock.dial + jump
+    after.ring.tempo == ring.tempo
+      and after.ring.hand == (ring.hand + ring.tempo) % clock.dial + jump
       and if is_early {
         was.in_a_row + 1 == misses_before_an_early_beat and misses.in_a_row == 0
       } else {

@@ -108,7 +108,7 @@ pub fn Survey.of(world: World) -> Survey {
 
   var tallies = List.filled(banks.tree_count, Tally {})
   lantern_at = banks.to_point(world.lantern.at)
-  fresh_lesson = full_lesson - clock.dial / world.lantern.metronome.tempo * 3 / 2
+  fresh_lesson = full_lesson - clock.dial / world.lantern.ring.tempo * 3 / 2
   for id, fly in world.swarm.flies {
     invariant tallies.size == banks.tree_count
     invariant every k, so_far in tallies {

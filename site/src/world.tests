@@ -271,12 +271,12 @@ test "steps agree with a plain model that shows every flash to everyone" (
 ) {
   var world =
     river_of([perchers.map(one => resident(one.distance, one.hand, 500 + one.tempo, one.energy))])
-  var model = copy world.swarm.flies, lamp = Lantern()
+  var model = copy world.swarm.flies, lantern = Lantern()
   taps = List.filled_by(gaps.size, k => gaps[..k].sum(gap => 50 + Int(gap) % 20))
   for tick in 0..300 {
     if taps.has(tick) {
       world.lantern.tap()
-      lamp.tap()
+      lantern.tap()
     }
 
     is_encore = encores.any(called_at => called_at == tick)
@@ -294,7 +294,7 @@ test "steps agree with a plain model that shows every flash to everyone" (
       }
     }
 
-    if lamp.tick() is some(light) { lights.push(light) }
+    if lantern.tick() is some(light) { lights.push(light) }
     for edit fly in model {
       for light in lights { fly.notice(light, banks.ferns[..] + banks.palms) }
     }

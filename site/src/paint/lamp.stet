@@ -30,7 +30,7 @@ pub fn gather(world: World) -> List<Lamp> {
       kind: :lantern,
       at: lantern.at,
       flash: sparks.brightness(lantern.age + 2),
-      wait: 1 - F32(lantern.metronome.hand) / clock.dial,
+      wait: 1 - F32(lantern.ring.hand) / clock.dial,
       sway: sin(time * 1.3) * 0.07,
     },
   ]

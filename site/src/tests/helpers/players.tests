@@ -70,7 +70,7 @@ pub data Hand { wobble: Wobble, taps: Size = 0 }
 
 // Plays one tick.
 pub fn Hand.follow_the_ring(edit self, edit tonight: Game) {
-  ring = tonight.world.lantern.metronome
+  ring = tonight.world.lantern.ring
   next = ring.hand + ring.tempo
   lateness = (if next < clock.dial / 2 { next } else { next - clock.dial }).floor_div(ring.tempo)
   has_just_tapped = tonight.world.lantern.age < 6
@@ -127,7 +127,7 @@ pub fn ease_toward_the_slowest(edit tonight: Game) {
   wild = List.filled_by(banks.tree_count, id => TreeId(id)).filter(id => not tags[id].is_following)
   tree = wild.min_by(id => tags[id].tempo) else panic("every tree is gold")
   walk_to(edit tonight, tree)
-  is_behind = tonight.world.lantern.metronome.tempo < tags[tree].tempo + 20
+  is_behind = tonight.world.lantern.ring.tempo < tags[tree].tempo + 20
   tonight.obey(if is_behind { :faster } else { :slower })
 }
 

@@ -80,9 +80,9 @@ test "a held beat stays even, whenever in it the encores come" {
     var game = copy start, beats = 0
     while beats < 8 {
       if game.world.lantern.age + 1 == ticks_after_a_beat { game.obey(:encore) }
-      ring = game.world.lantern.metronome
+      ring = game.world.lantern.ring
       game.step()
-      expect game.world.lantern.metronome
+      expect game.world.lantern.ring
         == Clock { ..ring, hand: (ring.hand + ring.tempo) % clock.dial }
       if game.world.lantern.age == 0 { beats += 1 }
     }

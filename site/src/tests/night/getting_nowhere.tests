@@ -100,7 +100,7 @@ test "20 seconds after the last new gold tree, and no sooner, waiting gives way 
 
     expect not is_told(game, wait_for_them)
     named = named_tree(game) else continue
-    taught = game.world.lantern.metronome.tempo - 10
+    taught = game.world.lantern.ring.tempo - 10
     learners =
       tags.filter(tag => not tag.is_following and 7 * tag.tempo <= 8 * taught <= 9 * tag.tempo)
     expect learners.has(tags[named]) and learners.all(tag => tag.tempo >= tags[named].tempo)
