@@ -7,7 +7,7 @@ import ../game { Game }
 import ./aurora { Aurora }
 import ./camera { uv_of }
 import ./finale { SkyLantern }
-import ./lamp { Lamp }
+import ./globes { Globe }
 import ./plants
 import ./quads { Stage }
 import ./sky
@@ -27,7 +27,7 @@ data Shot {
   dashes: gpu.Buffer<Dash>,
   wings: gpu.Buffer<Wings>,
   sky_lanterns: gpu.Buffer<SkyLantern>,
-  lamps: gpu.Buffer<Lamp>,
+  globes: gpu.Buffer<Globe>,
 }
 
 fn Shot.new(game: Game, view: Camera2d) -> Shot {
@@ -38,7 +38,7 @@ fn Shot.new(game: Game, view: Camera2d) -> Shot {
     dashes: gpu.Buffer.of(trails.gather(world)),
     wings: gpu.Buffer.of(wings.gather(world)),
     sky_lanterns: gpu.Buffer.of(finale.gather(world.now, game.won_at)),
-    lamps: gpu.Buffer.of(lamp.gather(world)),
+    globes: gpu.Buffer.of(globes.gather(world)),
   }
 }
 
@@ -83,9 +83,9 @@ fn draw_light(edit pass: RenderPass, shot: Shot) {
   )
   quads.draw(
     edit pass,
-    shot.lamps,
-    lamp => (lamp.pool(), none),
-    (spot, lamp) => lamp.light_at(spot.at).with_alpha(0),
+    shot.globes,
+    globe => (globe.pool(), none),
+    (spot, globe) => globe.light_at(spot.at).with_alpha(0),
   )
 }
 
@@ -95,7 +95,7 @@ fn Painter.draw_figures(self, edit pass: RenderPass, shot: Shot, stage: Stage) {
   quads.draw_figures(edit pass, shot.wings, stage)
   quads.draw_figures(edit pass, shot.sparks, stage)
   quads.draw_figures(edit pass, shot.sky_lanterns, stage)
-  quads.draw_figures(edit pass, shot.lamps, stage)
+  quads.draw_figures(edit pass, shot.globes, stage)
 }
 
 fn backdrop(at: Vec2, time: F32, view: Camera2d, mirror: Texture, glory: Aurora) -> Rgb {

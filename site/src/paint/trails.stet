@@ -3,7 +3,7 @@ import shading { Quad, Rgb, Rgba, Vec2, exp, rgb, saturate }
 import ../exposure { Mark }
 import ../river/banks
 import ../world { World }
-import ./lamp
+import ./globes
 import ./quads { Figure, Spot }
 import ./sparks
 
@@ -37,7 +37,7 @@ fn lamp_threads(world: World) -> List<Dash> {
       light: rgb(0.2, 0.12, 0.04) * (1 + sparks.brightness(age + 2) * 4),
       width: 1.1,
       taper: 0,
-      waterline: max(lamp.waterline_under(from), lamp.waterline_under(to)),
+      waterline: max(globes.waterline_under(from), globes.waterline_under(to)),
     })
   }
 
