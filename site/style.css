@@ -126,6 +126,11 @@ h1 { grid-area: title; font: italic 400 26px/1.2 var(--font-heading); color: var
 
 .controls .encore { color: var(--candle); }
 
+/* controls.stet says when the buttons close up, since that depends on how many there are. */
+.controls.tight { gap: 0; }
+.controls.tight button:not(.icon) { width: 5em; padding: 0; font-size: 12px; line-height: 1.1; white-space: normal; }
+.controls.tight button.encore { width: 3.8em; }
+
 /* A notice lies over the sky, and lets taps through. */
 .toasts { --toasts-inset: 130px 28px auto auto; }
 .toast { pointer-events: none; }
@@ -133,11 +138,15 @@ h1 { grid-area: title; font: italic 400 26px/1.2 var(--font-heading); color: var
 
 dialog h2 { outline: none; }
 
+/* A small window changes three things: the margins, the size of the words, and where they go. */
+
+/* 1. A narrow window has slimmer margins. */
 @media (max-width: 760px) {
   main { padding-inline: 16px; }
   .toasts { --toasts-inset: 150px 16px auto auto; }
 }
 
+/* 2. A short window has smaller words, set closer together. */
 @media (max-height: 520px) {
   main { padding: 8px 16px 14px; }
   h1 { font-size: 18px; }
@@ -146,26 +155,15 @@ dialog h2 { outline: none; }
   .score dd { font-size: 20px; }
 }
 
-/* A narrow window gives its whole width to the advice, and has the score over the buttons. */
+/* 3. A narrow window has one column, with the score over the buttons. A short one can't spare the
+   height, so it keeps two columns down to 600 pixels. Where 2 applies too, these rules win. */
 @media (max-width: 760px) and (min-height: 521px), (max-width: 600px) {
   main { grid-template: "title" auto "advice" 1fr "score" auto "controls" auto / minmax(0, 1fr); }
   h1, .advice, .score { justify-self: stretch; max-width: none; text-align: center; }
   .score { margin-bottom: 16px; justify-content: center; gap: 0 5vw; white-space: nowrap; }
 
   /* A second row would crowd the nearest trees, so after the win all six figures share one if they can. */
-  .score:has(> :nth-child(4)) { display: flex; flex-wrap: wrap; align-items: end; gap: 0 2vw; margin-inline: -12px; }
-  .score:has(> :nth-child(4)) dt { font-size: 10px; line-height: 1.2; letter-spacing: 0; text-transform: none; }
-  .score:has(> :nth-child(4)) dd { font-size: min(5vw, 24px); }
-}
-
-@media (max-width: 600px) {
-  .controls { gap: 0; }
-  .controls button:not(.icon) { width: 5em; padding: 0; font-size: 12px; line-height: 1.1; white-space: normal; }
-}
-
-/* The other buttons close up to make room for the encore's, on a phone that's held either way. */
-@media (max-width: 760px) {
-  .controls:has(.encore) { gap: 0; }
-  .controls:has(.encore) button:not(.icon) { width: 5em; padding: 0; font-size: 12px; line-height: 1.1; white-space: normal; }
-  .controls:has(.encore) button.encore { width: 3.8em; }
+  .score.won { display: flex; flex-wrap: wrap; align-items: end; gap: 0 2vw; margin-inline: -12px; }
+  .score.won dt { font-size: 10px; line-height: 1.2; letter-spacing: 0; text-transform: none; }
+  .score.won dd { font-size: min(5vw, 24px); }
 }

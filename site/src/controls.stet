@@ -6,6 +6,7 @@ import widgets/toasts { ToastList }
 import widgets/tooltips { Tooltips }
 import ./chimes
 import ./game { Command }
+import ./layout
 import ./session
 
 const keys: List<shortcuts.Command<Command>> = [
@@ -35,7 +36,16 @@ pub fn press(event: KeyEvent) {
 pub view Controls(is_holding: Bool, is_by_a_lamp: Bool, has_earned_encores: Bool) {
   var shows_help = false
 
-  <div class="controls" role="group" aria-label="Controls" on.pointerup={Window.focus("river")}>
+  // The buttons close up on a phone, and in any narrow window to make room for the encore's.
+  live is_tight = layout.width == :phone or (layout.width == :narrow and has_earned_encores)
+
+  <div
+    class="controls"
+    class.tight={@is_tight}
+    role="group"
+    aria-label="Controls"
+    on.pointerup={Window.focus("river")}
+  >
     <Button label="Slower" icon={icons.minus} on.click={session.send(:slower, event.time_stamp)}/>
     <button
       class="ghost"

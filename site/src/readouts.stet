@@ -9,7 +9,7 @@ import ./tags { Placement }
 
 pub view Readouts(status: Status, placements: List<Placement>) {
   <p class="advice" role="status">{coach.advice(status.survey, status.progress)}</p>
-  <dl class="score">
+  <dl class="score" class.won={status.progress.won_at is not none}>
     <div>
       <dt>"Your tempo"</dt>
       <dd>

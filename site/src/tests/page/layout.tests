@@ -61,6 +61,16 @@ test "at dusk in a short, narrow window, the advice takes two lines at most, and
   }
 }
 
+test "at dusk, the buttons close up in a window that's 600 wide or less" {
+  set_time_limit(8m)
+  tab = open_river()
+  for (width, is_tight) in [(601, false), (600, true), (601, false)] {
+    tab.resize(width, 454)
+    wait(100ms)
+    expect (tab.bounding_box("Hang a lamp").width == 60.0) == is_tight
+  }
+}
+
 test "at dusk, all is clear on a phone that's held sideways, and in roomier windows" {
   set_time_limit(8m)
   expect_clear_windows(open_river(), sideways[..] + roomy)
