@@ -2,6 +2,7 @@
 import browser
 import shading { vec2 }
 import ./controls { Controls }
+import ./layout
 import ./paint/camera
 import ./readouts { Readouts }
 import ./session
@@ -13,7 +14,7 @@ view Page() {
     if session.has_gpu == false {
       <p class="advice">"This page needs a browser that has WebGPU."</p>
     } else if session.status is some(status) {
-      <Readouts status={status} placements={session.placements}/>
+      <Readouts status={status} placements={layout.placements}/>
       <Controls
         is_holding={status.is_holding_now}
         is_by_a_lamp={status.is_by_a_lamp}

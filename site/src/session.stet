@@ -2,18 +2,16 @@
 import browser
 import gpu
 import graphics
-import page
-import shading { Camera2d, vec2 }
+import shading { Camera2d, Vec2 }
 import widgets/toasts
 import ./chimes
 import ./coach
 import ./game { Command, Game, Progress }
-import ./lantern { Delay }
-import ./pacing { Input, Pacer }
+import ./layout
+import ./pacing { Input, Move, Pacer }
 import ./paint/camera
 import ./paint/picture { Painter }
 import ./survey { Survey }
-import ./tags { Area, Placement }
 
 // The game itself is too large and busy to keep in a var, so the views get this much of it.
 // `survey` is up to a quarter of a second old, and its `is_holding` is as old, so that the advice
@@ -29,7 +27,6 @@ pub data Status {
 }
 
 pub var status: Status? = none
-pub var placements: List<Placement> = []
 pub var has_gpu: Bool? = none
 var painter: Painter? = none
 var inputs: List<Input> = []
@@ -60,43 +57,33 @@ pub fn play(canvas: HTMLCanvasElement) {
   loop {
     now = await Window.next_frame()
     some(brush) = @painter else continue
-    for move in pacer.plan(now, replace(edit @inputs, [])) {
-      match move {
-        :obey(command, delay) => carry_out(command, delay, edit tonight)
-        :step => {
-          tonight.step()
-          for voice in tonight.voices() { chimes.play(voice) }
-        }
-      }
-    }
-
-    graphics.resize_to_display(canvas)
-    aspect = F32(max(canvas.width, 1)) / F32(max(canvas.height, 1))
-    view = camera.follow(view, aspect, tonight.world.lantern.at)
+    for move in pacer.plan(now, replace(edit @inputs, [])) { carry_out(move, edit tonight) }
+    view = next_view(canvas, view, tonight.world.lantern.at)
     brush.draw(canvas, tonight, view)
     @status = status_of(tonight, view)
-
-    // The tags make way for the words as they are now, before the browser shows either.
-    await next_draw()
-    window_size = vec2(F32(canvas.client_width), F32(canvas.client_height))
-    taken = ["h1", ".advice", ".score", ".controls"].filter_map(area_of)
-    @placements = tags.place(view, window_size, taken)
+    await layout.place_the_tags(canvas, view)
   }
 }
 
-fn area_of(selector: Str) -> Area? {
-  box = try page.rect(selector)
-  Area {
-    left: try box.x.floor().to_int(),
-    top: try box.y.floor().to_int(),
-    right: try (box.x + box.width).ceil().to_int(),
-    bottom: try (box.y + box.height).ceil().to_int(),
+// A command that's refused gets a toast, and a step gets its notes.
+fn carry_out(move: Move, edit tonight: Game) {
+  match move {
+    :obey(command, delay) => {
+      if tonight.refusal_of(command) is some(why) { toasts.show(coach.excuse(why), duration: 3s) }
+      tonight.obey(command, delay: delay)
+    }
+    :step => {
+      tonight.step()
+      for voice in tonight.voices() { chimes.play(voice) }
+    }
   }
 }
 
-fn carry_out(command: Command, delay: Delay, edit tonight: Game) {
-  if tonight.refusal_of(command) is some(why) { toasts.show(coach.excuse(why), duration: 3s) }
-  tonight.obey(command, delay: delay)
+// Fits the canvas to the window, and the view to the canvas and the lantern.
+fn next_view(canvas: HTMLCanvasElement, view: Camera2d, lantern: Vec2) -> Camera2d {
+  graphics.resize_to_display(canvas)
+  aspect = F32(max(canvas.width, 1)) / F32(max(canvas.height, 1))
+  camera.follow(view, aspect, lantern)
 }
 
 fn status_of(tonight: Game, view: Camera2d) -> Status {
