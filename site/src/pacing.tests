@@ -13,6 +13,14 @@ test "the game takes 60 steps a second from 10 frames a second up, and pauses in
   expect steps == 60 and pacer.plan(9000.0, []).size == 6
 }
 
+test "at 60 frames a second, a millisecond of jitter never gives a frame no step, or two" {
+  var pacer = Pacer(0.0)
+  for frame in 1..=600 {
+    jitter = F64(frame % 3 - 1)
+    expect pacer.plan(F64(frame) * 1000.0 / 60.0 + jitter, []) == [:step]
+  }
+}
+
 // Someone at a screen, who gives `command` for each ring from `first_tap` on. They're late by each
 // of `errors` in turn. The page hears of an event `lag` after its time stamp.
 data Sitting {
