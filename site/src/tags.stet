@@ -57,25 +57,37 @@ fn Area.is_over_or_under(self, other: Area) -> Bool { @left < other.right and ot
 
 fn Area.is_level_with(self, other: Area) -> Bool { @top < other.bottom and other.top < @bottom }
 
-// Each way, that place is either in line with the wanted one or up against something. A tag that
-// points off the window keeps to the edge if it can.
+// A tag that has to move goes no farther than it must, so it ends up against something. That leaves
+// only a few columns to try: its own, and those just to the left and right of each area.
 fn nearest_clear_place(wanted: Placement, whole: Area, taken: [Area]) -> Placement? {
+  if wanted.is_clear(whole, taken) { return wanted }
+  beside = taken.flat_map(area => [area.left - half_width, area.right + half_width])
   var clear = List<Placement>()
-  for x in [wanted.x][..]
-      + taken.flat_map(area => [area.left - half_width, area.right + half_width]) {
-    column = taken.filter(area => area.is_over_or_under(Placement { ..wanted, x }.area()))
-    for y in [wanted.y][..]
-        + column.flat_map(area => [area.top - half_height, area.bottom + half_height]) {
-      tag = Placement { ..wanted, x, y }
-      if whole.holds(tag.area()) and not column.any(area => area.is_level_with(tag.area())) {
-        if tag == wanted { return tag }
-        clear.push(tag)
-      }
-    }
+  for x in [wanted.x][..] + beside {
+    add_clear_places(edit clear, Placement { ..wanted, x }, whole, taken)
   }
 
-  clear.min_by(tag => {
-    (across, down) = ((tag.x - wanted.x).abs(), (tag.y - wanted.y).abs())
-    (if wanted.points is none { 0 } else { across }, across * across + down * down)
-  })
+  clear.min_by(tag => cost_of_moving(wanted, tag))
+}
+
+// A column has as few heights to try: the tag's own, and those just over and under each area.
+fn add_clear_places(edit clear: List<Placement>, tag: Placement, whole: Area, taken: [Area]) {
+  column = taken.filter(area => area.is_over_or_under(tag.area()))
+  edges = column.flat_map(area => [area.top - half_height, area.bottom + half_height])
+  for y in [tag.y][..] + edges {
+    moved = Placement { ..tag, y }
+    if moved.is_clear(whole, column) { clear.push(moved) }
+  }
+}
+
+fn Placement.is_clear(self, whole: Area, taken: [Area]) -> Bool {
+  own = @area()
+  whole.holds(own) and not taken.any(area => area.is_level_with(own) and area.is_over_or_under(own))
+}
+
+// The first number counts before the second. A tag that points off the window keeps as near to the
+// edge as it can. After that, the shorter move is better, and its square is enough to tell.
+fn cost_of_moving(from: Placement, to: Placement) -> (Int, Int) {
+  (across, down) = ((to.x - from.x).abs(), (to.y - from.y).abs())
+  (if from.points is none { 0 } else { across }, across * across + down * down)
 }
