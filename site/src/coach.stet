@@ -49,7 +49,9 @@ fn warning(report: Survey, progress: Progress) -> Text? {
     return "The held beat is getting nowhere with this tree. Stop holding it (H), and tap as the ring closes."
   }
 
-  if report.has_beat and report.mismatch() is some(mismatch) {
+  // The rest are about the player's beat, so they wait until there is one.
+  if tempo_being_taught(report) is none { return none }
+  if report.mismatch() is some(mismatch) {
     return warning_of(mismatch, report.trees[try report.pupil()])
   }
 
