@@ -29,7 +29,7 @@ pub fn gather(world: World) -> List<Globe> {
     Globe {
       kind: :lantern,
       at: lantern.at,
-      flash: sparks.brightness(lantern.age + 2),
+      flash: sparks.sudden_brightness(lantern.age),
       wait: 1 - F32(lantern.ring.hand) / clock.dial,
       sway: sin(time * 1.3) * 0.07,
     },
@@ -40,7 +40,7 @@ pub fn gather(world: World) -> List<Globe> {
     globes.push(Globe {
       kind: if leader is none { :cut_off } else { :joined },
       at: banks.to_place(hung.at),
-      flash: sparks.brightness(hung.age + 2),
+      flash: sparks.sudden_brightness(hung.age),
       sway: sin(time * 1.7 + F32(hung.tree)) * 0.1,
     })
   }

@@ -25,11 +25,15 @@ fn of_firefly(world: World, id: Size) -> Spark {
 }
 
 // How bright a flash is, this many ticks after it began.
-pub fn brightness(age: Int) -> F32 {
+fn brightness(age: Int) -> F32 {
   if age >= glow_ticks { return 0 }
   progress = F32(age + 1) / glow_ticks
   smoothstep(0, 0.12, progress) * (1 - progress).powi(3)
 }
+
+// A firefly's flash takes two ticks to swell, but the player's lights have to answer a tap at once.
+// So theirs starts at its peak.
+pub fn sudden_brightness(age: Int) -> F32 { brightness(age + 2) }
 
 pub Spark is Figure {
   fn quad(self, _time: F32) -> Quad { Quad.square(@at, @radius) }

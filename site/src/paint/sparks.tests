@@ -23,3 +23,7 @@ test "an empty wanderer has no spark" {
     expect sparks.size == 11 and sparks.all(one => one.flash == black and one.afterimage == black)
   }
 }
+
+test "the player's lights are at their brightest on the very tick of a flash" {
+  expect sudden_brightness(0) >= brightness(each(0..=glow_ticks))
+}

@@ -34,7 +34,7 @@ fn lamp_threads(world: World) -> List<Dash> {
     threads.push(Dash {
       from,
       to,
-      light: rgb(0.2, 0.12, 0.04) * (1 + sparks.brightness(age + 2) * 4),
+      light: rgb(0.2, 0.12, 0.04) * (1 + sparks.sudden_brightness(age) * 4),
       width: 1.1,
       taper: 0,
       waterline: max(globes.waterline_under(from), globes.waterline_under(to)),
