@@ -2,7 +2,6 @@
 // so the chord fills out as the beat spreads.
 import browser
 import ./game { Voice }
-import ./river/banks
 
 // These are in hertz, in the order of the trees. The nearer a tree is, the lower it sings.
 const pitches = [1174.7, 987.8, 880.0, 740.0, 659.3, 587.3, 440.0, 370.0, 293.7]

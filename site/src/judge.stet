@@ -37,7 +37,10 @@ pub type Judge {
   claim (@run >= 1) == is_whole(@history, @history.size - 1)
   claim (@run >= 2) == is_pair(@history, @history.size - 1)
 
-// All nine trees were in step on the beat `k`. The claims write out the ticket's times again.
+// The claims write out their times again, so that a change to the code's can't pass unnoticed. In
+// ticks, 9 is 0.15 seconds, 24 is 0.4 seconds and 120 is 2 seconds.
+
+// All nine trees were in step on the beat `k`.
 spec fn is_whole(history: [Verdict], k: Int) -> Bool {
   0 <= k < history.size and every is_in_step in history[k].in_step { is_in_step }
 }

@@ -103,16 +103,20 @@ pub spec fn has_ticked(before: Lantern, after: Lantern) -> Bool {
     }
 }
 
+// The claim has its own number of ticks, so that a change to `slack` can't pass unnoticed.
+const fifty_ms = 3
+
 // The next tick has a tap that was made within 50 ms of the ring, with no pause or skipped ring
 // before it.
 pub spec fn keeps_to_the_ring(lantern: Lantern) -> Bool {
   ring = lantern.ring
   hand = (ring.hand + ring.tempo - lantern.tap_delay * ring.tempo).floor_mod(clock.dial)
-  lantern.is_tapped
-    and not lantern.is_holding
-    and (hand / ring.tempo <= 3 or hand + 3 * ring.tempo >= clock.dial)
-    and lantern.age < 2 * clock.ticks_per_second
-    and 2 * (lantern.age + 1) * ring.tempo < 3 * clock.dial
+  is_near = hand / ring.tempo <= fifty_ms or hand + fifty_ms * ring.tempo >= clock.dial
+  has_paused = lantern.age >= 2 * clock.ticks_per_second
+
+  // A ring has been skipped if one and a half beats have passed since the last flash.
+  has_skipped = (lantern.age + 1) * ring.tempo >= clock.dial + clock.dial / 2
+  lantern.is_tapped and not lantern.is_holding and is_near and not has_paused and not has_skipped
 }
 
 // Lets one tick pass, and returns the flash if there is one.

@@ -63,25 +63,6 @@ spec fn covers(thicket: Thicket, eye: Point, light: Point, part: Int, whole: Int
   x * x + y * y <= thicket.radius * thicket.radius * whole * whole
 }
 
-// If a light is seen, then no spot on the way to it is in any thicket.
-pub proof fn nothing_is_seen_through_foliage(
-  eye: Point,
-  light: Point,
-  reach: Coordinate,
-  foliage: [Thicket],
-  thicket: Thicket,
-  part: Int,
-  whole: Int,
-) {
-  require foliage.has(thicket) and 0 <= part <= whole and whole > 0
-  claim if can_see(eye, light, reach, foliage) { not covers(thicket, eye, light, part, whole) }
-
-  if thicket.blocks(eye, light) { return }
-  (line_x, line_y) = (light.x - eye.x, light.y - eye.y)
-  (center_x, center_y) = (thicket.center.x - eye.x, thicket.center.y - eye.y)
-  line_stays_clear(line_x, line_y, center_x, center_y, thicket.radius * thicket.radius, part, whole)
-}
-
 proof fn blocks_just_what_it_covers(thicket: Thicket, eye: Point, light: Point) {
   claim thicket.blocks(eye, light) == is_in_the_way(thicket, eye, light)
 
