@@ -82,6 +82,7 @@ pub spec fn has_held_the_beat(
   if before.is_holding and not before.is_tapped {
     after.ring.tempo == ring.tempo
       and after.ring.hand == (ring.hand + ring.tempo) % clock.dial + jump
+      and (after.age == 0 or after.is_stalled == before.is_stalled)
       and if is_early {
         was.in_a_row + 1 == misses_before_an_early_beat and misses.in_a_row == 0
       } else {
