@@ -1,10 +1,25 @@
 // What the tags, the score and the advice say on the way to a win.
-import test_tabs { css, wait }
+import test_tabs { becomes_true, css, wait }
 import ../../game { Game }
 import ../helpers/players { Hand, play_seconds }
 import ../helpers/tabs { advice, open_river, score, touch }
 
 with test_tabs
+
+test "README.md's first tree is won as it shows" {
+  set_time_limit(8m)
+  tab = open_river()
+  wait(2s)
+  tab.press("h")
+  expect becomes_true(10s, () => tab.has_text(css(".tags li:nth-child(7)"), "following"))
+  expect score(tab) == ["49", "1 of 9", "5"]
+  expect advice(tab)
+    .starts_with("This tree is gold, so hang a lamp here (L) to keep it on your beat.")
+
+  tab.press("l")
+  wait(100ms)
+  expect score(tab) == ["49", "1 of 9", "4"]
+}
 
 test "tapping by the island shows the tempo, and wins its tag" {
   set_time_limit(8m)
